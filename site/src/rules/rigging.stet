@@ -1,0 +1,117 @@
+// Who holds which rope.
+import json { Json }
+import ./goose { Goose }
+
+pub const rope_count = 12
+
+// The ropes are numbered clockwise around the roof, from its back left corner.
+pub type Rope = Int where 0 <= it < rope_count
+
+pub fn next(rope: Rope) -> Rope {
+  if rope == rope_count - 1 { 0 } else { rope + 1 }
+}
+
+pub fn previous(rope: Rope) -> Rope {
+  if rope == 0 { rope_count - 1 } else { rope - 1 }
+}
+
+// A rope has room for just one goose.
+pub type Rigging { pub readonly holders: [Goose?; rope_count] = [none; rope_count] }
+  // No goose holds two ropes.
+  claim every a in 0..rope_count {
+    every b in 0..rope_count { a == b or @holders[a] is none or @holders[a] != @holders[b] }
+  }
+  // A goose that has a mate only ever holds the rope next to its mate's.
+  claim every rope in 0..rope_count {
+    if @holders[rope] is some(goose) and goose.mate() is some(mate) {
+      @holders[next(rope)] == mate or @holders[previous(rope)] == mate
+    }
+  }
+
+pub Rigging is Json
+
+pub fn Rigging.new() -> Rigging { Rigging {} }
+
+pub fn Rigging.has(self, goose: Goose) -> Bool { @holders.has(goose) }
+
+pub fn Rigging.rope_of(self, goose: Goose) -> Rope? {
+  claim if result is some(rope) { @holders[rope] == goose } else { not @has(goose) }
+
+  try @holders.find(goose)
+}
+
+// The geese that hold ropes, in the order of their ropes.
+pub fn Rigging.crew(self) -> List<Goose> { @holders.filter_map(holder => holder) }
+
+fn is_or_follows(holder: Goose?, goose: Goose) -> Bool {
+  holder is some(other) and (other == goose or other.mate() == goose)
+}
+
+// Takes a goose off its rope. Its mate goes with it, and nobody else moves.
+pub fn Rigging.release(edit self, goose: Goose) {
+  claim every rope: Rope {
+    before = (old @holders)[rope]
+    @holders[rope] == if is_or_follows(before, goose) { none } else { before }
+  }
+
+  for rope in 0..rope_count {
+    if is_or_follows(@holders[rope], goose) { @holders[rope] = none }
+  }
+}
+
+fn Rigging.vacate(edit self, rope: Rope) {
+  if @holders[rope] is some(holder) { @release(copy holder) }
+}
+
+// Puts a goose on a rope, and its mate on a neighboring one. Any goose that's in their way stands
+// down, with its own mate.
+pub fn Rigging.assign(edit self, goose: Goose, rope: Rope) {
+  claim @holders[rope] == goose
+
+  beside = @rope_for_mate(goose, rope)
+  @release(goose)
+  @vacate(rope)
+  if goose.mate() is some(mate) {
+    @vacate(beside)
+    @holders[beside] = mate
+  }
+
+  @holders[rope] = goose
+}
+
+// The mate takes whichever neighboring rope is less trouble, or the clockwise one if they're alike.
+fn Rigging.rope_for_mate(self, goose: Goose, rope: Rope) -> Rope {
+  claim result == next(rope) or result == previous(rope)
+
+  if @trouble(goose, rope, previous(rope)) < @trouble(goose, rope, next(rope)) {
+    previous(rope)
+  } else {
+    next(rope)
+  }
+}
+
+// It's best if the pair have the rope `beside` already, and worst if it means unseating someone who
+// could otherwise have stayed.
+fn Rigging.trouble(self, goose: Goose, rope: Rope, beside: Rope) -> Int {
+  holder = @holders[beside] else return 2
+  if is_or_follows(holder, goose) { return 0 }
+  if is_or_follows(@holders[rope], holder) { 1 } else { 3 }
+}
+
+// Moves a goose to a rope as `assign` does, and then finds ropes for those whom that unseated, in
+// the places that it left. So a goose or a pair that's moved onto another trades places with it.
+pub fn Rigging.trade(edit self, goose: Goose, rope: Rope) {
+  before = copy self
+  @assign(goose, rope)
+  for unseated in before.crew() {
+    for left, holder in before.holders {
+      if is_or_follows(holder, goose) and not @has(unseated) and @has_room(unseated, left) {
+        @assign(unseated, left)
+      }
+    }
+  }
+}
+
+fn Rigging.has_room(self, goose: Goose, rope: Rope) -> Bool {
+  @holders[rope] is none and (goose.mate() is none or @holders[@rope_for_mate(goose, rope)] is none)
+}
