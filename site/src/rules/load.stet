@@ -1,0 +1,116 @@
+// How the palace's weight is shared among the ropes.
+//
+// Each corner's weight is split among all the birds, in proportion to a bird's strength times its
+// rope's reach to that corner. A corner that's heavy for the strength that reaches it sags.
+import ./palace { Corner, Palace }
+import ./rigging { Rope, rope_count }
+import ./training { fine }
+
+// The ropes stand around the edge of a grid of four by four.
+pub const grid_edge = 3
+
+// How many steps a rope is from the left of the roof, and from the back.
+pub table position(rope: Rope) -> (Int, Int) {
+  0  => (0, 0)
+  1  => (1, 0)
+  2  => (2, 0)
+  3  => (3, 0)
+  4  => (3, 1)
+  5  => (3, 2)
+  6  => (3, 3)
+  7  => (2, 3)
+  8  => (1, 3)
+  9  => (0, 3)
+  10 => (0, 2)
+  11 => (0, 1)
+}
+
+// Ropes that count as neighbors for mates really are one step apart on the roof.
+claim every rope: Rope {
+  (a, b) = (position(rope), position(rigging.next(rope)))
+  (a.0 - b.0).abs() + (a.1 - b.1).abs() == 1
+}
+
+const full_reach = 121
+
+// How much of a rope's pull goes to a corner, out of `full_reach`. It's never nothing, so a
+// corner's weight has somewhere to go as long as any bird is left.
+fn reach(rope: Rope, corner: Corner) -> Int {
+  claim 1 <= result <= 100
+
+  (x, y) = position(rope)
+  across = if corner.is_right { x } else { grid_edge - x }
+  along = if corner.is_front { y } else { grid_edge - y }
+  (1 + 3 * across) * (1 + 3 * along)
+}
+
+claim every rope: Rope {
+  reach(rope, :clock) + reach(rope, :bell) + reach(rope, :rose) + reach(rope, :ivy) == full_reach
+}
+
+// The strength on each rope, in thousandths of a pound, which is 0 for an empty one.
+pub type Pulls = List<Size> where it.size == rope_count
+
+fn support(pulls: Pulls, corner: Corner) -> Int {
+  var total = 0
+  for rope, pull in pulls { total += pull * reach(rope, corner) }
+  total
+}
+
+// A corner's weight as a fraction of the strength that reaches it, in hundredths of a percent.
+fn strain(palace: Palace, pulls: Pulls, corner: Corner) -> Size {
+  palace.weight_at(corner) * full_reach * 10_000 / max(1, support(pulls, corner))
+}
+
+// The pounds on each rope.
+pub fn share(palace: Palace, pulls: Pulls) -> List<Int> {
+  require pulls.any(pull => pull > 0)
+  claim result.size == rope_count
+  claim result.sum() == palace.weight()
+  claim every rope, pounds in result { pounds >= 0 and (pulls[rope] > 0 or pounds == 0) }
+
+  strains = Corner.all.map(corner => strain(palace, pulls, corner))
+  demands = List.filled_by(rope_count, rope => demand(rope, pulls[rope], strains))
+  apportion(palace.weight(), demands)
+}
+
+// What the four corners ask of a rope, in units that only matter next to another rope's.
+fn demand(rope: Rope, pull: Size, strains: [Size]) -> Size {
+  claim (result > 0) == (pull > 0)
+
+  asked = Corner.all.sum(corner => reach(rope, corner) * strains[Int(corner)])
+  pull * max(1, asked / full_reach)
+}
+
+// Splits whole pounds in proportion to the demands. What one share loses or gains by rounding is
+// carried on to the next, so the shares add up exactly.
+fn apportion(pounds: Int, demands: [Size]) -> List<Int> {
+  require pounds >= 0 and demands.sum() > 0
+  claim result.size == demands.size and result.sum() == pounds
+  claim every i, part in result {
+    part >= 0 and (part * demands.sum() - pounds * demands[i]).abs() < demands.sum()
+  }
+
+  whole = demands.sum()
+  var parts = List<Int>(), carry = whole / 2
+  for at, asked in demands {
+    invariant 0 <= carry < whole
+    invariant parts.sum() * whole + carry == pounds * demands[..at].sum() + whole / 2
+
+    due = pounds * asked + carry
+    parts.push(due / whole)
+    carry = due % whole
+  }
+
+  parts
+}
+
+const steepest = 30
+
+// How many degrees a corner hangs below the level, which is negative if it rides high. It's half a
+// degree for each percent by which the corner is under more strain than the flock as a whole.
+pub fn sag(palace: Palace, pulls: Pulls, corner: Corner) -> Int {
+  if pulls.sum() == 0 { return 0 }
+  overall = palace.weight() * fine * 10_000 / pulls.sum()
+  ((strain(palace, pulls, corner) - overall) / 200).clamp(-steepest, steepest)
+}

@@ -1,0 +1,107 @@
+// The palace, its furniture, and how the furniture slides.
+import ./training { fine }
+
+// The floor is tiled. Columns run from left to right, and rows from the back to the front.
+pub const columns = 7
+pub const rows = 5
+
+pub type Column = Int where 0 <= it < columns
+pub type Row = Int where 0 <= it < rows
+pub data Tile { column: Column, row: Row }
+
+// Each corner has a tower, which gives it its name.
+pub table Corner | title: Str | is_right: Bool | is_front: Bool {
+  clock          | "Clock"    | false          | false
+  bell           | "Bell"     | true           | false
+  rose           | "Rose"     | true           | true
+  ivy            | "Ivy"      | false          | true
+}
+
+pub fn Corner.tile(self) -> Tile {
+  Tile {
+    column: if @is_right { columns - 1 } else { 0 },
+    row: if @is_front { rows - 1 } else { 0 },
+  }
+}
+
+// A piece slides when a corner sags by more degrees than its `grip`.
+pub table Piece | title: Str    | pounds: Int | grip: Int {
+  trolley       | "tea trolley" | 10          | 6
+  globe         | "globe"       | 15          | 7
+  piano         | "piano"       | 60          | 8
+  bath          | "bath"        | 45          | 9
+  clock         | "clock"       | 25          | 10
+  bust          | "marble bust" | 30          | 11
+  throne        | "throne"      | 40          | 12
+  bed           | "bed"         | 55          | 14
+}
+
+// A corner counts as weak once it sags enough to move anything.
+pub const safe_sag = 6
+
+claim every piece: Piece { piece.grip >= safe_sag }
+
+pub data Furnishing { piece: Piece, tile: Tile, has_slid: Bool = false }
+
+// `shell` is the weight of the empty building, in pounds.
+pub type Palace { pub readonly shell: u16, pub readonly furniture: List<Furnishing> = [] }
+  // No two pieces are ever on the same tile.
+  claim every a in 0..@furniture.size {
+    every b in 0..@furniture.size { a == b or @furniture[a].tile != @furniture[b].tile }
+  }
+
+pub fn Palace.new(shell: u16) -> Palace { Palace { shell } }
+
+pub fn Palace.weight(self) -> Int {
+  claim result >= 0
+
+  @shell + @furniture.sum(item => item.piece.pounds)
+}
+
+pub fn Palace.is_free(self, tile: Tile) -> Bool { @furniture.all(item => item.tile != tile) }
+
+pub fn Palace.furnish(edit self, piece: Piece, tile: Tile) {
+  require @is_free(tile)
+
+  @furniture.push(Furnishing { piece, tile })
+}
+
+// The weight that hangs from a corner, in thousandths of a pound. That's a quarter of the shell,
+// and more of each piece the nearer that it stands.
+pub fn Palace.weight_at(self, corner: Corner) -> Int {
+  floor_area = (columns - 1) * (rows - 1)
+  @shell * fine / 4
+    + @furniture.sum(item => item.piece.pounds * fine * leverage(item.tile, corner) / floor_area)
+}
+
+fn leverage(tile: Tile, corner: Corner) -> Size {
+  across = if corner.is_right { Int(tile.column) } else { columns - 1 - tile.column }
+  along = if corner.is_front { Int(tile.row) } else { rows - 1 - tile.row }
+  across * along
+}
+
+// Each piece that loses its grip slides one tile toward the low corner, if there's room.
+pub fn Palace.tip(edit self, low: Corner, degrees: Int) {
+  claim @weight() == old @weight()
+  claim @furniture.size == old @furniture.size
+  claim every i, before in old @furniture {
+    if degrees <= before.piece.grip { @furniture[i] == before } else { @furniture[i].has_slid }
+  }
+
+  for i in 0..@furniture.size {
+    if degrees > @furniture[i].piece.grip { @slide(i, low.tile()) }
+  }
+}
+
+fn Palace.slide(edit self, index: Int, goal: Tile) {
+  require 0 <= index < @furniture.size
+
+  from = copy @furniture[index].tile
+  column = Column(step(from.column, goal.column))
+  row = Row(step(from.row, goal.row))
+  ways = [Tile { column, row }, Tile { ..from, column }, Tile { ..from, row }]
+  tile = ways.first_where(way => @is_free(way)) else from
+  @furniture[index] = Furnishing { piece: @furniture[index].piece, tile, has_slid: true }
+}
+
+fn step(from: Int, goal: Int) -> Int { from + (goal - from).clamp(-1, 1) }

@@ -1,0 +1,39 @@
+fn parlor() -> Palace {
+  var palace = Palace(400)
+  palace.furnish(:piano, Tile { column: 3, row: 1 })
+  palace.furnish(:trolley, Tile { column: 6, row: 0 })
+  palace
+}
+
+fn places(palace: Palace) -> List<(Int, Int)> {
+  palace.furniture.map(item => (Int(item.tile.column), Int(item.tile.row)))
+}
+
+test "furniture weighs most on the corners nearest to it" {
+  // The piano is halfway across and a quarter of the way forward, and the trolley is in a corner.
+  expect parlor().weight() == 470
+  expect Corner.all.map(corner => parlor().weight_at(corner))
+    == [122_500, 132_500, 107_500, 107_500]
+}
+
+test "each piece holds until the sag is more than its grip" {
+  var palace = parlor()
+  palace.tip(:ivy, 6)
+  expect places(palace) == [(3, 1), (6, 0)]
+  palace.tip(:ivy, 7)
+  expect places(palace) == [(3, 1), (5, 1)]
+  palace.tip(:ivy, 9)
+  expect places(palace) == [(2, 2), (4, 2)]
+}
+
+test "the furniture piles up in whichever corner is low" (low: Corner) {
+  var palace = parlor()
+  for _ in 0..10 { palace.tip(low, 30) }
+  expect not palace.is_free(low.tile())
+  for item in palace.furniture {
+    expect (item.tile.column - low.tile().column).abs() + (item.tile.row - low.tile().row).abs()
+      <= 1
+  }
+
+  expect palace.weight_at(low) > 155_000
+}
