@@ -1,6 +1,7 @@
 // What a week does to one bird. Practice adds a little strength and a lot of tiredness, and both
 // fade, but tiredness fades much faster.
 import json { Json }
+import ./goose { flock_size }
 
 // Strength is kept in thousandths of a pound, and tiredness in thousandths of a percent, so that
 // small changes aren't rounded away.
@@ -105,3 +106,6 @@ pub proof fn tiredness_fades_first(bird: Bird, session: Session) {
 
 // Rounds a strength to whole pounds, or a tiredness to a whole percent.
 pub fn rounded(amount: Int) -> Int { (amount + fine / 2) / fine }
+
+// Every goose's condition, in the order of `Goose.all`.
+pub type Flock = List<Bird> where it.size == flock_size

@@ -1,0 +1,144 @@
+// The flight, a league at a time.
+import ./goose { Goose }
+import ./load { Pulls }
+import ./palace { Corner, Palace }
+import ./rigging { Rigging, rope_count }
+import ./route { League, Squall }
+import ./training { Bird, Flock, Tiredness, fine, spent }
+
+// The flock has to set the palace down once its strength is under this percentage of the weight.
+pub const least_lift = 60
+
+// The tiredness of one ordinary league, for a bird whose load is just equal to its strength.
+const league_effort = 850
+
+pub type Status = aloft | arrived | grounded
+
+// `rigging` has only the birds that are still pulling.
+pub data Flight {
+  flock: Flock,
+  rigging: Rigging,
+  palace: Palace,
+  squalls: List<Squall> = [],
+  league: League = 0,
+}
+
+pub fn Flight.bird(self, goose: Goose) -> read Bird { @flock[Int(goose)] }
+
+fn Flight.pulls(self) -> Pulls {
+  claim every rope in 0..rope_count { (result[rope] > 0) == (@rigging.holders[rope] is not none) }
+
+  @rigging.holders.map(holder => if holder is some(goose) {
+    Size(@bird(goose).strength())
+  } else {
+    0
+  })
+}
+
+// The strength on the ropes, in thousandths of a pound.
+pub fn Flight.lift(self) -> Int { @pulls().sum() }
+
+// The pounds on each rope. While any bird is left, the birds that are left carry all of the palace.
+pub fn Flight.loads(self) -> List<Int> {
+  claim result.size == rope_count
+  claim if @rigging.holders.any(holder => holder is not none) { result.sum() == @palace.weight() }
+  claim every rope, pounds in result {
+    pounds >= 0 and (@rigging.holders[rope] is not none or pounds == 0)
+  }
+
+  pulls = @pulls()
+  if pulls.any(pull => pull > 0) { load.share(@palace, pulls) } else { List.filled(rope_count, 0) }
+}
+
+pub fn Flight.sag(self, corner: Corner) -> Int {
+  is_pressed = route.squall_at(@squalls, @league)?.corner == corner
+  load.sag(@palace, @pulls(), corner) + (if is_pressed { route.squall_degrees } else { 0 })
+}
+
+pub fn Flight.lowest_corner(self) -> Corner {
+  Corner.all.max_by(corner => @sag(corner)) else panic("a palace has corners")
+}
+
+pub fn Flight.status(self) -> Status {
+  if @league == route.length { return :arrived }
+  if @lift() == 0 or @lift() * 100 < @palace.weight() * fine * least_lift {
+    :grounded
+  } else {
+    :aloft
+  }
+}
+
+// A bird drops out when it's spent. That depends on nothing but its own tiredness.
+pub fn wants_out(bird: Bird) -> Bool {
+  claim result == (bird.tiredness == 100 * fine)
+
+  bird.tiredness >= spent
+}
+
+// Tiredness grows with the square of the load, so an overloaded bird tires very quickly.
+pub fn tiredness_after(bird: Bird, pounds: Int, effort: Int) -> Tiredness {
+  require pounds >= 0 and effort >= 0
+  claim result >= bird.tiredness
+
+  strain = pounds * fine * fine / bird.strength()
+  min(spent, bird.tiredness + league_effort * strain * strain / (fine * fine) * effort / 100)
+}
+
+// Flies one league. The birds tire, the furniture slides if a corner is low, and then those who are
+// spent let go.
+pub fn Flight.advance(edit self) {
+  require @league < route.length
+  claim @league == old @league + 1
+  claim @palace.weight() == old @palace.weight()
+
+  // A bird keeps its rope unless it or its mate is spent, and no empty rope is ever taken up.
+  claim every rope in 0..rope_count {
+    before = (old @rigging).holders[rope]
+    @rigging.holders[rope]
+      == if before is some(goose) and leaves(@flock, goose) { none } else { before }
+  }
+
+  low = @lowest_corner()
+  degrees = @sag(low)
+  @tire()
+  @palace.tip(low, degrees)
+  @rigging = without_spent(@rigging, @flock)
+  @league += 1
+}
+
+spec fn leaves(flock: Flock, goose: Goose) -> Bool {
+  flock[Int(goose)].tiredness == spent
+    or (goose.mate() is some(mate) and flock[Int(mate)].tiredness == spent)
+}
+
+fn Flight.tire(edit self) {
+  claim identical(self, Flight { ..old self, flock: @flock })
+
+  loads = @loads()
+  effort = route.effort_at(@squalls, @league)
+  for rope in 0..rope_count {
+    goose = copy @rigging.holders[rope] else continue
+    @flock[Int(goose)].tiredness = tiredness_after(@bird(goose), loads[rope], effort)
+  }
+}
+
+fn without_spent(take rigging: Rigging, flock: Flock) -> Rigging {
+  for goose in Goose.all {
+    if wants_out(flock[Int(goose)]) { rigging.release(goose) }
+  }
+
+  rigging
+}
+
+// The league at which the goose on a rope would be spent, in still air and if its load stayed as it
+// is now. It's none if the goose would last all the way.
+pub fn Flight.spent_at(self, rope: rigging.Rope) -> League? {
+  var bird = copy @bird(try @rigging.holders[rope])
+  pounds = @loads()[rope]
+  for league in @league..route.length {
+    bird.tiredness = tiredness_after(bird, pounds, route.effort_at([], league))
+    if wants_out(bird) { return league + 1 }
+  }
+
+  none
+}

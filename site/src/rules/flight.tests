@@ -1,0 +1,77 @@
+import ./palace { Tile }
+import ./rigging { Rope }
+
+// Every goose can lift 100 lb. The ropes go Agatha, Barnaby, Pip and so on, and the last is empty.
+pub fn full_crew(shell: u16) -> Flight {
+  var rigging = Rigging()
+  for rope, goose in Goose.all { rigging.assign(goose, rope) }
+  flock = List.filled(11, Bird { nature: :steady, earned: 28_000 })
+  Flight { flock, rigging, palace: Palace(shell) }
+}
+
+fn finish(edit flight: Flight) {
+  while flight.status() == :aloft { flight.advance() }
+}
+
+test "a bird tires by the square of its load" {
+  bird = Bird { nature: :steady, earned: 28_000, tiredness: 1000 }
+  expect tiredness_after(bird, 100, 100) == 1850
+  expect tiredness_after(bird, 200, 100) == 4400
+  expect tiredness_after(bird, 200, 125) == 5250
+}
+
+test "a strong, rested flock arrives with everyone" {
+  var flight = full_crew(800)
+  finish(edit flight)
+  expect flight.status() == :arrived and flight.rigging.crew().size == 11
+}
+
+test "a spent bird takes its fresh mate with it, and the rest take up their load" {
+  var flight = full_crew(800)
+  flight.flock[Int(Goose.digby)].tiredness = 99_900
+  flight.advance()
+  expect not flight.rigging.has(:digby) and not flight.rigging.has(:clover)
+  expect flight.bird(:clover).tiredness < fine
+  expect flight.rigging.crew().size == 9 and flight.loads().sum() == 800
+}
+
+test "a gosling or a single goose leaves alone" (goose: Goose) {
+  if goose.mate() is not none { return }
+  var flight = full_crew(800)
+  flight.flock[Int(goose)].tiredness = 99_900
+  flight.advance()
+  expect flight.rigging.crew() == Goose.all.filter(other => other != goose)
+}
+
+test "the palace stays on the lawn with under 60% of its weight in lift, or with no birds" {
+  expect full_crew(1833).status() == :aloft
+  expect full_crew(1834).status() == :grounded
+  expect Flight { ..full_crew(0), rigging: Rigging() }.status() == :grounded
+}
+
+test "whichever corner is weak, the furniture slides to it" (corner: Corner) {
+  var flight = full_crew(600)
+  flight.palace.furnish(:trolley, Tile { column: 3, row: 2 })
+  var rigging = Rigging()
+  for i, goose in Goose.all { rigging.assign(goose, (3 * Int(corner) + 1 + i) % 12) }
+  flight.rigging = rigging
+  for _ in 0..3 { flight.advance() }
+  expect flight.palace.furniture[0].tile == corner.tile()
+}
+
+test "a squall can tip a corner that holds in still air" {
+  var flight = full_crew(700)
+  flight.palace.furnish(:trolley, Tile { column: 3, row: 2 })
+  flight.squalls = [Squall { start: 10, corner: :clock }]
+  for _ in 0..10 { flight.advance() }
+  expect not flight.palace.furniture[0].has_slid
+  flight.advance()
+  expect flight.palace.furniture[0].has_slid
+}
+
+test "the forecast names the league at which the first bird lets go" {
+  var flight = full_crew(1150)
+  forecast = List.filled_by(12, rope => Rope(rope)).filter_map(rope => flight.spent_at(rope)).min()
+  while flight.rigging.crew().size == 11 { flight.advance() }
+  expect forecast == flight.league
+}

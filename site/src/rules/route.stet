@@ -1,0 +1,38 @@
+// The way south.
+import ./palace { Corner }
+
+pub const length = 100
+
+pub type League = Int where 0 <= it <= length
+
+// A region starts at the league `start`. Its `effort` is how tiring it is, as a percentage.
+pub table Region | title: Str          | start: Int | effort: Int {
+  meadows        | "the home meadows"  | 0          | 95
+  forest         | "the Great Forest"  | 18         | 95
+  peaks          | "the Gander Peaks"  | 40         | 125
+  sea            | "the Narrow Sea"    | 60         | 100
+  groves         | "the orange groves" | 85         | 80
+}
+
+pub fn region_at(league: Int) -> Region {
+  Region.all.last_where(region => region.start <= league) else :meadows
+}
+
+expect [0, 39, 40, 100].map(region_at) == [:meadows, :forest, :peaks, :groves]
+
+// A squall presses one corner down, and makes the flying harder, for a few leagues.
+pub data Squall { start: League, corner: Corner }
+
+pub const squall_leagues = 6
+pub const squall_degrees = 3
+const squall_effort = 30
+
+pub fn squall_at(squalls: [Squall], league: Int) -> Squall? {
+  squalls.first_where(squall => squall.start <= league < squall.start + squall_leagues)
+}
+
+pub fn effort_at(squalls: [Squall], league: Int) -> Int {
+  claim result >= 80
+
+  region_at(league).effort + (if squall_at(squalls, league) is none { 0 } else { squall_effort })
+}
