@@ -1,0 +1,120 @@
+// What a summer deals the keeper: the birds' natures, the weather, the furniture and the squalls.
+import json { Json }
+import random { Rng }
+import ./goose { Goose }
+import ./palace { Corner, Palace, Piece, Tile }
+import ./route { Squall }
+import ./training { Bird, Flock, Nature, Weather }
+
+pub const weeks = 12
+
+pub type Week = Int where 0 <= it < weeks
+
+// The keeper can tell the weather for this many weeks, counting the present one.
+pub const weeks_of_forecast = 3
+
+// The choice of palace sets how hard the game is. `shell` is its weight when it's empty.
+pub table Residence | title: Str      | shell: u16 {
+  lodge             | "Little Lodge"  | 560
+  pavilion          | "Rose Pavilion" | 660
+  folly             | "Marble Folly"  | 730
+}
+
+pub Residence is Json
+
+// The Queen moves these in once the given number of weeks have passed.
+pub table Whim | piece: Piece | week: Int {
+  music        | :piano       | 4
+  bathing      | :bath        | 8
+}
+
+pub type Season {
+  residence: Residence,
+  pub readonly flock: Flock,
+  pub readonly squalls: List<Squall>,
+  weather: List<Weather>,
+  places: List<Tile>,
+}
+
+// The same seed always gives the same season.
+pub fn Season.new(seed: u32, residence: Residence) -> Season {
+  var rng = random.new(seed)
+  Season {
+    residence,
+    flock: deal_flock(edit rng),
+    squalls: [deal_squall(edit rng, 22), deal_squall(edit rng, 62)],
+    weather: deal_weather(edit rng),
+    places: deal_places(edit rng),
+  }
+}
+
+fn deal_flock(edit rng: Rng) -> Flock {
+  var natures: List<Nature> = [
+    :steady, :steady, :fiery, :fiery, :springy, :dogged, :dogged, :veteran,
+  ]
+  rng.shuffle(edit natures)
+  var flock = List<Bird>()
+  for goose in Goose.all {
+    nature = if goose.is_gosling() {
+      Nature.young
+    } else {
+      natures.pop() else panic("too few natures")
+    }
+
+    flock.push(Bird { nature })
+  }
+
+  flock
+}
+
+fn deal_squall(edit rng: Rng, earliest: Int) -> Squall {
+  Squall { start: earliest + rng.below(12), corner: Corner.all[rng.below(Corner.all.size)] }
+}
+
+// Every summer has the same weather in another order, and begins with a fair week.
+fn deal_weather(edit rng: Rng) -> List<Weather> {
+  var rest: List<Weather> = [:breezy, :breezy, :rainy, :rainy, :scorching, :scorching]
+  rest.grow_by(weeks - 1 - rest.size, :fair)
+  rng.shuffle(edit rest)
+  [Weather.fair] + rest
+}
+
+// The pieces stand on alternate tiles, which leaves room to see them, and never in a corner.
+fn deal_places(edit rng: Rng) -> List<Tile> {
+  tiles = List.filled_by(palace.columns * palace.rows, i => Tile {
+    column: i % palace.columns,
+    row: i / palace.columns,
+  })
+
+  rng.sample(tiles.filter(tile => (tile.column + tile.row) % 2 == 1), Piece.all.size)
+}
+
+// The weather in a week, if it can be told once `passed` weeks have gone by.
+pub fn Season.forecast(self, week: Week, passed: Int) -> Weather? {
+  if week < passed + weeks_of_forecast { @weather[week] } else { none }
+}
+
+// The palace as it stands once `passed` weeks have gone by.
+pub fn Season.palace(self, passed: Int) -> Palace {
+  var palace = Palace(@residence.shell)
+  for i, piece in Piece.all {
+    is_to_come = Whim.all.any(whim => whim.piece == piece and whim.week > passed)
+
+    // allow(slow-guard): it looks at eight pieces at most.
+    if not is_to_come { palace.furnish(piece, @places[i]) }
+  }
+
+  palace
+}
+
+test "the piano comes in July and the bath in August" (seed: u32) {
+  season = Season(seed, :lodge)
+  expect [0, 3, 4, 7, 8, 12].map(passed => season.palace(passed).weight())
+    == [735, 735, 795, 795, 840, 840]
+}
+
+test "the forecast reaches three weeks ahead" (seed: u32) {
+  season = Season(seed, :lodge)
+  expect season.forecast(0, 0) == :fair
+  expect season.forecast(6, 4) is not none and season.forecast(7, 4) is none
+}

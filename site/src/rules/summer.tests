@@ -1,0 +1,67 @@
+import json
+
+pub fn row(goose: Goose, from: Week, to: Week) -> Block {
+  Block { from: Cell { goose, week: from }, to: Cell { goose, week: to } }
+}
+
+test "a block can be drawn from any of its corners" {
+  var summer = Summer(1, :lodge)
+  summer.paint(
+    Block { from: Cell { goose: :horace, week: 3 }, to: Cell { goose: :gertrude, week: 2 } },
+    :haul,
+  )
+  expect summer.plan.outings[9][..5] == [:rest, :rest, :haul, :haul, :rest]
+  expect summer.plan.outings[10] == summer.plan.outings[9]
+  expect summer.plan.outings[8].all(outing => outing == :rest)
+}
+
+test "nothing that's planned later changes the weeks that have passed" (
+  seed: u32,
+  early: List<(Block, Outing)>,
+  late: List<(Block, Outing)>,
+  passed: WeeksPassed,
+) {
+  var summer = Summer(seed, :lodge)
+  for (block, outing) in early { summer.paint(block, outing) }
+  for _ in 0..passed { summer.pass_week() }
+  before = summer.timeline()
+  for (block, outing) in late { summer.paint(block, outing) }
+  summer.pass_week()
+  expect summer.timeline()[..passed + 1] == before[..passed + 1]
+}
+
+test "a gosling fledges after four weeks with either parent, and only then can it practice" {
+  var summer = Summer(1, :lodge)
+  summer.paint(row(:pip, 0, 11), :laps)
+  summer.paint(row(:agatha, 0, 1), :nursery)
+  summer.paint(row(:barnaby, 1, 2), :nursery)
+  summer.paint(row(:clover, 3, 3), :nursery)
+  expect summer.plan.care(:pip, 12) == 3
+  expect summer.timeline()[12][2].earned == 0
+
+  summer.paint(row(:barnaby, 5, 5), :nursery)
+  expect summer.timeline()[6][2].earned == 0
+  expect summer.timeline()[7][2].earned == 9000
+}
+
+test "a gosling that hasn't fledged doesn't fly" {
+  var summer = Summer(1, :lodge)
+  summer.give_rope(:pip, 0)
+  summer.give_rope(:moss, 1)
+  summer.paint(row(:digby, 8, 11), :nursery)
+  expect summer.departure().rigging.crew() == [:moss]
+}
+
+test "the palace leaves only after the last week, and then the ropes are fixed" {
+  var summer = Summer(1, :lodge)
+  for _ in 0..11 { summer.pass_week() }
+  summer.leave()
+  expect not summer.has_left
+  summer.give_rope(:horace, 0)
+  for _ in 0..3 { summer.pass_week() }
+  summer.leave()
+  summer.stand_down(:horace)
+  summer.give_rope(:gertrude, 1)
+  expect summer.has_left and summer.passed == 12 and summer.rigging.crew() == [:horace]
+  expect json.try_decode<Summer>(json.encode(summer)) == summer
+}
