@@ -16,8 +16,8 @@ pub const weeks_of_forecast = 3
 // The choice of palace sets how hard the game is. `shell` is its weight when it's empty.
 pub table Residence | title: Str      | shell: u16 {
   lodge             | "Little Lodge"  | 560
-  pavilion          | "Rose Pavilion" | 660
-  folly             | "Marble Folly"  | 730
+  pavilion          | "Rose Pavilion" | 640
+  folly             | "Marble Folly"  | 710
 }
 
 pub Residence is Json
