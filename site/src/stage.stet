@@ -1,23 +1,68 @@
 // The canvas, and the loop that paints it.
 import browser
 import ./art/garden
+import ./art/grounds { Grounds, Resident }
 import ./art/pen { Pen }
 import ./game
+import ./rules/goose { Goose }
+import ./rules/training { Outing }
+
+var lawn = Grounds()
+
+live residents = Goose.all.map(resident)
+
+fn resident(goose: Goose) -> Resident {
+  (plan, passed) = (game.summer.plan, game.summer.passed)
+  resting: Outing? = if plan.can_fly(goose, passed) { :rest } else { none }
+  Resident {
+    goose,
+    outing: if game.is_over { resting } else { plan.outing(goose, passed) },
+    weariness: F64(game.timeline[passed][Int(goose)].tiredness) / F64(training.spent),
+    care: plan.care(goose, passed),
+  }
+}
 
 pub view Stage() {
   <div class="stage">
-    <canvas role="img" aria-label="The palace grounds" on.mount={await animate(element)}></canvas>
+    <canvas
+      role="img"
+      aria-label="The palace grounds"
+      on.click={choose_at(event)}
+      on.mount={await animate(element)}
+    ></canvas>
   </div>
+}
+
+fn choose_at(event: PointerEvent) {
+  point = pen.at(event.x, event.y) * (pen.width / event.width)
+  if @lawn.goose_at(point) is some(goose) { game.choose(goose) }
 }
 
 fn animate(canvas: HTMLCanvasElement) {
   context = canvas.get_context("2d") else return
+  var last_frame = await Window.next_frame()
   loop {
     now = await Window.next_frame()
+    seconds = (now - last_frame) / 1000.0
+    last_frame = now
     fit(canvas, context)
-    garden.draw(context, game.palace, game.weather, now / 1000.0)
-    garden.air(context, game.weather, now / 1000.0)
+
+    // For someone who asks for less motion, the scenery stands still and things jump to their
+    // places.
+    if Window.matches_media("(prefers-reduced-motion: reduce)") {
+      paint(context, 0.0, 60.0)
+    } else {
+      paint(context, now / 1000.0, seconds)
+    }
   }
+}
+
+// `time` is on the scenery's clock, and `seconds` have passed since the last frame.
+fn paint(context: Pen, time: F64, seconds: F64) {
+  @lawn.move(@residents, time, seconds)
+  garden.draw(context, game.palace, game.weather, time)
+  @lawn.draw(context, @residents, game.chosen, time)
+  garden.air(context, game.weather, time)
 }
 
 // Gives the canvas a pixel for each of the screen's, and scales the pen to match.

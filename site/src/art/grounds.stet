@@ -1,0 +1,136 @@
+// The flock in the palace grounds, each goose at the outing that's planned for it this week.
+import math { tau }
+import ../rules/goose { Goose }
+import ../rules/plan
+import ../rules/training { Outing }
+import ./bird { Figure, Pose }
+import ./pen { Pen, Point, at, easing, gold, line, outline, oval, placed, shape, tag }
+
+// `outing` is none for a gosling that's still in the nest, which has had `care` weeks of care.
+pub data Resident { goose: Goose, outing: Outing?, weariness: F64, care: Int }
+
+// Where each goose has got to. One whose outing changes flies over to the new one.
+pub type Grounds { figures: Map<Goose, Figure> = Map() }
+
+pub fn Grounds.new() -> Grounds { Grounds {} }
+
+pub fn Grounds.move(edit self, residents: [Resident], time: F64, seconds: F64) {
+  for resident in residents {
+    company = residents.filter(other => other.outing == resident.outing)
+    seat = company.count(other => Int(other.goose) < Int(resident.goose))
+    var figure = station(resident, seat, company.size, time)
+    if @figures.get(resident.goose) is some(last) and resident.outing is not none {
+      gap = figure.place - last.place
+      figure.place = last.place + gap * easing(seconds, 4.0)
+      if (gap * (1.0 - easing(seconds, 4.0))).length() > 30.0 {
+        figure.pose = :flying(time * 14.0)
+        figure.faces_left = gap.x < 0.0
+      }
+    }
+
+    @figures[resident.goose] = figure
+  }
+}
+
+// Where a goose belongs, as number `seat` of the `count` that share its outing.
+fn station(resident: Resident, seat: Int, count: Int, time: F64) -> Figure {
+  goose = resident.goose
+  beat = F64(Int(goose)) * 1.7 + time * 9.0
+  sway = time * 0.5 + F64(seat) * 2.1
+  lap = time * 0.4 + tau * F64(seat) / F64(count)
+  (place, pose, faces_left): (Point, Pose, Bool) = match resident.outing {
+    none => (nest(goose), :standing, false)
+    some(:rest) => (
+      spot(at(70.0, 458.0), seat, 4, 80.0, 69.0),
+      if resident.weariness > 0.15 { :asleep } else { :standing },
+      seat % 3 == 2,
+    )
+    some(:paddle) => (
+      spot(at(645.0, 512.0), seat, 4, 70.0, 44.0) + at(sway.sin() * 10.0, 0.0),
+      :swimming,
+      sway.cos() < 0.0,
+    )
+    some(:laps) =>
+      (at(640.0 + lap.cos() * 195.0, 135.0 + lap.sin() * 78.0), :flying(beat), lap.sin() > 0.0)
+    some(:haul) => (
+      spot(at(470.0, 312.0), seat, 6, 74.0, 52.0) + at(sway.sin() * 8.0, beat.cos() * 2.0),
+      :flying(beat * 1.4),
+      false,
+    )
+    some(:nursery) => beside_nest(goose)
+  }
+
+  Figure { goose, place, pose, faces_left, size: 0.92, weariness: resident.weariness }
+}
+
+// A place in staggered rows.
+fn spot(first: Point, seat: Int, per_row: Int, across: F64, down: F64) -> Point {
+  (column, row) = (seat % per_row, seat / per_row)
+  first + at((F64(column) + F64(row % 2) * 0.4) * across, F64(row) * down)
+}
+
+table nest(gosling: Goose) -> Point {
+  :pip  => Point { x: 470.0, y: 478.0 }
+  :moss => Point { x: 482.0, y: 538.0 }
+  else  => Point { x: 470.0, y: 598.0 }
+}
+
+fn beside_nest(parent: Goose) -> (Point, Pose, Bool) {
+  gosling = parent.gosling() else parent
+  is_on_right = gosling.parents()?.1 == parent
+  (nest(gosling) + at(if is_on_right { 62.0 } else { -62.0 }, -10.0), :standing, is_on_right)
+}
+
+// The goose that's drawn at a point, if any.
+pub fn Grounds.goose_at(self, point: Point) -> Goose? {
+  nearest = try @figures.values().min_by(figure => (figure.place - point).length().to_int_clamped())
+  if (nearest.place - point).length() < 45.0 { nearest.goose } else { none }
+}
+
+pub fn Grounds.draw(self, pen: Pen, residents: [Resident], chosen: Goose, time: F64) {
+  for gosling in Goose.all.filter(goose => goose.is_gosling()) {
+    oval(pen, "#b98f4f", nest(gosling).x, nest(gosling).y + 6.0, 26.0, 11.0)
+    oval(pen, "#8d6a3a", nest(gosling).x, nest(gosling).y + 3.0, 19.0, 6.0)
+  }
+
+  from_the_back = residents.sorted_by(resident => @figures[resident.goose].place.y.to_int_clamped())
+  for resident in from_the_back {
+    draw_resident(pen, resident, @figures[resident.goose], time)
+    below = if resident.outing is none { 22.0 } else { 29.0 }
+    plate = if resident.goose == chosen { gold } else { "#fffaf0c8" }
+    tag(
+      pen,
+      resident.goose.title,
+      @figures[resident.goose].place + at(0.0, below),
+      plate: plate,
+      size: 14.0,
+    )
+  }
+}
+
+fn draw_resident(pen: Pen, resident: Resident, figure: Figure, time: F64) {
+  if resident.outing is none {
+    hop = max(0.0, (time * 4.0 + F64(Int(resident.goose))).sin() - 0.6) * 12.0
+    growth = F64(resident.care) / F64(plan.weeks_to_fledge)
+    placed(
+      pen,
+      figure.place - at(0.0, 4.0 + hop),
+      1.0,
+      0.0,
+      () => bird.chick(pen, resident.goose, growth),
+    )
+    return
+  }
+
+  if resident.outing == :haul { sandbag(pen, figure.place, time) }
+  bird.draw(pen, figure, time)
+}
+
+fn sandbag(pen: Pen, carrier: Point, time: F64) {
+  knot = carrier + at(-12.0 + (time * 2.0 + carrier.y / 9.0).sin() * 3.0, 48.0)
+  line(pen, "#8d6a3a", 1.6, [carrier, knot])
+  placed(pen, knot, 1.0, 0.0, () => {
+    shape(pen, "#b08a55", "M-5-4L-2 2Q-14 10-12 20Q0 26 12 20Q14 10 2 2L5-4z")
+    outline(pen, "#6e5230", 2.0, "M-3 2H3")
+  })
+}
