@@ -2,5 +2,39 @@
 
 @palette { color: #8c2f4b; gray: warm }
 
-.stage { position: relative; max-width: 900px }
+:root {
+  --font-heading: "Iowan Old Style", "Palatino Linotype", Georgia, "Liberation Serif", serif;
+  --gold: light-dark(#b9861b, #e8b84a);
+}
+
+body { background: light-dark(#f6eedf, #1e191c) }
+
+.page { max-width: 1400px; margin: 0 auto; padding: 0 20px 20px }
+.masthead { display: flex; flex-wrap: wrap; align-items: center; gap: 8px 16px; padding: 12px 0 }
+.masthead h1 { color: var(--primary-text); font-size: 28px; letter-spacing: 0 }
+
+main { display: grid; grid-template-columns: minmax(0, 1fr) minmax(0, 1fr); align-items: start; gap: 16px }
+.scene { display: grid; gap: 12px }
+.sheet { padding: 12px 14px; border-radius: 14px; background: var(--card); box-shadow: 0 1px 3px #3a2f3d26 }
+
+.stage { position: relative; overflow: hidden; border-radius: 14px; box-shadow: 0 1px 3px #3a2f3d40 }
 .stage canvas { display: block; width: 100%; aspect-ratio: 900 / 640 }
+
+.portrait { flex: none; width: 26px; height: 26px; border-radius: 50% }
+
+/* The harder an outing, the warmer its color. */
+.outing-rest { --fill: light-dark(#f1eee9, #332e31); --mark: light-dark(#6b6259, #c4bab0) }
+.outing-paddle { --fill: light-dark(#c9e7f5, #1f4456); --mark: light-dark(#175a7a, #b4e1f5) }
+.outing-laps { --fill: light-dark(#fae39a, #5c4a12); --mark: light-dark(#725200, #fbe29a) }
+.outing-haul { --fill: light-dark(#f7b184, #77391a); --mark: light-dark(#7a2f05, #ffd2b5) }
+.outing-nursery { --fill: light-dark(#f3d0ea, #582d50); --mark: light-dark(#8a2a72, #f7c8ec) }
+
+@media (max-width: 1020px) {
+  main { grid-template-columns: minmax(0, 1fr); max-width: 720px; margin: 0 auto }
+}
+
+@media (max-width: 640px) {
+  .page { padding: 0 8px 16px }
+  .masthead h1 { font-size: 22px }
+  .sheet { padding: 10px 8px }
+}

@@ -1,15 +1,26 @@
 // The summer that's being played, which the browser keeps between visits.
 import storage
+import extra/undo
 import ./rules/goose { Goose }
 import ./rules/season { weeks }
-import ./rules/summer { Summer }
-import ./rules/training { Weather }
+import ./rules/summer { Block, Cell, Summer }
+import ./rules/training { Outing, Weather }
 
 var first_summer = Summer(new_seed(), :lodge)
+var history = undo.History<Summer>.new()
 
-live saved = storage.slot("summer", @first_summer)
+live saved = storage.slot("summer", @first_summer, on.outside_change: forget_edits())
 
-pub live summer = @saved.value
+// The outing that the keeper is planning with, and the block that's being dragged out with it.
+pub var brush = Outing.laps
+pub var stroke: Block? = none
+
+// The goose whose chart is showing.
+pub var chosen = Goose.agatha
+
+// This includes the stroke, so that every forecast follows the pointer. Only its end is saved.
+pub live summer = previewed(@saved.value, @stroke, @brush)
+
 pub live season = @summer.season()
 pub live palace = @season.palace(@summer.passed)
 pub live timeline = @summer.timeline()
@@ -21,9 +32,55 @@ pub live weather: Weather = if @is_over {
   @season.forecast(@summer.passed, @summer.passed) else :fair
 }
 
-// The goose whose chart is showing.
-pub var chosen = Goose.agatha
-
-pub fn choose(goose: Goose) { @chosen = goose }
+pub live can_undo = @history.can_undo()
+pub live can_redo = @history.can_redo()
 
 fn new_seed() -> u32 { u32(Random.below(1_000_000)) }
+
+fn previewed(take summer: Summer, stroke: Block?, brush: Outing) -> Summer {
+  if stroke is some(block) { summer.paint(block, brush) }
+  summer
+}
+
+pub fn choose(goose: Goose) { @chosen = goose }
+pub fn pick_brush(outing: Outing) { @brush = outing }
+
+pub fn begin_stroke(cell: Cell) {
+  @stroke = Block { from: cell, to: cell }
+  @chosen = cell.goose
+}
+
+pub fn extend_stroke(cell: Cell) {
+  if edit @stroke is some(block) { block.to = cell }
+}
+
+pub fn end_stroke() {
+  if @stroke.take() is some(block) { paint(block) }
+}
+
+pub fn cancel_stroke() { @stroke = none }
+
+pub fn paint(block: Block) { revise(previewed(@saved.value, block, @brush)) }
+
+// Saves a change that can be undone.
+fn revise(revised: Summer) {
+  if revised == @saved.value { return }
+  @history.record(@saved.value)
+  @saved.set(revised)
+}
+
+pub fn undo() {
+  var earlier = copy @saved.value
+  if @history.undo(edit earlier) { @saved.set(earlier) }
+}
+
+pub fn redo() {
+  var later = copy @saved.value
+  if @history.redo(edit later) { @saved.set(later) }
+}
+
+// Undo mustn't turn back time, or undo what was done in another tab.
+fn forget_edits() {
+  @history.clear()
+  @stroke = none
+}

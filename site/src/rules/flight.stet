@@ -130,15 +130,26 @@ fn without_spent(take rigging: Rigging, flock: Flock) -> Rigging {
   rigging
 }
 
-// The league at which the goose on a rope would be spent, in still air and if its load stayed as it
-// is now. It's none if the goose would last all the way.
-pub fn Flight.spent_at(self, rope: rigging.Rope) -> League? {
-  var bird = copy @bird(try @rigging.holders[rope])
-  pounds = @loads()[rope]
-  for league in @league..route.length {
+// The league at which a bird would be spent, if it set out now in still air and its load never
+// changed. It's none if the bird would last all the way.
+pub fn spent_at(take bird: Bird, pounds: Int) -> League? {
+  require pounds >= 0
+
+  for league in 0..route.length {
     bird.tiredness = tiredness_after(bird, pounds, route.effort_at([], league))
     if wants_out(bird) { return league + 1 }
   }
 
   none
+}
+
+// The most whole pounds that a bird could carry all the way in still air.
+pub fn capacity(bird: Bird) -> Int {
+  var enough = 0, too_much = 2 * bird.strength() / fine
+  while too_much - enough > 1 {
+    middle = (enough + too_much) / 2
+    if spent_at(bird, middle) is none { enough = middle } else { too_much = middle }
+  }
+
+  enough
 }

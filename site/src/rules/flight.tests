@@ -1,5 +1,4 @@
 import ./palace { Tile }
-import ./rigging { Rope }
 
 // Every goose can lift 100 lb. The ropes go Agatha, Barnaby, Pip and so on, and the last is empty.
 pub fn full_crew(shell: u16) -> Flight {
@@ -71,7 +70,23 @@ test "a squall can tip a corner that holds in still air" {
 
 test "the forecast names the league at which the first bird lets go" {
   var flight = full_crew(1150)
-  forecast = List.filled_by(12, rope => Rope(rope)).filter_map(rope => flight.spent_at(rope)).min()
+  forecast = spent_at(flight.bird(:agatha), flight.loads().max() else 0)
   while flight.rigging.crew().size == 11 { flight.advance() }
   expect forecast == flight.league
+}
+
+test "a bird's capacity is the heaviest load with which it lasts" (
+  nature: training.Nature,
+  earned: u16,
+  tiredness: Tiredness,
+) {
+  bird = Bird { nature, earned, tiredness }
+  expect wants_out(bird) or spent_at(bird, capacity(bird)) is none
+  expect spent_at(bird, capacity(bird) + 1) is not none
+}
+
+test "a fresh bird can carry a little more than its strength, and a half tired one much less" {
+  // The route is worth 100 ordinary leagues, which cost 85% at a load equal to the bird's strength.
+  expect capacity(Bird { nature: :steady, earned: 28_000 }) == 108
+  expect capacity(Bird { nature: :steady, earned: 28_000, tiredness: 50_000 }) == 76
 }
