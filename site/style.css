@@ -7,18 +7,35 @@
   --gold: light-dark(#b9861b, #e8b84a);
 }
 
-body { background: light-dark(#f6eedf, #1e191c) }
+html, body { background: light-dark(#f6eedf, #1e191c) }
 
 .page { max-width: 1400px; margin: 0 auto; padding: 0 20px 20px }
-.masthead { display: flex; flex-wrap: wrap; align-items: center; gap: 8px 16px; padding: 12px 0 }
-.masthead h1 { color: var(--primary-text); font-size: 28px; letter-spacing: 0 }
 
 main { display: grid; grid-template-columns: minmax(0, 1fr) minmax(0, 1fr); align-items: start; gap: 16px }
 .scene { display: grid; gap: 12px }
 .sheet { padding: 12px 14px; border-radius: 14px; background: var(--card); box-shadow: 0 1px 3px #3a2f3d26 }
 
-.stage { position: relative; overflow: hidden; border-radius: 14px; box-shadow: 0 1px 3px #3a2f3d40 }
+.stage { container-type: inline-size; position: relative; overflow: hidden; border-radius: 14px; box-shadow: 0 1px 3px #3a2f3d40 }
 .stage canvas { display: block; width: 100%; aspect-ratio: 900 / 640 }
+
+.letter {
+  position: absolute;
+  top: 5%;
+  right: 3%;
+  width: 49%;
+  margin: 0;
+  padding: 2.6cqw 3cqw;
+  border: 0;
+  border-radius: 3px;
+  background: #fffaf0;
+  box-shadow: 0 3px 10px #3a2f3d40;
+  color: #3a2f3d;
+  font: italic max(12px, 2.7cqw) / 1.3 var(--font-heading);
+  rotate: 1.5deg;
+}
+
+.letter p { margin: 0 }
+.letter footer { margin-top: 0.3em; color: #8c2f4b; font-weight: 700; text-align: right }
 
 .portrait { flex: none; width: 26px; height: 26px; border-radius: 50% }
 
@@ -35,6 +52,5 @@ main { display: grid; grid-template-columns: minmax(0, 1fr) minmax(0, 1fr); alig
 
 @media (max-width: 640px) {
   .page { padding: 0 8px 16px }
-  .masthead h1 { font-size: 22px }
   .sheet { padding: 10px 8px }
 }

@@ -1,23 +1,28 @@
 // A game in which the royal goose keeper trains a flock to carry a palace south.
 import icons { Icon }
+import widgets/toasts
 import widgets/tooltips
 import ./calendar { Brushes, Calendar }
 import ./game
+import ./masthead { Masthead }
+import ./outlook { PlanOutlook }
+import ./rules/plan { Plan }
+import ./rules/season { weeks }
 import ./stage { Stage }
 
 view Page() {
   <div class="page" on.keydown.escape={game.cancel_stroke()}>
-    <header class="masthead">
-      <h1>"Geese for the Palace"</h1>
-    </header>
+    <Masthead/>
     <main>
-      <div class="scene"><Stage/></div>
+      <div class="scene"><Stage><Letter/></Stage></div>
       <section class="desk sheet">
         <UndoButtons/>
         <Brushes/>
         <Calendar/>
+        <PlanOutlook/>
       </section>
     </main>
+    <toasts.ToastList/>
     <tooltips.Tooltips/>
   </div>
 }
@@ -43,4 +48,17 @@ view UndoButtons() {
       <Icon name={icons.redo_2}/>
     </button>
   </div>
+}
+
+// The Queen's orders, which lie on the picture until the keeper has begun.
+view Letter() {
+  if game.summer.passed == 0 and game.summer.plan == Plan {} {
+    <blockquote class="letter">
+      <p>
+        "Keeper, We fly south in {weeks} weeks, and We are taking the palace. See that the geese are "
+        "strong, that they are rested, and that the tea stays on the trolley."
+      </p>
+      <footer>"The Queen"</footer>
+    </blockquote>
+  }
 }

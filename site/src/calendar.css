@@ -15,7 +15,7 @@
 .brushes [aria-pressed=true] { box-shadow: 0 0 0 2px var(--card), 0 0 0 4px var(--mark) }
 .brush-hint { margin: 8px 0 4px; font-size: 13px; text-align: center }
 
-.calendar { font-size: 13px; user-select: none; --figures: repeat(3, 50px); --names: 96px }
+.calendar { font-size: 13px; user-select: none; --figures: repeat(3, 50px); --names: 102px }
 .line { display: grid; grid-template-columns: var(--names) 1fr var(--figures); align-items: center }
 .months { color: var(--muted-foreground); font: italic 14px var(--font-heading); text-align: center }
 .months div { display: grid; grid-template-columns: repeat(3, 1fr) }
@@ -37,7 +37,7 @@
 .goose-line.ends-family { box-shadow: 0 1px 0 var(--border) }
 .goose-line.chosen { background: var(--selected) }
 .goose-line .weeks { touch-action: pan-y }
-.who { display: flex; align-items: center; gap: 6px; padding-left: 3px; font-weight: 600; line-height: 1.1; text-align: left }
+.who { display: flex; justify-content: start; align-items: center; gap: 6px; padding-left: 3px; font-weight: 600; line-height: 1.1; text-align: left }
 .who small { display: block; color: var(--muted-foreground); font-size: 11px; font-weight: 400 }
 .figure { padding-right: 3px; font-variant-numeric: tabular-nums; text-align: right }
 

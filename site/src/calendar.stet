@@ -120,7 +120,7 @@ fn cell_under(event: PointerEvent, goose: Goose) -> Cell {
 view Day(cell: Cell) {
   live planned = game.summer.plan.at(cell.goose, cell.week)
   live is_in_nest = game.summer.plan.outing(cell.goose, cell.week) is none
-  live is_wasted = @planned.gain > 0 and game.timeline[cell.week][Int(cell.goose)].is_overtired()
+  live is_wasted = game.summer.plan.is_wasted(game.timeline, cell.goose, cell.week)
   live doing = if @is_in_nest {
     "In the nest"
   } else if @is_wasted {

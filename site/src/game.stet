@@ -3,7 +3,7 @@ import storage
 import extra/undo
 import ./rules/goose { Goose }
 import ./rules/season { weeks }
-import ./rules/summer { Block, Cell, Summer }
+import ./rules/summer { Block, Cell, Summer, WeeksPassed }
 import ./rules/training { Outing, Weather }
 
 var first_summer = Summer(new_seed(), :lodge)
@@ -77,6 +77,12 @@ pub fn undo() {
 pub fn redo() {
   var later = copy @saved.value
   if @history.redo(edit later) { @saved.set(later) }
+}
+
+// Plays the plan as it stands until `passed` weeks have gone by.
+pub fn play_until(passed: WeeksPassed) {
+  forget_edits()
+  @saved.change(summer => while summer.passed < passed { summer.pass_week() })
 }
 
 // Undo mustn't turn back time, or undo what was done in another tab.

@@ -22,7 +22,7 @@ fn resident(goose: Goose) -> Resident {
   }
 }
 
-pub view Stage() {
+pub view Stage(children: view()) {
   <div class="stage">
     <canvas
       role="img"
@@ -30,6 +30,7 @@ pub view Stage() {
       on.click={choose_at(event)}
       on.mount={await animate(element)}
     ></canvas>
+    children()
   </div>
 }
 

@@ -1,5 +1,7 @@
 // What the page says about things.
+import ./rules/advice { Concern }
 import ./rules/plan
+import ./rules/season { Whim }
 import ./rules/training { Outing, Weather }
 
 pub const months: List<Text> = ["June", "July", "August"]
@@ -21,4 +23,24 @@ pub fn about_weather(weather: Weather) -> Text {
     :rainy => "Rainy: practice builds {100 - weather.gain}% less strength"
     :scorching => "Heatwave: outings are {weather.effort - 100}% more tiring"
   }
+}
+
+pub fn about_concern(concern: Concern) -> Text {
+  match concern {
+    :no_practice => "Pick an outing and drag across the calendar to plan it. Leave time to rest."
+    :needs_care(gosling, weeks) => "{gosling.title} needs {weeks.with_noun("more week", "more weeks")} with a parent in the nursery to fledge."
+    :starts_tired(goose) => "{goose.title} will set out tired. Plan more rest at the end of August."
+    :wasted_week(goose, week) =>
+      "{goose.title} will start week {week + 1} overtired, and get only a fifth of the good of it."
+    :idle(goose) => "{goose.title} has no practice planned."
+  }
+}
+
+pub fn about_whim(whim: Whim) -> Text {
+  remark = match whim {
+    :music => "We have taken up the piano."
+    :bathing => "We cannot be expected to winter without Our bath."
+  }
+
+  "“{remark}” The palace is {whim.piece.pounds} lb heavier."
 }

@@ -66,3 +66,8 @@ pub fn Plan.timeline(self, season: Season, passed: Int) -> List<Flock> {
 
   timeline
 }
+
+// Whether a goose begins a week of practice overtired, and so gets little from it.
+pub fn Plan.is_wasted(self, timeline: [Flock], goose: Goose, week: Week) -> Bool {
+  @at(goose, week).gain > 0 and timeline[week][Int(goose)].is_overtired()
+}

@@ -1,0 +1,29 @@
+import test_tabs { css }
+import ./helpers { day, open_fresh, plan_block, row }
+
+with test_tabs
+
+test "a week that has been played can't be planned again, or undone" {
+  tab = open_fresh()
+  tab.click(day("digby", 1))
+  tab.click("Play this week")
+  expect tab.texts(css(".date b")) == ["Week 2 of 12"] and tab.is_disabled("Undo")
+  plan_block(tab, "Paddle", day("digby", 1), day("digby", 3))
+  expect row(tab, "digby") == "LPPRRRRRRRRR"
+  expect tab.is_disabled("Plan week 1 for everyone")
+}
+
+test "each week brings one more week of forecast" {
+  tab = open_fresh()
+  expect tab.count(css(".weather-unknown")) == 9
+  tab.click("Play this week")
+  expect tab.count(css(".weather-unknown")) == 8
+}
+
+test "the Queen's piano is announced as July begins" {
+  tab = open_fresh()
+  for _ in 0..3 { tab.click("Play this week") }
+  expect tab.count(css(".toast")) == 0
+  tab.click("Play this week")
+  expect tab.has_text(css(".toast"), "“We have taken up the piano.” The palace is 60 lb heavier.")
+}

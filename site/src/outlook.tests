@@ -1,0 +1,33 @@
+import test_tabs { BrowserTab, css }
+import ./helpers { day, open_fresh, plan_block }
+
+with test_tabs
+
+fn advice_in(tab: BrowserTab) -> Text { tab.texts(css(".advice")).join("") }
+
+test "the totals count only the geese who will fly, and all of the furniture to come" {
+  // Untrained, the adults carry 82, 69, 82, 78, 69, 78, 99 and 71 lb, and a gosling 45 lb.
+  tab = open_fresh()
+  expect tab.texts(css(".totals b")) == ["628 lb", "840 lb"]
+  plan_block(tab, "Nursery", day("digby", 1), day("digby", 4))
+  expect tab.texts(css(".totals b")) == ["673 lb", "840 lb"]
+}
+
+test "the advice leads from a blank plan to one that's enough" {
+  tab = open_fresh()
+  expect advice_in(tab).starts_with("Pick an outing") and tab.count(css(".letter")) == 1
+  plan_block(tab, "Laps", day("agatha", 1), day("horace", 12))
+  expect tab.count(css(".letter")) == 0
+  plan_block(tab, "Nursery", day("agatha", 1), day("horace", 3))
+  expect advice_in(tab) == "Pip needs 1 more week with a parent in the nursery to fledge."
+  tab.click("Plan week 4 for everyone")
+  expect advice_in(tab).starts_with("Agatha will set out tired.")
+  plan_block(tab, "Rest", day("agatha", 11), day("horace", 12))
+
+  // Three weeks of laps take a veteran to 24%, 40% and 51%.
+  expect advice_in(tab).starts_with("Gertrude will start week 4 overtired")
+  plan_block(tab, "Paddle", day("gertrude", 3), day("gertrude", 10))
+  expect advice_in(tab).starts_with("Barnaby will start week 9 overtired")
+  tab.click("Plan week 8 for everyone")
+  expect advice_in(tab).starts_with("That's enough")
+}
