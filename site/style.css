@@ -9,6 +9,8 @@
 
 html, body { background: light-dark(#f6eedf, #1e191c) }
 
+h2 { font-family: var(--font-heading); letter-spacing: 0 }
+
 .page { max-width: 1400px; margin: 0 auto; padding: 0 20px 20px }
 
 main { display: grid; grid-template-columns: minmax(0, 1fr) minmax(0, 1fr); align-items: start; gap: 16px }

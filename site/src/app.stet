@@ -6,6 +6,7 @@ import ./calendar { Brushes, Calendar }
 import ./game
 import ./masthead { Masthead }
 import ./outlook { PlanOutlook }
+import ./profile { Profile }
 import ./rules/plan { Plan }
 import ./rules/season { weeks }
 import ./stage { Stage }
@@ -14,7 +15,7 @@ view Page() {
   <div class="page" on.keydown.escape={game.cancel_stroke()}>
     <Masthead/>
     <main>
-      <div class="scene"><Stage><Letter/></Stage></div>
+      <div class="scene"><Stage><Letter/></Stage><Profile goose={game.chosen}/></div>
       <section class="desk sheet">
         <UndoButtons/>
         <Brushes/>

@@ -1,8 +1,9 @@
 // What the page says about things.
 import ./rules/advice { Concern }
+import ./rules/goose { Goose }
 import ./rules/plan
 import ./rules/season { Whim }
-import ./rules/training { Outing, Weather }
+import ./rules/training { Nature, Outing, Weather }
 
 pub const months: List<Text> = ["June", "July", "August"]
 
@@ -43,4 +44,23 @@ pub fn about_whim(whim: Whim) -> Text {
   }
 
   "“{remark}” The palace is {whim.piece.pounds} lb heavier."
+}
+
+pub fn about_nature(nature: Nature) -> Text {
+  character = match nature {
+    :steady => "Takes things as they come."
+    :fiery => "Learns fast and tires fast, so give hard weeks a rest between them."
+    :springy => "Bounces back and soon forgets, so save the hard work for late."
+    :dogged => "Slow to tire and slow to recover, so work early and rest long."
+    :veteran => "Strong already, with little left to learn. Mostly wants a long sit down."
+    :young => "Small, but a very quick learner once out of the nest."
+  }
+
+  "{character} Each week, {nature.recovers}% of its tiredness fades, and {nature.forgets}% of the strength it has earned."
+}
+
+pub fn about_family(goose: Goose) -> Text {
+  if goose.mate() is some(mate) { return "{mate.title}'s mate" }
+  (mother, father) = goose.parents() else return "Single, thank you"
+  "{mother.title} and {father.title}'s gosling"
 }

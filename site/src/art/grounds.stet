@@ -41,7 +41,7 @@ fn station(resident: Resident, seat: Int, count: Int, time: F64) -> Figure {
   (place, pose, faces_left): (Point, Pose, Bool) = match resident.outing {
     none => (nest(goose), :standing, false)
     some(:rest) => (
-      spot(at(70.0, 458.0), seat, 4, 80.0, 69.0),
+      spot(at(70.0, 462.0), seat, 4, 80.0, if count > 8 { 67.0 } else { 92.0 }),
       if resident.weariness > 0.15 { :asleep } else { :standing },
       seat % 3 == 2,
     )
