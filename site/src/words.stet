@@ -1,6 +1,7 @@
 // What the page says about things.
 import ./rules/advice { Concern }
 import ./rules/goose { Goose }
+import ./rules/inspection { Fault }
 import ./rules/plan
 import ./rules/season { Whim }
 import ./rules/training { Nature, Outing, Weather }
@@ -63,4 +64,19 @@ pub fn about_family(goose: Goose) -> Text {
   if goose.mate() is some(mate) { return "{mate.title}'s mate" }
   (mother, father) = goose.parents() else return "Single, thank you"
   "{mother.title} and {father.title}'s gosling"
+}
+
+pub fn about_fault(fault: Fault) -> Text {
+  match fault {
+    :no_crew => "No goose that can fly has a rope yet."
+    :too_heavy => "These geese can't even lift the palace off the lawn."
+    :unused(goose) => "{goose.title} has no rope."
+    :weak_corner(corner, degrees) => "The {corner.title} corner sags {degrees}°, so the furniture will slide. It needs stronger geese."
+    :overloaded(goose, league) => "{goose.title} has too much to carry, and will be spent by league {league}."
+    :risky_corner(corner, degrees) => "The {corner.title} corner sags {degrees}°. That holds in still air, but a squall could tip it."
+  }
+}
+
+pub fn about_sag(degrees: Int) -> Text {
+  if degrees == 0 { "level" } else if degrees > 0 { "{degrees}° low" } else { "{-degrees}° high" }
 }

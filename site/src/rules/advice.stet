@@ -19,11 +19,7 @@ pub type Concern =
 // The pounds that the geese who can fly could carry all the way between them.
 pub fn flock_capacity(summer: Summer) -> Int {
   flock = summer.timeline()[weeks]
-  fliers(summer).sum(goose => flight.capacity(flock[Int(goose)]))
-}
-
-fn fliers(summer: Summer) -> List<Goose> {
-  Goose.all.filter(goose => summer.plan.can_fly(goose, weeks))
+  summer.fliers().sum(goose => flight.capacity(flock[Int(goose)]))
 }
 
 fn practices(summer: Summer, goose: Goose) -> Bool {
@@ -38,19 +34,19 @@ pub fn about_plan(summer: Summer) -> List<Concern> {
   if not Goose.all.any(goose => practices(summer, goose)) { return [:no_practice] }
   timeline = summer.timeline()
   var concerns = Goose.all.filter_map(goose => lack_of_care(summer, goose))
-  for goose in fliers(summer) {
+  for goose in summer.fliers() {
     if timeline[weeks][Int(goose)].tiredness > too_tired_to_start {
       concerns.push(:starts_tired(goose))
     }
   }
 
   for week in summer.passed..weeks {
-    for goose in fliers(summer) {
+    for goose in summer.fliers() {
       if summer.plan.is_wasted(timeline, goose, week) { concerns.push(:wasted_week(goose, week)) }
     }
   }
 
-  for goose in fliers(summer) {
+  for goose in summer.fliers() {
     if summer.plan.can_fly(goose, weeks - 1) and not practices(summer, goose) {
       concerns.push(:idle(goose))
     }

@@ -50,6 +50,12 @@ pub fn Flight.loads(self) -> List<Int> {
   if pulls.any(pull => pull > 0) { load.share(@palace, pulls) } else { List.filled(rope_count, 0) }
 }
 
+pub fn Flight.load_of(self, goose: Goose) -> Int {
+  claim result >= 0
+
+  @loads()[@rigging.rope_of(goose) else return 0]
+}
+
 pub fn Flight.sag(self, corner: Corner) -> Int {
   is_pressed = route.squall_at(@squalls, @league)?.corner == corner
   load.sag(@palace, @pulls(), corner) + (if is_pressed { route.squall_degrees } else { 0 })

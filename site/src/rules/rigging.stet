@@ -115,3 +115,10 @@ pub fn Rigging.trade(edit self, goose: Goose, rope: Rope) {
 fn Rigging.has_room(self, goose: Goose, rope: Rope) -> Bool {
   @holders[rope] is none and (goose.mate() is none or @holders[@rope_for_mate(goose, rope)] is none)
 }
+
+// Gives a goose the first rope that has room for it, unless it has one or there's none.
+pub fn Rigging.seat(edit self, goose: Goose) {
+  for rope in 0..rope_count {
+    if not @has(goose) and @has_room(goose, rope) { @assign(goose, rope) }
+  }
+}

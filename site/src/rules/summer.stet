@@ -69,6 +69,16 @@ pub fn Summer.give_rope(edit self, goose: Goose, rope: Rope) {
   if not @has_left { @rigging.trade(goose, rope) }
 }
 
+// The geese who will be able to fly on the day.
+pub fn Summer.fliers(self) -> List<Goose> { Goose.all.filter(goose => @plan.can_fly(goose, weeks)) }
+
+// Finds ropes for the fliers who have none, with no thought for balance. The pairs go first, since
+// they're harder to fit.
+pub fn Summer.fill_ropes(edit self) {
+  if @has_left { return }
+  for goose in @fliers().sorted_by(goose => goose.mate() is none) { @rigging.seat(goose) }
+}
+
 pub fn Summer.stand_down(edit self, goose: Goose) {
   if not @has_left { @rigging.release(goose) }
 }
