@@ -13,8 +13,13 @@ h2 { font-family: var(--font-heading); letter-spacing: 0 }
 
 .page { max-width: 1400px; margin: 0 auto; padding: 0 20px 20px }
 
-main { display: grid; grid-template-columns: minmax(0, 1fr) minmax(0, 1fr); align-items: start; gap: 16px }
-.scene { display: grid; gap: 12px }
+main { display: grid; grid-template: "stage desk" auto "under desk" 1fr / minmax(0, 1fr) minmax(0, 1fr); gap: 12px 16px }
+.stage { grid-area: stage }
+.desk { grid-area: desk }
+.desk-head { display: flex; align-items: center; justify-content: space-between; margin: -4px 0 12px; border-bottom: 1px solid var(--border) }
+.desk-head [role=tablist] { border: 0; box-shadow: none }
+.desk-head [role=tab] { font: 700 18px var(--font-heading) }
+.desk [role=tabpanel] { padding: 0; margin: 0 }
 .sheet { padding: 12px 14px; border-radius: 14px; background: var(--card); box-shadow: 0 1px 3px #3a2f3d26 }
 
 .stage { container-type: inline-size; position: relative; overflow: hidden; border-radius: 14px; box-shadow: 0 1px 3px #3a2f3d40 }
@@ -49,10 +54,15 @@ main { display: grid; grid-template-columns: minmax(0, 1fr) minmax(0, 1fr); alig
 .outing-nursery { --fill: light-dark(#f3d0ea, #582d50); --mark: light-dark(#8a2a72, #f7c8ec) }
 
 @media (max-width: 1020px) {
-  main { grid-template-columns: minmax(0, 1fr); max-width: 720px; margin: 0 auto }
+  main { grid-template: "stage" "desk" "under" / minmax(0, 1fr); max-width: 720px; margin: 0 auto }
 }
 
 @media (max-width: 640px) {
   .page { padding: 0 8px 16px }
   .sheet { padding: 10px 8px }
+
+  /* The ropes stay in reach while the list of geese is scrolled. */
+  @media (min-height: 600px) {
+    .doing-ropes .stage { position: sticky; top: 0; z-index: 1 }
+  }
 }

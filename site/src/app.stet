@@ -1,53 +1,36 @@
 // A game in which the royal goose keeper trains a flock to carry a palace south.
-import icons { Icon }
 import widgets/toasts
 import widgets/tooltips
-import ./calendar { Brushes, Calendar }
+import ./desk { Desk }
 import ./game
 import ./masthead { Masthead }
-import ./outlook { PlanOutlook }
 import ./profile { Profile }
+import ./ropes { RopeButtons }
 import ./rules/plan { Plan }
 import ./rules/season { weeks }
 import ./stage { Stage }
 
 view Page() {
-  <div class="page" on.keydown.escape={game.cancel_stroke()}>
+  <div
+    class="page"
+    on.keydown.escape={
+      game.cancel_stroke()
+      ropes.let_go()
+    }
+  >
     <Masthead/>
-    <main>
-      <div class="scene"><Stage><Letter/></Stage><Profile goose={game.chosen}/></div>
-      <section class="desk sheet">
-        <UndoButtons/>
-        <Brushes/>
-        <Calendar/>
-        <PlanOutlook/>
-      </section>
+    <main class="doing-{game.job.name}">
+      <Stage>
+        match game.job {
+          :outings => <Letter/>
+          :ropes => <RopeButtons/>
+        }
+      </Stage>
+      <Desk/>
+      <Profile goose={game.chosen}/>
     </main>
     <toasts.ToastList/>
     <tooltips.Tooltips/>
-  </div>
-}
-
-view UndoButtons() {
-  <div class="row undo">
-    <button
-      class="ghost icon small"
-      aria-label="Undo"
-      data-tip="Undo"
-      disabled={not game.can_undo}
-      on.click={game.undo()}
-    >
-      <Icon name={icons.undo_2}/>
-    </button>
-    <button
-      class="ghost icon small"
-      aria-label="Redo"
-      data-tip="Redo"
-      disabled={not game.can_redo}
-      on.click={game.redo()}
-    >
-      <Icon name={icons.redo_2}/>
-    </button>
   </div>
 }
 

@@ -2,9 +2,15 @@
 import storage
 import extra/undo
 import ./rules/goose { Goose }
+import ./rules/rigging { Rope }
 import ./rules/season { weeks }
 import ./rules/summer { Block, Cell, Summer, WeeksPassed }
 import ./rules/training { Outing, Weather }
+
+pub table Job | title: Str {
+  outings     | "Outings"
+  ropes       | "Ropes"
+}
 
 var first_summer = Summer(new_seed(), :lodge)
 var history = undo.History<Summer>.new()
@@ -15,6 +21,10 @@ live saved = storage.slot("summer", @first_summer, on.outside_change: forget_edi
 pub var brush = Outing.laps
 pub var stroke: Block? = none
 
+// The job that the keeper has turned to. Until then it's whichever is more pressing.
+var chosen_job: Job? = none
+pub live job: Job = @chosen_job else if @is_over { :ropes } else { :outings }
+
 // The goose whose chart is showing.
 pub var chosen = Goose.agatha
 
@@ -24,6 +34,7 @@ pub live summer = previewed(@saved.value, @stroke, @brush)
 pub live season = @summer.season()
 pub live palace = @season.palace(@summer.passed)
 pub live timeline = @summer.timeline()
+pub live departure = @summer.departure()
 pub live is_over = @summer.passed == weeks
 
 pub live weather: Weather = if @is_over {
@@ -32,6 +43,7 @@ pub live weather: Weather = if @is_over {
   @season.forecast(@summer.passed, @summer.passed) else :fair
 }
 
+pub live can_fill_ropes = with_ropes_filled(@summer).rigging != @departure.rigging
 pub live can_undo = @history.can_undo()
 pub live can_redo = @history.can_redo()
 
@@ -42,6 +54,12 @@ fn previewed(take summer: Summer, stroke: Block?, brush: Outing) -> Summer {
   summer
 }
 
+fn with_ropes_filled(take summer: Summer) -> Summer {
+  summer.fill_ropes()
+  summer
+}
+
+pub fn turn_to(job: Job) { @chosen_job = job }
 pub fn choose(goose: Goose) { @chosen = goose }
 pub fn pick_brush(outing: Outing) { @brush = outing }
 
@@ -61,6 +79,20 @@ pub fn end_stroke() {
 pub fn cancel_stroke() { @stroke = none }
 
 pub fn paint(block: Block) { revise(previewed(@saved.value, block, @brush)) }
+
+pub fn give_rope(goose: Goose, rope: Rope) {
+  var revised = copy @saved.value
+  revised.give_rope(goose, rope)
+  revise(revised)
+}
+
+pub fn stand_down(goose: Goose) {
+  var revised = copy @saved.value
+  revised.stand_down(goose)
+  revise(revised)
+}
+
+pub fn fill_ropes() { revise(with_ropes_filled(@saved.value)) }
 
 // Saves a change that can be undone.
 fn revise(revised: Summer) {
@@ -83,6 +115,7 @@ pub fn redo() {
 pub fn play_until(passed: WeeksPassed) {
   forget_edits()
   @saved.change(summer => while summer.passed < passed { summer.pass_week() })
+  if passed == weeks { @chosen_job = :ropes }
 }
 
 // Undo mustn't turn back time, or undo what was done in another tab.

@@ -22,3 +22,9 @@
 }
 
 .advice :global(svg) { flex: none; color: var(--gold) }
+
+.corners { display: grid; grid-template-columns: repeat(4, 1fr); gap: 8px; margin: 14px 0 }
+.corners div { padding-left: 8px; border-left: 5px solid }
+.corners dt { font-size: 13px; font-weight: 600 }
+.corners dt span { font-weight: 400; white-space: nowrap }
+.corners dd { margin: 0; font: 700 20px var(--font-heading); white-space: nowrap }

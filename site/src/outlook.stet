@@ -1,8 +1,12 @@
-// How the plan is likely to turn out.
+// How the plan and the ropes are likely to turn out.
 import icons { Icon }
+import ./art/building
 import ./game
-import ./rules/advice { Concern }
+import ./rules/advice
+import ./rules/inspection
+import ./rules/palace { Corner, safe_sag }
 import ./rules/season { weeks }
+import ./rules/training { rounded }
 import ./words
 
 // The gauge runs a little past the most that any flock can carry.
@@ -22,25 +26,49 @@ pub view PlanOutlook() {
       <div style.width="{min(100, @capacity * 100 / gauge_pounds)}%"></div>
       <i style.left="{@weight * 100 / gauge_pounds}%"></i>
     </div>
-    <Advice
-      concerns={advice.about_plan(game.summer)}
-      otherwise={
-        if @is_enough {
-          "That's enough if the ropes share it well, and any more is a margin."
-        } else {
-          "That isn't enough yet. Try the rhythm that suits each bird's nature."
-        }
+    <Advice>
+      if advice.about_plan(game.summer).first() is some(concern) {
+        {words.about_concern(concern)}
+      } else if game.is_over {
+        "The summer's over. All that's left is to give out the ropes."
+      } else if @is_enough {
+        "That's enough if the ropes share it well, and any more is a margin."
+      } else {
+        "That isn't enough yet. Try the rhythm that suits each bird's nature."
       }
-    />
+    </Advice>
   </div>
 }
 
-// Shows the most pressing concern, in a box that keeps its height so that nothing jumps about.
-view Advice(concerns: [Concern], otherwise: Str) {
-  <p class="advice">
-    <Icon name={icons.feather}/>
-    <span>
-      {concerns.first().map(concern => words.about_concern(concern)) else Text(otherwise)}
-    </span>
-  </p>
+pub view RopeOutlook() {
+  live to_come = game.season.palace(weeks).weight() - game.palace.weight()
+
+  <div class="outlook">
+    <dl class="corners">
+      for corner in Corner.all {
+        degrees = game.departure.sag(corner)
+        <div style.border-color={building.color_of(corner)}>
+          <dt>
+            {corner.title}" "
+            <span class="muted">"{rounded(game.palace.weight_at(corner))} lb"</span>
+          </dt>
+          <dd class.danger={degrees > safe_sag}>{words.about_sag(degrees)}</dd>
+        </div>
+      }
+    </dl>
+    <Advice>
+      if inspection.faults(game.summer).first() is some(fault) {
+        {words.about_fault(fault)}
+      } else if @to_come > 0 {
+        "This would hold, but the Queen has {@to_come} lb of furniture still to move in."
+      } else {
+        "The palace hangs well, and in still air every goose would last. Expect two squalls."
+      }
+    </Advice>
+  </div>
+}
+
+// The box keeps its height whatever it says, so that nothing jumps about.
+view Advice(children: view()) {
+  <p class="advice"><Icon name={icons.feather}/><span>children()</span></p>
 }

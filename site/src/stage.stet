@@ -3,6 +3,7 @@ import browser
 import ./art/garden
 import ./art/grounds { Grounds, Resident }
 import ./art/pen { Pen }
+import ./art/roof
 import ./game
 import ./rules/goose { Goose }
 import ./rules/training { Outing }
@@ -26,7 +27,7 @@ pub view Stage(children: view()) {
   <div class="stage">
     <canvas
       role="img"
-      aria-label="The palace grounds"
+      aria-label={if game.job == :ropes { "The palace from above" } else { "The palace grounds" }}
       on.click={choose_at(event)}
       on.mount={await animate(element)}
     ></canvas>
@@ -60,6 +61,7 @@ fn animate(canvas: HTMLCanvasElement) {
 
 // `time` is on the scenery's clock, and `seconds` have passed since the last frame.
 fn paint(context: Pen, time: F64, seconds: F64) {
+  if game.job == :ropes { return roof.draw(context, game.departure, time) }
   @lawn.move(@residents, time, seconds)
   garden.draw(context, game.palace, game.weather, time)
   @lawn.draw(context, @residents, game.chosen, time)

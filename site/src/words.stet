@@ -2,7 +2,9 @@
 import ./rules/advice { Concern }
 import ./rules/goose { Goose }
 import ./rules/inspection { Fault }
+import ./rules/palace { Corner }
 import ./rules/plan
+import ./rules/rigging { Rope }
 import ./rules/season { Whim }
 import ./rules/training { Nature, Outing, Weather }
 
@@ -72,11 +74,23 @@ pub fn about_fault(fault: Fault) -> Text {
     :too_heavy => "These geese can't even lift the palace off the lawn."
     :unused(goose) => "{goose.title} has no rope."
     :weak_corner(corner, degrees) => "The {corner.title} corner sags {degrees}°, so the furniture will slide. It needs stronger geese."
-    :overloaded(goose, league) => "{goose.title} has too much to carry, and will be spent by league {league}."
+    :overloaded(goose, league) =>
+      "{goose.title} has too much to carry, and will be spent by league {league}."
     :risky_corner(corner, degrees) => "The {corner.title} corner sags {degrees}°. That holds in still air, but a squall could tip it."
   }
 }
 
 pub fn about_sag(degrees: Int) -> Text {
   if degrees == 0 { "level" } else if degrees > 0 { "{degrees}° low" } else { "{-degrees}° high" }
+}
+
+pub fn about_rope(rope: Rope) -> Text {
+  nearest = Corner.all[(rope + 1) / 3 % 4]
+  "{if rope % 3 == 0 { "on" } else { "beside" }} the {nearest.title} tower"
+}
+
+pub fn about_holding(held: Goose?) -> Text {
+  goose = held else return "Drag a goose to a rope, or click one and then the other."
+  mate = goose.mate() else return "Choose a rope for {goose.title}."
+  "Choose a rope for {goose.title}. {mate.title} insists on the next one."
 }

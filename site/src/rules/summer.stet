@@ -66,7 +66,9 @@ pub fn Summer.pass_week(edit self) {
 }
 
 pub fn Summer.give_rope(edit self, goose: Goose, rope: Rope) {
-  if not @has_left { @rigging.trade(goose, rope) }
+  if @has_left { return }
+  @rigging = @without_nestlings()
+  @rigging.trade(goose, rope)
 }
 
 // The geese who will be able to fly on the day.
@@ -76,6 +78,7 @@ pub fn Summer.fliers(self) -> List<Goose> { Goose.all.filter(goose => @plan.can_
 // they're harder to fit.
 pub fn Summer.fill_ropes(edit self) {
   if @has_left { return }
+  @rigging = @without_nestlings()
   for goose in @fliers().sorted_by(goose => goose.mate() is none) { @rigging.seat(goose) }
 }
 
@@ -83,18 +86,23 @@ pub fn Summer.stand_down(edit self, goose: Goose) {
   if not @has_left { @rigging.release(goose) }
 }
 
-// The flight as it would begin if the plan were kept. A gosling that won't have fledged rides
-// indoors, and its rope hangs empty.
-pub fn Summer.departure(self) -> Flight {
-  season = @season()
+// A change of plan can leave a rope with a gosling that won't have fledged. It rides indoors, and
+// its rope counts as empty.
+fn Summer.without_nestlings(self) -> Rigging {
   var rigging = copy @rigging
   for goose in Goose.all {
     if not @plan.can_fly(goose, weeks) { rigging.release(goose) }
   }
 
+  rigging
+}
+
+// The flight as it would begin if the plan were kept.
+pub fn Summer.departure(self) -> Flight {
+  season = @season()
   Flight {
     flock: @timeline()[weeks],
-    rigging,
+    rigging: @without_nestlings(),
     palace: season.palace(@passed),
     squalls: season.squalls,
   }

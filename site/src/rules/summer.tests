@@ -44,12 +44,16 @@ test "a gosling fledges after four weeks with either parent, and only then can i
   expect summer.timeline()[7][2].earned == 9000
 }
 
-test "a gosling that hasn't fledged doesn't fly" {
+test "a gosling whose care is dropped from the plan doesn't fly, and its rope can be filled" {
   var summer = Summer(1, :lodge)
-  summer.give_rope(:pip, 0)
-  summer.give_rope(:moss, 1)
+  summer.paint(row(:agatha, 0, 3), :nursery)
   summer.paint(row(:digby, 8, 11), :nursery)
+  summer.give_rope(:pip, 0)
+  summer.give_rope(:moss, 5)
+  summer.paint(row(:agatha, 3, 3), :rest)
   expect summer.departure().rigging.crew() == [:moss]
+  summer.fill_ropes()
+  expect summer.rigging.holders[0] == :agatha
 }
 
 test "the palace leaves only after the last week, and then the ropes are fixed" {

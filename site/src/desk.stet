@@ -1,0 +1,63 @@
+// The keeper's desk, with a tab for the outings and one for the ropes.
+import icons { Icon }
+import widgets/tabs
+import ./calendar { Brushes, Calendar }
+import ./game { Job }
+import ./outlook { PlanOutlook, RopeOutlook }
+import ./ropes { Roster }
+
+pub view Desk() {
+  <section class="desk sheet">
+    <div class="desk-head">
+      <tabs.Tabs
+        id="job"
+        aria-label="The keeper's jobs"
+        items={Job.all}
+        selected={game.job}
+        on.select={
+          ropes.let_go()
+          game.turn_to(value)
+        }
+      >
+        view label(job) { {job.title} }
+      </tabs.Tabs>
+      <UndoButtons/>
+    </div>
+    <tabs.Panel id="job">
+      match game.job {
+        :outings => {
+          <Brushes/>
+          <Calendar/>
+          <PlanOutlook/>
+        }
+        :ropes => {
+          <Roster/>
+          <RopeOutlook/>
+        }
+      }
+    </tabs.Panel>
+  </section>
+}
+
+view UndoButtons() {
+  <div class="row undo">
+    <button
+      class="ghost icon small"
+      aria-label="Undo"
+      data-tip="Undo"
+      disabled={not game.can_undo}
+      on.click={game.undo()}
+    >
+      <Icon name={icons.undo_2}/>
+    </button>
+    <button
+      class="ghost icon small"
+      aria-label="Redo"
+      data-tip="Redo"
+      disabled={not game.can_redo}
+      on.click={game.redo()}
+    >
+      <Icon name={icons.redo_2}/>
+    </button>
+  </div>
+}

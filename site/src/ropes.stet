@@ -1,0 +1,167 @@
+// Giving out the ropes. A goose is picked up and put down by two clicks, or by one drag.
+import browser
+import icons { Icon }
+import page
+import extra/sortable/dragging
+import ./art/pen
+import ./art/roof
+import ./game
+import ./rules/flight
+import ./rules/goose { Goose }
+import ./rules/rigging { Rope, rope_count }
+import ./rules/season { weeks }
+import ./symbols { Portrait }
+import ./words
+
+// The goose that's waiting to be given a rope, and the rope that it has been dragged over.
+var held: Goose? = none
+var aimed_at: Rope? = none
+
+live drag =
+  dragging.drag<Goose>(on.lift: lift(value), on.follow: aim(), on.drop: drop(), on.cancel: let_go())
+
+fn pick_up(goose: Goose) {
+  @held = goose
+  game.choose(goose)
+}
+
+// The ropes' layer takes the pointer, so that a drag that ends where it began isn't also a click.
+fn lift(goose: Goose) {
+  pick_up(goose)
+  @drag.capture_in(document.element("div.ropes"))
+}
+
+pub fn let_go() {
+  @held = none
+  @aimed_at = none
+}
+
+fn aim() {
+  @aimed_at = none
+  for rope in 0..rope_count {
+    box = page.rect("#rope-{rope}") else continue
+    (x, y) = (@drag.pointer.x - box.x, @drag.pointer.y - box.y)
+    if 0.0 <= x <= box.width and 0.0 <= y <= box.height { @aimed_at = rope }
+  }
+}
+
+fn drop() {
+  if @held is some(goose) and @aimed_at is some(rope) { game.give_rope(goose, rope) }
+  let_go()
+}
+
+fn click_rope(rope: Rope) {
+  if @held is some(goose) {
+    game.give_rope(goose, rope)
+    let_go()
+  } else if game.departure.rigging.holders[rope] is some(holder) {
+    pick_up(holder)
+  }
+}
+
+// A button for each rope, which lies over its goose in the picture.
+pub view RopeButtons() {
+  <div
+    class="ropes"
+    class.holding={@held is not none}
+    on.touchmove={if @drag.is_lifted { event.prevent_default() }}
+  >
+    for rope in 0..rope_count { <RopeButton rope={rope}/> }
+  </div>
+}
+
+view RopeButton(rope: Rope) {
+  live holder = game.departure.rigging.holders[rope]
+  live place = roof.perch(rope)
+
+  <button
+    id="rope-{rope}"
+    class="plain rope"
+    class.aimed-at={@aimed_at == rope}
+    aria-label="Rope {rope + 1}, {words.about_rope(rope)}: {@holder?.title else "empty"}"
+    aria-pressed={@holder is not none and @holder == @held}
+    style.left="{@place.x / pen.width * 100.0}%"
+    style.top="{@place.y / pen.height * 100.0}%"
+    on.pointerdown={if @holder is some(goose) { @drag.begin(goose, event.handle) }}
+    on.click={click_rope(rope)}
+  >
+    if @holder is some(goose) {
+      pounds = game.departure.load_of(goose)
+      <span class="plate" class.over={pounds > flight.capacity(game.departure.bird(goose))}>
+        <b>{goose.title}</b>" {pounds} lb"
+      </span>
+    } else {
+      <span class="plate vacant">"Rope {rope + 1}"</span>
+    }
+  </button>
+}
+
+pub view Roster() {
+  <div class="roster-head">
+    <p class="muted" role="status">{words.about_holding(@held)}</p>
+    <button class="small" disabled={not game.can_fill_ropes} on.click={game.fill_ropes()}>
+      "Fill empty ropes"
+    </button>
+  </div>
+  <p class="legend muted">
+    "Each goose's load on the day, out of the most that it can carry all the way"
+  </p>
+  <ul class="roster" on.touchmove={if @drag.is_lifted { event.prevent_default() }}>
+    for goose in Goose.all {
+      <li
+        id="roster-{goose.name}"
+        class.held={@held == goose}
+        class.ends-family={goose.mate() is none}
+      >
+        <RosterRow goose={goose}/>
+      </li>
+    }
+  </ul>
+  if @drag.is_lifted and @held is some(goose) {
+    <div class="ghost-goose" style.left="{@drag.pointer.x}px" style.top="{@drag.pointer.y}px">
+      <Portrait goose={goose}/>
+    </div>
+  }
+}
+
+// The bars are drawn to a scale on which this fills the row.
+const bar_pounds = 140
+
+view RosterRow(goose: Goose) {
+  live can_fly = game.summer.plan.can_fly(goose, weeks)
+  live rope = game.departure.rigging.rope_of(goose)
+  live capacity = flight.capacity(game.departure.bird(goose))
+  live pounds = game.departure.load_of(goose)
+
+  <button
+    class="plain pick"
+    aria-label="Pick up {goose.title}"
+    aria-pressed={@held == goose}
+    disabled={not @can_fly}
+    on.pointerdown={if @can_fly { @drag.begin(goose, event.handle) }}
+    on.click={if @held == goose { let_go() } else { pick_up(goose) }}
+  >
+    <Portrait goose={goose}/>
+    <b>{goose.title}</b>
+    if @can_fly {
+      <span class="muted">{@rope.map(taken => "Rope {taken + 1}") else "No rope"}</span>
+      <span class="bar" style.width="{min(100, @capacity * 100 / bar_pounds)}%">
+        <i
+          class.over={@pounds > @capacity}
+          style.width="{min(100, @pounds * 100 / max(1, @capacity))}%"
+        ></i>
+      </span>
+      <span class="pounds" class.danger={@pounds > @capacity}>"{@pounds} of {@capacity} lb"</span>
+    } else {
+      <span class="nestling">"Too young, and rides indoors"</span>
+    }
+  </button>
+  <button
+    class="ghost icon small"
+    aria-label="Stand {goose.title} down"
+    disabled={@rope is none}
+    on.click={game.stand_down(goose)}
+  >
+    <Icon name={icons.x}/>
+  </button>
+}

@@ -1,0 +1,94 @@
+import test_tabs { BrowserTab, css }
+import ./helpers { open_fresh, open_summer }
+import ./rules/keeper
+
+with test_tabs
+
+fn rope(number: Int) -> Text { css("#rope-{number - 1}") }
+
+// One letter for each rope: its holder's initial, or a dot.
+fn sketch(tab: BrowserTab) -> Text {
+  tab.texts(css(".plate"))
+    .map(plate => Text(if plate.starts_with("Rope") { "." } else { plate[..1] }))
+    .join("")
+}
+
+fn open_ropes() -> BrowserTab {
+  tab = open_fresh()
+  tab.click("Ropes")
+  tab
+}
+
+fn give(tab: BrowserTab, goose: Str, number: Int) {
+  tab.click("Pick up {goose}")
+  tab.click(rope(number))
+}
+
+test "a goose is given a rope by two clicks, and its mate comes too" {
+  tab = open_ropes()
+  tab.click("Pick up Digby")
+  expect tab.is_visible("Choose a rope for Digby. Clover insists on the next one.")
+  tab.click(rope(12))
+  expect sketch(tab) == "C..........D"
+  expect tab.name_of(rope(12)) == "Rope 12, beside the Clock tower: Digby"
+  tab.click("Stand Clover down")
+  expect sketch(tab) == "............"
+  tab.click("Undo")
+  expect sketch(tab) == "C..........D"
+}
+
+test "a goose is dragged from the list to a rope, and from there onto another goose" {
+  tab = open_ropes()
+  tab.drag("Pick up Horace", rope(2))
+  tab.drag("Pick up Gertrude", rope(7))
+  expect sketch(tab) == ".H....G....."
+  tab.drag(rope(2), rope(7))
+  expect sketch(tab) == ".G....H....." and tab.count(css(".holding")) == 0
+}
+
+test "a goose that's dropped on nothing, or put back with Escape, keeps its rope" {
+  tab = open_ropes()
+  give(tab, "Horace", 2)
+  tab.drag(rope(2), css("h1"))
+  expect tab.count(css(".holding")) == 0
+  tab.click(rope(2))
+  expect tab.count(css(".holding")) == 1
+  tab.press("escape")
+  tab.click(rope(5))
+  expect sketch(tab) == ".H.........."
+}
+
+test "a goose that's dragged back to its own rope is put down" {
+  tab = open_ropes()
+  give(tab, "Horace", 2)
+  tab.hover(rope(2))
+  tab.pointer_down()
+  tab.point_at(rope(2), 10.0, 10.0)
+  tab.pointer_up()
+  expect sketch(tab) == ".H.........." and tab.count(css(".holding")) == 0
+}
+
+test "filling the ropes moves nobody, and leaves out a gosling that won't fledge" {
+  tab = open_ropes()
+  give(tab, "Horace", 2)
+  tab.click("Fill empty ropes")
+  expect sketch(tab) == "AHCDEFG....B"
+  expect tab.is_disabled("Fill empty ropes") and tab.is_disabled("Pick up Pip")
+}
+
+test "one goose is shown the whole weight, and told that it's too much" {
+  tab = open_ropes()
+  give(tab, "Gertrude", 1)
+  expect tab.texts(css("#roster-gertrude .pounds")) == ["735 of 99 lb"]
+  expect tab.texts(css(".plate.over")) == ["Gertrude 735 lb"]
+  expect tab.texts(css(".corners dd")) == ["30° high", "30° low", "30° low", "30° low"]
+}
+
+test "the loads that are shown add up to the palace, and good ropes are called good" {
+  tab = open_summer(keeper.well_kept(1, :lodge))
+  loads = tab.texts(css(".pounds")).map(text => text.cut(' ').0.to_int() else panic("not a load"))
+  expect loads.size == 11 and loads.sum() == 840
+  expect tab.has_text(css(".advice"), "The palace hangs well")
+  tab.click("Stand Edith down")
+  expect tab.texts(css(".advice")) == ["Edith has no rope."]
+}
