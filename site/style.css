@@ -14,6 +14,7 @@ h2 { font-family: var(--font-heading); letter-spacing: 0 }
 .page { max-width: 1400px; margin: 0 auto; padding: 0 20px 20px }
 
 main { display: grid; grid-template: "stage desk" auto "under desk" 1fr / minmax(0, 1fr) minmax(0, 1fr); gap: 12px 16px }
+main.flying { grid-template-columns: minmax(0, 3fr) minmax(0, 2fr) }
 .stage { grid-area: stage }
 .desk { grid-area: desk }
 .desk-head { display: flex; align-items: center; justify-content: space-between; margin: -4px 0 12px; border-bottom: 1px solid var(--border) }
@@ -54,7 +55,7 @@ main { display: grid; grid-template: "stage desk" auto "under desk" 1fr / minmax
 .outing-nursery { --fill: light-dark(#f3d0ea, #582d50); --mark: light-dark(#8a2a72, #f7c8ec) }
 
 @media (max-width: 1020px) {
-  main { grid-template: "stage" "desk" "under" / minmax(0, 1fr); max-width: 720px; margin: 0 auto }
+  main, main.flying { grid-template: "stage" "desk" "under" / minmax(0, 1fr); max-width: 720px; margin: 0 auto }
 }
 
 @media (max-width: 640px) {

@@ -1,11 +1,15 @@
 // A game in which the royal goose keeper trains a flock to carry a palace south.
+import widgets/dialog
 import widgets/toasts
 import widgets/tooltips
 import ./desk { Desk }
 import ./game
+import ./logbook { Logbook }
 import ./masthead { Masthead }
+import ./playback
 import ./profile { Profile }
 import ./ropes { RopeButtons }
+import ./rules/journey { Journey }
 import ./rules/plan { Plan }
 import ./rules/season { weeks }
 import ./stage { Stage }
@@ -19,19 +23,31 @@ view Page() {
     }
   >
     <Masthead/>
-    <main class="doing-{game.job.name}">
-      <Stage>
-        match game.job {
-          :outings => <Letter/>
-          :ropes => <RopeButtons/>
-        }
-      </Stage>
-      <Desk/>
-      <Profile goose={game.chosen}/>
-    </main>
+    if playback.journey is some(journey) { <Flying journey={journey}/> } else { <Preparing/> }
+    <dialog.ConfirmDialog/>
     <toasts.ToastList/>
     <tooltips.Tooltips/>
   </div>
+}
+
+view Preparing() {
+  <main class="doing-{game.job.name}">
+    <Stage>
+      match game.job {
+        :outings => <Letter/>
+        :ropes => <RopeButtons/>
+      }
+    </Stage>
+    <Desk/>
+    <Profile goose={game.chosen}/>
+  </main>
+}
+
+view Flying(journey: Journey) {
+  <main class="flying">
+    <Stage></Stage>
+    <Logbook journey={journey}/>
+  </main>
 }
 
 // The Queen's orders, which lie on the picture until the keeper has begun.

@@ -118,6 +118,11 @@ pub fn play_until(passed: WeeksPassed) {
   if passed == weeks { @chosen_job = :ropes }
 }
 
+pub fn leave() {
+  forget_edits()
+  @saved.change(summer => summer.leave())
+}
+
 // Undo mustn't turn back time, or undo what was done in another tab.
 fn forget_edits() {
   @history.clear()

@@ -1,6 +1,11 @@
 // The top of the page, which says what week it is and moves the summer on.
+import widgets/dialog
 import widgets/toasts
 import ./game
+import ./playback
+import ./ropes
+import ./rules/inspection
+import ./rules/route
 import ./rules/season { Whim, weeks }
 import ./rules/summer { WeeksPassed }
 import ./symbols { WeatherIcon }
@@ -9,25 +14,35 @@ import ./words
 pub view Masthead() {
   <header class="masthead">
     <h1>"Geese for the Palace"</h1>
-    <p class="date" role="status">
-      if game.is_over {
-        <b>"Departure day"</b>
-      } else {
-        <b>"Week {game.summer.passed + 1} of {weeks}"</b>
-        <span class="muted">
-          <WeatherIcon weather={game.weather}/>{words.about_weather(game.weather)}
-        </span>
-      }
-    </p>
-    <div class="turn">
-      if not game.is_over {
-        <button on.click={play_until(weeks)}>"Skip to departure"</button>
-        <button class="primary" on.click={play_until(min(weeks, game.summer.passed + 1))}>
-          "Play this week"
-        </button>
-      }
-    </div>
+    <p class="date"><Date/></p>
+    <div class="turn"><TurnButtons/></div>
   </header>
+}
+
+view Date() {
+  if game.summer.has_left {
+    <b>"League {playback.league} of {route.length}"</b>
+    <span class="muted">
+      "{if playback.is_finished { "In" } else { "Over" }} {route.region_at(playback.league).title}"
+    </span>
+  } else if game.is_over {
+    <b role="status">"Departure day"</b>
+    <span class="muted">"{route.length} leagues to go"</span>
+  } else {
+    <b role="status">"Week {game.summer.passed + 1} of {weeks}"</b>
+    <span class="muted">
+      <WeatherIcon weather={game.weather}/>{words.about_weather(game.weather)}
+    </span>
+  }
+}
+
+view TurnButtons() {
+  if not game.is_over {
+    <button on.click={play_until(weeks)}>"Skip to departure"</button>
+    <button class="primary" on.click={play_until(game.summer.passed + 1)}>"Play this week"</button>
+  } else if not game.summer.has_left {
+    <button class="primary" on.click={depart()}>"Fly south"</button>
+  }
 }
 
 fn play_until(passed: WeeksPassed) {
@@ -38,4 +53,24 @@ fn play_until(passed: WeeksPassed) {
   }
 
   game.play_until(passed)
+}
+
+action depart() {
+  skip if running
+
+  ropes.let_go()
+  if inspection.faults(game.summer).first() is some(fault) {
+    detail = words.about_fault(fault)
+    if not await dialog.confirm(
+      "Fly anyway?",
+      detail: detail,
+      accept: "Fly anyway",
+      decline: "Not yet",
+    ) {
+      return
+    }
+  }
+
+  playback.rewind()
+  game.leave()
 }

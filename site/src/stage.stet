@@ -4,13 +4,23 @@ import ./art/garden
 import ./art/grounds { Grounds, Resident }
 import ./art/pen { Pen }
 import ./art/roof
+import ./art/voyage
 import ./game
+import ./playback
 import ./rules/goose { Goose }
 import ./rules/training { Outing }
 
 var lawn = Grounds()
 
 live residents = Goose.all.map(resident)
+
+live description = if game.summer.has_left {
+  "The palace in flight"
+} else if game.job == :ropes {
+  "The palace from above"
+} else {
+  "The palace grounds"
+}
 
 fn resident(goose: Goose) -> Resident {
   (plan, passed) = (game.summer.plan, game.summer.passed)
@@ -27,7 +37,7 @@ pub view Stage(children: view()) {
   <div class="stage">
     <canvas
       role="img"
-      aria-label={if game.job == :ropes { "The palace from above" } else { "The palace grounds" }}
+      aria-label={@description}
       on.click={choose_at(event)}
       on.mount={await animate(element)}
     ></canvas>
@@ -61,6 +71,10 @@ fn animate(canvas: HTMLCanvasElement) {
 
 // `time` is on the scenery's clock, and `seconds` have passed since the last frame.
 fn paint(context: Pen, time: F64, seconds: F64) {
+  if playback.journey is some(journey) {
+    return voyage.draw(context, journey, playback.position, time)
+  }
+
   if game.job == :ropes { return roof.draw(context, game.departure, time) }
   @lawn.move(@residents, time, seconds)
   garden.draw(context, game.palace, game.weather, time)

@@ -2,6 +2,7 @@
 import ./rules/advice { Concern }
 import ./rules/goose { Goose }
 import ./rules/inspection { Fault }
+import ./rules/journey { Event, Journey }
 import ./rules/palace { Corner }
 import ./rules/plan
 import ./rules/rigging { Rope }
@@ -93,4 +94,24 @@ pub fn about_holding(held: Goose?) -> Text {
   goose = held else return "Drag a goose to a rope, or click one and then the other."
   mate = goose.mate() else return "Choose a rope for {goose.title}."
   "Choose a rope for {goose.title}. {mate.title} insists on the next one."
+}
+
+pub fn about_start(journey: Journey) -> Text {
+  start = journey.start()
+  geese = start.rigging.crew().size.with_noun("goose", "geese")
+  if journey.leagues() == 0 {
+    return "With {geese} on the ropes, the palace doesn't budge."
+  }
+
+  "The palace lifts off: {start.palace.weight().with_commas()} lb, hanging from {geese}."
+}
+
+pub fn about_event(event: Event) -> Text {
+  match event {
+    :enters(region) => "Over {region.title}."
+    :squall(corner) => "A squall leans on the {corner.title} corner."
+    :slides(piece, corner) => "The {piece.title} slides toward the {corner.title} corner."
+    :drops_out(goose) => "{goose.title} is spent, and lets go."
+    :follows(goose, mate) => "{goose.title} follows {mate.title}."
+  }
 }

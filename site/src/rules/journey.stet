@@ -46,12 +46,18 @@ fn events_between(before: Flight, after: Flight) -> List<Event> {
     }
   }
 
+  if after.status() == :aloft { events.extend(sights(after)) }
+  events
+}
+
+fn sights(flight: Flight) -> List<Event> {
+  var events = List<Event>()
   for region in Region.all {
-    if region.start == after.league { events.push(:enters(region)) }
+    if region.start == flight.league { events.push(:enters(region)) }
   }
 
-  for squall in after.squalls {
-    if squall.start == after.league { events.push(:squall(squall.corner)) }
+  for squall in flight.squalls {
+    if squall.start == flight.league { events.push(:squall(squall.corner)) }
   }
 
   events

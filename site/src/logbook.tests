@@ -1,0 +1,57 @@
+import test_tabs { BrowserTab, css, wait }
+import ./helpers { open_fresh, open_summer }
+import ./rules/keeper
+
+with test_tabs
+
+fn league(tab: BrowserTab) -> Int { tab.value("League").to_int() else panic("not a league") }
+
+test "the flight plays, pauses, hurries and winds back" {
+  tab = open_summer(keeper.well_kept(1, :lodge))
+  tab.click("Fly south")
+  wait(5s)
+  tab.click("Pause")
+
+  // That's 12 leagues' worth of time, of which lifting off takes 4.
+  paused_at = league(tab)
+  expect 7 <= paused_at <= 8
+  wait(2s)
+  expect league(tab) == paused_at
+  tab.click("Faster")
+  tab.click("Play")
+  wait(3s)
+  expect 19 <= league(tab) - paused_at <= 22
+
+  tab.type("League", "61")
+  expect tab.texts(css(".date > *")) == ["League 61 of 100", "Over the Narrow Sea"]
+  expect tab.texts(css(".logbook li:not(.bad)")) == [
+    "0 The palace lifts off: 840 lb, hanging from 11 geese.",
+    "18 Over the Great Forest.",
+    "40 Over the Gander Peaks.",
+    "60 Over the Narrow Sea.",
+  ]
+}
+
+test "a keeper is warned of a fault, and may stay or go" {
+  tab = open_fresh()
+  tab.click("Skip to departure")
+  tab.click("Fly south")
+  expect tab.has_text(css("dialog"), "No goose that can fly has a rope yet.")
+  tab.click("Not yet")
+  expect tab.is_visible("Departure day")
+  tab.click("Fly south")
+  tab.click("Fly anyway")
+  wait(6s)
+  expect tab.texts(css(".logbook li")) == ["0 With 0 geese on the ropes, the palace doesn't budge."]
+  expect tab.is_visible("Watch again")
+}
+
+test "a reload in the middle of a flight shows its end" {
+  tab = open_summer(keeper.well_kept(1, :lodge))
+  tab.click("Fly south")
+  wait(1s)
+  tab.reload()
+  expect league(tab) == 100
+  tab.click("Watch again")
+  expect league(tab) == 0
+}

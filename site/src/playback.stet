@@ -1,0 +1,50 @@
+// Plays the flight, all of which is worked out as soon as the palace leaves.
+import ./art/voyage { landing, lift_off }
+import ./game
+import ./rules/journey { Journey }
+
+const leagues_a_second = 2.4
+const hurry = 3.0
+
+// A flight that was saved, or that another tab began, opens at its end.
+var played = F64.max_value()
+pub var is_paused = false
+pub var is_hurried = false
+
+pub live journey: Journey? = if game.summer.has_left { Journey(game.departure) } else { none }
+
+live leagues = @journey?.leagues() else 0
+live end = F64(@leagues) + landing
+
+pub live position = min(@played, @end)
+pub live league = @position.to_int_clamped(0, @leagues)
+pub live is_finished = @played >= @end
+
+task play {
+  run while game.summer.has_left and not @is_finished and not @is_paused
+
+  var last_frame = await Window.next_frame()
+  loop {
+    now = await Window.next_frame()
+
+    // A hidden tab gets no frames, so a long gap counts as a short one.
+    seconds = min(now - last_frame, 250.0) / 1000.0
+    last_frame = now
+    @played += seconds * leagues_a_second * (if @is_hurried { hurry } else { 1.0 })
+  }
+}
+
+pub fn rewind() {
+  @played = -lift_off
+  @is_paused = false
+}
+
+pub fn toggle_pause() { @is_paused = not @is_paused }
+pub fn toggle_hurry() { @is_hurried = not @is_hurried }
+pub fn skip_to_end() { @played = F64.max_value() }
+
+// Stops at a league, or at the end if the palace never passed it.
+pub fn seek(league: Int) {
+  @is_paused = true
+  if league >= @leagues { skip_to_end() } else { @played = F64(league) }
+}
