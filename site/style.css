@@ -55,7 +55,8 @@ main.flying { grid-template-columns: minmax(0, 3fr) minmax(0, 2fr) }
 .outing-nursery { --fill: light-dark(#f3d0ea, #582d50); --mark: light-dark(#8a2a72, #f7c8ec) }
 
 @media (max-width: 1020px) {
-  main, main.flying { grid-template: "stage" "desk" "under" / minmax(0, 1fr); max-width: 720px; margin: 0 auto }
+  main { grid-template: "stage" "desk" "under" / minmax(0, 1fr); max-width: 720px; margin: 0 auto }
+  main.flying { grid-template: "stage" "under" "desk" / minmax(0, 1fr) }
 }
 
 @media (max-width: 640px) {

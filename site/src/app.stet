@@ -8,6 +8,7 @@ import ./logbook { Logbook }
 import ./masthead { Masthead }
 import ./playback
 import ./profile { Profile }
+import ./report { Report }
 import ./ropes { RopeButtons }
 import ./rules/journey { Journey }
 import ./rules/plan { Plan }
@@ -47,6 +48,7 @@ view Flying(journey: Journey) {
   <main class="flying">
     <Stage></Stage>
     <Logbook journey={journey}/>
+    <Report journey={journey}/>
   </main>
 }
 

@@ -123,6 +123,17 @@ pub fn leave() {
   @saved.change(summer => summer.leave())
 }
 
+pub fn return_to_ropes() {
+  @saved.change(summer => summer.return_to_ropes())
+  @chosen_job = :ropes
+}
+
+pub fn return_to_june() {
+  forget_edits()
+  @saved.change(summer => summer.return_to_june())
+  @chosen_job = :outings
+}
+
 // Undo mustn't turn back time, or undo what was done in another tab.
 fn forget_edits() {
   @history.clear()

@@ -6,6 +6,7 @@ import ./rules/journey { Event, Journey }
 import ./rules/palace { Corner }
 import ./rules/plan
 import ./rules/rigging { Rope }
+import ./rules/route
 import ./rules/season { Whim }
 import ./rules/training { Nature, Outing, Weather }
 
@@ -114,4 +115,37 @@ pub fn about_event(event: Event) -> Text {
     :drops_out(goose) => "{goose.title} is spent, and lets go."
     :follows(goose, mate) => "{goose.title} follows {mate.title}."
   }
+}
+
+// What a goose is doing at a league of the journey.
+pub fn about_part(journey: Journey, league: Int, goose: Goose) -> Text {
+  if journey.at(league).rigging.rope_of(goose) is some(rope) { return "On rope {rope + 1}" }
+  parting = journey.parting(goose) else return "Riding indoors"
+  "{if parting.event is :follows(_, _) { "Followed" } else { "Spent" }} at {parting.league}"
+}
+
+pub fn about_ending(journey: Journey) -> Text {
+  leagues = journey.leagues()
+  if leagues == 0 { return "Still on the lawn" }
+  if journey.has_won(:arrival) { return "The palace has arrived" }
+  "Down after {leagues.with_noun("league", "leagues")}"
+}
+
+pub fn queens_remark(journey: Journey) -> Str {
+  if journey.leagues() == 0 { return "The south looks remarkably like home." }
+  if not journey.has_won(:arrival) { return remark_on_landing(route.region_at(journey.leagues())) }
+  match (journey.has_won(:poise), journey.has_won(:fellowship)) {
+    (true, true) => "Have We left yet? Oh. Arise, Keeper, and have an orange."
+    (true, false) => "Not a drop spilled. But We do like to see every goose at its rope."
+    (false, true) => "Splendid birds. Now kindly find out where the tea has gone."
+    (false, false) => "We have arrived, and so, in a heap, has the furniture."
+  }
+}
+
+table remark_on_landing(region: route.Region) -> Str {
+  :meadows => "We can still see Our own apple tree."
+  :forest  => "There is a squirrel in the throne room."
+  :peaks   => "We asked for somewhere warm."
+  :sea     => "It is fortunate for you that the palace floats."
+  :groves  => "So near that We can smell the marmalade."
 }

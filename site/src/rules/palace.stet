@@ -30,7 +30,7 @@ pub table Piece | title: Str    | pounds: Int | grip: Int {
   globe         | "globe"       | 15          | 7
   piano         | "piano"       | 60          | 8
   bath          | "bath"        | 45          | 9
-  clock         | "clock"       | 25          | 10
+  clock         | "grandfather clock"       | 25          | 10
   bust          | "marble bust" | 30          | 11
   throne        | "throne"      | 40          | 12
   bed           | "bed"         | 55          | 14

@@ -112,5 +112,11 @@ pub fn Summer.leave(edit self) {
   if @passed == weeks { @has_left = true }
 }
 
-// The same summer from its first week, with the plan and the ropes kept to improve on.
-pub fn Summer.again(self) -> Summer { Summer { ..self, passed: 0, has_left: false } }
+// Goes back to the morning of departure, for another try at the ropes.
+pub fn Summer.return_to_ropes(edit self) { @has_left = false }
+
+// Goes back to the first week, and keeps the plan and the ropes to improve on.
+pub fn Summer.return_to_june(edit self) {
+  @has_left = false
+  @passed = 0
+}

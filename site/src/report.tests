@@ -1,0 +1,59 @@
+import test_tabs { BrowserTab, css }
+import ./helpers { open_summer, row }
+import ./rules/keeper
+import ./rules/summer { Summer }
+
+with test_tabs
+
+fn open_flown(take summer: Summer) -> BrowserTab {
+  summer.leave()
+  open_summer(summer)
+}
+
+fn column(tab: BrowserTab, number: Int) -> List<Text> {
+  tab.texts(css(".crew td:nth-child({number})"))
+}
+
+fn total_load(tab: BrowserTab) -> Int {
+  column(tab, 2).sum(text => text.cut(' ').0.to_int() else panic("not a load"))
+}
+
+test "a well kept flock wins three crowns" {
+  tab = open_flown(keeper.well_kept(1, :lodge))
+  expect tab.texts(css(".verdict h2")) == ["The palace has arrived"]
+  expect tab.count(css(".verdict .won")) == 3
+  expect column(tab, 4).all(doing => doing.starts_with("On rope"))
+}
+
+test "when Agatha is spent, Barnaby goes too, and the others take up all that they carried" {
+  tab = open_flown(keeper.plainly_kept(2, :pavilion))
+  tab.type("League", "55")
+  expect column(tab, 4)[..3] == ["On rope 1", "On rope 2", "On rope 3"]
+  expect total_load(tab) == 920 and tab.texts(css(".gauges dd"))[..2] == ["11 geese", "920 lb"]
+
+  tab.type("League", "56")
+  expect column(tab, 4)[..3] == ["Spent at 56", "Followed at 56", "On rope 3"]
+  expect column(tab, 2)[..2] == ["0 lb", "0 lb"]
+  expect column(tab, 3)[0] == "100%" and column(tab, 3)[1] != "100%"
+  expect total_load(tab) == 920 and tab.texts(css(".gauges dd"))[..2] == ["9 geese", "920 lb"]
+  expect tab.texts(css(".logbook li")).reversed()[..2]
+    == ["56 Barnaby follows Agatha.", "56 Agatha is spent, and lets go."]
+}
+
+test "a flight that falls short wins nothing, and the ropes can be tried again" {
+  tab = open_flown(keeper.plainly_kept(2, :pavilion))
+  expect tab.texts(css(".verdict h2, .verdict p"))
+    == ["Down after 70 leagues", "“It is fortunate for you that the palace floats.”"]
+  expect tab.count(css(".verdict .won")) == 0
+  tab.click("Change the ropes")
+  tab.click("Stand Pip down")
+  tab.click("Fly south")
+  tab.click("Fly anyway")
+  expect tab.count(css(".verdict")) == 0 and column(tab, 4)[2] == "Riding indoors"
+}
+
+test "a summer that's replayed keeps its plan" {
+  tab = open_flown(keeper.plainly_kept(2, :pavilion))
+  tab.click("Replay from June")
+  expect tab.is_visible("Week 1 of 12") and row(tab, "agatha") == "NNNNLLLLLLRR"
+}
