@@ -4,6 +4,7 @@ import widgets/toasts
 import widgets/tooltips
 import ./desk { Desk }
 import ./game
+import ./keys
 import ./logbook { Logbook }
 import ./masthead { Masthead }
 import ./playback
@@ -16,13 +17,7 @@ import ./rules/season { weeks }
 import ./stage { Stage }
 
 view Page() {
-  <div
-    class="page"
-    on.keydown.escape={
-      game.cancel_stroke()
-      ropes.let_go()
-    }
-  >
+  <div class="page" on.keydown={keys.press(event)}>
     <Masthead/>
     if playback.journey is some(journey) { <Flying journey={journey}/> } else { <Preparing/> }
     <dialog.ConfirmDialog/>

@@ -1,9 +1,11 @@
 // The summer that's being played, which the browser keeps between visits.
+import json { Json }
 import storage
 import extra/undo
 import ./rules/goose { Goose }
+import ./rules/journey { Journey }
 import ./rules/rigging { Rope }
-import ./rules/season { weeks }
+import ./rules/season { Residence, weeks }
 import ./rules/summer { Block, Cell, Summer, WeeksPassed }
 import ./rules/training { Outing, Weather }
 
@@ -12,10 +14,18 @@ pub table Job | title: Str {
   ropes       | "Ropes"
 }
 
+// The most crowns that the keeper has won with each palace.
+pub data Honors { best: Map<Residence, Int> = Map() }
+pub Honors is Json
+
 var first_summer = Summer(new_seed(), :lodge)
 var history = undo.History<Summer>.new()
 
 live saved = storage.slot("summer", @first_summer, on.outside_change: forget_edits())
+
+live saved_honors = storage.slot("honors", Honors {})
+
+pub live honors = @saved_honors.value
 
 // The outing that the keeper is planning with, and the block that's being dragged out with it.
 pub var brush = Outing.laps
@@ -121,6 +131,15 @@ pub fn play_until(passed: WeeksPassed) {
 pub fn leave() {
   forget_edits()
   @saved.change(summer => summer.leave())
+  if not @summer.has_left { return }
+  (residence, crowns) = (copy @summer.residence, Journey(@departure).crowns())
+  @saved_honors.change(it => it.best[residence] = max(crowns, it.best.get(residence) else 0))
+}
+
+pub fn begin(residence: Residence) {
+  forget_edits()
+  @saved.set(Summer(new_seed(), residence))
+  @chosen_job = :outings
 }
 
 pub fn return_to_ropes() {

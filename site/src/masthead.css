@@ -3,11 +3,13 @@ h1 { margin: 0; color: var(--primary-text); font-size: 28px; letter-spacing: 0 }
 .date { display: grid; flex: 1; margin: 0; line-height: 1.25 }
 .date b { font: 700 17px var(--font-heading) }
 .date span { display: flex; align-items: center; gap: 5px; font-size: 13px }
-.turn { display: flex; gap: 8px }
+.tools { display: flex }
+.turn { display: flex; justify-content: end; gap: 8px }
 
 @media (max-width: 640px) {
-  h1 { font-size: 22px }
-  .date { flex-basis: 100%; min-height: 36px }
-  .turn { flex-basis: 100% }
+  .masthead { gap: 4px 8px }
+  h1 { flex: 1; font-size: 22px }
+  .date { order: 1; flex-basis: 100%; min-height: 36px }
+  .turn { order: 2; flex-basis: 100%; min-height: 36px }
   .turn button { flex: 1 }
 }

@@ -1,7 +1,10 @@
 // The top of the page, which says what week it is and moves the summer on.
+import icons { Icon }
 import widgets/dialog
 import widgets/toasts
 import ./game
+import ./help { Help }
+import ./new_summer { NewSummer }
 import ./playback
 import ./ropes
 import ./rules/inspection
@@ -11,12 +14,36 @@ import ./rules/summer { WeeksPassed }
 import ./symbols { WeatherIcon }
 import ./words
 
+type Sheet = help | new_summer
+
+var open_sheet: Sheet? = none
+
 pub view Masthead() {
   <header class="masthead">
     <h1>"Geese for the Palace"</h1>
     <p class="date"><Date/></p>
+    <div class="tools">
+      <button
+        class="ghost icon"
+        aria-label="How to play"
+        data-tip="How to play"
+        on.click={@open_sheet = :help}
+      >
+        <Icon name={icons.book_open}/>
+      </button>
+      <button
+        class="ghost icon"
+        aria-label="New summer"
+        data-tip="New summer"
+        on.click={@open_sheet = :new_summer}
+      >
+        <Icon name={icons.castle}/>
+      </button>
+    </div>
     <div class="turn"><TurnButtons/></div>
   </header>
+  if @open_sheet == :help { <Help on.close={@open_sheet = none}/> }
+  if @open_sheet == :new_summer { <NewSummer on.close={@open_sheet = none}/> }
 }
 
 view Date() {
@@ -42,6 +69,8 @@ view TurnButtons() {
     <button class="primary" on.click={play_until(game.summer.passed + 1)}>"Play this week"</button>
   } else if not game.summer.has_left {
     <button class="primary" on.click={depart()}>"Fly south"</button>
+  } else if playback.is_finished {
+    <button class="primary" on.click={@open_sheet = :new_summer}>"Play another summer"</button>
   }
 }
 

@@ -72,12 +72,12 @@ fn animate(canvas: HTMLCanvasElement) {
 // `time` is on the scenery's clock, and `seconds` have passed since the last frame.
 fn paint(context: Pen, time: F64, seconds: F64) {
   if playback.journey is some(journey) {
-    return voyage.draw(context, journey, playback.position, time)
+    return voyage.draw(context, game.summer.residence, journey, playback.position, time)
   }
 
   if game.job == :ropes { return roof.draw(context, game.departure, time) }
   @lawn.move(@residents, time, seconds)
-  garden.draw(context, game.palace, game.weather, time)
+  garden.draw(context, game.summer.residence, game.palace, game.weather, time)
   @lawn.draw(context, @residents, game.chosen, time)
   garden.air(context, game.weather, time)
 }

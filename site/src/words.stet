@@ -7,7 +7,7 @@ import ./rules/palace { Corner }
 import ./rules/plan
 import ./rules/rigging { Rope }
 import ./rules/route
-import ./rules/season { Whim }
+import ./rules/season { Residence, Whim }
 import ./rules/training { Nature, Outing, Weather }
 
 pub const months: List<Text> = ["June", "July", "August"]
@@ -148,4 +148,10 @@ table remark_on_landing(region: route.Region) -> Str {
   :peaks   => "We asked for somewhere warm."
   :sea     => "It is fortunate for you that the palace floats."
   :groves  => "So near that We can smell the marmalade."
+}
+
+pub table about_residence(residence: Residence) -> Str {
+  :lodge    => "A sensible plan and level ropes will do it."
+  :pavilion => "Every bird needs a plan of its own."
+  :folly    => "There's hardly a pound to spare."
 }

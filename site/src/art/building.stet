@@ -2,6 +2,7 @@
 import ../rules/load
 import ../rules/palace { Corner, Piece, Tile }
 import ../rules/rigging { Rope }
+import ../rules/season { Residence }
 import ./furniture
 import ./pen { Pen, Point, at, block, dot, gold, line, outline, oval, placed, polygon, shape }
 
@@ -21,6 +22,14 @@ pub table color_of(corner: Corner) -> Literal {
   :bell  => "#e0a230"
   :rose  => "#dd5f84"
   :ivy   => "#4c9a62"
+}
+
+data Paintwork { back_wall: Literal, side_wall: Literal, roof: Literal }
+
+table paintwork(residence: Residence) -> Paintwork {
+  :lodge    => Paintwork { back_wall: "#cfe0b8", side_wall: "#b7cda0", roof: "#cf8f6e" }
+  :pavilion => Paintwork { back_wall: "#f3c1bd", side_wall: "#e7a9ab", roof: "#8fb8b4" }
+  :folly    => Paintwork { back_wall: "#cfc8ea", side_wall: "#b8b0dc", roof: "#6f7fa8" }
 }
 
 // Where the palace is on the canvas. `tilt` is how far its right and its front have dropped, in
@@ -59,10 +68,10 @@ pub fn Stance.knot(self, rope: Rope) -> Point {
   @project(x, if rope % 3 == 0 { ceiling + turret_height } else { roof_top }, z)
 }
 
-pub fn draw(pen: Pen, stance: Stance, props: [Prop], time: F64) {
+pub fn draw(pen: Pen, stance: Stance, residence: Residence, props: [Prop], time: F64) {
   slab(pen, stance, -22.0, 0.0, "#b9a58f", "#9c8874")
   floor(pen, stance)
-  walls(pen, stance)
+  walls(pen, stance, paintwork(residence))
   for prop in props.sorted_by(prop => (prop.place.y * 100.0 + prop.place.x).to_int_clamped()) {
     foot = stance.project((prop.place.x - 3.0) * tile_size, 0.0, (prop.place.y - 2.0) * tile_size)
     placed(pen, foot, stance.scale * 1.05, stance.tilt.x, () => furniture.draw(pen, prop.piece))
@@ -70,7 +79,7 @@ pub fn draw(pen: Pen, stance: Stance, props: [Prop], time: F64) {
 
   colonnade(pen, stance)
   slab(pen, stance, ceiling, roof_top, stone, shaded_stone)
-  roof(pen, stance, time)
+  roof(pen, stance, paintwork(residence).roof, time)
 }
 
 // A box as large as the floor plan, of which the top, the front and the right side show.
@@ -109,10 +118,10 @@ fn floor(pen: Pen, stance: Stance) {
   }
 }
 
-fn walls(pen: Pen, stance: Stance) {
+fn walls(pen: Pen, stance: Stance, paint: Paintwork) {
   back_left = at(-half_width, -half_depth)
-  wall(pen, stance, "#e7a9ab", at(-half_width, half_depth), back_left, 3)
-  wall(pen, stance, "#f3c1bd", back_left, at(half_width, -half_depth), 5)
+  wall(pen, stance, paint.side_wall, at(-half_width, half_depth), back_left, 3)
+  wall(pen, stance, paint.back_wall, back_left, at(half_width, -half_depth), 5)
 }
 
 fn wall(pen: Pen, stance: Stance, color: Str, from: Point, to: Point, windows: Int) {
@@ -150,9 +159,9 @@ fn post(pen: Pen, stance: Stance, color: Str, thickness: F64, foot: Point, top: 
   line(pen, color, thickness * stance.scale, ends)
 }
 
-fn roof(pen: Pen, stance: Stance, time: F64) {
+fn roof(pen: Pen, stance: Stance, color: Str, time: F64) {
   edge = at(half_width - 6.0, half_depth - 6.0)
-  level(pen, stance, "#8fb8b4", edge * -1.0, edge, roof_top)
+  level(pen, stance, color, edge * -1.0, edge, roof_top)
   for corner in [Corner.clock, :bell] { turret(pen, stance, corner, time) }
   placed(pen, stance.project(0.0, roof_top, 0.0), stance.scale, stance.tilt.x, () => dome(pen))
   for corner in [Corner.ivy, :rose] { turret(pen, stance, corner, time) }

@@ -1,11 +1,12 @@
 // The palace grounds, without the geese.
 import ../rules/palace { Palace }
+import ../rules/season { Residence }
 import ../rules/training { Weather }
 import ./building { Stance }
 import ./pen { Pen, at, block, curve, dot, height, line, outline, oval, scatter, shape, width }
 import ./sky
 
-pub fn draw(pen: Pen, palace: Palace, weather: Weather, time: F64) {
+pub fn draw(pen: Pen, residence: Residence, palace: Palace, weather: Weather, time: F64) {
   heavens(pen, weather, time)
   sky.hills(pen, "#a9c9b0", 250.0, 22.0, 300.0)
   sky.hills(pen, "#97c27f", 295.0, 12.0, 40.0)
@@ -24,6 +25,7 @@ pub fn draw(pen: Pen, palace: Palace, weather: Weather, time: F64) {
   building.draw(
     pen,
     Stance { origin: at(230.0, 335.0), scale: 0.74 },
+    residence,
     building.props_of(palace),
     time,
   )

@@ -4,6 +4,7 @@ import ../rules/journey { Journey }
 import ../rules/palace { Corner }
 import ../rules/rigging { Rope, rope_count }
 import ../rules/route
+import ../rules/season { Residence }
 import ../rules/training
 import ./bird { Figure }
 import ./building { Prop, Stance }
@@ -40,7 +41,7 @@ fn smooth(part: F64) -> F64 {
   t * t * (3.0 - 2.0 * t)
 }
 
-pub fn draw(pen: Pen, journey: Journey, position: F64, time: F64) {
+pub fn draw(pen: Pen, residence: Residence, journey: Journey, position: F64, time: F64) {
   now = instant_at(journey, position)
   landscape.draw(pen, distance(journey, position), now.altitude, time)
   storm = storminess(journey.start(), position) * now.altitude
@@ -56,7 +57,7 @@ pub fn draw(pen: Pen, journey: Journey, position: F64, time: F64) {
     if not is_in_front(rope) { draw_rope(pen, now, stance, rope, time) }
   }
 
-  building.draw(pen, stance, props_at(now), time)
+  building.draw(pen, stance, residence, props_at(now), time)
   for rope in 0..rope_count {
     if is_in_front(rope) { draw_rope(pen, now, stance, rope, time) }
   }

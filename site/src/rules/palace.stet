@@ -25,15 +25,15 @@ pub fn Corner.tile(self) -> Tile {
 }
 
 // A piece slides when a corner sags by more degrees than its `grip`.
-pub table Piece | title: Str    | pounds: Int | grip: Int {
-  trolley       | "tea trolley" | 10          | 6
-  globe         | "globe"       | 15          | 7
-  piano         | "piano"       | 60          | 8
-  bath          | "bath"        | 45          | 9
-  clock         | "grandfather clock"       | 25          | 10
-  bust          | "marble bust" | 30          | 11
-  throne        | "throne"      | 40          | 12
-  bed           | "bed"         | 55          | 14
+pub table Piece | title: Str          | pounds: Int | grip: Int {
+  trolley       | "tea trolley"       | 10          | 6
+  globe         | "globe"             | 15          | 7
+  piano         | "piano"             | 60          | 8
+  bath          | "bath"              | 45          | 9
+  clock         | "grandfather clock" | 25          | 10
+  bust          | "marble bust"       | 30          | 11
+  throne        | "throne"            | 40          | 12
+  bed           | "bed"               | 55          | 14
 }
 
 // A corner counts as weak once it sags enough to move anything.

@@ -1,0 +1,53 @@
+// The keeper's handbook.
+import widgets/dialog
+import widgets/shortcuts
+import ./keys
+import ./rules/flight
+import ./rules/palace
+import ./rules/plan
+import ./rules/route
+import ./rules/training { fine }
+
+pub view Help(on.close) {
+  <dialog.Dialog aria-label="How to play" on.close={on.close()}>
+    <h2 tabindex="-1" autofocus>"The keeper's handbook"</h2>
+    <h3>"Outings"</h3>
+    <ul>
+      <li>
+        "Practice builds strength slowly and tiredness quickly. Tiredness fades first, so work the geese early and rest them late. Each nature has its own best rhythm."
+      </li>
+      <li>
+        "A bird that starts a week over {training.overtired / fine}% tired gains only a fifth as much. The calendar marks those weeks with a red “!”."
+      </li>
+      <li>"Mates tire a fifth less when they share an outing."</li>
+      <li>
+        "A gosling fledges after {plan.weeks_to_fledge} weeks with either parent in the nursery, and can then practice too."
+      </li>
+      <li>
+        "Weather that's too far off to forecast is counted as fair, so look over the plan as the weeks pass."
+      </li>
+    </ul>
+    <h3>"Ropes"</h3>
+    <ul>
+      <li>"Each rope takes one goose, and mates only fly on neighboring ropes."</li>
+      <li>
+        "A corner's weight goes mostly to the ropes nearest it, and a stronger goose takes a larger share. If a corner hangs more than {palace.safe_sag}° low, furniture slides toward it, which makes it heavier still."
+      </li>
+    </ul>
+    <h3>"The flight"</h3>
+    <ul>
+      <li>
+        "A goose lets go when it's 100% tired, and its mate follows. The rest take up all of their load."
+      </li>
+      <li>
+        "Two squalls are on the way. Each is tiring, and pushes a corner {route.squall_degrees}° lower."
+      </li>
+      <li>
+        "The palace comes down once the strength on the ropes is under {flight.least_lift}% of its weight."
+      </li>
+    </ul>
+    <h3>"Keys"</h3>
+    <shortcuts.Sheet commands={keys.commands}/>
+    <footer><button class="primary" on.click={on.close()}>"Close"</button></footer>
+  </dialog.Dialog>
+}

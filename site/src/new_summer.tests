@@ -1,0 +1,31 @@
+import test_tabs { css }
+import ./helpers { day, open_fresh, open_summer, row }
+import ./rules/keeper
+
+with test_tabs
+
+test "a new summer replaces the old one for good, unless it's canceled" {
+  tab = open_fresh()
+  tab.click(day("digby", 1))
+  tab.click("New summer")
+  tab.click("Cancel")
+  expect row(tab, "digby") == "LRRRRRRRRRRR"
+  tab.click("New summer")
+  tab.click(css("#choose-folly"))
+  expect row(tab, "digby") == "RRRRRRRRRRRR" and tab.is_disabled("Undo")
+  expect tab.texts(css(".totals b")) == ["628 lb", "990 lb"]
+}
+
+test "the best flight with each palace is remembered, even after a worse one" {
+  tab = open_summer(keeper.well_kept(1, :pavilion))
+  tab.click("Fly south")
+  tab.click("Skip to the end")
+  tab.click("Change the ropes")
+  tab.click("Stand Edith down")
+  tab.click("Fly south")
+  tab.click("Fly anyway")
+  tab.reload()
+  tab.click("Play another summer")
+  expect tab.name_of(css("#choose-pavilion .crowns")) == "Your best: 3 crowns"
+  expect tab.name_of(css("#choose-lodge .crowns")) == "Your best: 0 crowns"
+}
