@@ -1,10 +1,11 @@
 // The keeper's desk, with a tab for the outings and one for the ropes.
-import icons { Icon }
+import icons
 import widgets/tabs
 import ./calendar { Brushes, Calendar }
 import ./game { Job }
 import ./outlook { PlanOutlook, RopeOutlook }
 import ./ropes { Roster }
+import ./symbols { Tool }
 
 pub view Desk() {
   <section class="desk sheet">
@@ -40,24 +41,8 @@ pub view Desk() {
 }
 
 view UndoButtons() {
-  <div class="row undo">
-    <button
-      class="ghost icon small"
-      aria-label="Undo"
-      data-tip="Undo"
-      disabled={not game.can_undo}
-      on.click={game.undo()}
-    >
-      <Icon name={icons.undo_2}/>
-    </button>
-    <button
-      class="ghost icon small"
-      aria-label="Redo"
-      data-tip="Redo"
-      disabled={not game.can_redo}
-      on.click={game.redo()}
-    >
-      <Icon name={icons.redo_2}/>
-    </button>
+  <div>
+    <Tool label="Undo" icon={icons.undo_2} disabled={not game.can_undo} on.click={game.undo()}/>
+    <Tool label="Redo" icon={icons.redo_2} disabled={not game.can_redo} on.click={game.redo()}/>
   </div>
 }

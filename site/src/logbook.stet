@@ -1,8 +1,9 @@
 // The controls for watching the flight, and its log.
-import icons { Icon }
+import icons
 import ./playback
 import ./rules/journey { Journey }
 import ./rules/route
+import ./symbols { Tool }
 import ./words
 
 pub view Logbook(journey: Journey) {
@@ -23,24 +24,27 @@ pub view Logbook(journey: Journey) {
 
 view Controls() {
   <div class="controls">
-    <button
-      class="icon"
-      aria-label={main_label()}
-      data-tip={main_label()}
-      on.click={if playback.is_finished { playback.rewind() } else { playback.toggle_pause() }}
-    >
-      <Icon
-        name={
-          if playback.is_finished {
-            icons.rotate_ccw
-          } else if playback.is_paused {
-            icons.play
-          } else {
-            icons.pause
-          }
+    <Tool
+      label={
+        if playback.is_finished {
+          "Watch again"
+        } else if playback.is_paused {
+          "Play"
+        } else {
+          "Pause"
         }
-      />
-    </button>
+      }
+      icon={
+        if playback.is_finished {
+          icons.rotate_ccw
+        } else if playback.is_paused {
+          icons.play
+        } else {
+          icons.pause
+        }
+      }
+      on.click={if playback.is_finished { playback.rewind() } else { playback.toggle_pause() }}
+    />
     <input
       type="range"
       aria-label="League"
@@ -49,27 +53,17 @@ view Controls() {
       value={playback.league}
       on.input={playback.seek(value)}
     />
-    <button
-      class="ghost icon"
-      aria-label="Faster"
-      data-tip="Faster"
+    <Tool
+      label="Faster"
+      icon={icons.fast_forward}
       aria-pressed={playback.is_hurried}
       on.click={playback.toggle_hurry()}
-    >
-      <Icon name={icons.fast_forward}/>
-    </button>
-    <button
-      class="ghost icon"
-      aria-label="Skip to the end"
-      data-tip="Skip to the end"
+    />
+    <Tool
+      label="Skip to the end"
+      icon={icons.skip_forward}
       disabled={playback.is_finished}
       on.click={playback.skip_to_end()}
-    >
-      <Icon name={icons.skip_forward}/>
-    </button>
+    />
   </div>
-}
-
-fn main_label() -> Text {
-  if playback.is_finished { "Watch again" } else if playback.is_paused { "Play" } else { "Pause" }
 }

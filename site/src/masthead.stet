@@ -1,5 +1,5 @@
 // The top of the page, which says what week it is and moves the summer on.
-import icons { Icon }
+import icons
 import widgets/dialog
 import widgets/toasts
 import ./game
@@ -11,7 +11,8 @@ import ./rules/inspection
 import ./rules/route
 import ./rules/season { Whim, weeks }
 import ./rules/summer { WeeksPassed }
-import ./symbols { WeatherIcon }
+import ./sound
+import ./symbols { Tool, WeatherIcon }
 import ./words
 
 type Sheet = help | new_summer
@@ -23,22 +24,13 @@ pub view Masthead() {
     <h1>"Geese for the Palace"</h1>
     <p class="date"><Date/></p>
     <div class="tools">
-      <button
-        class="ghost icon"
-        aria-label="How to play"
-        data-tip="How to play"
-        on.click={@open_sheet = :help}
-      >
-        <Icon name={icons.book_open}/>
-      </button>
-      <button
-        class="ghost icon"
-        aria-label="New summer"
-        data-tip="New summer"
-        on.click={@open_sheet = :new_summer}
-      >
-        <Icon name={icons.castle}/>
-      </button>
+      <Tool label="How to play" icon={icons.book_open} on.click={@open_sheet = :help}/>
+      <Tool label="New summer" icon={icons.castle} on.click={@open_sheet = :new_summer}/>
+      <Tool
+        label={if sound.is_muted { "Turn sound on" } else { "Turn sound off" }}
+        icon={if sound.is_muted { icons.volume_x } else { icons.volume_2 }}
+        on.click={sound.toggle()}
+      />
     </div>
     <div class="turn"><TurnButtons/></div>
   </header>

@@ -27,3 +27,11 @@ test "the Queen's piano is announced as July begins" {
   tab.click("Play this week")
   expect tab.has_text(css(".toast"), "“We have taken up the piano.” The palace is 60 lb heavier.")
 }
+
+test "the sound stays off once it's turned off" {
+  tab = open_fresh()
+  tab.click("Turn sound off")
+  tab.reload()
+  tab.click("Turn sound on")
+  expect tab.is_visible("Turn sound off")
+}

@@ -2,6 +2,7 @@
 import ./art/voyage { landing, lift_off }
 import ./game
 import ./rules/journey { Journey }
+import ./sound
 
 const leagues_a_second = 2.4
 const hurry = 3.0
@@ -30,8 +31,19 @@ task play {
     // A hidden tab gets no frames, so a long gap counts as a short one.
     seconds = min(now - last_frame, 250.0) / 1000.0
     last_frame = now
+    from = @played
     @played += seconds * leagues_a_second * (if @is_hurried { hurry } else { 1.0 })
+    sound_between(from, @played)
   }
+}
+
+fn sound_between(from: F64, to: F64) {
+  flown = @journey else return
+  for entry in flown.log {
+    if from < F64(entry.league) <= to { sound.mark(entry.event) }
+  }
+
+  if from < @end <= to and flown.has_won(:arrival) { sound.fanfare() }
 }
 
 pub fn rewind() {

@@ -10,6 +10,7 @@ import ./rules/flight
 import ./rules/goose { Goose }
 import ./rules/rigging { Rope, rope_count }
 import ./rules/season { weeks }
+import ./sound
 import ./symbols { Portrait }
 import ./words
 
@@ -46,13 +47,18 @@ fn aim() {
 }
 
 fn drop() {
-  if @held is some(goose) and @aimed_at is some(rope) { game.give_rope(goose, rope) }
+  if @held is some(goose) and @aimed_at is some(rope) { put_down(goose, rope) }
   let_go()
+}
+
+fn put_down(goose: Goose, rope: Rope) {
+  game.give_rope(goose, rope)
+  sound.honk(goose)
 }
 
 fn click_rope(rope: Rope) {
   if @held is some(goose) {
-    game.give_rope(goose, rope)
+    put_down(goose, rope)
     let_go()
   } else if game.departure.rigging.holders[rope] is some(holder) {
     pick_up(holder)

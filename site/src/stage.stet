@@ -9,6 +9,7 @@ import ./game
 import ./playback
 import ./rules/goose { Goose }
 import ./rules/training { Outing }
+import ./sound
 
 var lawn = Grounds()
 
@@ -46,8 +47,11 @@ pub view Stage(children: view()) {
 }
 
 fn choose_at(event: PointerEvent) {
+  if game.summer.has_left { return }
   point = pen.at(event.x, event.y) * (pen.width / event.width)
-  if @lawn.goose_at(point) is some(goose) { game.choose(goose) }
+  goose = @lawn.goose_at(point) else return
+  game.choose(goose)
+  sound.honk(goose)
 }
 
 fn animate(canvas: HTMLCanvasElement) {

@@ -35,3 +35,8 @@ pub view WeatherIcon(weather: Weather) {
     :scorching => <Icon name={icons.thermometer_sun}/>
   }
 }
+
+// A button that's only an icon.
+pub view Tool(label: Str, icon: icons.Drawing, ...button) {
+  <button class="ghost icon" aria-label={label} data-tip={label} ...><Icon name={icon}/></button>
+}
