@@ -7,7 +7,7 @@
   --gold: light-dark(#b9861b, #e8b84a);
 }
 
-html, body { background: light-dark(#f6eedf, #1e191c) }
+html, body { background: light-dark(#f6eedf, #110e10) }
 
 h2 { font-family: var(--font-heading); letter-spacing: 0 }
 
@@ -65,6 +65,7 @@ main.flying { grid-template-columns: minmax(0, 3fr) minmax(0, 2fr) }
 
   /* The ropes stay in reach while the list of geese is scrolled. */
   @media (min-height: 600px) {
+    .doing-ropes { display: flex; flex-direction: column }
     .doing-ropes .stage { position: sticky; top: 0; z-index: 1 }
   }
 }

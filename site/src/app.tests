@@ -1,4 +1,6 @@
-import test_tabs { css, open_tab, wait }
+import test_tabs { BrowserTab, css, open_blank_tab, open_tab, wait }
+import ./helpers { day, open_fresh, open_summer, plan_block, row }
+import ./rules/keeper
 
 with test_tabs
 
@@ -9,4 +11,72 @@ test "the page opens on the palace grounds" {
   sky = tab.color_at(css("canvas"), 4.0, 4.0)
   lawn = tab.color_at(css("canvas"), 4.0, box.height - 4.0)
   expect sky.b > sky.g and lawn.g > lawn.b
+}
+
+test "a whole game, from a blank plan to the Queen's verdict" {
+  set_time_limit(120s)
+  tab = open_fresh()
+  plan_block(tab, "Laps", day("agatha", 1), day("horace", 10))
+  for mother in ["agatha", "clover", "edith"] {
+    plan_block(tab, "Nursery", day(mother, 1), day(mother, 4))
+  }
+
+  for _ in 0..12 { tab.click("Play this week") }
+  expect tab.is_visible("Departure day")
+  tab.click("Fill empty ropes")
+  expect tab.count(css(".vacant")) == 1
+  tab.click("Fly south")
+  tab.click("Fly anyway")
+  tab.click("Faster")
+  wait(17s)
+  expect tab.count(css(".verdict")) == 1
+}
+
+fn fits(tab: BrowserTab) -> Bool { not tab.overflows_horizontally(css("html")) }
+
+test "every screen fits a small phone" {
+  tab = open_summer(keeper.well_kept(1, :lodge))
+  tab.resize(340, 700)
+  expect fits(tab)
+  tab.click("Outings")
+  expect fits(tab)
+  tab.click("Fly south")
+  expect fits(tab)
+  tab.click("Skip to the end")
+  expect fits(tab)
+}
+
+test "on a phone, the ropes stay in view while the list of geese is scrolled" {
+  tab = open_summer(keeper.well_kept(1, :lodge))
+  tab.resize(390, 700)
+  tab.scroll_by(css(".roster-head"), 0.0, 300.0)
+  wait(1s)
+  expect tab.bounding_box(css("h1")).y < 0.0 and tab.bounding_box(css("canvas")).y == 0.0
+}
+
+test "a damaged save gives a fresh summer" {
+  tab = open_blank_tab()
+  tab.store(:local, "summer", `{"seed":1,"residence":"lodge","passed":13}`)
+  tab.visit("/")
+  expect tab.is_visible("Week 1 of 12")
+}
+
+test "the game goes on when nothing can be saved" {
+  tab = open_fresh()
+  tab.set_storage_full(true)
+  tab.click(day("digby", 1))
+  tab.click("Play this week")
+  tab.click("Play this week")
+  expect tab.is_visible("Week 3 of 12") and row(tab, "digby") == "LRRRRRRRRRRR"
+}
+
+test "nothing that's done at random breaks the page" {
+  set_time_limit(120s)
+  var flown = keeper.plainly_kept(2, :pavilion)
+  flown.leave()
+  for summer in [keeper.plainly_kept(2, :lodge), flown] {
+    tab = open_summer(summer)
+    expect tab.run_random_steps(50) succeeds
+    tab.close()
+  }
 }

@@ -9,7 +9,7 @@ import ./rules/route
 import ./rules/training { fine }
 
 pub view Help(on.close) {
-  <dialog.Dialog aria-label="How to play" on.close={on.close()}>
+  <dialog.Dialog class="handbook" aria-label="How to play" on.close={on.close()}>
     <h2 tabindex="-1" autofocus>"The keeper's handbook"</h2>
     <h3>"Outings"</h3>
     <ul>

@@ -28,3 +28,8 @@
 .corners dt { font-size: 13px; font-weight: 600 }
 .corners dt span { font-weight: 400; white-space: nowrap }
 .corners dd { margin: 0; font: 700 20px var(--font-heading); white-space: nowrap }
+
+@media (max-width: 640px) {
+  .totals b, .corners dt span { display: block }
+  .corners dd { font-size: 17px }
+}

@@ -153,5 +153,5 @@ table remark_on_landing(region: route.Region) -> Str {
 pub table about_residence(residence: Residence) -> Str {
   :lodge    => "A sensible plan and level ropes will do it."
   :pavilion => "Every bird needs a plan of its own."
-  :folly    => "There's hardly a pound to spare."
+  :folly    => "It takes a fine plan, and finer ropes."
 }

@@ -66,7 +66,7 @@ pub fn Summer.pass_week(edit self) {
 }
 
 pub fn Summer.give_rope(edit self, goose: Goose, rope: Rope) {
-  if @has_left { return }
+  if @has_left or not @plan.can_fly(goose, weeks) { return }
   @rigging = @without_nestlings()
   @rigging.trade(goose, rope)
 }

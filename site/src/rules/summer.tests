@@ -52,6 +52,8 @@ test "a gosling whose care is dropped from the plan doesn't fly, and its rope ca
   summer.give_rope(:moss, 5)
   summer.paint(row(:agatha, 3, 3), :rest)
   expect summer.departure().rigging.crew() == [:moss]
+  summer.give_rope(:pip, 5)
+  expect summer.departure().rigging.crew() == [:moss]
   summer.fill_ropes()
   expect summer.rigging.holders[0] == :agatha
 }
