@@ -62,6 +62,8 @@ pub fn Flight.sag(self, corner: Corner) -> Int {
 }
 
 pub fn Flight.lowest_corner(self) -> Corner {
+  claim every corner: Corner { @sag(corner) <= @sag(result) }
+
   Corner.all.max_by(corner => @sag(corner)) else panic("a palace has corners")
 }
 
@@ -104,9 +106,30 @@ pub fn Flight.advance(edit self) {
       == if before is some(goose) and leaves(@flock, goose) { none } else { before }
   }
 
+  // Any corner that's weak enough sends a piece sliding, and nothing else moves it.
+  claim every i, item in (old @palace).furniture {
+    if any corner: Corner { (old self).sag(corner) > item.piece.grip } {
+      @palace.furniture[i].has_slid
+    } else {
+      @palace.furniture[i] == item
+    }
+  }
+
+  // A bird is tired by its own load alone, and one that has no rope isn't tired at all.
+  claim every goose: Goose {
+    before = (old self).bird(goose)
+    effort = route.effort_at(@squalls, old @league)
+    @bird(goose).tiredness
+      == if (old @rigging).has(goose) {
+        tiredness_after(before, (old self).load_of(goose), effort)
+      } else {
+        before.tiredness
+      }
+  }
+
   low = @lowest_corner()
   degrees = @sag(low)
-  @tire()
+  @flock = Goose.all.map(goose => @bird_after_league(goose))
   @palace.tip(low, degrees)
   @rigging = without_spent(@rigging, @flock)
   @league += 1
@@ -117,15 +140,13 @@ spec fn leaves(flock: Flock, goose: Goose) -> Bool {
     or (goose.mate() is some(mate) and flock[Int(mate)].tiredness == spent)
 }
 
-fn Flight.tire(edit self) {
-  claim identical(self, Flight { ..old self, flock: @flock })
-
-  loads = @loads()
-  effort = route.effort_at(@squalls, @league)
-  for rope in 0..rope_count {
-    goose = copy @rigging.holders[rope] else continue
-    @flock[Int(goose)].tiredness = tiredness_after(@bird(goose), loads[rope], effort)
+fn Flight.bird_after_league(self, goose: Goose) -> Bird {
+  var bird = copy @bird(goose)
+  if @rigging.has(goose) {
+    bird.tiredness = tiredness_after(bird, @load_of(goose), route.effort_at(@squalls, @league))
   }
+
+  bird
 }
 
 fn without_spent(take rigging: Rigging, flock: Flock) -> Rigging {
@@ -138,9 +159,10 @@ fn without_spent(take rigging: Rigging, flock: Flock) -> Rigging {
 
 // The league at which a bird would be spent, if it set out now in still air and its load never
 // changed. It's none if the bird would last all the way.
-pub fn spent_at(take bird: Bird, pounds: Int) -> League? {
+pub fn spent_at(starting: Bird, pounds: Int) -> League? {
   require pounds >= 0
 
+  var bird = starting
   for league in 0..route.length {
     bird.tiredness = tiredness_after(bird, pounds, route.effort_at([], league))
     if wants_out(bird) { return league + 1 }

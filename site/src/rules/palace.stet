@@ -88,9 +88,18 @@ pub fn Palace.tip(edit self, low: Corner, degrees: Int) {
     if degrees <= before.piece.grip { @furniture[i] == before } else { @furniture[i].has_slid }
   }
 
+  // A piece never slides away from the low corner.
+  claim every i, before in old @furniture {
+    steps_between(@furniture[i].tile, low.tile()) <= steps_between(before.tile, low.tile())
+  }
+
   for i in 0..@furniture.size {
     if degrees > @furniture[i].piece.grip { @slide(i, low.tile()) }
   }
+}
+
+spec fn steps_between(a: Tile, b: Tile) -> Int {
+  (a.column - b.column).abs() + (a.row - b.row).abs()
 }
 
 fn Palace.slide(edit self, index: Int, goal: Tile) {

@@ -94,7 +94,7 @@ pub proof fn practice_tires_faster_than_it_strengthens(bird: Bird, session: Sess
     or trained.tiredness - rested.tiredness > trained.earned - rested.earned
 }
 
-// Whatever the weather, a week of rest takes away over a quarter of a bird's tiredness, and at
+// Whatever the weather, a week of rest takes away at least a quarter of a bird's tiredness, and at
 // most an eighth of the strength that it has earned, give or take a thousandth of a pound.
 pub proof fn tiredness_fades_first(bird: Bird, session: Session) {
   require session.outing == :rest
