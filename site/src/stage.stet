@@ -34,20 +34,16 @@ fn resident(goose: Goose) -> Resident {
   }
 }
 
+// A click on a goose is a shortcut for the button with its name, which keyboards can reach.
 pub view Stage(children: view()) {
-  <div class="stage">
-    <canvas
-      role="img"
-      aria-label={@description}
-      on.click={choose_at(event)}
-      on.mount={await animate(element)}
-    ></canvas>
+  <div class="stage" role="presentation" on.click={choose_at(event)}>
+    <canvas role="img" aria-label={@description} on.mount={await animate(element)}></canvas>
     children()
   </div>
 }
 
 fn choose_at(event: PointerEvent) {
-  if game.summer.has_left { return }
+  if game.summer.has_left or game.job != :outings { return }
   point = pen.at(event.x, event.y) * (pen.width / event.width)
   goose = @lawn.goose_at(point) else return
   game.choose(goose)

@@ -3,7 +3,7 @@ import math { tau }
 import ../rules/goose { Goose }
 import ../rules/plan
 import ../rules/training { Outing }
-import ./bird { Figure, Pose }
+import ./bird { Figure }
 import ./pen { Pen, Point, at, easing, gold, line, outline, oval, placed, shape, tag }
 
 // `outing` is none for a gosling that's still in the nest, which has had `care` weeks of care.
@@ -17,8 +17,8 @@ pub fn Grounds.new() -> Grounds { Grounds {} }
 pub fn Grounds.move(edit self, residents: [Resident], time: F64, seconds: F64) {
   for resident in residents {
     company = residents.filter(other => other.outing == resident.outing)
-    seat = company.count(other => Int(other.goose) < Int(resident.goose))
-    var figure = station(resident, seat, company.size, time)
+    number = company.count(other => Int(other.goose) < Int(resident.goose))
+    var figure = station(resident, Seat { number, count: company.size }, time)
     if @figures.get(resident.goose) is some(last) and resident.outing is not none {
       gap = figure.place - last.place
       figure.place = last.place + gap * easing(seconds, 4.0)
@@ -32,35 +32,66 @@ pub fn Grounds.move(edit self, residents: [Resident], time: F64, seconds: F64) {
   }
 }
 
-// Where a goose belongs, as number `seat` of the `count` that share its outing.
-fn station(resident: Resident, seat: Int, count: Int, time: F64) -> Figure {
+// A goose's number among the `count` that share its outing.
+data Seat { number: Int, count: Int }
+
+// Where a goose belongs, and what it does there.
+fn station(resident: Resident, seat: Seat, time: F64) -> Figure {
   goose = resident.goose
-  beat = F64(Int(goose)) * 1.7 + time * 9.0
-  sway = time * 0.5 + F64(seat) * 2.1
-  lap = time * 0.4 + tau * F64(seat) / F64(count)
-  (place, pose, faces_left): (Point, Pose, Bool) = match resident.outing {
-    none => (nest(goose), :standing, false)
-    some(:rest) => (
-      spot(at(70.0, 462.0), seat, 4, 80.0, if count > 8 { 67.0 } else { 92.0 }),
-      if resident.weariness > 0.15 { :asleep } else { :standing },
-      seat % 3 == 2,
-    )
-    some(:paddle) => (
-      spot(at(645.0, 512.0), seat, 4, 70.0, 44.0) + at(sway.sin() * 10.0, 0.0),
-      :swimming,
-      sway.cos() < 0.0,
-    )
-    some(:laps) =>
-      (at(640.0 + lap.cos() * 195.0, 135.0 + lap.sin() * 78.0), :flying(beat), lap.sin() > 0.0)
-    some(:haul) => (
-      spot(at(470.0, 312.0), seat, 6, 74.0, 52.0) + at(sway.sin() * 8.0, beat.cos() * 2.0),
-      :flying(beat * 1.4),
-      false,
-    )
-    some(:nursery) => beside_nest(goose)
+  figure = match resident.outing {
+    none => Figure { goose, place: nest(goose), pose: :standing }
+    some(:rest) => resting(goose, seat, resident.weariness > 0.15)
+    some(:paddle) => paddling(goose, seat, time)
+    some(:laps) => circling(goose, seat, time)
+    some(:haul) => hauling(goose, seat, time)
+    some(:nursery) => nursing(goose)
   }
 
-  Figure { goose, place, pose, faces_left, size: 0.92, weariness: resident.weariness }
+  Figure { ..figure, size: 0.92, weariness: resident.weariness }
+}
+
+fn resting(goose: Goose, seat: Seat, is_sleepy: Bool) -> Figure {
+  place = spot(at(70.0, 462.0), seat.number, 4, 80.0, if seat.count > 8 { 67.0 } else { 92.0 })
+  Figure {
+    goose,
+    place,
+    pose: if is_sleepy { :asleep } else { :standing },
+    faces_left: seat.number % 3 == 2,
+  }
+}
+
+fn paddling(goose: Goose, seat: Seat, time: F64) -> Figure {
+  sway = time * 0.5 + F64(seat.number) * 2.1
+  place = spot(at(645.0, 512.0), seat.number, 4, 70.0, 44.0) + at(sway.sin() * 10.0, 0.0)
+  Figure { goose, place, pose: :swimming, faces_left: sway.cos() < 0.0 }
+}
+
+fn circling(goose: Goose, seat: Seat, time: F64) -> Figure {
+  lap = time * 0.4 + tau * F64(seat.number) / F64(seat.count)
+  place = at(640.0 + lap.cos() * 195.0, 135.0 + lap.sin() * 78.0)
+  Figure {
+    goose,
+    place,
+    pose: :flying(time * 9.0 + F64(seat.number) * 1.7),
+    faces_left: lap.sin() > 0.0,
+  }
+}
+
+fn hauling(goose: Goose, seat: Seat, time: F64) -> Figure {
+  beat = time * 13.0 + F64(seat.number) * 1.7
+  lurch = at((beat / 26.0).sin() * 8.0, beat.cos() * 2.0)
+  Figure {
+    goose,
+    place: spot(at(470.0, 312.0), seat.number, 6, 74.0, 52.0) + lurch,
+    pose: :flying(beat),
+  }
+}
+
+fn nursing(parent: Goose) -> Figure {
+  gosling = parent.gosling() else parent
+  is_on_right = gosling.parents()?.1 == parent
+  place = nest(gosling) + at(if is_on_right { 62.0 } else { -62.0 }, -10.0)
+  Figure { goose: parent, place, pose: :standing, faces_left: is_on_right }
 }
 
 // A place in staggered rows.
@@ -73,12 +104,6 @@ table nest(gosling: Goose) -> Point {
   :pip  => Point { x: 470.0, y: 478.0 }
   :moss => Point { x: 482.0, y: 538.0 }
   else  => Point { x: 470.0, y: 598.0 }
-}
-
-fn beside_nest(parent: Goose) -> (Point, Pose, Bool) {
-  gosling = parent.gosling() else parent
-  is_on_right = gosling.parents()?.1 == parent
-  (nest(gosling) + at(if is_on_right { 62.0 } else { -62.0 }, -10.0), :standing, is_on_right)
 }
 
 // The goose that's drawn at a point, if any.
