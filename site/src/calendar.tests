@@ -85,3 +85,12 @@ test "two tabs share one plan, and Undo in one can't erase the other's work" {
   second.click(day("digby", 2))
   expect row(first, "digby") == "LLRRRRRRRRRR" and first.is_disabled("Undo")
 }
+
+test "turning to the ropes in the middle of a drag abandons it" {
+  tab = open_fresh()
+  drag_out(tab, day("digby", 1), day("digby", 3))
+  tab.press_in("Outings", "right")
+  tab.pointer_up()
+  tab.click("Outings")
+  expect row(tab, "digby") == "RRRRRRRRRRRR"
+}

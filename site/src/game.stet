@@ -69,7 +69,11 @@ fn with_ropes_filled(take summer: Summer) -> Summer {
   summer
 }
 
-pub fn turn_to(job: Job) { @chosen_job = job }
+pub fn turn_to(job: Job) {
+  cancel_stroke()
+  @chosen_job = job
+}
+
 pub fn choose(goose: Goose) { @chosen = goose }
 pub fn pick_brush(outing: Outing) { @brush = outing }
 

@@ -35,9 +35,9 @@ pub fn about_plan(summer: Summer) -> List<Concern> {
   timeline = summer.timeline()
   var concerns = Goose.all.filter_map(goose => lack_of_care(summer, goose))
   for goose in summer.fliers() {
-    if timeline[weeks][Int(goose)].tiredness > too_tired_to_start {
-      concerns.push(:starts_tired(goose))
-    }
+    is_tired = timeline[weeks][Int(goose)].tiredness > too_tired_to_start
+    could_rest_more = any week in summer.passed..weeks { summer.plan.at(goose, week) != :rest }
+    if is_tired and could_rest_more { concerns.push(:starts_tired(goose)) }
   }
 
   for week in summer.passed..weeks {
@@ -61,6 +61,6 @@ fn lack_of_care(summer: Summer, goose: Goose) -> Concern? {
 }
 
 // Whether a gosling couldn't fledge even with a parent in the nursery every week that's left.
-pub fn is_too_late_for(summer: Summer, gosling: Goose) -> Bool {
+fn is_too_late_for(summer: Summer, gosling: Goose) -> Bool {
   summer.plan.care(gosling, summer.passed) + weeks - summer.passed < weeks_to_fledge
 }

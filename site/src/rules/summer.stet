@@ -31,6 +31,7 @@ pub type Summer {
   pub readonly rigging: Rigging = Rigging(),
   pub readonly has_left: Bool = false,
 }
+  claim if @has_left { @passed == weeks }
 
 pub Summer is Json
 
