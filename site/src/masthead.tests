@@ -18,6 +18,7 @@ test "each week brings one more week of forecast" {
   expect tab.count(css(".weather-unknown")) == 9
   tab.click("Play this week")
   expect tab.count(css(".weather-unknown")) == 8
+  expect tab.texts(css(".date span")) == ["Breezy: practice builds 30% more strength"]
 }
 
 test "the Queen's piano is announced as July begins" {

@@ -36,6 +36,9 @@ test "when Agatha is spent, Barnaby goes too, and the others take up all that th
   expect column(tab, 2)[..2] == ["0 lb", "0 lb"]
   expect column(tab, 3)[0] == "100%" and column(tab, 3)[1] != "100%"
   expect total_load(tab) == 920 and tab.texts(css(".gauges dd"))[..2] == ["9 geese", "920 lb"]
+
+  // They held ropes 1 and 2, and rope 12 was always empty.
+  expect tab.texts(css(".gauges div:last-child > *")) == ["Clock corner", "30° low"]
   expect tab.texts(css(".logbook li")).reversed()[..2]
     == ["56 Barnaby follows Agatha.", "56 Agatha is spent, and lets go."]
 }

@@ -92,3 +92,21 @@ test "the loads that are shown add up to the palace, and good ropes are called g
   tab.click("Stand Edith down")
   expect tab.texts(css(".advice")) == ["Edith has no rope."]
 }
+
+test "each corner is shown its share of the weight" {
+  // Each has 140 lb of the shell. The rest was added up by hand from where the six pieces stand.
+  expect open_ropes().texts(css(".corners dt"))
+    == ["Clock 149 lb", "Bell 174 lb", "Rose 190 lb", "Ivy 222 lb"]
+}
+
+test "a goose is marked on the roof just when its load is more than it can carry" {
+  tab = open_summer(keeper.plainly_kept(2, :pavilion))
+  var marks = List<Bool>()
+  for rope, text in tab.texts(css(".pounds")) {
+    numbers = text.words().list().filter_map(word => word.to_int())
+    marks.push(tab.count(css("#rope-{rope} .over")) == 1)
+    expect marks[rope] == (numbers[0] > numbers[1])
+  }
+
+  expect marks.has(true) and marks.has(false)
+}
