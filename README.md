@@ -17,14 +17,14 @@ It's written in Stet, whose pages are experimental. It has only been tried in Ch
 
 ## What's proved
 
-These hold for every plan and every way of giving out the ropes. The files are in site/src/rules.
+These hold for every plan and every way of giving out the ropes, though they don't rule out a panic. The files are in site/src/rules.
 
 - **Ropes** (rigging.stet). A rope has at most one goose, and a goose at most one rope. A goose that has a mate only ever holds the rope next to its mate's, on the ground and in the air.
 - **Dropping out** (flight.stet). After each league, a bird has let go exactly if it's 100% tired or its mate is. Its tiredness is worked out from its own condition, its own load and the stretch of route, and one that has no rope doesn't tire.
 - **The load** (flight.stet, load.stet). While any bird is left, the loads add up to exactly the palace's weight, which never changes in flight. An empty rope carries nothing, and no load is negative. So all that a bird carried passes to those who remain. How it's divided by position and strength is only tested.
 - **Furniture** (flight.stet, palace.stet). A piece loses its footing in a league when any corner sags by more than its grip, and otherwise stays put. It never moves away from the corner that it's tipped toward, and never shares a tile. How far a corner sags, and that a loose piece really travels there, are only tested.
 - **Training** (training.stet). Next to a week of rest, practice always leaves a bird stronger, and adds more points of tiredness than pounds of strength, unless it leaves the bird 100% tired. A week of rest takes away at least a quarter of its tiredness, and at most an eighth of the strength that it has earned, give or take rounding.
-- **The plan** (summer.stet). Planning changes just the cells that were picked, never a week that has passed, and only sends parents to the nursery. The palace can't leave before the twelfth week is over.
+- **The plan** (summer.stet). Planning changes just the cells that were picked, and never a week that has passed. The palace can't leave before the twelfth week is over. Which cells a drag picks, and that only parents go to the nursery, are only tested.
 
 ## What's only tested
 

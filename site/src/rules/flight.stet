@@ -52,6 +52,7 @@ pub fn Flight.loads(self) -> List<Int> {
 
 pub fn Flight.load_of(self, goose: Goose) -> Int {
   claim result >= 0
+  claim every rope in 0..rope_count { @rigging.holders[rope] != goose or result == @loads()[rope] }
 
   @loads()[@rigging.rope_of(goose) else return 0]
 }
