@@ -45,6 +45,9 @@ main.flying { grid-template-columns: minmax(0, 3fr) minmax(0, 2fr) }
 .letter p { margin: 0 }
 .letter footer { margin-top: 0.3em; color: #8c2f4b; font-weight: 700; text-align: right }
 
+/* A week's forecast pops up over the calendar, and mustn't take the clicks that are meant for it. */
+.floating-panel:has([role=tooltip]), [role=tooltip] { pointer-events: none }
+
 .portrait { flex: none; width: 26px; height: 26px; border-radius: 50% }
 
 /* The harder an outing, the warmer its color. */

@@ -1,4 +1,4 @@
-import test_tabs { css, open_tab }
+import test_tabs { css, open_tab, role, wait }
 import ./helpers { day, drag_out, figures, open_fresh, plan_block, row }
 
 with test_tabs
@@ -93,4 +93,13 @@ test "turning to the ropes in the middle of a drag abandons it" {
   tab.pointer_up()
   tab.click("Outings")
   expect row(tab, "digby") == "RRRRRRRRRRRR"
+}
+
+test "a week's forecast doesn't get in the way of the cells under it" {
+  tab = open_fresh()
+  tab.hover("Plan week 2 for everyone")
+  wait(1s)
+  expect tab.texts(role(:tooltip)) == ["Breezy: practice builds 30% more strength"]
+  tab.click(day("agatha", 3))
+  expect row(tab, "agatha") == "RRLRRRRRRRRR"
 }
