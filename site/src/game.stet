@@ -5,8 +5,8 @@ import extra/undo
 import ./rules/goose { Goose }
 import ./rules/journey { Journey }
 import ./rules/rigging { Rope }
-import ./rules/season { Residence, weeks }
-import ./rules/summer { Block, Cell, Summer, WeeksPassed }
+import ./rules/season { Residence, WeeksPassed, weeks }
+import ./rules/summer { Block, Cell, Summer }
 import ./rules/training { Outing, Weather }
 
 pub table Job | title: Str {

@@ -9,8 +9,7 @@ import ./playback
 import ./ropes
 import ./rules/inspection
 import ./rules/route
-import ./rules/season { Whim, weeks }
-import ./rules/summer { WeeksPassed }
+import ./rules/season { WeeksPassed, Whim, weeks }
 import ./sound
 import ./symbols { Tool, WeatherIcon }
 import ./words

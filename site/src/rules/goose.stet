@@ -1,4 +1,6 @@
 // The royal flock, and who belongs with whom.
+must not panic
+
 import json { Json }
 
 // The geese are listed by family: a pair of mates and then their gosling. The last two are single.

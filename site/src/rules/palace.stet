@@ -1,4 +1,6 @@
 // The palace, its furniture, and how the furniture slides.
+must not panic
+
 import ./training { fine }
 
 // The floor is tiled. Columns run from left to right, and rows from the back to the front.
@@ -52,9 +54,24 @@ pub type Palace { pub readonly shell: u16, pub readonly furniture: List<Furnishi
 
 pub fn Palace.new(shell: u16) -> Palace { Palace { shell } }
 
-pub fn Palace.weight(self) -> Int {
-  claim result >= 0
+// No palace is heavier than the heaviest shell with a piano on every tile.
+pub const most_pounds = u16.max_value() + columns * rows * Piece.piano.pounds
 
+pub type Weight = Int where 0 <= it <= most_pounds
+
+proof fn has_room_for_its_furniture(palace: Palace) {
+  claim palace.furniture.size <= columns * rows
+
+  pigeonhole_in_range(
+    palace.furniture,
+    item => item.tile.row * columns + item.tile.column,
+    0,
+    columns * rows,
+  )
+}
+
+pub fn Palace.weight(self) -> Weight {
+  proof has_room_for_its_furniture(self)
   @shell + @furniture.sum(item => item.piece.pounds)
 }
 
@@ -69,6 +86,8 @@ pub fn Palace.furnish(edit self, piece: Piece, tile: Tile) {
 // The weight that hangs from a corner, in thousandths of a pound. That's a quarter of the shell,
 // and more of each piece the nearer that it stands.
 pub fn Palace.weight_at(self, corner: Corner) -> Int {
+  claim 0 <= result <= @weight() * fine
+
   floor_area = (columns - 1) * (rows - 1)
   @shell * fine / 4
     + @furniture.sum(item => item.piece.pounds * fine * leverage(item.tile, corner) / floor_area)
@@ -113,4 +132,4 @@ fn Palace.slide(edit self, index: Int, goal: Tile) {
   @furniture[index] = Furnishing { piece: @furniture[index].piece, tile, has_slid: true }
 }
 
-fn step(from: Int, goal: Int) -> Int { from + (goal - from).clamp(-1, 1) }
+fn step(from: Size, goal: Size) -> Int { from + (goal - from).clamp(-1, 1) }

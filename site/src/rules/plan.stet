@@ -1,7 +1,9 @@
 // The keeper's plan of outings, and where it leads.
+must not panic
+
 import json { Json }
 import ./goose { Goose, flock_size }
-import ./season { Season, Week, weeks }
+import ./season { Season, Week, WeeksPassed, weeks }
 import ./training { Flock, Outing, Session }
 
 // A gosling fledges after this many weeks with a parent in the nursery.
@@ -46,11 +48,11 @@ pub fn Plan.is_with_mate(self, goose: Goose, week: Week) -> Bool {
   goose.mate() is some(mate) and @at(mate, week) == @at(goose, week)
 }
 
-// The flock at the start of each week, and last on the day of departure. Weather that can't be told
-// yet is taken to be fair.
-pub fn Plan.timeline(self, season: Season, passed: Int) -> List<Flock> {
-  claim result.size == weeks + 1
+// The flock at the start of each week, and last on the day of departure.
+pub type Timeline = List<Flock> where it.size == weeks + 1
 
+// Weather that can't be told yet is taken to be fair.
+pub fn Plan.timeline(self, season: Season, passed: WeeksPassed) -> Timeline {
   var timeline: List<Flock> = [season.flock]
   for week in 0..weeks {
     weather = season.forecast(week, passed) else :fair
@@ -68,6 +70,6 @@ pub fn Plan.timeline(self, season: Season, passed: Int) -> List<Flock> {
 }
 
 // Whether a goose begins a week of practice overtired, and so gets little from it.
-pub fn Plan.is_wasted(self, timeline: [Flock], goose: Goose, week: Week) -> Bool {
+pub fn Plan.is_wasted(self, timeline: Timeline, goose: Goose, week: Week) -> Bool {
   @at(goose, week).gain > 0 and timeline[week][Int(goose)].is_overtired()
 }

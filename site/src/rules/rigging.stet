@@ -1,4 +1,6 @@
 // Who holds which rope.
+must not panic
+
 import json { Json }
 import ./goose { Goose }
 

@@ -1,4 +1,6 @@
 // The way south.
+must not panic
+
 import ./palace { Corner }
 
 pub const length = 100

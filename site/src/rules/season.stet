@@ -1,14 +1,17 @@
 // What a summer deals the keeper: the birds' natures, the weather, the furniture and the squalls.
+must not panic
+
 import json { Json }
 import random { Rng }
 import ./goose { Goose }
 import ./palace { Corner, Palace, Piece, Tile }
-import ./route { Squall }
+import ./route { League, Squall }
 import ./training { Bird, Flock, Nature, Weather }
 
 pub const weeks = 12
 
 pub type Week = Int where 0 <= it < weeks
+pub type WeeksPassed = Int where 0 <= it <= weeks
 
 // The keeper can tell the weather for this many weeks, counting the present one.
 pub const weeks_of_forecast = 3
@@ -35,6 +38,9 @@ pub type Season {
   weather: List<Weather>,
   places: List<Tile>,
 }
+  claim @weather.size == weeks
+  // Each piece has a place of its own.
+  claim @places.size == Piece.all.size and @places.all_distinct(tile => tile)
 
 // The same seed always gives the same season.
 pub fn Season.new(seed: u32, residence: Residence) -> Season {
@@ -55,11 +61,7 @@ fn deal_flock(edit rng: Rng) -> Flock {
   rng.shuffle(edit natures)
   var flock = List<Bird>()
   for goose in Goose.all {
-    nature = if goose.is_gosling() {
-      Nature.young
-    } else {
-      natures.pop() else panic("too few natures")
-    }
+    nature = if goose.is_gosling() { Nature.young } else { natures.pop() else never }
 
     flock.push(Bird { nature })
   }
@@ -67,7 +69,9 @@ fn deal_flock(edit rng: Rng) -> Flock {
   flock
 }
 
-fn deal_squall(edit rng: Rng, earliest: Int) -> Squall {
+fn deal_squall(edit rng: Rng, earliest: League) -> Squall {
+  require earliest + 12 <= route.length
+
   Squall { start: earliest + rng.below(12), corner: Corner.all[rng.below(Corner.all.size)] }
 }
 
@@ -80,22 +84,26 @@ fn deal_weather(edit rng: Rng) -> List<Weather> {
 }
 
 // The pieces stand on alternate tiles, which leaves room to see them, and never in a corner.
-fn deal_places(edit rng: Rng) -> List<Tile> {
-  tiles = List.filled_by(palace.columns * palace.rows, i => Tile {
+const stands: List<Tile> = List
+  .filled_by(palace.columns * palace.rows, i => Tile {
     column: i % palace.columns,
     row: i / palace.columns,
   })
+  .filter(tile => (tile.column + tile.row) % 2 == 1)
 
-  rng.sample(tiles.filter(tile => (tile.column + tile.row) % 2 == 1), Piece.all.size)
+fn deal_places(edit rng: Rng) -> List<Tile> {
+  claim result.size == Piece.all.size and result.all_distinct(tile => tile)
+
+  rng.sample(stands, Piece.all.size)
 }
 
 // The weather in a week, if it can be told once `passed` weeks have gone by.
-pub fn Season.forecast(self, week: Week, passed: Int) -> Weather? {
+pub fn Season.forecast(self, week: Week, passed: WeeksPassed) -> Weather? {
   if week < passed + weeks_of_forecast { @weather[week] } else { none }
 }
 
 // The palace as it stands once `passed` weeks have gone by.
-pub fn Season.palace(self, passed: Int) -> Palace {
+pub fn Season.palace(self, passed: WeeksPassed) -> Palace {
   var palace = Palace(@residence.shell)
   for i, piece in Piece.all {
     is_to_come = Whim.all.any(whim => whim.piece == piece and whim.week > passed)

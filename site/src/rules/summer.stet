@@ -3,12 +3,10 @@
 import json { Json }
 import ./flight { Flight }
 import ./goose { Goose, flock_size }
-import ./plan { Plan }
+import ./plan { Plan, Timeline }
 import ./rigging { Rigging, Rope }
-import ./season { Residence, Season, Week, weeks }
-import ./training { Flock, Outing }
-
-pub type WeeksPassed = Int where 0 <= it <= weeks
+import ./season { Residence, Season, Week, WeeksPassed, weeks }
+import ./training { Outing }
 
 // One goose's week in the plan.
 pub data Cell { goose: Goose, week: Week }
@@ -39,7 +37,7 @@ pub fn Summer.new(seed: u32, residence: Residence) -> Summer { Summer { seed, re
 
 pub fn Summer.season(self) -> Season { Season(@seed, @residence) }
 
-pub fn Summer.timeline(self) -> List<Flock> { @plan.timeline(@season(), @passed) }
+pub fn Summer.timeline(self) -> Timeline { @plan.timeline(@season(), @passed) }
 
 // Plans an outing for a block of cells. Weeks that have passed stay as they were.
 pub fn Summer.paint(edit self, block: Block, outing: Outing) {

@@ -1,5 +1,7 @@
 // What a week does to one bird. Practice adds a little strength and a lot of tiredness, and both
 // fade, but tiredness fades much faster.
+must not panic
+
 import json { Json }
 import ./goose { flock_size }
 
@@ -12,6 +14,17 @@ pub const spent = 100 * fine
 pub const overtired = 50 * fine
 
 pub type Tiredness = Int where 0 <= it <= spent
+
+// However long a bird trained, it would forget as fast as it learned before it had earned this
+// much. `Bird.after` is proved to stay under it.
+const most_earned = 650 * fine
+
+pub type Earned = Int where 0 <= it <= most_earned
+
+pub const least_strength = 40 * fine
+pub const most_strength = 100 * fine + most_earned
+
+pub type Strength = Int where least_strength <= it <= most_strength
 
 // `gain` is in pounds of strength and `effort` in percent of tiredness, for a steady bird.
 pub table Outing | title: Str | gain: Int | effort: Int {
@@ -51,14 +64,10 @@ const effort_together = 80
 // One bird's week.
 pub data Session { outing: Outing, weather: Weather = :fair, is_with_mate: Bool = false }
 
-pub data Bird { nature: Nature, earned: Size = 0, tiredness: Tiredness = 0 }
+pub data Bird { nature: Nature, earned: Earned = 0, tiredness: Tiredness = 0 }
 
 // In thousandths of a pound.
-pub fn Bird.strength(self) -> Int {
-  claim result >= 40 * fine
-
-  @nature.natural * fine + @earned
-}
+pub fn Bird.strength(self) -> Strength { @nature.natural * fine + @earned }
 
 pub fn Bird.is_overtired(self) -> Bool { @tiredness > overtired }
 
@@ -104,8 +113,8 @@ pub proof fn tiredness_fades_first(bird: Bird, session: Session) {
   claim bird.earned * 7 <= (rested.earned + 1) * 8 and rested.earned <= bird.earned
 }
 
-// Rounds a strength to whole pounds, or a tiredness to a whole percent.
-pub fn rounded(amount: Int) -> Int { (amount + fine / 2) / fine }
+// Rounds a strength or a weight to whole pounds, or a tiredness to a whole percent.
+pub fn rounded(amount: Size) -> Int { (amount + fine / 2) / fine }
 
 // Every goose's condition, in the order of `Goose.all`.
 pub type Flock = List<Bird> where it.size == flock_size
