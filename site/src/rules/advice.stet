@@ -1,4 +1,6 @@
 // What a keeper should know about a plan, most pressing first.
+must not panic
+
 import ./flight
 import ./goose { Goose }
 import ./plan { weeks_to_fledge }

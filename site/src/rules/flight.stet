@@ -1,9 +1,11 @@
 // The flight, a league at a time.
+must not panic
+
 import ./goose { Goose }
-import ./load { Pulls }
-import ./palace { Corner, Palace }
+import ./load { Pull, Pulls }
+import ./palace { Corner, Palace, Weight }
 import ./rigging { Rigging, rope_count }
-import ./route { League, Squall }
+import ./route { Effort, League, Squall }
 import ./training { Bird, Flock, Tiredness, fine, spent }
 
 // The flock has to set the palace down once its strength is under this percentage of the weight.
@@ -29,7 +31,7 @@ fn Flight.pulls(self) -> Pulls {
   claim every rope in 0..rope_count { (result[rope] > 0) == (@rigging.holders[rope] is not none) }
 
   @rigging.holders.map(holder => if holder is some(goose) {
-    Size(@bird(goose).strength())
+    Pull(@bird(goose).strength())
   } else {
     0
   })
@@ -50,8 +52,7 @@ pub fn Flight.loads(self) -> List<Int> {
   if pulls.any(pull => pull > 0) { load.share(@palace, pulls) } else { List.filled(rope_count, 0) }
 }
 
-pub fn Flight.load_of(self, goose: Goose) -> Int {
-  claim result >= 0
+pub fn Flight.load_of(self, goose: Goose) -> Weight {
   claim every rope in 0..rope_count { @rigging.holders[rope] != goose or result == @loads()[rope] }
 
   @loads()[@rigging.rope_of(goose) else return 0]
@@ -65,7 +66,7 @@ pub fn Flight.sag(self, corner: Corner) -> Int {
 pub fn Flight.lowest_corner(self) -> Corner {
   claim every corner: Corner { @sag(corner) <= @sag(result) }
 
-  Corner.all.max_by(corner => @sag(corner)) else panic("a palace has corners")
+  Corner.all.max_by(corner => @sag(corner)) else never
 }
 
 pub fn Flight.status(self) -> Status {
@@ -85,8 +86,7 @@ pub fn wants_out(bird: Bird) -> Bool {
 }
 
 // Tiredness grows with the square of the load, so an overloaded bird tires very quickly.
-pub fn tiredness_after(bird: Bird, pounds: Int, effort: Int) -> Tiredness {
-  require pounds >= 0 and effort >= 0
+pub fn tiredness_after(bird: Bird, pounds: Weight, effort: Effort) -> Tiredness {
   claim result >= bird.tiredness
 
   strain = pounds * fine * fine / bird.strength()
@@ -99,6 +99,7 @@ pub fn Flight.advance(edit self) {
   require @league < route.length
   claim @league == old @league + 1
   claim @palace.weight() == old @palace.weight()
+  claim @palace.furniture.size == old @palace.furniture.size
 
   // A bird keeps its rope unless it or its mate is spent, and no empty rope is ever taken up.
   claim every rope in 0..rope_count {
@@ -160,9 +161,7 @@ fn without_spent(take rigging: Rigging, flock: Flock) -> Rigging {
 
 // The league at which a bird would be spent, if it set out now in still air and its load never
 // changed. It's none if the bird would last all the way.
-pub fn spent_at(starting: Bird, pounds: Int) -> League? {
-  require pounds >= 0
-
+pub fn spent_at(starting: Bird, pounds: Weight) -> League? {
   var bird = starting
   for league in 0..route.length {
     bird.tiredness = tiredness_after(bird, pounds, route.effort_at([], league))
@@ -173,7 +172,9 @@ pub fn spent_at(starting: Bird, pounds: Int) -> League? {
 }
 
 // The most whole pounds that a bird could carry all the way in still air.
-pub fn capacity(bird: Bird) -> Int {
+pub fn capacity(bird: Bird) -> Weight {
+  claim terminates
+
   var enough = 0, too_much = 2 * bird.strength() / fine
   while too_much - enough > 1 {
     middle = (enough + too_much) / 2

@@ -1,4 +1,6 @@
 // What's wrong with the ropes, most pressing first.
+must not panic
+
 import ./flight
 import ./goose { Goose }
 import ./palace { Corner, safe_sag }

@@ -1,4 +1,6 @@
 // A whole flight, with what happened on the way and how the Queen judges it.
+must not panic
+
 import ./flight { Flight }
 import ./goose { Goose, flock_size }
 import ./palace { Corner, Piece }
@@ -18,6 +20,8 @@ pub type Journey { pub readonly states: List<Flight>, pub readonly log: List<Ent
   claim @states.size > 0
 
 pub fn Journey.new(take flight: Flight) -> Journey {
+  claim terminates
+
   var states: List<Flight> = [flight], log = List<Entry>()
   while flight.status() == :aloft {
     before = copy flight
@@ -30,6 +34,8 @@ pub fn Journey.new(take flight: Flight) -> Journey {
 }
 
 fn events_between(before: Flight, after: Flight) -> List<Event> {
+  require before.palace.furniture.size == after.palace.furniture.size
+
   var events = List<Event>()
   for i, item in after.palace.furniture {
     if item.has_slid and not before.palace.furniture[i].has_slid {

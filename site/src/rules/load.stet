@@ -2,9 +2,11 @@
 //
 // Each corner's weight is split among all the birds, in proportion to a bird's strength times its
 // rope's reach to that corner. A corner that's heavy for the strength that reaches it sags.
-import ./palace { Corner, Palace }
+must not panic
+
+import ./palace { Corner, Palace, Weight, most_pounds }
 import ./rigging { Rope, rope_count }
-import ./training { fine }
+import ./training { fine, least_strength, most_strength }
 
 // The ropes stand around the edge of a grid of four by four.
 pub const grid_edge = 3
@@ -48,17 +50,26 @@ claim every rope: Rope {
   reach(rope, :clock) + reach(rope, :bell) + reach(rope, :rose) + reach(rope, :ivy) == full_reach
 }
 
-// The strength on each rope, in thousandths of a pound, which is 0 for an empty one.
-pub type Pulls = List<Size> where it.size == rope_count
+// The strength on a rope, in thousandths of a pound, which is 0 for an empty one.
+pub type Pull = Int where it == 0 or least_strength <= it <= most_strength
+pub type Pulls = List<Pull> where it.size == rope_count
 
-fn support(pulls: Pulls, corner: Corner) -> Int {
+fn support(pulls: Pulls, corner: Corner) -> Size {
+  claim every rope: Rope { pulls[rope] * reach(rope, corner) <= result }
+
   var total = 0
   for rope, pull in pulls { total += pull * reach(rope, corner) }
   total
 }
 
+// The most that one corner can ask of one rope, which is all of the heaviest palace.
+const most_asked = most_pounds * fine * full_reach * 10_000
+
 // A corner's weight as a fraction of the strength that reaches it, in hundredths of a percent.
 fn strain(palace: Palace, pulls: Pulls, corner: Corner) -> Size {
+  claim every rope: Rope { pulls[rope] * reach(rope, corner) * result <= most_asked }
+  claim result <= most_asked
+
   palace.weight_at(corner) * full_reach * 10_000 / max(1, support(pulls, corner))
 }
 
@@ -74,8 +85,15 @@ pub fn share(palace: Palace, pulls: Pulls) -> List<Int> {
   apportion(palace.weight(), demands)
 }
 
+type Demand = Int where 0 <= it <= 4 * most_asked / full_reach
+
 // What the four corners ask of a rope, in units that only matter next to another rope's.
-fn demand(rope: Rope, pull: Size, strains: [Size]) -> Size {
+fn demand(rope: Rope, pull: Pull, strains: [Size]) -> Demand {
+  proved require strains.size == 4 and strains.all(strain => strain <= most_asked)
+  proved require every corner: Corner {
+    pull * reach(rope, corner) * strains[Int(corner)] <= most_asked
+  }
+
   claim (result > 0) == (pull > 0)
 
   asked = Corner.all.sum(corner => reach(rope, corner) * strains[Int(corner)])
@@ -84,8 +102,8 @@ fn demand(rope: Rope, pull: Size, strains: [Size]) -> Size {
 
 // Splits whole pounds in proportion to the demands. What one share loses or gains by rounding is
 // carried on to the next, so the shares add up exactly.
-fn apportion(pounds: Int, demands: [Size]) -> List<Int> {
-  require pounds >= 0 and demands.sum() > 0
+fn apportion(pounds: Weight, demands: [Demand]) -> List<Int> {
+  require demands.size == rope_count and demands.sum() > 0
   claim result.size == demands.size and result.sum() == pounds
   claim every i, part in result {
     part >= 0 and (part * demands.sum() - pounds * demands[i]).abs() < demands.sum()

@@ -2,7 +2,7 @@ import ./palace { Piece, Tile }
 
 type Pounds = Int where 40 <= it <= 200
 
-fn pulling(pounds: [Int]) -> Pulls { pounds.map(each_rope => Size(each_rope * fine)) }
+fn pulling(pounds: [Int]) -> Pulls { pounds.map(each_rope => Pull(each_rope * fine)) }
 
 fn sags(palace: Palace, pulls: Pulls) -> List<Int> {
   Corner.all.map(corner => sag(palace, pulls, corner))

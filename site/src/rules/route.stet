@@ -33,8 +33,9 @@ pub fn squall_at(squalls: [Squall], league: Int) -> Squall? {
   squalls.first_where(squall => squall.start <= league < squall.start + squall_leagues)
 }
 
-pub fn effort_at(squalls: [Squall], league: Int) -> Int {
-  claim result >= 80
+// How tiring a league is, as a percentage.
+pub type Effort = Int where 80 <= it <= 155
 
+pub fn effort_at(squalls: [Squall], league: Int) -> Effort {
   region_at(league).effort + (if squall_at(squalls, league) is none { 0 } else { squall_effort })
 }

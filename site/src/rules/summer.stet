@@ -1,5 +1,7 @@
 // One game: all that the keeper has decided so far. It's what is saved, and the rest is worked out
 // from it.
+must not panic
+
 import json { Json }
 import ./flight { Flight }
 import ./goose { Goose, flock_size }
