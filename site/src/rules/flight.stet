@@ -4,7 +4,7 @@ must not panic
 import ./goose { Goose }
 import ./load { Pull, Pulls }
 import ./palace { Corner, Palace, Weight }
-import ./rigging { Rigging, rope_count }
+import ./rigging { Rigging, Rope, rope_count }
 import ./route { Effort, League, Squall }
 import ./training { Bird, Flock, Tiredness, fine, spent }
 
@@ -29,6 +29,9 @@ pub fn Flight.bird(self, goose: Goose) -> read Bird { @flock[Int(goose)] }
 
 fn Flight.pulls(self) -> Pulls {
   claim every rope in 0..rope_count { (result[rope] > 0) == (@rigging.holders[rope] is not none) }
+  claim every rope, holder in @rigging.holders {
+    if holder is some(goose) { result[rope] == @flock[Int(goose)].strength() }
+  }
 
   @rigging.holders.map(holder => if holder is some(goose) {
     Pull(@bird(goose).strength())
@@ -48,12 +51,17 @@ pub fn Flight.loads(self) -> List<Int> {
     pounds >= 0 and (@rigging.holders[rope] is not none or pounds == 0)
   }
 
+  claim if @rigging.holders.any(holder => holder is not none) {
+    every rope: Rope { load.is_fair(result[rope], @palace, @pulls(), rope) }
+  }
+
   pulls = @pulls()
   if pulls.any(pull => pull > 0) { load.share(@palace, pulls) } else { List.filled(rope_count, 0) }
 }
 
 pub fn Flight.load_of(self, goose: Goose) -> Weight {
   claim every rope in 0..rope_count { @rigging.holders[rope] != goose or result == @loads()[rope] }
+  claim @rigging.has(goose) or result == 0
 
   @loads()[@rigging.rope_of(goose) else return 0]
 }

@@ -4,9 +4,11 @@
 // rope's reach to that corner. A corner that's heavy for the strength that reaches it sags.
 must not panic
 
-import ./palace { Corner, Palace, Weight, most_pounds }
+import ./palace { Corner, Palace, Weight, burden, corners_bear_it_all, most_pounds }
 import ./rigging { Rope, rope_count }
 import ./training { fine, least_strength, most_strength }
+
+part proofs/load
 
 // The ropes stand around the edge of a grid of four by four.
 pub const grid_edge = 3
@@ -38,6 +40,7 @@ const full_reach = 121
 // How much of a rope's pull goes to a corner, out of `full_reach`. It's never nothing, so a
 // corner's weight has somewhere to go as long as any bird is left.
 fn reach(rope: Rope, corner: Corner) -> Int {
+  claim result == nearness(rope, corner)
   claim 1 <= result <= 100
 
   (x, y) = position(rope)
@@ -55,6 +58,7 @@ pub type Pull = Int where it == 0 or least_strength <= it <= most_strength
 pub type Pulls = List<Pull> where it.size == rope_count
 
 fn support(pulls: Pulls, corner: Corner) -> Size {
+  claim result == hold(pulls, corner)
   claim every rope: Rope { pulls[rope] * reach(rope, corner) <= result }
 
   var total = 0
@@ -69,8 +73,45 @@ const most_asked = most_pounds * fine * full_reach * 10_000
 fn strain(palace: Palace, pulls: Pulls, corner: Corner) -> Size {
   claim every rope: Rope { pulls[rope] * reach(rope, corner) * result <= most_asked }
   claim result <= most_asked
+  claim result == strain_at(palace, pulls, corner)
 
   palace.weight_at(corner) * full_reach * 10_000 / max(1, support(pulls, corner))
+}
+
+// A rope's nearness to a corner is 10 by 10 on that corner's tower, and 3 less for each step away.
+spec fn nearness(rope: Rope, corner: Corner) -> Int {
+  opaque
+
+  claim 1 <= result <= 100
+
+  (x, y) = position(rope)
+  (tower_x, tower_y) = position(3 * Int(corner))
+  (10 - 3 * (x - tower_x).abs()) * (10 - 3 * (y - tower_y).abs())
+}
+
+// How firmly the flock holds a corner.
+pub spec fn hold(pulls: Pulls, corner: Corner) -> Int {
+  opaque
+
+  range_list(0, rope_count).sum(rope => pulls[rope] * nearness(rope, corner))
+}
+
+// A bird's part of a corner's weight is its part of the hold on that corner.
+spec fn part_of(palace: Palace, pulls: Pulls, rope: Rope, corner: Corner) -> Int {
+  burden(palace, corner) * (pulls[rope] * nearness(rope, corner)) / max(1, hold(pulls, corner))
+}
+
+// What a rope should carry for its position and strength, in thousandths of a pound.
+pub spec fn fair_share(palace: Palace, pulls: Pulls, rope: Rope) -> Int {
+  part_of(palace, pulls, rope, :clock)
+    + part_of(palace, pulls, rope, :bell)
+    + part_of(palace, pulls, rope, :rose)
+    + part_of(palace, pulls, rope, :ivy)
+}
+
+// Rounding costs at most 1.25 lb, and 0.04% of the strength on the ropes.
+pub spec fn is_fair(pounds: Int, palace: Palace, pulls: Pulls, rope: Rope) -> Bool {
+  (pounds * fine - fair_share(palace, pulls, rope)).abs() <= 1250 + pulls.sum() / 2500
 }
 
 // The pounds on each rope.
@@ -79,10 +120,25 @@ pub fn share(palace: Palace, pulls: Pulls) -> List<Int> {
   claim result.size == rope_count
   claim result.sum() == palace.weight()
   claim every rope, pounds in result { pounds >= 0 and (pulls[rope] > 0 or pounds == 0) }
+  claim every rope: Rope { is_fair(result[rope], palace, pulls, rope) }
 
   strains = Corner.all.map(corner => strain(palace, pulls, corner))
   demands = List.filled_by(rope_count, rope => demand(rope, pulls[rope], strains))
-  apportion(palace.weight(), demands)
+  parts = apportion(palace.weight(), demands)
+  proof rounding_is_small(palace, pulls, strains, demands, parts)
+  parts
+}
+
+// When other birds let go, one that stays is never due less.
+pub proof fn leaving_lightens_nobody(palace: Palace, before: Pulls, after: Pulls, rope: Rope) {
+  require every other: Rope { after[other] == before[other] or after[other] == 0 }
+  require after[rope] > 0
+  claim fair_share(palace, after, rope) >= fair_share(palace, before, rope)
+
+  part_grows(palace, before, after, rope, :clock)
+  part_grows(palace, before, after, rope, :bell)
+  part_grows(palace, before, after, rope, :rose)
+  part_grows(palace, before, after, rope, :ivy)
 }
 
 type Demand = Int where 0 <= it <= 4 * most_asked / full_reach
@@ -95,6 +151,7 @@ fn demand(rope: Rope, pull: Pull, strains: [Size]) -> Demand {
   }
 
   claim (result > 0) == (pull > 0)
+  claim result == demand_for(rope, pull, strains)
 
   asked = Corner.all.sum(corner => reach(rope, corner) * strains[Int(corner)])
   pull * max(1, asked / full_reach)

@@ -86,11 +86,56 @@ pub fn Palace.furnish(edit self, piece: Piece, tile: Tile) {
 // The weight that hangs from a corner, in thousandths of a pound. That's a quarter of the shell,
 // and more of each piece the nearer that it stands.
 pub fn Palace.weight_at(self, corner: Corner) -> Int {
+  claim result == burden(self, corner)
   claim 0 <= result <= @weight() * fine
 
   floor_area = (columns - 1) * (rows - 1)
   @shell * fine / 4
     + @furniture.sum(item => item.piece.pounds * fine * leverage(item.tile, corner) / floor_area)
+}
+
+pub spec fn burden(palace: Palace, corner: Corner) -> Int {
+  opaque
+
+  claim result >= 0
+
+  palace.shell * 250 + palace.furniture.sum(item => weight_on(corner, item))
+}
+
+// All of a piece's weight hangs from the corner that it stands in, and none from the far sides.
+spec fn weight_on(corner: Corner, item: Furnishing) -> Int {
+  across = 6 - (item.tile.column - corner.tile().column).abs()
+  along = 4 - (item.tile.row - corner.tile().row).abs()
+  item.piece.pounds * 1000 * across * along / 24
+}
+
+// The corners bear all of the palace between them, but for what's rounded off each piece.
+pub proof fn corners_bear_it_all(palace: Palace) {
+  spec borne =
+    burden(palace, :clock) + burden(palace, :bell) + burden(palace, :rose) + burden(palace, :ivy)
+  claim palace.weight() * fine - 105 <= borne <= palace.weight() * fine
+
+  has_room_for_its_furniture(palace)
+  corners_bear_each_piece(palace.furniture)
+}
+
+proof fn corners_bear_each_piece(items: [Furnishing]) {
+  spec borne = items.sum(item => weight_on(:clock, item))
+    + items.sum(item => weight_on(:bell, item))
+    + items.sum(item => weight_on(:rose, item))
+    + items.sum(item => weight_on(:ivy, item))
+  claim 0 <= items.sum(item => item.piece.pounds) * fine - borne <= 3 * items.size
+
+  if items.last() is some(item) {
+    prove 0
+      <= item.piece.pounds * fine
+        - weight_on(:clock, item)
+        - weight_on(:bell, item)
+        - weight_on(:rose, item)
+        - weight_on(:ivy, item)
+      <= 3
+    corners_bear_each_piece(items[..items.size - 1])
+  }
 }
 
 fn leverage(tile: Tile, corner: Corner) -> Size {
