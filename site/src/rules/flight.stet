@@ -67,6 +67,11 @@ pub fn Flight.load_of(self, goose: Goose) -> Weight {
 }
 
 pub fn Flight.sag(self, corner: Corner) -> Int {
+  spec squall = route.squall_at(@squalls, @league)
+  claim result
+    == load.droop(@palace, @pulls(), corner)
+      + (if squall is some(it) and it.corner == corner { 3 } else { 0 })
+
   is_pressed = route.squall_at(@squalls, @league)?.corner == corner
   load.sag(@palace, @pulls(), corner) + (if is_pressed { route.squall_degrees } else { 0 })
 }

@@ -182,10 +182,52 @@ fn apportion(pounds: Weight, demands: [Demand]) -> List<Int> {
 
 const steepest = 30
 
+// The sag, from a corner's strain and the whole flock's, both in hundredths of a percent.
+pub spec fn droop(palace: Palace, pulls: Pulls, corner: Corner) -> Int {
+  claim -30 <= result <= 30
+
+  if pulls.sum() == 0 { return 0 }
+  here = burden(palace, corner) * 1_210_000 / max(1, hold(pulls, corner))
+  overall = palace.weight() * 10_000_000 / pulls.sum()
+  max(-30, min(30, (here - overall) / 200))
+}
+
 // How many degrees a corner hangs below the level, which is negative if it rides high. It's half a
 // degree for each percent by which the corner is under more strain than the flock as a whole.
 pub fn sag(palace: Palace, pulls: Pulls, corner: Corner) -> Int {
+  claim result == droop(palace, pulls, corner)
+
   if pulls.sum() == 0 { return 0 }
   overall = palace.weight() * fine * 10_000 / pulls.sum()
   ((strain(palace, pulls, corner) - overall) / 200).clamp(-steepest, steepest)
+}
+
+// A corner that has a quarter of the weight or more, and at most three sixteenths of the strength,
+// hangs at least 8° low, unless the flock could lift the palace twice over.
+pub proof fn a_weak_corner_sags(palace: Palace, pulls: Pulls, corner: Corner) {
+  require 0 < pulls.sum() <= 2 * palace.weight() * fine
+  require 4 * burden(palace, corner) >= palace.weight() * fine
+  require 16 * hold(pulls, corner) <= 3 * full_reach * pulls.sum()
+  claim droop(palace, pulls, corner) >= 8
+
+  prove hold(pulls, corner) >= 1
+
+  strained_by_a_third(burden(palace, corner), hold(pulls, corner), palace.weight(), pulls.sum())
+}
+
+// A corner that has as large a part of the strength as of the weight never hangs low.
+pub proof fn a_sound_corner_holds(palace: Palace, pulls: Pulls, corner: Corner) {
+  require burden(palace, corner) * full_reach * pulls.sum()
+    <= palace.weight() * fine * hold(pulls, corner)
+  claim droop(palace, pulls, corner) <= 0
+
+  if pulls.sum() > 0 {
+    prove hold(pulls, corner) >= 1
+    smaller_fraction(
+      burden(palace, corner) * 1_210_000,
+      hold(pulls, corner),
+      palace.weight() * 10_000_000,
+      pulls.sum(),
+    )
+  }
 }

@@ -17,6 +17,10 @@ pub table Region | title: Str          | start: Int | effort: Int {
 }
 
 pub fn region_at(league: Int) -> Region {
+  claim every region: Region {
+    region.start > league or region.start <= result.start <= league
+  }
+
   Region.all.last_where(region => region.start <= league) else :meadows
 }
 
@@ -29,7 +33,12 @@ pub const squall_leagues = 6
 pub const squall_degrees = 3
 const squall_effort = 30
 
+spec fn is_blowing(squall: Squall, league: Int) -> Bool { 0 <= league - squall.start < 6 }
+
 pub fn squall_at(squalls: [Squall], league: Int) -> Squall? {
+  claim (result is not none) == any squall in squalls { is_blowing(squall, league) }
+  claim if result is some(squall) { squalls.has(squall) and is_blowing(squall, league) }
+
   squalls.first_where(squall => squall.start <= league < squall.start + squall_leagues)
 }
 
@@ -37,5 +46,14 @@ pub fn squall_at(squalls: [Squall], league: Int) -> Squall? {
 pub type Effort = Int where 80 <= it <= 155
 
 pub fn effort_at(squalls: [Squall], league: Int) -> Effort {
+  spec is_stormy = any squall in squalls { is_blowing(squall, league) }
+  claim result == region_at(league).effort + (if is_stormy { 30 } else { 0 })
+
   region_at(league).effort + (if squall_at(squalls, league) is none { 0 } else { squall_effort })
+}
+
+test "a squall makes six leagues harder" {
+  squalls = [Squall { start: 36, corner: :bell }]
+  expect List.filled_by(8, i => Int(effort_at(squalls, 35 + i)))
+    == [95, 125, 125, 125, 125, 155, 155, 125]
 }

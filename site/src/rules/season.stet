@@ -39,6 +39,11 @@ pub type Season {
   places: List<Tile>,
 }
   claim @weather.size == weeks
+  // There are two squalls. Each blows itself out before the next, or before the route ends.
+  claim @squalls.size == 2
+    and 0 < @squalls[0].start
+    and @squalls[0].start + route.squall_leagues <= @squalls[1].start
+    and @squalls[1].start + route.squall_leagues <= route.length
   // Each piece has a place of its own.
   claim @places.size == Piece.all.size and @places.all_distinct(tile => tile)
 

@@ -172,3 +172,23 @@ proof fn smaller_divisor(amount: Int, small: Int, large: Int) {
   require amount >= 0 and 1 <= small <= large
   claim amount / small >= amount / large
 }
+
+proof fn smaller_fraction(a: Int, b: Int, c: Int, d: Int) {
+  require a >= 0 and b >= 1 and c >= 0 and d >= 1 and a * d <= c * b
+  claim a / b <= c / d
+}
+
+proof fn strained_by_a_third(borne: Int, held: Int, pounds: Int, lift: Int) {
+  require 0 < lift <= 2000 * pounds
+    and 4 * borne >= 1000 * pounds
+    and 1 <= held
+    and 16 * held <= 363 * lift
+
+  spec overall = pounds * 10_000_000 / lift
+  claim borne * 1_210_000 / held - overall >= 1600
+
+  prove overall >= 5000
+  prove 3 * held * (overall + 1600) <= 4 * held * overall
+  prove 16 * held * overall <= 363 * lift * overall
+  prove (overall + 1600) * held <= borne * 1_210_000
+}
