@@ -71,3 +71,13 @@ test "the palace leaves only after the last week, and then the ropes are fixed" 
   expect summer.has_left and summer.passed == 12 and summer.rigging.crew() == [:horace]
   expect json.try_decode<Summer>(json.encode(summer)) == summer
 }
+
+test "mates tire less only on the same outing" {
+  // In summer 1 Digby is steady, and the first week is fair. Laps cost him 24%, or a fifth less.
+  for (outing, tiredness) in [(Outing.laps, 19_200), (:haul, 24_000), (:rest, 24_000)] {
+    var summer = Summer(1, :lodge)
+    summer.paint(row(:digby, 0, 0), :laps)
+    summer.paint(row(:clover, 0, 0), outing)
+    expect summer.timeline()[1][Int(Goose.digby)].tiredness == tiredness
+  }
+}

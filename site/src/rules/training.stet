@@ -103,6 +103,17 @@ pub proof fn practice_tires_faster_than_it_strengthens(bird: Bird, session: Sess
     or trained.tiredness - rested.tiredness > trained.earned - rested.earned
 }
 
+// Sharing an outing with its mate takes a fifth off what it costs a bird, and nothing off what the
+// bird gains.
+pub proof fn company_takes_a_fifth_off(bird: Bird, outing: Outing, weather: Weather) {
+  spec rested = bird.after(Session { outing: :rest })
+  spec alone = bird.after(Session { outing, weather })
+  spec together = bird.after(Session { outing, weather, is_with_mate: true })
+  claim together.earned == alone.earned and together.tiredness <= alone.tiredness
+  claim alone.tiredness == spent
+    or together.tiredness - rested.tiredness == (alone.tiredness - rested.tiredness) * 4 / 5
+}
+
 // Whatever the weather, a week of rest takes away at least a quarter of a bird's tiredness, and at
 // most an eighth of the strength that it has earned, give or take a thousandth of a pound.
 pub proof fn tiredness_fades_first(bird: Bird, session: Session) {
