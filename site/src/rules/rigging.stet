@@ -70,6 +70,11 @@ fn Rigging.vacate(edit self, rope: Rope) {
 pub fn Rigging.assign(edit self, goose: Goose, rope: Rope) {
   claim @holders[rope] == goose
 
+  // If there's room for a goose that had no rope, nobody is disturbed.
+  claim if not (old self).has(goose) and (old self).has_room(goose, rope) {
+    keeps_places(old self, self)
+  }
+
   beside = @rope_for_mate(goose, rope)
   @release(goose)
   @vacate(rope)
@@ -103,6 +108,8 @@ fn Rigging.trouble(self, goose: Goose, rope: Rope, beside: Rope) -> Int {
 // Moves a goose to a rope as `assign` does, and then finds ropes for those whom that unseated, in
 // the places that it left. So a goose or a pair that's moved onto another trades places with it.
 pub fn Rigging.trade(edit self, goose: Goose, rope: Rope) {
+  claim @holders[rope] == goose
+
   before = copy self
   @assign(goose, rope)
   for unseated in before.crew() {
@@ -114,12 +121,20 @@ pub fn Rigging.trade(edit self, goose: Goose, rope: Rope) {
   }
 }
 
+pub spec fn keeps_places(before: Rigging, after: Rigging) -> Bool {
+  every rope: Rope {
+    before.holders[rope] is none or after.holders[rope] == before.holders[rope]
+  }
+}
+
 fn Rigging.has_room(self, goose: Goose, rope: Rope) -> Bool {
   @holders[rope] is none and (goose.mate() is none or @holders[@rope_for_mate(goose, rope)] is none)
 }
 
 // Gives a goose the first rope that has room for it, unless it has one or there's none.
 pub fn Rigging.seat(edit self, goose: Goose) {
+  claim keeps_places(old self, self)
+
   for rope in 0..rope_count {
     if not @has(goose) and @has_room(goose, rope) { @assign(goose, rope) }
   }

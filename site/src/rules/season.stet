@@ -109,6 +109,9 @@ pub fn Season.forecast(self, week: Week, passed: WeeksPassed) -> Weather? {
 
 // The palace as it stands once `passed` weeks have gone by.
 pub fn Season.palace(self, passed: WeeksPassed) -> Palace {
+  claim result.shell == @residence.shell and result.furniture.all(item => not item.has_slid)
+  claim if passed == weeks { result.furniture.map(item => item.piece) == Piece.all }
+
   var palace = Palace(@residence.shell)
   for i, piece in Piece.all {
     is_to_come = Whim.all.any(whim => whim.piece == piece and whim.week > passed)

@@ -32,6 +32,38 @@ pub type Summer {
   pub readonly has_left: Bool = false,
 }
   claim if @has_left { @passed == weeks }
+  claim every method { @seed == old @seed and @residence == old @residence }
+  // Nothing changes the plan or the ropes of a palace that has left.
+  claim every method {
+    if old @has_left {
+      @rigging == old @rigging and plan.agree_before(old @plan, @plan, weeks)
+    }
+  }
+  // Short of starting again from June, nothing turns back time or replans a week that has passed.
+  claim every method except [return_to_june] { carries_on(old self, self) }
+
+spec fn carries_on(before: Summer, after: Summer) -> Bool {
+  after.seed == before.seed
+    and after.residence == before.residence
+    and after.passed >= before.passed
+    and plan.agree_before(before.plan, after.plan, before.passed)
+}
+
+// So the flock of each week that has been played stays as it was.
+pub proof fn played_weeks_stand(before: Summer, after: Summer, done: WeeksPassed, goose: Goose) {
+  require carries_on(before, after) and done <= before.passed
+  claim after.timeline()[done][Int(goose)] == before.timeline()[done][Int(goose)]
+
+  plan.the_past_stands(
+    before.season(),
+    before.plan,
+    before.passed,
+    after.plan,
+    after.passed,
+    goose,
+    done,
+  )
+}
 
 pub Summer is Json
 
@@ -63,10 +95,15 @@ fn Summer.painted_row(self, goose: Goose, block: Block, outing: Outing) -> plan.
 }
 
 pub fn Summer.pass_week(edit self) {
+  claim @passed == min(old @passed + 1, weeks) and @plan == old @plan
+
   if @passed < weeks { @passed += 1 }
 }
 
 pub fn Summer.give_rope(edit self, goose: Goose, rope: Rope) {
+  spec is_allowed = not old @has_left and plan.has_fledged(old @plan, goose, weeks)
+  claim if is_allowed { @rigging.holders[rope] == goose } else { identical(self, old self) }
+
   if @has_left or not @plan.can_fly(goose, weeks) { return }
   @rigging = @without_nestlings()
   @rigging.trade(goose, rope)
@@ -78,18 +115,29 @@ pub fn Summer.fliers(self) -> List<Goose> { Goose.all.filter(goose => @plan.can_
 // Finds ropes for the fliers who have none, with no thought for balance. The pairs go first, since
 // they're harder to fit.
 pub fn Summer.fill_ropes(edit self) {
+  // It moves nobody who can fly.
+  claim every rope, holder in (old @rigging).holders {
+    if holder is some(goose) and plan.has_fledged(@plan, goose, weeks) {
+      @rigging.holders[rope] == goose
+    }
+  }
+
   if @has_left { return }
   @rigging = @without_nestlings()
   for goose in @fliers().sorted_by(goose => goose.mate() is none) { @rigging.seat(goose) }
 }
 
 pub fn Summer.stand_down(edit self, goose: Goose) {
+  claim @has_left or not @rigging.has(goose)
+
   if not @has_left { @rigging.release(goose) }
 }
 
 // A change of plan can leave a rope with a gosling that won't have fledged. It rides indoors, and
 // its rope counts as empty.
 fn Summer.without_nestlings(self) -> Rigging {
+  claim every rope: Rope { result.holders[rope] == flier_on(self, rope) }
+
   var rigging = copy @rigging
   for goose in Goose.all {
     if not @plan.can_fly(goose, weeks) { rigging.release(goose) }
@@ -98,8 +146,20 @@ fn Summer.without_nestlings(self) -> Rigging {
   rigging
 }
 
+spec fn flier_on(summer: Summer, rope: Rope) -> Goose? {
+  goose = try summer.rigging.holders[rope]
+  if plan.has_fledged(summer.plan, goose, weeks) { goose } else { none }
+}
+
 // The flight as it would begin if the plan were kept.
 pub fn Summer.departure(self) -> Flight {
+  claim result.league == 0 and result.squalls == @season().squalls
+  claim result.palace == @season().palace(@passed)
+  claim every rope: Rope { result.rigging.holders[rope] == flier_on(self, rope) }
+  claim every goose: Goose {
+    result.bird(goose) == plan.condition(@plan, @season(), @passed, goose, weeks)
+  }
+
   season = @season()
   Flight {
     flock: @timeline()[weeks],
@@ -110,6 +170,8 @@ pub fn Summer.departure(self) -> Flight {
 }
 
 pub fn Summer.leave(edit self) {
+  claim identical(self, Summer { ..old self, has_left: @passed == weeks })
+
   if @passed == weeks { @has_left = true }
 }
 
@@ -118,6 +180,8 @@ pub fn Summer.return_to_ropes(edit self) { @has_left = false }
 
 // Goes back to the first week, and keeps the plan and the ropes to improve on.
 pub fn Summer.return_to_june(edit self) {
+  claim identical(self, Summer { ..old self, passed: 0, has_left: false })
+
   @has_left = false
   @passed = 0
 }

@@ -68,6 +68,7 @@ test "the palace leaves only after the last week, and then the ropes are fixed" 
   summer.leave()
   summer.stand_down(:horace)
   summer.give_rope(:gertrude, 1)
+  summer.fill_ropes()
   expect summer.has_left and summer.passed == 12 and summer.rigging.crew() == [:horace]
   expect json.try_decode<Summer>(json.encode(summer)) == summer
 }
@@ -79,5 +80,20 @@ test "mates tire less only on the same outing" {
     summer.paint(row(:digby, 0, 0), :laps)
     summer.paint(row(:clover, 0, 0), outing)
     expect summer.timeline()[1][Int(Goose.digby)].tiredness == tiredness
+  }
+}
+
+test "filling the ropes leaves out only a pair for whom no two neighboring ropes are empty" (
+  raised: List<Goose>,
+  moves: List<(Goose, Rope)>,
+) {
+  var summer = Summer(1, :lodge)
+  for parent in raised { summer.paint(row(parent, 0, 3), :nursery) }
+  for (goose, rope) in moves { summer.give_rope(goose, rope) }
+  summer.fill_ropes()
+  holders = summer.rigging.holders
+  has_gap = any rope in 0..12 { holders[rope] is none and holders[(rope + 1) % 12] is none }
+  for goose in summer.fliers() {
+    expect summer.rigging.has(goose) or (goose.mate() is not none and not has_gap)
   }
 }
