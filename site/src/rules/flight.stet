@@ -82,7 +82,13 @@ pub fn Flight.lowest_corner(self) -> Corner {
   Corner.all.max_by(corner => @sag(corner)) else never
 }
 
+// A palace that has flown the last league has arrived, whoever let go in it.
 pub fn Flight.status(self) -> Status {
+  spec is_held =
+    @rigging.holders.any(holder => holder is not none) and @pulls().sum() >= 600 * @palace.weight()
+  claim (result == :arrived) == (@league == 100)
+  claim (result == :aloft) == (@league < 100 and is_held)
+
   if @league == route.length { return :arrived }
   if @lift() == 0 or @lift() * 100 < @palace.weight() * fine * least_lift {
     :grounded
@@ -100,10 +106,30 @@ pub fn wants_out(bird: Bird) -> Bool {
 
 // Tiredness grows with the square of the load, so an overloaded bird tires very quickly.
 pub fn tiredness_after(bird: Bird, pounds: Weight, effort: Effort) -> Tiredness {
+  spec thousandths = pounds * 1_000_000 / bird.strength()
+  claim result
+    == min(100_000, bird.tiredness + 850 * thousandths * thousandths / 1_000_000 * effort / 100)
   claim result >= bird.tiredness
 
   strain = pounds * fine * fine / bird.strength()
   min(spent, bird.tiredness + league_effort * strain * strain / (fine * fine) * effort / 100)
+}
+
+// A lighter load or an easier league never tires a bird more.
+pub proof fn easier_is_never_worse(
+  bird: Bird,
+  light: Weight,
+  heavy: Weight,
+  calm: Effort,
+  rough: Effort,
+) {
+  require light <= heavy and calm <= rough
+  claim tiredness_after(bird, light, calm) <= tiredness_after(bird, heavy, rough)
+
+  spec less = light * 1_000_000 / bird.strength()
+  spec more = heavy * 1_000_000 / bird.strength()
+  prove 0 <= less <= more
+  prove 850 * less * less / 1_000_000 <= 850 * more * more / 1_000_000
 }
 
 // Flies one league. The birds tire, the furniture slides if a corner is low, and then those who are
@@ -113,6 +139,12 @@ pub fn Flight.advance(edit self) {
   claim @league == old @league + 1
   claim @palace.weight() == old @palace.weight()
   claim @palace.furniture.size == old @palace.furniture.size
+  claim @squalls == old @squalls
+
+  // Flying neither builds a bird's strength nor wears it down.
+  claim every goose: Goose {
+    @bird(goose) == Bird { ..(old self).bird(goose), tiredness: @bird(goose).tiredness }
+  }
 
   // A bird keeps its rope unless it or its mate is spent, and no empty rope is ever taken up.
   claim every rope in 0..rope_count {
@@ -129,6 +161,11 @@ pub fn Flight.advance(edit self) {
       @palace.furniture[i] == item
     }
   }
+
+  // Loose pieces do move, and only toward the lowest corner.
+  spec lowest = (old self).lowest_corner()
+  claim palace.slid_toward(lowest, old @palace, @palace)
+  claim palace.loose_pieces_moved(lowest, (old self).sag(lowest), old @palace, @palace)
 
   // A bird is tired by its own load alone, and one that has no rope isn't tired at all.
   claim every goose: Goose {

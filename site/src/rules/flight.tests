@@ -90,3 +90,23 @@ test "a fresh bird can carry a little more than its strength, and a half tired o
   expect capacity(Bird { nature: :steady, earned: 28_000 }) == 108
   expect capacity(Bird { nature: :steady, earned: 28_000, tiredness: 50_000 }) == 76
 }
+
+test "the palace arrives even if every bird lets go in the last league, but not in the one before" {
+  for (league, status) in [(98, Status.grounded), (99, :arrived)] {
+    var flight = Flight { ..full_crew(800), league }
+    for goose in Goose.all { flight.flock[Int(goose)].tiredness = 99_900 }
+    flight.advance()
+    expect flight.rigging.crew().is_empty() and flight.status() == status
+  }
+}
+
+test "a league in a squall costs 30% of an ordinary one more" {
+  // Gertrude carries just her strength, over meadows that are worth 95% of an ordinary league.
+  var rigging = Rigging()
+  rigging.assign(:gertrude, 0)
+  var calm = Flight { ..full_crew(100), rigging }
+  var stormy = Flight { ..calm, squalls: [Squall { start: 0, corner: :rose }] }
+  calm.advance()
+  stormy.advance()
+  expect (calm.bird(:gertrude).tiredness, stormy.bird(:gertrude).tiredness) == (807, 1062)
+}

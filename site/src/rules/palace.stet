@@ -152,18 +152,45 @@ pub fn Palace.tip(edit self, low: Corner, degrees: Int) {
     if degrees <= before.piece.grip { @furniture[i] == before } else { @furniture[i].has_slid }
   }
 
-  // A piece never slides away from the low corner.
-  claim every i, before in old @furniture {
-    steps_between(@furniture[i].tile, low.tile()) <= steps_between(before.tile, low.tile())
-  }
+  claim slid_toward(low, old self, self)
+  claim loose_pieces_moved(low, degrees, old self, self)
 
   for i in 0..@furniture.size {
     if degrees > @furniture[i].piece.grip { @slide(i, low.tile()) }
   }
 }
 
+// The same pieces are there, and each is at most a tile from where it was, and no farther from
+// `low`.
+pub spec fn slid_toward(low: Corner, before: Palace, after: Palace) -> Bool {
+  after.furniture.size == before.furniture.size and every i, was in before.furniture {
+    now = after.furniture[i]
+    now.piece == was.piece
+      and (now.has_slid or not was.has_slid)
+      and (now.tile.column - was.tile.column).abs() <= 1
+      and (now.tile.row - was.tile.row).abs() <= 1
+      and steps_between(now.tile, low.tile()) <= steps_between(was.tile, low.tile())
+  }
+}
+
+// If the tile ahead of a loose piece was free, that piece or another has slid onto it.
+pub spec fn loose_pieces_moved(low: Corner, degrees: Int, before: Palace, after: Palace) -> Bool {
+  every item in before.furniture {
+    way = toward(item.tile, low.tile())
+    if degrees > item.piece.grip and before.is_free(way) { not after.is_free(way) }
+  }
+}
+
 spec fn steps_between(a: Tile, b: Tile) -> Int {
   (a.column - b.column).abs() + (a.row - b.row).abs()
+}
+
+// The next tile on the straightest way to a goal.
+spec fn toward(from: Tile, goal: Tile) -> Tile {
+  Tile {
+    column: max(from.column - 1, min(from.column + 1, goal.column)),
+    row: max(from.row - 1, min(from.row + 1, goal.row)),
+  }
 }
 
 fn Palace.slide(edit self, index: Int, goal: Tile) {
