@@ -4,6 +4,7 @@ must not panic
 import ./flight { Flight }
 import ./goose { Goose, flock_size }
 import ./palace { Corner, Piece }
+import ./rigging { Rope }
 import ./route { Region }
 
 pub type Event =
@@ -18,16 +19,45 @@ pub data Entry { league: Int, event: Event }
 // `states` has the flight at the start and after each league.
 pub type Journey { pub readonly states: List<Flight>, pub readonly log: List<Entry> }
   claim @states.size > 0
+  // It goes on a league at a time for just as long as the palace is aloft.
+  claim every i in 1..@states.size { is_next(@states[i - 1], @states[i]) }
+  claim @states[@states.size - 1].status() != :aloft
+
+spec fn is_next(before: Flight, after: Flight) -> Bool {
+  opaque
+
+  claim if result {
+    before.status() == :aloft and after.league == before.league + 1 and lasts(before, after)
+  }
+
+  next_state(before) is some(next) and next == after
+}
+
+// The flight a league later, unless it's over.
+fn next_state(flight: Flight) -> Flight? {
+  claim (result is not none) == (flight.status() == :aloft)
+  claim if result is some(next) { next.league == flight.league + 1 and lasts(flight, next) }
+
+  if flight.status() != :aloft { return none }
+  var next = copy flight
+  next.advance()
+  next
+}
 
 pub fn Journey.new(take flight: Flight) -> Journey {
+  claim result.states[0] == old flight
   claim terminates
 
   var states: List<Flight> = [flight], log = List<Entry>()
-  while flight.status() == :aloft {
-    before = copy flight
-    flight.advance()
-    log.extend(events_between(before, flight).map(event => Entry { league: flight.league, event }))
-    states.push(flight)
+  loop {
+    invariant states.size > 0 and states[0] == old flight and states[states.size - 1] == flight
+    invariant every i in 1..states.size { is_next(states[i - 1], states[i]) }
+    decreases route.length - flight.league
+
+    after = next_state(flight) else break
+    log.extend(events_between(flight, after).map(event => Entry { league: after.league, event }))
+    states.push(after)
+    flight = after
   }
 
   Journey { states, log }
@@ -74,7 +104,53 @@ pub fn Journey.start(self) -> read Flight { @states[0] }
 pub fn Journey.end(self) -> read Flight { @states[@leagues()] }
 
 // The flight after this many leagues, or at its end if it didn't get that far.
-pub fn Journey.at(self, league: Int) -> read Flight { @states[league.clamp(0, @leagues())] }
+pub fn Journey.at(self, league: Int) -> read Flight {
+  claim if 0 <= league < @states.size { result == @states[league] }
+
+  @states[league.clamp(0, @leagues())]
+}
+
+// What holds from any state of a flight to any later one.
+pub spec fn lasts(early: Flight, late: Flight) -> Bool {
+  opaque
+
+  keeps_birds = every goose: Goose {
+    late.bird(goose).strength() == early.bird(goose).strength()
+      and late.bird(goose).tiredness >= early.bird(goose).tiredness
+  }
+
+  takes_up_no_rope = every rope: Rope {
+    late.rigging.holders[rope] is none or late.rigging.holders[rope] == early.rigging.holders[rope]
+  }
+
+  moves_only_by_sliding = late.palace.furniture.size == early.palace.furniture.size
+    and every i, item in late.palace.furniture {
+      item.has_slid or item == early.palace.furniture[i]
+    }
+
+  late.palace.weight() == early.palace.weight()
+    and late.squalls == early.squalls
+    and keeps_birds
+    and takes_up_no_rope
+    and moves_only_by_sliding
+}
+
+proof fn lasts_on(first: Flight, second: Flight, third: Flight) {
+  require lasts(first, second) and lasts(second, third)
+  claim lasts(first, third)
+}
+
+pub proof fn lasts_throughout(journey: Journey, from: Int, to: Int) {
+  require 0 <= from <= to < journey.states.size
+  claim lasts(journey.states[from], journey.states[to])
+  claim journey.states[to].league - journey.states[from].league == to - from
+
+  if from < to {
+    lasts_throughout(journey, from, to - 1)
+    prove is_next(journey.states[to - 1], journey.states[to])
+    lasts_on(journey.states[from], journey.states[to - 1], journey.states[to])
+  }
+}
 
 // The league at which a goose let go of its rope, and why.
 pub fn Journey.parting(self, goose: Goose) -> Entry? {
@@ -89,7 +165,16 @@ pub table Crown | title: Str {
 
 // There are no crowns for a palace that doesn't arrive.
 pub fn Journey.has_won(self, crown: Crown) -> Bool {
+  spec last = @states[@states.size - 1]
+  claim result
+    == (last.league == 100 and match crown {
+      :arrival => true
+      :poise => every item in last.palace.furniture { not item.has_slid }
+      :fellowship => every goose: Goose { last.rigging.has(goose) }
+    })
+
   end = @end()
+  proof rigging.a_full_crew_is_everyone(end.rigging)
   end.status() == :arrived and match crown {
     :arrival => true
     :poise => end.palace.furniture.all(item => not item.has_slid)

@@ -52,3 +52,15 @@ test "a bird tires only while it holds a rope, and everyone who lets go is logge
     expect journey.end().bird(goose) == journey.at(parting.league).bird(goose)
   }
 }
+
+test "a bird that's spent in the last league costs the third crown, and only that" {
+  var flight = full_crew(800)
+  cost = Journey(flight).end().bird(:horace).tiredness
+  flight.flock[Int(Goose.horace)].tiredness = 100_000 - cost
+  journey = Journey(flight)
+  expect partings(journey) == [Entry { league: 100, event: :drops_out(:horace) }]
+  expect Crown.all.map(crown => journey.has_won(crown)) == [true, true, false]
+
+  flight.flock[Int(Goose.horace)].tiredness -= 1
+  expect Journey(flight).crowns() == 3
+}

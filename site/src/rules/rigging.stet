@@ -2,7 +2,7 @@
 must not panic
 
 import json { Json }
-import ./goose { Goose }
+import ./goose { Goose, flock_size }
 
 pub const rope_count = 12
 
@@ -43,7 +43,21 @@ pub fn Rigging.rope_of(self, goose: Goose) -> Rope? {
 }
 
 // The geese that hold ropes, in the order of their ropes.
-pub fn Rigging.crew(self) -> List<Goose> { @holders.filter_map(holder => holder) }
+pub fn Rigging.crew(self) -> List<Goose> {
+  claim every goose: Goose { result.has(goose) == @has(goose) }
+  claim result.all_distinct(goose => goose)
+
+  @holders.filter_map(holder => holder)
+}
+
+pub proof fn a_full_crew_is_everyone(rigging: Rigging) {
+  claim (rigging.crew().size == flock_size) == every goose: Goose { rigging.has(goose) }
+
+  pigeonhole(rigging.crew(), goose => goose, Goose.all)
+  if every goose: Goose { rigging.has(goose) } {
+    pigeonhole(Goose.all, goose => goose, rigging.crew())
+  }
+}
 
 fn is_or_follows(holder: Goose?, goose: Goose) -> Bool {
   holder is some(other) and (other == goose or other.mate() == goose)
