@@ -3,7 +3,6 @@ import json { Json }
 import storage
 import extra/undo
 import ./rules/goose { Goose }
-import ./rules/journey { Journey }
 import ./rules/rigging { Rope }
 import ./rules/season { Residence, WeeksPassed, weeks }
 import ./rules/summer { Block, Cell, Summer }
@@ -135,8 +134,8 @@ pub fn play_until(passed: WeeksPassed) {
 pub fn leave() {
   forget_edits()
   @saved.change(summer => summer.leave())
-  if not @summer.has_left { return }
-  (residence, crowns) = (copy @summer.residence, Journey(@departure).crowns())
+  journey = @summer.journey() else return
+  (residence, crowns) = (copy @summer.residence, journey.crowns())
   @saved_honors.change(it => it.best[residence] = max(crowns, it.best.get(residence) else 0))
 }
 

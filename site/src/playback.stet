@@ -12,7 +12,7 @@ var played = F64.max_value()
 pub var is_paused = false
 pub var is_hurried = false
 
-pub live journey: Journey? = if game.summer.has_left { Journey(game.departure) } else { none }
+pub live journey: Journey? = game.summer.journey()
 
 live leagues = @journey?.leagues() else 0
 live end = F64(@leagues) + landing

@@ -1,5 +1,6 @@
 import test_tabs { BrowserTab, css }
 import ./helpers { open_summer, row }
+import ./rules/goose { Goose }
 import ./rules/keeper
 import ./rules/summer { Summer }
 
@@ -41,6 +42,28 @@ test "when Agatha is spent, Barnaby goes too, and the others take up all that th
   expect tab.texts(css(".gauges div:last-child > *")) == ["Clock corner", "30° low"]
   expect tab.texts(css(".logbook li")).reversed()[..2]
     == ["56 Barnaby follows Agatha.", "56 Agatha is spent, and lets go."]
+}
+
+// This has no figures of its own, so it needs no update when the game is tuned.
+test "the page shows the summer's own flight, at whichever league is picked" {
+  summer = keeper.plainly_kept(3, :pavilion)
+  tab = open_flown(summer)
+  var flight = summer.departure()
+  while flight.status() == :aloft {
+    if flight.league % 10 == 0 or flight.league == flight.squalls[0].start {
+      tab.type("League", "{flight.league}")
+      expect column(tab, 2) == Goose.all.map(goose => "{flight.load_of(goose)} lb")
+      expect column(tab, 3) == Goose.all.map(goose => "{flight.bird(goose).tiredness / 1000}%")
+      low = flight.lowest_corner()
+      expect tab.texts(css(".gauges div:last-child > *"))
+        == ["{low.title} corner", words.about_sag(flight.sag(low))]
+    }
+
+    flight.advance()
+  }
+
+  tab.click("Skip to the end")
+  expect flight.league > 40 and tab.value("League") == "{flight.league}"
 }
 
 test "a flight that falls short wins nothing, and the ropes can be tried again" {

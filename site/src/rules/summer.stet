@@ -5,6 +5,7 @@ must not panic
 import json { Json }
 import ./flight { Flight }
 import ./goose { Goose, flock_size }
+import ./journey { Journey }
 import ./plan { Plan, Timeline }
 import ./rigging { Rigging, Rope }
 import ./season { Residence, Season, Week, WeeksPassed, weeks }
@@ -173,6 +174,23 @@ pub fn Summer.leave(edit self) {
   claim identical(self, Summer { ..old self, has_left: @passed == weeks })
 
   if @passed == weeks { @has_left = true }
+}
+
+// The whole flight, once the palace has left. It's what the page plays and the Queen judges.
+pub fn Summer.journey(self) -> Journey? {
+  claim (result is not none) == @has_left
+  claim if result is some(flown) { flown.states[0] == @departure() }
+
+  if @has_left { Journey(@departure()) } else { none }
+}
+
+// At no league does a gosling that hasn't fledged hold a rope, or carry anything.
+pub proof fn nestlings_never_pull(summer: Summer, flown: Journey, league: Int, goose: Goose) {
+  require flown.states[0] == summer.departure() and 0 <= league < flown.states.size
+  require not plan.has_fledged(summer.plan, goose, weeks)
+  claim not flown.states[league].rigging.has(goose) and flown.states[league].load_of(goose) == 0
+
+  journey.lasts_throughout(flown, 0, league)
 }
 
 // Goes back to the morning of departure, for another try at the ropes.
