@@ -182,4 +182,8 @@ pub fn Journey.has_won(self, crown: Crown) -> Bool {
   }
 }
 
-pub fn Journey.crowns(self) -> Int { Crown.all.count(crown => @has_won(crown)) }
+pub fn Journey.crowns(self) -> Int {
+  claim result == [Crown.arrival, :poise, :fellowship].count(crown => @has_won(crown))
+
+  Crown.all.count(crown => @has_won(crown))
+}

@@ -1,6 +1,8 @@
 import ./flight { full_crew }
 import ./keeper
 import ./palace { Tile }
+import ./rigging { Rope }
+import ./route { Squall }
 import ./season { Residence }
 
 fn partings(journey: Journey) -> List<Entry> {
@@ -33,6 +35,7 @@ test "a piece that slides is logged once, and costs a crown" {
   expect journey.log.filter(entry => entry.event is :slides(_, _))
     == [Entry { league: 1, event: :slides(:trolley, :clock) }]
   expect Crown.all.map(crown => journey.has_won(crown)) == [true, false, false]
+  expect journey.crowns() == 1
 }
 
 test "a palace that never leaves the lawn wins nothing, though nothing slid" {
@@ -63,4 +66,58 @@ test "a bird that's spent in the last league costs the third crown, and only tha
 
   flight.flock[Int(Goose.horace)].tiredness -= 1
   expect Journey(flight).crowns() == 3
+}
+
+test "a squall or a region is logged as the palace reaches it, unless it comes down there" {
+  var flight = full_crew(600)
+  flight.squalls = [Squall { start: 25, corner: :rose }, Squall { start: 60, corner: :ivy }]
+  expect Journey(flight).log.map(entry => (entry.league, entry.event)) == [
+    (18, :enters(:forest)), (25, :squall(:rose)), (40, :enters(:peaks)), (60, :enters(:sea)),
+    (60, :squall(:ivy)), (85, :enters(:groves)),
+  ]
+
+  flight.league = 59
+  for goose in Goose.all { flight.flock[Int(goose)].tiredness = 99_900 }
+  expect Journey(flight).log.all(entry => entry.event is :drops_out(_))
+}
+
+test "a slide is logged toward the corner that was low, even if a bird lets go as it happens" {
+  // Rope 12 is empty, so a squall tips Clock. Clover and Digby leave Bell far lower a moment later.
+  var flight = full_crew(700)
+  flight.palace.furnish(:trolley, Tile { column: 3, row: 2 })
+  flight.squalls = [Squall { start: 0, corner: :clock }]
+  flight.flock[Int(Goose.digby)].tiredness = 99_900
+  journey = Journey(flight)
+  expect journey.at(1).lowest_corner() == :bell
+  expect journey.log[0] == Entry { league: 1, event: :slides(:trolley, :clock) }
+}
+
+test "the log has each first slide and each parting just once, at its league" (
+  seed: u32,
+  residence: Residence,
+  moves: List<(Goose, Rope)>,
+) {
+  var summer = keeper.plainly_kept(seed, residence)
+  for (goose, rope) in moves { summer.give_rope(goose, rope) }
+  summer.fill_ropes()
+  journey = Journey(summer.departure())
+  for i, item in journey.start().palace.furniture {
+    first = journey.states.find_where(state => state.palace.furniture[i].has_slid)
+    logged = journey.log.filter(entry => entry.event is :slides(piece, _) and piece == item.piece)
+    expect logged.size <= 1 and logged.first()?.league == first
+  }
+
+  var expected = List<Entry>()
+  for goose in journey.start().rigging.crew() {
+    league = journey.states.find_where(state => not state.rigging.has(goose)) else continue
+    event: Event = if journey.states[league].bird(goose).tiredness == 100_000 {
+      :drops_out(goose)
+    } else {
+      :follows(goose, goose.mate() else panic("it left for no reason"))
+    }
+
+    expected.push(Entry { league, event })
+  }
+
+  expect partings(journey).size == expected.size and expected.all(entry => journey.log.has(entry))
 }

@@ -37,3 +37,19 @@ test "the furniture piles up in whichever corner is low" (low: Corner) {
 
   expect palace.weight_at(low) > 155_000
 }
+
+test "a piece whose way is blocked goes across, or else along, or else stays" {
+  // The bed and the throne hold at 12°, and the trolley is on its way from (3, 2) to (0, 0).
+  var palace = Palace(400)
+  palace.furnish(:trolley, Tile { column: 3, row: 2 })
+  for (piece, column, row, end) in [
+    (Piece.bed, 2, 1, (2, 2)),
+    (:throne, 2, 2, (3, 1)),
+    (:bed, 3, 1, (3, 2)),
+  ] {
+    palace.furnish(piece, Tile { column, row })
+    var tipped = copy palace
+    tipped.tip(:clock, 12)
+    expect places(tipped)[0] == end and tipped.furniture[0].has_slid
+  }
+}

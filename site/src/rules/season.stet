@@ -134,3 +134,18 @@ test "the forecast reaches three weeks ahead" (seed: u32) {
   expect season.forecast(0, 0) == :fair
   expect season.forecast(6, 4) is not none and season.forecast(7, 4) is none
 }
+
+test "every summer deals the same natures and weather, to a flock that starts fresh" (seed: u32) {
+  season = Season(seed, :lodge)
+  expect Nature.all.map(nature => season.flock.count(bird => bird.nature == nature))
+    == [2, 2, 1, 2, 1, 3]
+  expect Goose.all.all(goose => goose.is_gosling() == (season.flock[Int(goose)].nature == :young))
+  expect season.flock.all(bird => bird.earned == 0 and bird.tiredness == 0)
+  expect Weather.all.map(kind => season.weather.count(week => week == kind)) == [6, 2, 2, 2]
+}
+
+test "two summers differ in their natures, weather, furniture and squalls" {
+  (one, other) = (Season(1, :lodge), Season(2, :lodge))
+  expect one.flock != other.flock and one.weather != other.weather
+  expect one.places != other.places and one.squalls != other.squalls
+}

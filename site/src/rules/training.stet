@@ -82,7 +82,16 @@ fn Bird.effort_of(self, session: Session) -> Int {
 }
 
 pub fn Bird.after(self, session: Session) -> Bird {
+  spec gain = session.outing.gain * 10 * @nature.learns * session.weather.gain / 100
+  spec effort = session.outing.effort * 10 * @nature.tires * session.weather.effort / 100
   claim result.nature == @nature
+  claim result.earned - @earned * (100 - @nature.forgets) / 100
+    == if @tiredness > 50_000 { gain / 5 } else { gain }
+  claim result.tiredness == min(
+    100_000,
+    @tiredness * (100 - @nature.recovers) / 100
+      + (if session.is_with_mate { effort * 4 / 5 } else { effort }),
+  )
 
   Bird {
     nature: @nature,
