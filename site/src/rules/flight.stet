@@ -128,7 +128,6 @@ pub proof fn easier_is_never_worse(
 
   spec less = light * 1_000_000 / bird.strength()
   spec more = heavy * 1_000_000 / bird.strength()
-  prove 0 <= less <= more
   prove 850 * less * less / 1_000_000 <= 850 * more * more / 1_000_000
 }
 

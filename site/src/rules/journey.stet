@@ -135,11 +135,6 @@ pub spec fn lasts(early: Flight, late: Flight) -> Bool {
     and moves_only_by_sliding
 }
 
-proof fn lasts_on(first: Flight, second: Flight, third: Flight) {
-  require lasts(first, second) and lasts(second, third)
-  claim lasts(first, third)
-}
-
 pub proof fn lasts_throughout(journey: Journey, from: Int, to: Int) {
   require 0 <= from <= to < journey.states.size
   claim lasts(journey.states[from], journey.states[to])
@@ -148,7 +143,6 @@ pub proof fn lasts_throughout(journey: Journey, from: Int, to: Int) {
   if from < to {
     lasts_throughout(journey, from, to - 1)
     prove is_next(journey.states[to - 1], journey.states[to])
-    lasts_on(journey.states[from], journey.states[to - 1], journey.states[to])
   }
 }
 

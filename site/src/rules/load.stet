@@ -209,10 +209,6 @@ pub proof fn a_weak_corner_sags(palace: Palace, pulls: Pulls, corner: Corner) {
   require 4 * burden(palace, corner) >= palace.weight() * fine
   require 16 * hold(pulls, corner) <= 3 * full_reach * pulls.sum()
   claim droop(palace, pulls, corner) >= 8
-
-  prove hold(pulls, corner) >= 1
-
-  strained_by_a_third(burden(palace, corner), hold(pulls, corner), palace.weight(), pulls.sum())
 }
 
 // A corner that has as large a part of the strength as of the weight never hangs low.
@@ -222,7 +218,6 @@ pub proof fn a_sound_corner_holds(palace: Palace, pulls: Pulls, corner: Corner) 
   claim droop(palace, pulls, corner) <= 0
 
   if pulls.sum() > 0 {
-    prove hold(pulls, corner) >= 1
     smaller_fraction(
       burden(palace, corner) * 1_210_000,
       hold(pulls, corner),

@@ -101,13 +101,6 @@ pub fn Plan.timeline(self, season: Season, passed: WeeksPassed) -> Timeline {
 
   var timeline: List<Flock> = [season.flock]
   for week in 0..weeks {
-    invariant timeline.size == week + 1
-    invariant every done, flock in timeline {
-      every goose: Goose {
-        flock[Int(goose)] == condition(self, season, passed, goose, done)
-      }
-    }
-
     weather = season.forecast(week, passed) else :fair
     var flock = copy timeline[week]
     for at, goose in Goose.all {

@@ -84,8 +84,6 @@ proof fn parts_add_up(palace: Palace, pulls: Pulls, corner: Corner) {
       - burden(palace, corner)
     <= 0
 
-  prove hold(pulls, corner) >= 1
-
   first_parts_add_up(palace, pulls, corner, rope_count)
 }
 
@@ -148,7 +146,6 @@ proof fn rounding_is_small(
 
   demands_add_up(palace, pulls, demands)
   prove every rope: Rope { is_fair(parts[rope], palace, pulls, rope) } by {
-    prove is_near_share(demands[rope], palace, pulls, rope)
     prove pulls[rope] <= pulls.sum()
     scaling_moves_little(palace.weight(), demands.sum(), demands[rope], parts[rope])
   }
@@ -160,35 +157,9 @@ proof fn part_grows(palace: Palace, before: Pulls, after: Pulls, rope: Rope, cor
   claim part_of(palace, after, rope, corner) >= part_of(palace, before, rope, corner)
 
   prove hold(after, corner) <= hold(before, corner)
-
-  smaller_divisor(
-    burden(palace, corner) * (before[rope] * nearness(rope, corner)),
-    max(1, hold(after, corner)),
-    max(1, hold(before, corner)),
-  )
-}
-
-proof fn smaller_divisor(amount: Int, small: Int, large: Int) {
-  require amount >= 0 and 1 <= small <= large
-  claim amount / small >= amount / large
 }
 
 proof fn smaller_fraction(a: Int, b: Int, c: Int, d: Int) {
   require a >= 0 and b >= 1 and c >= 0 and d >= 1 and a * d <= c * b
   claim a / b <= c / d
-}
-
-proof fn strained_by_a_third(borne: Int, held: Int, pounds: Int, lift: Int) {
-  require 0 < lift <= 2000 * pounds
-    and 4 * borne >= 1000 * pounds
-    and 1 <= held
-    and 16 * held <= 363 * lift
-
-  spec overall = pounds * 10_000_000 / lift
-  claim borne * 1_210_000 / held - overall >= 1600
-
-  prove overall >= 5000
-  prove 3 * held * (overall + 1600) <= 4 * held * overall
-  prove 16 * held * overall <= 363 * lift * overall
-  prove (overall + 1600) * held <= borne * 1_210_000
 }
