@@ -160,7 +160,7 @@ fn demand(rope: Rope, pull: Pull, strains: [Size]) -> Demand {
 // Splits whole pounds in proportion to the demands. What one share loses or gains by rounding is
 // carried on to the next, so the shares add up exactly.
 fn apportion(pounds: Weight, demands: [Demand]) -> List<Int> {
-  require demands.size == rope_count and demands.sum() > 0
+  proved require demands.size == rope_count and demands.sum() > 0
   claim result.size == demands.size and result.sum() == pounds
   claim every i, part in result {
     part >= 0 and (part * demands.sum() - pounds * demands[i]).abs() < demands.sum()

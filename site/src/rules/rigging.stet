@@ -94,6 +94,9 @@ pub fn Rigging.assign(edit self, goose: Goose, rope: Rope) {
   @vacate(rope)
   if goose.mate() is some(mate) {
     @vacate(beside)
+
+    // Both are off the ropes by now, so neither ends up with two.
+    prove every other: Rope { @holders[other] != goose and @holders[other] != mate }
     @holders[beside] = mate
   }
 
