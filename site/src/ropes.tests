@@ -1,4 +1,4 @@
-import test_tabs { BrowserTab, css }
+import test_tabs { BrowserTab, css, open_tab }
 import ./helpers { open_fresh, open_summer }
 import ./rules/keeper
 
@@ -109,4 +109,22 @@ test "a goose is marked on the roof just when its load is more than it can carry
   }
 
   expect marks.has(true) and marks.has(false)
+}
+
+test "once the palace has left in one tab, a drag or an Undo in another can't change the ropes" {
+  first = open_summer(keeper.well_kept(1, :lodge))
+  first.click("Stand Pip down")
+  first.hover("Pick up Pip")
+  first.pointer_down()
+  first.point_at(rope(1), 10.0, 10.0)
+
+  second = open_tab("/")
+  second.click("Fly south")
+  second.click("Fly anyway")
+  first.pointer_up()
+  first.press("control+z")
+  expect first.count(css(".flying")) == 1 and second.count(css(".flying")) == 1
+  for tab in [first, second] {
+    expect tab.texts(css(".crew td:nth-child(4)"))[2] == "Riding indoors"
+  }
 }
