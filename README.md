@@ -17,32 +17,46 @@ It's written in Stet, whose pages are experimental. It has only been tried in Ch
 
 ## What's proved
 
-These hold for every plan and every way of giving out the ropes, though they don't rule out a panic. The files are in site/src/rules.
+These hold for every summer, every plan and every way of giving out the ropes. The files are in site/src/rules. Every claim there is proved.
 
 - **Ropes** (rigging.stet). A rope has at most one goose, and a goose at most one rope. A goose that has a mate only ever holds the rope next to its mate's, on the ground and in the air.
-- **Dropping out** (flight.stet). After each league, a bird has let go exactly if it's 100% tired or its mate is. Its tiredness is worked out from its own condition, its own load and the stretch of route, and one that has no rope doesn't tire.
-- **The load** (flight.stet, load.stet). While any bird is left, the loads add up to exactly the palace's weight, which never changes in flight. An empty rope carries nothing, and no load is negative. So all that a bird carried passes to those who remain. How it's divided by position and strength is only tested.
-- **Furniture** (flight.stet, palace.stet). A piece loses its footing in a league when any corner sags by more than its grip, and otherwise stays put. It never moves away from the corner that it's tipped toward, and never shares a tile. How far a corner sags, and that a loose piece really travels there, are only tested.
-- **Training** (training.stet). Next to a week of rest, practice always leaves a bird stronger, and adds more points of tiredness than pounds of strength, unless it leaves the bird 100% tired. A week of rest takes away at least a quarter of its tiredness, and at most an eighth of the strength that it has earned, give or take rounding.
-- **The plan** (summer.stet). Planning changes just the cells that were picked, and never a week that has passed. The palace can't leave before the twelfth week is over. Which cells a drag picks, and that only parents go to the nursery, are only tested.
+- **The load** (load.stet, flight.stet). While any bird is left, the loads add up to exactly the palace's weight. An empty rope carries nothing, and no load is negative. So all that a bird carried passes to those who remain.
+- **Each bird's share** (load.stet, palace.stet). A corner bears a quarter of the shell, and more of each piece the nearer that it stands. That's divided among the birds by their strength times their nearness to the corner. A bird's load differs from the sum of its four parts by at most 1.25 lb plus 0.04% of the strength on the ropes, which is under 1.75 lb for a flock of 1,200 lb. That sum never falls just because another bird lets go.
+- **Sag** (load.stet, flight.stet). A corner sags half a degree for each percent of strain that it has over the flock's, up to 30°. One that has as large a part of the strength as of the weight never hangs low in still air. One that has a quarter of the weight and only three sixteenths of the strength hangs at least 8° low, which is enough to move the trolley, unless the flock could lift the palace twice over.
+- **Furniture** (flight.stet, palace.stet). A piece loses its footing in a league when any corner sags by more than its grip, and otherwise stays put. It moves at most a tile, never away from the lowest corner, and never shares a tile. If the tile ahead of a loose piece is free, that piece or another slides onto it. How a piece gets around one that's in its way is only tested.
+- **Dropping out** (flight.stet). After each league, a bird has let go exactly if it's 100% tired or its mate is. It tires by the square of its own load over its own strength, times the effort of that league, so a lighter load never tires it more. One that has no rope doesn't tire.
+- **Squalls** (season.stet, route.stet, flight.stet). Every departure has two on its route, which don't overlap. Each lasts six leagues, adds 30% of an ordinary league's effort, and presses its corner 3° lower.
+- **The journey** (journey.stet, summer.stet). It starts from the summer's departure, with the flock that the plan made, the keeper's ropes and all of the furniture. Each state is the one before it flown a league, for just as long as the palace is aloft. On the way, the palace's weight and each bird's strength never change, and no bird gets less tired or takes up a rope. That the page draws and reports those states is only tested.
+- **The end** (flight.stet, journey.stet). The palace arrives exactly if it has flown 100 leagues. Before that, it's down exactly if the strength on the ropes is under 60% of its weight, or there's none. The crowns go for arriving, for arriving with nothing slid, and for arriving with every goose on a rope.
+- **Training** (training.stet, plan.stet). Each week changes a bird by exactly what the tables give for its nature, its outing and the weather. It tires a fifth less just when its mate is on the same outing. Next to a week of rest, practice always leaves a bird stronger, and adds more points of tiredness than pounds of strength, unless it leaves the bird 100% tired. A week of rest takes away at least a quarter of its tiredness, and at most an eighth of the strength that it has earned, give or take rounding.
+- **Goslings** (plan.stet, summer.stet). A gosling fledges after four weeks with either parent in the nursery, and gains nothing from an outing until then. One that hasn't fledged holds no rope and carries nothing, at any league.
+- **The keeper's moves** (summer.stet). Planning changes just the cells that were picked, and sends only parents to the nursery. Short of going back to June, no move changes a week that has been played, or its result. The palace leaves when it's told to once the twelfth week is over, and not before, and then no move changes its plan or ropes. Until then, a goose that can fly gets the rope that it's given, and filling the ropes moves no such goose. Undo and another tab replace the whole summer, so they're only tested.
+- **No panics.** Given values of the types that it asks for, no function in site/src/rules can panic, and working out a journey always ends. That doesn't cover the page, the pictures or Stet's widgets. They keep some checks at run time, on indexes, on overflow and on the numbers that they pass to the rules.
+
+The proofs take as given the tables of natures, outings, weather, furniture, regions, families and the ropes' places. They also assume that memory doesn't run out, that Stet's libraries keep their claims, and that the rules' functions return when a claim calls them.
 
 ## What's only tested
 
-- The shares of the load match a plain model to about a pound, and nobody's share falls by more than a pound of rounding when a bird lets go.
-- The exact gains of each outing, the weather, raising goslings, the advice, the log and the crowns.
+- The shares of the load match a plain model to 1.1 lb, and nobody's load falls by more than a pound of rounding when a bird lets go.
+- Which cells a drag picks, where the geese that a move unseats end up, and that filling the ropes seats everyone who fits.
+- The natures and weather that a summer deals, how far the forecast reaches, and when the Queen's furniture comes.
+- The advice, the inspection of the ropes, what a bird is said to be able to carry, and the log.
 - The game can be won and lost. A keeper that knows only what a player does wins every crown with the heaviest palace in each of 20 summers. A flock that never practices, or never rests, can't carry the lightest.
 - All of the page: the figures, lists and chart, dragging and interrupted drags, undo, saving, two tabs and a phone's screen. Of the pictures, tests check a few pixels and the palace's tilt. Nobody has listened to the sound.
 
+A saved summer is checked as it's read, and one whose ropes break a rule isn't used.
+
 ## Where the brief was silent
 
-- The palace comes down, under the Queen's parasol, once the strength on the ropes is less than 60% of its weight. That's also what happens if the last birds all let go together.
+- The palace comes down, under the Queen's parasol, once the strength on the ropes is less than 60% of its weight. That's also what happens if the last birds all let go together, before the last league.
+- A palace that begins the last league arrives, even if every bird lets go in it. A bird that's spent in that league still costs the third crown.
 - A bird that has let go doesn't come back, and a gosling doesn't follow its parents.
 - Furniture stays indoors however far it slides, and its weight goes with it.
 - A summer that's replayed has the same weather, furniture and squalls.
 
 ## The code
 
-site/src/rules has the game as plain values and functions. site/src/art draws on the canvas. In site/src, game.stet and playback.stet hold the game's state, words.stet has most of what the page says, and the rest are the parts of the page.
+site/src/rules has the game as plain values and functions, and its proofs/ folder has the arithmetic behind the shares. site/src/art draws on the canvas. In site/src, game.stet and playback.stet hold the game's state, words.stet has most of what the page says, and the rest are the parts of the page.
 
 The page uses Stet's look, icons, dialogs, tabs, toasts, tooltips, shortcuts and undo, and extra/data_table for the flock in flight. It leaves two parts that might have fitted.
 
