@@ -57,3 +57,7 @@ test "saved ropes that break a rule aren't read" {
   expect json.try_decode<Rigging>(saved.replace("pip", "horace")) is none
   expect json.try_decode<Rigging>(saved.replace("barnaby", "wren")) is none
 }
+
+test "a pair that's moved off the first and last ropes leaves just those to the pair it unseats" {
+  expect sketch(rigged([(:agatha, 11), (:clover, 5), (:agatha, 5)])) == "D....AB....C"
+}

@@ -97,3 +97,14 @@ test "filling the ropes leaves out only a pair for whom no two neighboring ropes
     expect summer.rigging.has(goose) or (goose.mate() is not none and not has_gap)
   }
 }
+
+test "two pairs fill four empty ropes that run around the Clock tower" {
+  var summer = Summer(1, :lodge)
+  for parent in [Goose.agatha, :clover, :edith] { summer.paint(row(parent, 0, 3), :nursery) }
+  moves: List<(Goose, Rope)> = [
+    (:pip, 3), (:edith, 4), (:moss, 6), (:wren, 7), (:gertrude, 8), (:horace, 10),
+  ]
+  for (goose, rope) in moves { summer.give_rope(goose, rope) }
+  summer.fill_ropes()
+  expect summer.rigging.crew().size == 11
+}
