@@ -61,3 +61,12 @@ test "saved ropes that break a rule aren't read" {
 test "a pair that's moved off the first and last ropes leaves just those to the pair it unseats" {
   expect sketch(rigged([(:agatha, 11), (:clover, 5), (:agatha, 5)])) == "D....AB....C"
 }
+
+test "the same moves seat the geese alike, however far around the roof they're made" (
+  moves: List<(Goose, Rope)>,
+  turn: Rope,
+) {
+  plain = rigged(moves)
+  turned = rigged(moves.map(((goose, rope)) => (goose, Rope((rope + turn) % rope_count))))
+  for rope, holder in plain.holders { expect turned.holders[(rope + turn) % rope_count] == holder }
+}

@@ -108,3 +108,31 @@ test "two pairs fill four empty ropes that run around the Clock tower" {
   summer.fill_ropes()
   expect summer.rigging.crew().size == 11
 }
+
+// The most pairs, up to `waiting`, that any choice of neighboring ropes would seat.
+fn pairs_that_fit(empty: [Int], waiting: Int) -> Int {
+  if waiting == 0 { return 0 }
+  var most = 0
+  for rope in empty {
+    beside = (rope + 1) % 12
+    if not empty.has(beside) { continue }
+    rest = empty.filter(other => other != rope and other != beside)
+    most = max(most, 1 + pairs_that_fit(rest, waiting - 1))
+  }
+
+  most
+}
+
+test "filling seats as many as any seating could, whichever ropes the single geese hold" {
+  taken = each(0..4096)
+  every_rope = List.filled_by(12, rope => rope)
+  ropes = every_rope.filter(rope => (taken >> rope) & 1 == 1)
+  singles = Goose.all.filter(goose => goose.mate() is none)
+  if ropes.size > singles.size { return }
+  var summer = Summer(1, :lodge)
+  for parent in [Goose.agatha, :clover, :edith] { summer.paint(row(parent, 0, 3), :nursery) }
+  for i, rope in ropes { summer.give_rope(singles[i], rope) }
+  summer.fill_ropes()
+  empty = every_rope.filter(rope => not ropes.has(rope))
+  expect summer.rigging.crew().size == singles.size + 2 * pairs_that_fit(empty, 3)
+}
