@@ -129,13 +129,19 @@ pub fn Rigging.trade(edit self, goose: Goose, rope: Rope) {
 
   before = copy self
   @assign(goose, rope)
-  for unseated in before.crew() {
-    for left, holder in before.holders {
-      if is_or_follows(holder, goose) and not @has(unseated) and @has_room(unseated, left) {
-        @assign(unseated, left)
-      }
+  own = before.rope_of(goose) else return
+  for near in around(rope) {
+    unseated = before.holders[near] else continue
+    for left in around(own) {
+      was_left = is_or_follows(before.holders[left], goose)
+      if was_left and not @has(unseated) and @has_room(unseated, left) { @assign(unseated, left) }
     }
   }
+}
+
+// The ropes that a move to or from this one can change, in clockwise order.
+fn around(rope: Rope) -> List<Rope> {
+  [previous(previous(rope)), previous(rope), rope, next(rope), next(next(rope))]
 }
 
 pub spec fn keeps_places(before: Rigging, after: Rigging) -> Bool {
@@ -148,11 +154,17 @@ fn Rigging.has_room(self, goose: Goose, rope: Rope) -> Bool {
   @holders[rope] is none and (goose.mate() is none or @holders[@rope_for_mate(goose, rope)] is none)
 }
 
-// Gives a goose the first rope that has room for it, unless it has one or there's none.
+// Gives a goose a rope that has room for it, unless it has one or there's none. It starts from the
+// ends of the gaps, since a pair in the middle of one could leave no room for the next pair.
 pub fn Rigging.seat(edit self, goose: Goose) {
   claim keeps_places(old self, self)
 
-  for rope in 0..rope_count {
+  ropes = List.filled_by(rope_count, rope => Rope(rope))
+  for rope in ropes.sorted_by(rope => @has_no_neighbor(rope)) {
     if not @has(goose) and @has_room(goose, rope) { @assign(goose, rope) }
   }
+}
+
+fn Rigging.has_no_neighbor(self, rope: Rope) -> Bool {
+  @holders[previous(rope)] is none and @holders[next(rope)] is none
 }

@@ -55,7 +55,7 @@ test "a gosling whose care is dropped from the plan doesn't fly, and its rope ca
   summer.give_rope(:pip, 5)
   expect summer.departure().rigging.crew() == [:moss]
   summer.fill_ropes()
-  expect summer.rigging.holders[0] == :agatha
+  expect summer.rigging.holders[0] == :edith
 }
 
 test "the palace leaves only after the last week, and then the ropes are fixed" {
