@@ -128,3 +128,10 @@ test "once the palace has left in one tab, a drag or an Undo in another can't ch
     expect tab.texts(css(".crew td:nth-child(4)"))[2] == "Riding indoors"
   }
 }
+
+test "the loads aren't called the day's while the piano and the bath are still to come" {
+  tab = open_ropes()
+  expect tab.texts(css(".legend")) == [
+    "Its load without the 105 lb of furniture to come, of the most that it can carry all the way",
+  ]
+}
