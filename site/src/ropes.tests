@@ -13,6 +13,8 @@ fn sketch(tab: BrowserTab) -> Text {
     .join("")
 }
 
+fn numbers_in(text: Str) -> List<Int> { text.words().list().filter_map(word => word.to_int()) }
+
 fn open_ropes() -> BrowserTab {
   tab = open_fresh()
   tab.click("Ropes")
@@ -103,7 +105,7 @@ test "a goose is marked on the roof just when its load is more than it can carry
   tab = open_summer(keeper.plainly_kept(2, :pavilion))
   var marks = List<Bool>()
   for rope, text in tab.texts(css(".pounds")) {
-    numbers = text.words().list().filter_map(word => word.to_int())
+    numbers = numbers_in(text)
     marks.push(tab.count(css("#rope-{rope} .over")) == 1)
     expect marks[rope] == (numbers[0] > numbers[1])
   }
@@ -134,4 +136,17 @@ test "the loads aren't called the day's while the piano and the bath are still t
   expect tab.texts(css(".legend")) == [
     "Its load without the 105 lb of furniture to come, of the most that it can carry all the way",
   ]
+}
+
+test "in every week, the loads and what they're said to leave out make the weight that lifts off" {
+  var summer = keeper.plainly_kept(2, :pavilion)
+  lifted = summer.departure().palace.weight()
+  summer.return_to_june()
+  tab = open_summer(summer)
+  tab.click("Ropes")
+  for passed in 0..=12 {
+    if passed > 0 { tab.click("Play this week") }
+    shown = tab.texts(css(".pounds")).sum(text => numbers_in(text)[0])
+    expect shown + numbers_in(tab.texts(css(".legend"))[0]).sum() == lifted
+  }
 }
