@@ -42,6 +42,7 @@ pub live summer = previewed(@saved.value, @stroke, @brush)
 
 pub live season = @summer.season()
 pub live palace = @season.palace(@summer.passed)
+pub live pounds_to_come = @season.palace(weeks).weight() - @palace.weight()
 pub live timeline = @summer.timeline()
 pub live departure = @summer.departure()
 pub live is_over = @summer.passed == weeks

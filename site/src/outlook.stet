@@ -41,8 +41,6 @@ pub view PlanOutlook() {
 }
 
 pub view RopeOutlook() {
-  live to_come = game.season.palace(weeks).weight() - game.palace.weight()
-
   <div class="outlook">
     <dl class="corners">
       for corner in Corner.all {
@@ -59,8 +57,8 @@ pub view RopeOutlook() {
     <Advice>
       if inspection.faults(game.summer).first() is some(fault) {
         {words.about_fault(fault)}
-      } else if @to_come > 0 {
-        "This would hold, but the Queen has {@to_come} lb of furniture still to move in."
+      } else if game.pounds_to_come > 0 {
+        "This would hold, but the Queen has {game.pounds_to_come} lb of furniture still to move in."
       } else {
         "The palace hangs well, and in still air every goose would last. Expect two squalls."
       }

@@ -109,7 +109,7 @@ pub view Roster() {
       "Fill empty ropes"
     </button>
   </div>
-  <p class="legend muted">"Its load on the day, of the most that it can carry all the way"</p>
+  <p class="legend muted">{words.about_loads(game.pounds_to_come)}</p>
   <ul class="roster" on.touchmove={if @drag.is_lifted { event.prevent_default() }}>
     for goose in Goose.all {
       <li

@@ -91,6 +91,11 @@ pub fn about_rope(rope: Rope) -> Text {
   "{if rope % 3 == 0 { "on" } else { "beside" }} the {nearest.title} tower"
 }
 
+pub fn about_loads(pounds_to_come: Int) -> Text {
+  which = if pounds_to_come == 0 { "on the day" } else { "without the {pounds_to_come} lb of furniture to come" }
+  "Its load {which}, of the most that it can carry all the way"
+}
+
 pub fn about_holding(held: Goose?) -> Text {
   goose = held else return "Drag a goose to a rope, or click one and then the other."
   mate = goose.mate() else return "Choose a rope for {goose.title}."

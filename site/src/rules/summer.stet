@@ -152,7 +152,7 @@ spec fn flier_on(summer: Summer, rope: Rope) -> Goose? {
   if plan.has_fledged(summer.plan, goose, weeks) { goose } else { none }
 }
 
-// The flight as it would begin if the plan were kept.
+// The flight as it would begin if the plan were kept, with the furniture that has come so far.
 pub fn Summer.departure(self) -> Flight {
   claim result.league == 0 and result.squalls == @season().squalls
   claim result.palace == @season().palace(@passed)
