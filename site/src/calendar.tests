@@ -103,3 +103,21 @@ test "a week's forecast doesn't get in the way of the cells under it" {
   tab.click(day("agatha", 3))
   expect row(tab, "agatha") == "RRLRRRRRRRRR"
 }
+
+test "a double click that closes a dialog plans nothing in the calendar behind it" {
+  tab = open_fresh()
+  tab.click("New summer")
+  tab.double_click("Cancel")
+  expect tab.count(css("dialog")) == 0 and tab.count(css(".day.outing-laps")) == 0
+}
+
+test "a pinch on the calendar plans nothing" {
+  tab = open_fresh()
+  tab.finger_down(day("clover", 6), 5.0, 10.0)
+  tab.finger_down(day("digby", 7), 5.0, 10.0, finger: 2)
+  tab.finger_move(day("agatha", 3), 5.0, 10.0)
+  tab.finger_move(day("fergus", 10), 5.0, 10.0, finger: 2)
+  tab.finger_up()
+  tab.finger_up(finger: 2)
+  expect tab.count(css(".day.outing-laps")) == 0
+}
