@@ -1,5 +1,6 @@
-import test_tabs { css, open_tab, role, wait }
-import ./helpers { day, drag_out, figures, open_fresh, plan_block, row }
+import test_tabs { BrowserTab, css, open_tab, role, wait }
+import ./helpers { day, drag_out, figures, open_fresh, open_summer, plan_block, row }
+import ./rules/summer { Summer }
 
 with test_tabs
 
@@ -120,4 +121,78 @@ test "a pinch on the calendar plans nothing" {
   tab.finger_up()
   tab.finger_up(finger: 2)
   expect tab.count(css(".day.outing-laps")) == 0
+}
+
+fn press_at(tab: BrowserTab, target: Str, x: F64, y: F64, with_finger: Bool) {
+  box = tab.bounding_box(target)
+  if with_finger {
+    tab.finger_down(target, x - box.x, y - box.y)
+    tab.finger_up()
+  } else {
+    tab.point_at(target, x - box.x, y - box.y)
+    tab.pointer_down()
+    tab.pointer_up()
+  }
+}
+
+// Presses a button three times in quick succession, and then once more after a pause.
+fn expect_only_a_fresh_press_plans(tab: BrowserTab, button: Str, with_finger: Bool) {
+  wait(1s)
+  box = tab.bounding_box(button)
+  (x, y) = (box.x + box.width / 2.0, box.y + box.height * 0.75)
+  press_at(tab, button, x, y, with_finger)
+  for _ in 0..2 {
+    press_at(tab, css(".calendar"), x + 1.0, y + 1.0, with_finger)
+  }
+
+  expect tab.count(css(".day.outing-laps")) == 0
+  wait(1s)
+  press_at(tab, css(".calendar"), x, y, with_finger)
+  expect tab.count(css(".day.outing-laps")) == 1
+}
+
+test "whichever button uncovers the calendar, the rest of its double press plans nothing" {
+  set_time_limit(120s)
+  with_finger = each(false, true)
+  var flown = Summer(1, :lodge)
+  for _ in 0..12 { flown.pass_week() }
+  flown.leave()
+  tab = open_summer(flown)
+  expect_only_a_fresh_press_plans(tab, "Replay from June", with_finger)
+  for button in ["Cancel", css("#choose-folly")] {
+    tab.click("Undo")
+    tab.click("New summer")
+    expect_only_a_fresh_press_plans(tab, button, with_finger)
+  }
+}
+
+test "a second finger on the calendar abandons the stroke, whichever finger moves or lifts first" {
+  set_time_limit(120s)
+  tab = open_fresh()
+  for mover in 1..=2 {
+    for first_up in 1..=2 {
+      tab.finger_down(day("clover", 6), 5.0, 10.0)
+      tab.finger_down(day("fergus", 9), 5.0, 10.0, finger: 2)
+      tab.finger_move(
+        day(if mover == 1 { "clover" } else { "fergus" }, 7),
+        5.0,
+        10.0,
+        finger: mover,
+      )
+      tab.finger_up(finger: first_up)
+      tab.finger_up(finger: 3 - first_up)
+      expect tab.count(css(".day.outing-laps")) == 0
+    }
+  }
+
+  tab.tap(day("digby", 6))
+  expect row(tab, "digby") == "RRRRRLRRRRRR"
+}
+
+test "a click on a cell can be followed at once by a drag from it" {
+  tab = open_fresh()
+  tab.click(day("digby", 2))
+  drag_out(tab, day("digby", 2), day("digby", 4))
+  tab.pointer_up()
+  expect row(tab, "digby") == "RLLLRRRRRRRR"
 }
