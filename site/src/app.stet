@@ -2,6 +2,7 @@
 import widgets/dialog
 import widgets/toasts
 import widgets/tooltips
+import ./calendar
 import ./desk { Desk }
 import ./game
 import ./keys
@@ -17,7 +18,7 @@ import ./rules/season { weeks }
 import ./stage { Stage }
 
 view Page() {
-  <div class="page" on.keydown={keys.press(event)}>
+  <div class="page" on.keydown={keys.press(event)} on.pointerdown={calendar.note_press(event)}>
     <Masthead/>
     if playback.journey is some(journey) { <Flying journey={journey}/> } else { <Preparing/> }
     <dialog.ConfirmDialog/>

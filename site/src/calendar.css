@@ -36,7 +36,7 @@
 .goose-line { height: 34px; border-radius: 6px }
 .goose-line.ends-family { box-shadow: 0 1px 0 var(--border) }
 .goose-line.chosen { background: var(--selected) }
-.goose-line .weeks { touch-action: pan-y }
+.goose-line .weeks { touch-action: pan-y pinch-zoom }
 .who { display: flex; justify-content: start; align-items: center; gap: 6px; padding-left: 3px; font-weight: 600; line-height: 1.1; text-align: left }
 .who small { display: block; color: var(--muted-foreground); font-size: 11px; font-weight: 400 }
 .figure { padding-right: 3px; font-variant-numeric: tabular-nums; text-align: right }

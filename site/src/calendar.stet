@@ -12,6 +12,13 @@ import ./words
 // The one cell that Tab stops at. The arrow keys move it.
 var cursor = Cell { goose: :agatha, week: 0 }
 
+// The latest press anywhere on the page, unless it began a stroke.
+data Press { x: F64, y: F64, time: F64 }
+var other_press: Press? = none
+
+const double_press_ms = 500.0
+const double_press_pixels = 16.0
+
 pub view Brushes() {
   <div class="brushes" role="group" aria-label="Outing to plan">
     for outing in Outing.all {
@@ -91,7 +98,7 @@ view GooseLine(goose: Goose) {
     </button>
     <div
       class="weeks"
-      on.pointerdown={if event.button == 0 { game.begin_stroke(cell_under(event, goose)) }}
+      on.pointerdown={press(event, goose)}
       on.pointermove={game.extend_stroke(cell_under(event, goose))}
       on.pointerup={game.end_stroke()}
       on.pointercancel={game.cancel_stroke()}
@@ -106,6 +113,32 @@ view GooseLine(goose: Goose) {
       <span class="figure nestling muted">"In the nest"</span>
     }
   </div>
+}
+
+fn press(event: PointerEvent, goose: Goose) {
+  // A second finger means a pinch or a slip.
+  if game.stroke is not none { return game.cancel_stroke() }
+  if event.button == 0 and not repeats_other_press(event) {
+    game.begin_stroke(cell_under(event, goose))
+  }
+}
+
+// The first half of a double click on a button can uncover the calendar. Stet drops the second
+// half's click, but a stroke doesn't wait for a click.
+fn repeats_other_press(event: PointerEvent) -> Bool {
+  other = @other_press else return false
+  distance = max((event.client_x - other.x).abs(), (event.client_y - other.y).abs())
+  event.time_stamp - other.time < double_press_ms and distance < double_press_pixels
+}
+
+// The page passes on every press, after the calendar has had its own. A press never leaves a
+// dialog, so each one that can cover the calendar does too.
+pub fn note_press(event: PointerEvent) {
+  @other_press = if game.stroke is none {
+    Press { x: event.client_x, y: event.client_y, time: event.time_stamp }
+  } else {
+    none
+  }
 }
 
 // The rows are all as tall as each other, so a drag that leaves its own row can count the others.

@@ -135,11 +135,18 @@ fn press_at(tab: BrowserTab, target: Str, x: F64, y: F64, with_finger: Bool) {
   }
 }
 
-// Presses a button three times in quick succession, and then once more after a pause.
-fn expect_only_a_fresh_press_plans(tab: BrowserTab, button: Str, with_finger: Bool) {
+// Presses a button three times in quick succession, and then once more after a pause. `across` is
+// how far along the button to press, so as to be over a cell.
+fn expect_only_a_fresh_press_plans(
+  tab: BrowserTab,
+  button: Str,
+  with_finger: Bool,
+  across: F64 = 0.5,
+) {
+  tab.hover(button)
   wait(1s)
   box = tab.bounding_box(button)
-  (x, y) = (box.x + box.width / 2.0, box.y + box.height * 0.75)
+  (x, y) = (box.x + box.width * across, box.y + box.height * 0.75)
   press_at(tab, button, x, y, with_finger)
   for _ in 0..2 {
     press_at(tab, css(".calendar"), x + 1.0, y + 1.0, with_finger)
@@ -159,11 +166,17 @@ test "whichever button uncovers the calendar, the rest of its double press plans
   flown.leave()
   tab = open_summer(flown)
   expect_only_a_fresh_press_plans(tab, "Replay from June", with_finger)
-  for button in ["Cancel", css("#choose-folly")] {
+  for (button, across) in [(Text("Cancel"), 0.5), (css("#choose-folly"), 0.95)] {
     tab.click("Undo")
     tab.click("New summer")
-    expect_only_a_fresh_press_plans(tab, button, with_finger)
+    expect_only_a_fresh_press_plans(tab, button, with_finger, across: across)
   }
+
+  // In a window of this size, the handbook's button lies over the calendar too.
+  tab.resize(1280, 640)
+  tab.click("Undo")
+  tab.click("How to play")
+  expect_only_a_fresh_press_plans(tab, "Close", with_finger)
 }
 
 test "a second finger on the calendar abandons the stroke, whichever finger moves or lifts first" {
@@ -195,4 +208,14 @@ test "a click on a cell can be followed at once by a drag from it" {
   drag_out(tab, day("digby", 2), day("digby", 4))
   tab.pointer_up()
   expect row(tab, "digby") == "RLLLRRRRRRRR"
+}
+
+test "a double click outside a dialog closes it, and plans nothing" {
+  tab = open_fresh()
+  cell = tab.bounding_box(day("digby", 12))
+  tab.click("New summer")
+  press_at(tab, css("dialog"), cell.x + 10.0, cell.y + 10.0, false)
+  expect tab.count(css("dialog")) == 0
+  press_at(tab, css(".calendar"), cell.x + 10.0, cell.y + 10.0, false)
+  expect row(tab, "digby") == "RRRRRRRRRRRR"
 }
