@@ -219,3 +219,17 @@ test "a double click outside a dialog closes it, and plans nothing" {
   press_at(tab, css(".calendar"), cell.x + 10.0, cell.y + 10.0, false)
   expect row(tab, "digby") == "RRRRRRRRRRRR"
 }
+
+test "the keyboard can find out what Carries means, and a past week's weather" {
+  tab = open_fresh()
+  for _ in 0..2 { tab.click("Play this week") }
+  tab.press_in("Plan week 12 for everyone", "tab")
+  wait(1s)
+  expect tab.texts(role(:tooltip))
+    == ["The most that it could carry all the way south, in still air"]
+  tab.press_in("Plan week 3 for everyone", "shift+tab")
+  wait(1s)
+  expect tab.texts(role(:tooltip)) == ["Breezy: practice builds 30% more strength"]
+  tab.press("enter")
+  expect row(tab, "digby") == "RRRRRRRRRRRR"
+}
