@@ -80,3 +80,16 @@ test "nothing that's done at random breaks the page" {
     tab.close()
   }
 }
+
+// A tooltip on a button that's only an icon just names it, so it may be disabled.
+fn tips_out_of_reach(tab: BrowserTab) -> Int {
+  tab.count(css("[data-tip]:not(button, [tabindex='0']), [data-tip]:disabled:not(.icon)"))
+}
+
+test "on every screen, Tab reaches whatever has a tooltip" {
+  tab = open_summer(keeper.well_kept(1, :lodge))
+  for step in ["Outings", "Ropes", "Fly south", "Skip to the end", "Replay from June"] {
+    tab.click(step)
+    expect tab.count(css("[data-tip]")) > 0 and tips_out_of_reach(tab) == 0
+  }
+}
