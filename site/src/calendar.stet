@@ -51,7 +51,9 @@ pub view Calendar() {
       </div>
       <span class="strength">"Strength"</span>
       <span class="tired">"Tired"</span>
-      <span data-tip="The most that it could carry all the way south, in still air">"Carries"</span>
+      <span tabindex="0" data-tip="The most that it could carry all the way south, in still air">
+        "Carries"
+      </span>
     </div>
     for goose in Goose.all { <GooseLine goose={goose}/> }
   </div>
@@ -66,7 +68,7 @@ view WeekHead(week: Week) {
     class.now={week == game.summer.passed}
     aria-label="Plan week {week + 1} for everyone"
     data-tip={@outlook}
-    disabled={week < game.summer.passed}
+    aria-disabled={week < game.summer.passed}
     on.click={game.paint(Block {
       from: Cell { goose: :agatha, week },
       to: Cell { goose: :horace, week },
