@@ -1,5 +1,5 @@
 import test_tabs { BrowserTab, css, open_tab }
-import ./helpers { open_fresh, open_summer }
+import ./helpers { day, open_fresh, open_summer, plan_block }
 import ./rules/keeper
 
 with test_tabs
@@ -149,4 +149,19 @@ test "in every week, the loads and what they're said to leave out make the weigh
     shown = tab.texts(css(".pounds")).sum(text => numbers_in(text)[0])
     expect shown + numbers_in(tab.texts(css(".legend"))[0]).sum() == lifted
   }
+}
+
+fn open_holding_pip() -> BrowserTab {
+  tab = open_fresh()
+  plan_block(tab, "Nursery", day("agatha", 1), day("agatha", 4))
+  tab.click("Ropes")
+  tab.click("Pick up Pip")
+  expect tab.is_visible("Choose a rope for Pip.")
+  tab
+}
+
+test "a gosling is put down when Undo sends it back to the nest" {
+  tab = open_holding_pip()
+  tab.click("Undo")
+  expect not tab.is_visible("Choose a rope for Pip.")
 }
