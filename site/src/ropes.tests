@@ -165,3 +165,22 @@ test "a gosling is put down when Undo sends it back to the nest" {
   tab.click("Undo")
   expect not tab.is_visible("Choose a rope for Pip.")
 }
+
+type Upset = undo | other_tab | new_summer
+
+test "however a held gosling comes to be too young, no rope is asked for" {
+  set_time_limit(120s)
+  tab = open_holding_pip()
+  match each(Upset.undo, Upset.other_tab, Upset.new_summer) {
+    :undo => tab.press("ctrl+z")
+    :other_tab => open_tab("/").click(day("agatha", 1))
+    :new_summer => {
+      tab.click("New summer")
+      tab.click(css("#choose-lodge"))
+      tab.click("Skip to departure")
+    }
+  }
+
+  expect tab.is_disabled("Pick up Pip") and tab.count(css(".holding, .held")) == 0
+  expect tab.is_visible("Drag a goose to a rope, or click one and then the other.")
+}
