@@ -14,15 +14,22 @@ import ./sound
 import ./symbols { Portrait }
 import ./words
 
-// The goose that's waiting to be given a rope, and the rope that it has been dragged over.
-var held: Goose? = none
+// The goose that was picked up, and the rope that it has been dragged over.
+var picked: Goose? = none
 var aimed_at: Rope? = none
+
+// The goose that's waiting to be given a rope. The plan may have changed since it was picked up.
+live held: Goose? = if @picked is some(goose) and game.summer.plan.can_fly(goose, weeks) {
+  goose
+} else {
+  none
+}
 
 live drag =
   dragging.drag<Goose>(on.lift: lift(value), on.follow: aim(), on.drop: drop(), on.cancel: let_go())
 
 fn pick_up(goose: Goose) {
-  @held = goose
+  @picked = goose
   game.choose(goose)
 }
 
@@ -33,7 +40,7 @@ fn lift(goose: Goose) {
 }
 
 pub fn let_go() {
-  @held = none
+  @picked = none
   @aimed_at = none
 }
 
