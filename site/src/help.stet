@@ -10,7 +10,12 @@ import ./rules/route
 import ./rules/training { fine }
 
 pub view Help(on.close) {
-  <dialog.Dialog class="handbook" aria-label="How to play" on.close={on.close()} on.pointerdown={calendar.note_press(event)}>
+  <dialog.Dialog
+    class="handbook"
+    aria-label="How to play"
+    on.close={on.close()}
+    on.pointerdown={calendar.note_press(event)}
+  >
     <h2 tabindex="-1" autofocus>"The keeper's handbook"</h2>
     <h3>"Outings"</h3>
     <ul>

@@ -7,7 +7,7 @@ import ./sound
 const leagues_a_second = 2.4
 const hurry = 3.0
 
-// A flight that was saved, or that another tab began, opens at its end.
+// A flight opens at its end unless this tab has wound it back, so a saved one shows its verdict.
 var played = F64.max_value()
 pub var is_paused = false
 pub var is_hurried = false

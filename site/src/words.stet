@@ -92,7 +92,12 @@ pub fn about_rope(rope: Rope) -> Text {
 }
 
 pub fn about_loads(pounds_to_come: Int) -> Text {
-  which = if pounds_to_come == 0 { "on the day" } else { "without the {pounds_to_come} lb of furniture to come" }
+  which = if pounds_to_come == 0 {
+    "on the day"
+  } else {
+    "without the {pounds_to_come} lb of furniture to come"
+  }
+
   "Its load {which}, of the most that it can carry all the way"
 }
 
