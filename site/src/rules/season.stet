@@ -104,6 +104,10 @@ fn deal_places(edit rng: Rng) -> List<Tile> {
 
 // The weather in a week, if it can be told once `passed` weeks have gone by.
 pub fn Season.forecast(self, week: Week, passed: WeeksPassed) -> Weather? {
+  // It's never wrong, and it reaches the present week and the two after it.
+  claim if result is some(told) { told == @weather[week] }
+  claim (result is not none) == (week <= passed + 2)
+
   if week < passed + weeks_of_forecast { @weather[week] } else { none }
 }
 

@@ -42,6 +42,11 @@ pub type Summer {
   }
   // Short of starting again from June, nothing turns back time or replans a week that has passed.
   claim every method except [return_to_june] { carries_on(old self, self) }
+  // Each move keeps to its own part of the summer.
+  claim every method except [paint] { @plan == old @plan }
+  claim every method except [give_rope, fill_ropes, stand_down] { @rigging == old @rigging }
+  claim every method except [pass_week, return_to_june] { @passed == old @passed }
+  claim every method except [leave, return_to_ropes, return_to_june] { @has_left == old @has_left }
 
 spec fn carries_on(before: Summer, after: Summer) -> Bool {
   after.seed == before.seed
@@ -131,6 +136,11 @@ pub fn Summer.fill_ropes(edit self) {
 pub fn Summer.stand_down(edit self, goose: Goose) {
   claim @has_left or not @rigging.has(goose)
 
+  // Nobody else loses a rope, but for its mate.
+  claim every rope, holder in (old @rigging).holders {
+    holder == goose or holder == goose.mate() or @rigging.holders[rope] == holder
+  }
+
   if not @has_left { @rigging.release(goose) }
 }
 
@@ -155,7 +165,7 @@ spec fn flier_on(summer: Summer, rope: Rope) -> Goose? {
 // The flight as it would begin if the plan were kept, with the furniture that has come so far.
 pub fn Summer.departure(self) -> Flight {
   claim result.league == 0 and result.squalls == @season().squalls
-  claim result.palace == @season().palace(@passed)
+  claim result.palace == @season().palace(@passed) and result.palace.shell == @residence.shell
   claim every rope: Rope { result.rigging.holders[rope] == flier_on(self, rope) }
   claim every goose: Goose {
     result.bird(goose) == plan.condition(@plan, @season(), @passed, goose, weeks)
@@ -194,7 +204,11 @@ pub proof fn nestlings_never_pull(summer: Summer, flown: Journey, league: Int, g
 }
 
 // Goes back to the morning of departure, for another try at the ropes.
-pub fn Summer.return_to_ropes(edit self) { @has_left = false }
+pub fn Summer.return_to_ropes(edit self) {
+  claim not @has_left
+
+  @has_left = false
+}
 
 // Goes back to the first week, and keeps the plan and the ropes to improve on.
 pub fn Summer.return_to_june(edit self) {
