@@ -15,6 +15,15 @@ The book at the top of the page has the rules and the keys. The game is saved in
 
 It's written in Stet, whose pages are experimental. It has only been tried in Chromium.
 
+## For the owner to decide
+
+The brief doesn't settle these. Each says what the game does today.
+
+1. **Has a bird that's spent in the last league flown the whole way?** It has carried its load for all 100 leagues, but it costs the third crown. The palace still arrives, even if every bird lets go there. The alternative is that nobody lets go on arrival.
+2. **Has a piece slid if it's wedged in?** The log says that it slides as soon as it loses its footing, even if other furniture keeps it on its tile for the whole flight. The alternative is to log it when it first moves.
+3. **Should a move push other geese along?** Those that it unseats get only the ropes that it left, so a pair that doesn't fit there stands down. Filling moves nobody, so that pair may have to be seated by hand.
+4. **Should the page say when it deals a new flock?** It does so without a word if the saved summer can't be read. It also does on each reload of a first visit, since nothing is saved before the first move.
+
 ## What's proved
 
 These hold for every summer, every plan and every way of giving out the ropes. The files are in site/src/rules. Every claim there is proved.
@@ -26,11 +35,12 @@ These hold for every summer, every plan and every way of giving out the ropes. T
 - **Furniture** (flight.stet, palace.stet). A piece loses its footing in a league when any corner sags by more than its grip, and otherwise stays put. It moves at most a tile, never away from the lowest corner, and never shares a tile. If the tile ahead of a loose piece is free, that piece or another slides onto it. How a piece gets around one that's in its way is only tested.
 - **Dropping out** (flight.stet). After each league, a bird has let go exactly if it's 100% tired or its mate is. It tires by the square of its own load over its own strength, times the effort of that league, so a lighter load never tires it more. One that has no rope doesn't tire.
 - **Squalls** (season.stet, route.stet, flight.stet). Every departure has two on its route, which don't overlap. Each lasts six leagues, adds 30% of an ordinary league's effort, and presses its corner 3° lower.
-- **The journey** (journey.stet, summer.stet). It starts from the summer's departure, with the flock that the plan made, the keeper's ropes and all of the furniture. Each state is the one before it flown a league, for just as long as the palace is aloft. On the way, the palace's weight and each bird's strength never change, and no bird gets less tired or takes up a rope. That the page draws and reports those states is only tested.
+- **The journey** (journey.stet, summer.stet). It starts from the summer's departure, with the flock that the plan made, the keeper's ropes, the chosen palace and all of the furniture. Each state is the one before it flown a league, for just as long as the palace is aloft. On the way, the palace's weight and each bird's strength never change, and no bird gets less tired or takes up a rope. That the page draws and reports those states is only tested.
 - **The end** (flight.stet, journey.stet). The palace arrives exactly if it has flown 100 leagues. Before that, it's down exactly if the strength on the ropes is under 60% of its weight, or there's none. The crowns go for arriving, for arriving with nothing slid, and for arriving with every goose on a rope.
-- **Training** (training.stet, plan.stet). Each week changes a bird by exactly what the tables give for its nature, its outing and the weather. It tires a fifth less just when its mate is on the same outing. Next to a week of rest, practice always leaves a bird stronger, and adds more points of tiredness than pounds of strength, unless it leaves the bird 100% tired. A week of rest takes away at least a quarter of its tiredness, and at most an eighth of the strength that it has earned, give or take rounding.
+- **Training** (training.stet, plan.stet). Each week changes a bird by exactly what the tables give for its nature, its outing and the weather. It gains only a fifth as much if it starts over 50% tired. It tires a fifth less just when its mate is on the same outing. Next to a week of rest, practice always leaves a bird stronger, and adds more points of tiredness than pounds of strength, unless it leaves the bird 100% tired. A week of rest takes away at least a quarter of its tiredness, and at most an eighth of the strength that it has earned, give or take rounding.
+- **The forecast** (season.stet). It tells the weather of the present week and the next two, and is never wrong.
 - **Goslings** (plan.stet, summer.stet). A gosling fledges after four weeks with either parent in the nursery, and gains nothing from an outing until then. One that hasn't fledged holds no rope and carries nothing, at any league.
-- **The keeper's moves** (summer.stet). Planning changes just the cells that were picked, and sends only parents to the nursery. Short of going back to June, no move changes a week that has been played, or its result. The palace leaves when it's told to once the twelfth week is over, and not before, and then no move changes its plan or ropes. Until then, a goose that can fly gets the rope that it's given, and filling the ropes moves no such goose. Undo and another tab replace the whole summer, so they're only tested.
+- **The keeper's moves** (summer.stet). Planning changes just the cells that were picked, and sends only parents to the nursery. Short of going back to June, no move changes a week that has been played, or its result. Planning and playing a week never change who was given which rope, and giving out the ropes never changes the plan. The palace leaves only when it's told to, once the twelfth week is over, and then no move changes its plan or ropes. Until then, a goose that can fly gets the rope that it's given, and filling the ropes moves no such goose. Standing a goose down frees only its rope and its mate's. Undo, a new summer and another tab replace the whole summer, so they're only tested.
 - **No panics.** Given values of the types that it asks for, no function in site/src/rules can panic, and working out a journey always ends. That doesn't cover the page, the pictures or Stet's widgets. They keep some checks at run time, on indexes, on overflow and on the numbers that they pass to the rules.
 
 The proofs take as given the tables of natures, outings, weather, furniture, regions, families and the ropes' places. They also assume that memory doesn't run out, that Stet's libraries keep their claims, and that the rules' functions return when a claim calls them.
@@ -39,19 +49,19 @@ The proofs take as given the tables of natures, outings, weather, furniture, reg
 
 - The shares of the load match a plain model to 1.1 lb, and nobody's load falls by more than a pound of rounding when a bird lets go.
 - Which cells a drag picks, where the geese that a move unseats end up, and that filling the ropes seats everyone who fits.
-- The natures and weather that a summer deals, how far the forecast reaches, and when the Queen's furniture comes.
+- The natures and weather that a summer deals, and when the Queen's furniture comes.
 - The advice, the inspection of the ropes, what a bird is said to be able to carry, and the log.
 - The game can be won and lost. A keeper that knows only what a player does wins every crown with the heaviest palace in each of 20 summers. A flock that never practices, or never rests, can't carry the lightest.
-- All of the page: the figures, lists and chart, dragging and interrupted drags, undo, saving, two tabs and a phone's screen. Of the pictures, tests check a few pixels and the palace's tilt. Nobody has listened to the sound.
+- All of the page: the figures, lists and chart, dragging and interrupted drags, double clicks and pinches, tooltips by keyboard, undo, saving, two tabs and a phone's screen. Of the pictures, tests check a few pixels and the palace's tilt. Nobody has listened to the sound.
 
 A saved summer is checked as it's read, and one whose ropes break a rule isn't used.
 
 ## Where the brief was silent
 
 - The palace comes down, under the Queen's parasol, once the strength on the ropes is less than 60% of its weight. That's also what happens if the last birds all let go together, before the last league.
-- A palace that begins the last league arrives, even if every bird lets go in it. A bird that's spent in that league still costs the third crown.
 - A bird that has let go doesn't come back, and a gosling doesn't follow its parents.
 - Furniture stays indoors however far it slides, and its weight goes with it.
+- Until August, the loads on the ropes leave out the furniture that's still to come, and the page says how much.
 - A summer that's replayed has the same weather, furniture and squalls.
 
 ## The code
