@@ -15,15 +15,6 @@ The book at the top of the page has the rules and the keys. The game is saved in
 
 It's written in Stet, whose pages are experimental. It has only been tried in Chromium.
 
-## For the owner to decide
-
-The brief doesn't settle these. Each says what the game does today.
-
-1. **Has a bird that's spent in the last league flown the whole way?** It has carried its load for all 100 leagues, but it costs the third crown. The palace still arrives, even if every bird lets go there. The alternative is that nobody lets go on arrival.
-2. **Has a piece slid if it's wedged in?** The log says that it slides as soon as it loses its footing, even if other furniture keeps it on its tile for the whole flight. The alternative is to log it when it first moves.
-3. **Should a move push other geese along?** Those that it unseats get only the ropes that it left, so a pair that doesn't fit there stands down. Filling moves nobody, so that pair may have to be seated by hand.
-4. **Should the page say when it deals a new flock?** It does so without a word if the saved summer can't be read. It also does on each reload of a first visit, since nothing is saved before the first move.
-
 ## What's proved
 
 These hold for every summer, every plan and every way of giving out the ropes. The files are in site/src/rules. Every claim there is proved.
@@ -60,9 +51,12 @@ A saved summer is checked as it's read, and one whose ropes break a rule isn't u
 
 - The palace comes down, under the Queen's parasol, once the strength on the ropes is less than 60% of its weight. That's also what happens if the last birds all let go together, before the last league.
 - A bird that has let go doesn't come back, and a gosling doesn't follow its parents.
+- Nobody lets go in the last league. A bird that's spent there has flown the whole way, and "Carries" and the warning about a load count it as lasting.
+- Giving a goose a rope never costs another goose its rope. Those in its way trade places with it, if they all fit in the ropes that it left. Otherwise the others make room: they keep their order around the roof, pairs stay side by side, and they shift by the fewest ropes in all. In a tie its mate takes the clockwise rope, and after that the way with the most clockwise shifting wins.
 - Furniture stays indoors however far it slides, and its weight goes with it.
 - Until August, the loads on the ropes leave out the furniture that's still to come, and the page says how much.
 - A summer that's replayed has the same weather, furniture and squalls.
+- If the saved summer can't be read, the page deals a new one, and says so on each visit until a summer has been saved. The best crowns are kept. Nothing is saved before the first move, so until then a reload deals a new flock.
 
 ## The code
 
