@@ -43,7 +43,7 @@ pub view Help(on.close) {
     <h3>"The flight"</h3>
     <ul>
       <li>
-        "A goose lets go when it's 100% tired, and its mate follows. The rest take up all of their load."
+        "A goose lets go when it's 100% tired, and its mate follows. The rest take up all of their load. Nobody lets go in the last league, so a goose that's spent there has flown the whole way."
       </li>
       <li>
         "Two squalls are on the way. Each is tiring, and pushes a corner {route.squall_degrees}° lower."

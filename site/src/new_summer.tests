@@ -13,7 +13,7 @@ test "a new summer replaces the old one for good, unless it's canceled" {
   tab.click("New summer")
   tab.click(css("#choose-folly"))
   expect row(tab, "digby") == "RRRRRRRRRRRR" and tab.is_disabled("Undo")
-  expect tab.texts(css(".totals b")) == ["628 lb", "990 lb"]
+  expect tab.texts(css(".totals b")) == ["629 lb", "990 lb"]
 }
 
 test "the best flight with each palace is remembered, even after a worse one" {

@@ -6,11 +6,11 @@ with test_tabs
 fn advice_in(tab: BrowserTab) -> Text { tab.texts(css(".advice")).join("") }
 
 test "the totals count only the geese who will fly, and all of the furniture to come" {
-  // Untrained, the adults carry 82, 69, 82, 78, 69, 78, 99 and 71 lb, and a gosling 45 lb.
+  // Untrained, the adults carry 82, 69, 82, 78, 69, 78, 100 and 71 lb, and a gosling 45 lb.
   tab = open_fresh()
-  expect tab.texts(css(".totals b")) == ["628 lb", "840 lb"]
+  expect tab.texts(css(".totals b")) == ["629 lb", "840 lb"]
   plan_block(tab, "Nursery", day("digby", 1), day("digby", 4))
-  expect tab.texts(css(".totals b")) == ["673 lb", "840 lb"]
+  expect tab.texts(css(".totals b")) == ["674 lb", "840 lb"]
 }
 
 test "the advice leads from a blank plan to one that's enough" {

@@ -44,6 +44,16 @@ test "when Agatha is spent, Barnaby goes too, and the others take up all that th
     == ["56 Barnaby follows Agatha.", "56 Agatha is spent, and lets go."]
 }
 
+test "Clover is spent as summer 105 arrives, and has flown the whole way" {
+  tab = open_flown(keeper.plainly_kept(105, :lodge))
+  expect tab.count(css(".verdict .won")) == 3
+  expect column(tab, 4)[3..5] == ["On rope 4", "On rope 5"]
+  expect column(tab, 2)[3..5] == ["93 lb", "90 lb"] and column(tab, 3)[3] == "100%"
+  expect tab.texts(css(".logbook li.bad")).all(entry => entry.contains("A squall"))
+  tab.type("League", "99")
+  expect column(tab, 3)[3] != "100%"
+}
+
 // This has no figures of its own, so it needs no update when the game is tuned.
 test "the page shows the summer's own flight, at whichever league is picked" {
   summer = keeper.plainly_kept(3, :pavilion)

@@ -81,7 +81,7 @@ test "filling the ropes moves nobody, and leaves out a gosling that won't fledge
 test "one goose is shown the whole weight, and told that it's too much" {
   tab = open_ropes()
   give(tab, "Gertrude", 1)
-  expect tab.texts(css("#roster-gertrude .pounds")) == ["735 of 99 lb"]
+  expect tab.texts(css("#roster-gertrude .pounds")) == ["735 of 100 lb"]
   expect tab.texts(css(".plate.over")) == ["Gertrude 735 lb"]
   expect tab.texts(css(".corners dd")) == ["30° high", "30° low", "30° low", "30° low"]
 }
@@ -93,6 +93,14 @@ test "the loads that are shown add up to the palace, and good ropes are called g
   expect tab.has_text(css(".advice"), "The palace hangs well")
   tab.click("Stand Edith down")
   expect tab.texts(css(".advice")) == ["Edith has no rope."]
+}
+
+test "a load that would leave a goose spent in the last league isn't too much" {
+  tab = open_summer(keeper.plainly_kept(23, :lodge))
+  expect tab.texts(css("#roster-horace .pounds")) == ["90 of 90 lb"]
+  expect tab.count(css("#rope-10 .over")) == 0
+  expect tab.texts(css(".advice"))
+    == ["The palace hangs well, and in still air every goose would last. Expect two squalls."]
 }
 
 test "each corner is shown its share of the weight" {

@@ -82,7 +82,6 @@ pub fn Flight.lowest_corner(self) -> Corner {
   Corner.all.max_by(corner => @sag(corner)) else never
 }
 
-// A palace that has flown the last league has arrived, whoever let go in it.
 pub fn Flight.status(self) -> Status {
   spec is_held =
     @rigging.holders.any(holder => holder is not none) and @pulls().sum() >= 600 * @palace.weight()
@@ -97,7 +96,7 @@ pub fn Flight.status(self) -> Status {
   }
 }
 
-// A bird drops out when it's spent. That depends on nothing but its own tiredness.
+// A bird wants to drop out when it's spent. That depends on nothing but its own tiredness.
 pub fn wants_out(bird: Bird) -> Bool {
   claim result == (bird.tiredness == 100 * fine)
 
@@ -132,7 +131,7 @@ pub proof fn easier_is_never_worse(
 }
 
 // Flies one league. The birds tire, the furniture slides if a corner is low, and then those who are
-// spent let go.
+// spent let go, unless they've arrived.
 pub fn Flight.advance(edit self) {
   require @league < route.length
   claim @league == old @league + 1
@@ -145,11 +144,12 @@ pub fn Flight.advance(edit self) {
     @bird(goose) == Bird { ..(old self).bird(goose), tiredness: @bird(goose).tiredness }
   }
 
-  // A bird keeps its rope unless it or its mate is spent, and no empty rope is ever taken up.
+  // Before the last league, a bird lets go just when it or its mate is spent. In the last, nobody
+  // does. No empty rope is ever taken up.
   claim every rope in 0..rope_count {
     before = (old @rigging).holders[rope]
-    @rigging.holders[rope]
-      == if before is some(goose) and leaves(@flock, goose) { none } else { before }
+    lets_go = @league < 100 and before is some(goose) and leaves(@flock, goose)
+    @rigging.holders[rope] == if lets_go { none } else { before }
   }
 
   // Any corner that's weak enough sends a piece sliding, and nothing else moves it.
@@ -182,8 +182,8 @@ pub fn Flight.advance(edit self) {
   degrees = @sag(low)
   @flock = Goose.all.map(goose => @bird_after_league(goose))
   @palace.tip(low, degrees)
-  @rigging = without_spent(@rigging, @flock)
   @league += 1
+  if @league < route.length { @rigging = without_spent(@rigging, @flock) }
 }
 
 spec fn leaves(flock: Flock, goose: Goose) -> Bool {
@@ -209,10 +209,13 @@ fn without_spent(take rigging: Rigging, flock: Flock) -> Rigging {
 }
 
 // The league at which a bird would be spent, if it set out now in still air and its load never
-// changed. It's none if the bird would last all the way.
+// changed. It's none if the bird would last all the way, as one that's spent in the last league
+// has.
 pub fn spent_at(starting: Bird, pounds: Weight) -> League? {
+  claim if result is some(league) { league < 100 }
+
   var bird = starting
-  for league in 0..route.length {
+  for league in 0..route.length - 1 {
     bird.tiredness = tiredness_after(bird, pounds, route.effort_at([], league))
     if wants_out(bird) { return league + 1 }
   }

@@ -86,18 +86,38 @@ test "a bird's capacity is the heaviest load with which it lasts" (
 }
 
 test "a fresh bird can carry a little more than its strength, and a half tired one much less" {
-  // The route is worth 100 ordinary leagues, which cost 85% at a load equal to the bird's strength.
+  // It has to last until the last league. That's worth 99.2 ordinary ones, which cost 84.32% at a
+  // load equal to the bird's strength.
   expect capacity(Bird { nature: :steady, earned: 28_000 }) == 108
-  expect capacity(Bird { nature: :steady, earned: 28_000, tiredness: 50_000 }) == 76
+  expect capacity(Bird { nature: :steady, earned: 28_000, tiredness: 50_000 }) == 77
 }
 
-test "the palace arrives even if every bird lets go in the last league, but not in the one before" {
-  for (league, status) in [(98, Status.grounded), (99, :arrived)] {
+test "spent birds keep their ropes in the last league, but not in the one before" {
+  for (league, status, crew) in [(98, Status.grounded, 0), (99, :arrived, 11)] {
     var flight = Flight { ..full_crew(800), league }
     for goose in Goose.all { flight.flock[Int(goose)].tiredness = 99_900 }
     flight.advance()
-    expect flight.rigging.crew().is_empty() and flight.status() == status
+    expect flight.rigging.crew().size == crew and flight.status() == status
+    expect flight.flock.all(bird => bird.tiredness == 100_000)
   }
+}
+
+test "a bird is forecast to last just when it would keep its rope to the end" {
+  // With her strength to carry, Gertrude tires by 0.68% in each of the last leagues.
+  var rigging = Rigging()
+  rigging.assign(:gertrude, 0)
+  var forecasts = List<League?>()
+  for tiredness in [15_000, 15_500, 16_000] {
+    var flight = Flight { ..full_crew(100), rigging }
+    flight.flock[Int(Goose.gertrude)].tiredness = tiredness
+    forecast = spent_at(flight.bird(:gertrude), 100)
+    finish(edit flight)
+    expect flight.rigging.has(:gertrude) == (forecast is none)
+    expect wants_out(flight.bird(:gertrude)) == (tiredness > 15_000)
+    forecasts.push(forecast)
+  }
+
+  expect forecasts == [none, none, 99]
 }
 
 test "a league in a squall costs 30% of an ordinary one more" {

@@ -56,16 +56,26 @@ test "a bird tires only while it holds a rope, and everyone who lets go is logge
   }
 }
 
-test "a bird that's spent in the last league costs the third crown, and only that" {
+test "a bird that's spent in league 99 costs the third crown, and one in league 100 doesn't" {
   var flight = full_crew(800)
-  cost = Journey(flight).end().bird(:horace).tiredness
+  cost = Journey(flight).at(99).bird(:horace).tiredness
   flight.flock[Int(Goose.horace)].tiredness = 100_000 - cost
-  journey = Journey(flight)
-  expect partings(journey) == [Entry { league: 100, event: :drops_out(:horace) }]
-  expect Crown.all.map(crown => journey.has_won(crown)) == [true, true, false]
+  early = Journey(flight)
+  expect partings(early) == [Entry { league: 99, event: :drops_out(:horace) }]
+  expect Crown.all.map(crown => early.has_won(crown)) == [true, true, false]
 
   flight.flock[Int(Goose.horace)].tiredness -= 1
-  expect Journey(flight).crowns() == 3
+  late = Journey(flight)
+  expect late.end().bird(:horace).tiredness == 100_000
+  expect partings(late).is_empty() and late.crowns() == 3
+}
+
+test "in summer 813, Horace lets go at league 99, but Edith and Fergus keep their ropes at 100" {
+  journey = Journey(keeper.plainly_kept(813, :lodge).departure())
+  expect partings(journey) == [Entry { league: 99, event: :drops_out(:horace) }]
+  expect [99, 100].map(league => flight.wants_out(journey.at(league).bird(:edith))) == [false, true]
+  expect journey.end().rigging.has(:edith) and journey.end().rigging.has(:fergus)
+  expect journey.has_won(:arrival) and journey.crowns() == 1
 }
 
 test "a squall or a region is logged as the palace reaches it, unless it comes down there" {
