@@ -37,6 +37,9 @@ pub view Help(on.close) {
     <ul>
       <li>"Each rope takes one goose, and mates only fly on neighboring ropes."</li>
       <li>
+        "Giving a goose a rope never costs another its own. Those in the way trade places with it if they can, and otherwise the others shift along as little as they must."
+      </li>
+      <li>
         "A corner's weight goes mostly to the ropes nearest it, and a stronger goose takes a larger share. If a corner hangs more than {palace.safe_sag}° low, furniture slides toward it, which makes it heavier still."
       </li>
     </ul>

@@ -48,6 +48,26 @@ test "a goose is dragged from the list to a rope, and from there onto another go
   expect sketch(tab) == ".G....H....." and tab.count(css(".holding")) == 0
 }
 
+type Hand = clicks | drag | keys
+
+test "the others make room, however a goose is moved, and one Undo puts them all back" {
+  tab = open_summer(keeper.plainly_kept(1, :lodge))
+  match each(Hand.clicks, Hand.drag, Hand.keys) {
+    :clicks => give(tab, "Wren", 4)
+    :drag => tab.drag(rope(9), rope(4))
+    :keys => {
+      tab.press_in("Pick up Wren", "enter")
+      tab.press_in(rope(4), "enter")
+    }
+  }
+
+  expect sketch(tab) == "ABPWCDMEFGH."
+  tab.click("Undo")
+  expect sketch(tab) == "ABPCDMEFWGH." and tab.is_disabled("Undo")
+  give(tab, "Horace", 3)
+  expect sketch(tab) == "ABHCDMEFWGP."
+}
+
 test "a goose that's dropped on nothing, or put back with Escape, keeps its rope" {
   tab = open_ropes()
   give(tab, "Horace", 2)

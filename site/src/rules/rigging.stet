@@ -17,6 +17,9 @@ pub fn previous(rope: Rope) -> Rope {
   if rope == 0 { rope_count - 1 } else { rope - 1 }
 }
 
+// The rope that's this many ropes clockwise from another, or counterclockwise if it's negative.
+fn along(rope: Rope, steps: Int) -> Rope { (rope + steps).floor_mod(rope_count) }
+
 // A rope has room for just one goose.
 pub type Rigging { pub readonly holders: [Goose?; rope_count] = [none; rope_count] }
   // No goose holds two ropes.
@@ -122,9 +125,28 @@ fn Rigging.trouble(self, goose: Goose, rope: Rope, beside: Rope) -> Int {
   if is_or_follows(@holders[rope], holder) { 1 } else { 3 }
 }
 
+// The keeper's move, which costs nobody a rope. It's a trade if that leaves everyone one, and
+// otherwise the others make room.
+pub fn Rigging.give(edit self, goose: Goose, rope: Rope) {
+  claim @holders[rope] == goose
+  claim every other: Goose {
+    if (old self).has(other) { @has(other) }
+  }
+
+  var traded = copy self
+  traded.trade(goose, rope)
+  if @crew().all(other => traded.has(other)) {
+    self = traded
+  } else {
+    @release(goose)
+    self = @with_room_for(goose, rope)
+    @assign(goose, rope)
+  }
+}
+
 // Moves a goose to a rope as `assign` does, and then finds ropes for those whom that unseated, in
 // the places that it left. So a goose or a pair that's moved onto another trades places with it.
-pub fn Rigging.trade(edit self, goose: Goose, rope: Rope) {
+fn Rigging.trade(edit self, goose: Goose, rope: Rope) {
   claim @holders[rope] == goose
 
   before = copy self
@@ -142,6 +164,62 @@ pub fn Rigging.trade(edit self, goose: Goose, rope: Rope) {
 // The ropes that a move to or from this one can change, in clockwise order.
 fn around(rope: Rope) -> List<Rope> {
   [previous(previous(rope)), previous(rope), rope, next(rope), next(next(rope))]
+}
+
+// A way to empty some neighboring ropes. The flock parts just before the rope `at`, and is pushed
+// `ahead` ropes clockwise on one side and `back` ropes the other way on the other.
+data Parting { at: Rope, ahead: Int, back: Int }
+
+// The others shift as little as they can to leave room for a goose and its mate. In a tie the room
+// for the mate is on the clockwise side, and after that they shift clockwise as much as they can.
+fn Rigging.with_room_for(self, goose: Goose, rope: Rope) -> Rigging {
+  require not @has(goose)
+  claim result.has_room(goose, rope)
+  claim every other: Goose { result.has(other) == @has(other) }
+
+  width = if goose.mate() is none { 1 } else { 2 }
+  var ways = List<(Int, Rigging)>()
+  for side in 0..width {
+    // A pair that's half in the way goes whole, so the flock may part a rope to either side.
+    for back in -1..=width + 1 {
+      parting = Parting { at: along(rope, back - side), ahead: width - back, back }
+      if not @splits_pair(parting.at) { ways.push((side, @parted(parting))) }
+    }
+  }
+
+  best = ways.min_by(((side, way)) => {
+    shifts = @shifts_to(way)
+    (shifts.sum(shift => shift.abs()), side, -shifts.sum())
+  })
+
+  (best else never).1
+}
+
+fn Rigging.splits_pair(self, at: Rope) -> Bool {
+  @holders[at] is some(goose) and is_or_follows(@holders[previous(at)], goose)
+}
+
+// Each empty rope takes up one rope of a push, so a goose with enough of them on both sides stays.
+fn Rigging.parted(self, parting: Parting) -> Rigging {
+  line = List.filled_by(rope_count, i => @holders[along(parting.at, i)])
+  var holders: [Goose?; rope_count] = [none; rope_count]
+  for i, holder in line {
+    shift = max(0, parting.ahead - gaps(line[..i])) - max(0, parting.back - gaps(line[i..]))
+    if holder is not none { holders[along(parting.at, i + shift)] = holder }
+  }
+
+  Rigging { holders }
+}
+
+fn gaps(holders: [Goose?]) -> Int { holders.count(holder => holder is none) }
+
+// How many ropes clockwise each goose has gone, by the shorter way around.
+fn Rigging.shifts_to(self, after: Rigging) -> List<Int> {
+  half = rope_count / 2
+  Goose.all.filter_map(goose => {
+    (from, to) = (try @rope_of(goose), try after.rope_of(goose))
+    (to - from + half).floor_mod(rope_count) - half
+  })
 }
 
 pub spec fn keeps_places(before: Rigging, after: Rigging) -> Bool {

@@ -5,9 +5,25 @@ fn sketch(rigging: Rigging) -> Text {
   rigging.holders.map(holder => Text(holder?.title[..1] else ".")).join("")
 }
 
+fn drawn(picture: Str) -> Rigging {
+  var holders: [Goose?; rope_count] = [none; rope_count]
+  for rope in 0..rope_count {
+    holders[rope] = Goose.all.first_where(goose => goose.title[0] == picture[rope])
+  }
+
+  Rigging { holders }
+}
+
+// The ropes are counted from 1, as they are on the page.
+fn given(picture: Str, goose: Goose, number: Int) -> Text {
+  var rigging = drawn(picture)
+  rigging.give(goose, number - 1)
+  sketch(rigging)
+}
+
 fn rigged(moves: [(Goose, Rope)]) -> Rigging {
   var rigging = Rigging()
-  for (goose, rope) in moves { rigging.trade(goose, rope) }
+  for (goose, rope) in moves { rigging.give(goose, rope) }
   rigging
 }
 
@@ -24,8 +40,13 @@ test "a goose that's put on its mate's rope swaps with it" {
   expect sketch(rigged([(:agatha, 3), (:agatha, 4)])) == "...BA......."
 }
 
-test "unseating one of a pair unseats both" {
-  expect sketch(rigged([(:agatha, 3), (:horace, 4)])) == "....H......."
+test "a pair that's in the way shifts together, and keeps its order" {
+  expect sketch(rigged([(:agatha, 3), (:horace, 4)])) == "..ABH......."
+  expect sketch(rigged([(:agatha, 3), (:horace, 3)])) == "...HAB......"
+}
+
+test "a goose that could shift either way goes clockwise" {
+  expect sketch(rigged([(:pip, 11), (:horace, 11)])) == "P..........H"
 }
 
 test "geese and pairs trade places" {
@@ -35,13 +56,14 @@ test "geese and pairs trade places" {
     == "PH..MAB....."
 }
 
-test "a move gives the goose its rope, and leaves alone whoever is far from it" (
+test "a trade gives the goose its rope, and leaves alone whoever is far from it" (
   moves: List<(Goose, Rope)>,
   goose: Goose,
   rope: Rope,
 ) {
   before = rigged(moves)
-  after = rigged(moves + [(goose, rope)])
+  var after = copy before
+  after.trade(goose, rope)
   expect after.holders[rope] == goose
   for far, holder in before.holders {
     is_far = 2 < (far - rope).floor_mod(rope_count) < rope_count - 2
@@ -69,4 +91,84 @@ test "the same moves seat the geese alike, however far around the roof they're m
   plain = rigged(moves)
   turned = rigged(moves.map(((goose, rope)) => (goose, Rope((rope + turn) % rope_count))))
   for rope, holder in plain.holders { expect turned.holders[(rope + turn) % rope_count] == holder }
+}
+
+test given {
+  "ABPCDMEFWGH.", :wren, 4   => "ABPWCDMEFGH."
+  "ABPCDMEFWGH.", :horace, 3 => "ABHCDMEFWGP."
+  "ABPCDMEFWGH.", :edith, 3  => "BPEFCDM.WGHA"
+  "ABP.MEF.WG.H", :clover, 8 => "ABP.MEFCDWGH"
+}
+
+// The lowest `cost` wins: the ropes shifted in all, then whether the mate went counterclockwise,
+// then the ropes shifted clockwise, negated.
+data Seating { cost: (Int, Bool, Int), picture: Text }
+
+// Every way to seat the others around a goose and its mate, in the order that they had.
+fn seatings(before: Rigging, goose: Goose, rope: Int) -> List<Seating> {
+  ropes = List.filled_by(12, i => i)
+  others = ropes.filter(i => before.holders[i] is some(it) and it != goose and it.mate() != goose)
+  var found = List<Seating>()
+  for side in if goose.mate() is none { [0][..] } else { [1, 11][..] } {
+    beside = (rope + side) % 12
+    var empty = List.filled(12, Text("."))
+    if goose.mate() is some(mate) { empty[beside] = mate.title[..1] }
+    empty[rope] = goose.title[..1]
+    for places in choices(ropes.filter(i => i != rope and i != beside), others.size) {
+      for turn in 0..others.size {
+        moves = List.filled_by(others.size, i => (others[i], places[(i + turn) % others.size]))
+        if not keeps_pairs(before, moves) { continue }
+        var letters = copy empty, total = 0, clockwise = 0
+        for (from, to) in moves {
+          letters[to] = before.holders[from]?.title[..1] else panic("nobody is there")
+          steps = (to - from + 12) % 12
+          total += min(steps, 12 - steps)
+          if steps <= 6 { clockwise += steps }
+        }
+
+        found.push(Seating { cost: (total, side == 11, -clockwise), picture: letters.join("") })
+      }
+    }
+  }
+
+  found
+}
+
+fn choices(items: [Int], wanted: Int) -> List<List<Int>> {
+  if wanted == 0 { return [[]] }
+  if wanted > items.size { return [] }
+  choices(items[1..], wanted - 1).map(rest => [items[0]] + rest) + choices(items[1..], wanted)
+}
+
+fn keeps_pairs(before: Rigging, moves: [(Int, Int)]) -> Bool {
+  moves.all(((from, to)) => {
+    mate = before.holders[from]?.mate() else return true
+    before.holders[(from + 1) % 12] != mate or moves.has(((from + 1) % 12, (to + 1) % 12))
+  })
+}
+
+// Whether a move is the trade that leaves everyone a rope, or else the one best seating.
+fn follows_the_rules(before: Rigging, goose: Goose, rope: Rope) -> Bool {
+  var traded = copy before, after = copy before
+  traded.trade(goose, rope)
+  after.give(goose, rope)
+  if Goose.all.all(other => traded.has(other) or not before.has(other)) { return after == traded }
+  all = seatings(before, goose, rope)
+  least = all.map(seating => seating.cost).min()
+  all.filter(seating => seating.cost == least).map(seating => seating.picture) == [sketch(after)]
+}
+
+test "a move is a trade, or else the best of all the ways to make room" (
+  moves: List<(Goose, Rope)>,
+  stood_down: List<Goose>,
+  goose: Goose,
+) {
+  var rigging = drawn("ABPCDMEFWGH.")
+  for (mover, rope) in moves { rigging.give(mover, rope) }
+  for other in stood_down { rigging.release(other) }
+  for rope in 0..rope_count { expect follows_the_rules(rigging, goose, rope) }
+}
+
+test "every move on a full roof is a trade, or else the best of all the ways to make room" {
+  expect follows_the_rules(drawn("ABPCDMEFWGH."), Goose.all[each(0..11)], each(0..12))
 }

@@ -110,9 +110,14 @@ pub fn Summer.give_rope(edit self, goose: Goose, rope: Rope) {
   spec is_allowed = not old @has_left and plan.has_fledged(old @plan, goose, weeks)
   claim if is_allowed { @rigging.holders[rope] == goose } else { identical(self, old self) }
 
+  // It never takes a goose that can fly off the ropes.
+  claim every other: Goose {
+    if (old @rigging).has(other) and plan.has_fledged(@plan, other, weeks) { @rigging.has(other) }
+  }
+
   if @has_left or not @plan.can_fly(goose, weeks) { return }
   @rigging = @without_nestlings()
-  @rigging.trade(goose, rope)
+  @rigging.give(goose, rope)
 }
 
 // The geese who will be able to fly on the day.

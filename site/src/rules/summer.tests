@@ -58,6 +58,16 @@ test "a gosling whose care is dropped from the plan doesn't fly, and its rope ca
   expect summer.rigging.holders[0] == :edith
 }
 
+test "when geese make room, the rope of a gosling that won't fledge counts as empty" {
+  var summer = Summer(1, :lodge)
+  summer.paint(row(:agatha, 0, 3), :nursery)
+  summer.give_rope(:pip, 1)
+  summer.give_rope(:gertrude, 0)
+  summer.paint(row(:agatha, 3, 3), :rest)
+  summer.give_rope(:horace, 0)
+  expect summer.rigging.crew() == [:horace, :gertrude] and summer.rigging.holders[1] == :gertrude
+}
+
 test "the palace leaves only after the last week, and then the ropes are fixed" {
   var summer = Summer(1, :lodge)
   for _ in 0..11 { summer.pass_week() }
