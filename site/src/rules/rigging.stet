@@ -4,6 +4,8 @@ must not panic
 import json { Json }
 import ./goose { Goose, flock_size }
 
+part proofs/rigging
+
 pub const rope_count = 12
 
 // The ropes are numbered clockwise around the roof, from its back left corner.
@@ -17,8 +19,10 @@ pub fn previous(rope: Rope) -> Rope {
   if rope == 0 { rope_count - 1 } else { rope - 1 }
 }
 
-// The rope that's this many ropes clockwise from another, or counterclockwise if it's negative.
-fn along(rope: Rope, steps: Int) -> Rope { (rope + steps).floor_mod(rope_count) }
+// A number of ropes clockwise, or counterclockwise if it's negative.
+type Steps = Int where -rope_count < it < rope_count
+
+fn along(rope: Rope, steps: Steps) -> Rope { (rope + steps).floor_mod(rope_count) }
 
 // A rope has room for just one goose.
 pub type Rigging { pub readonly holders: [Goose?; rope_count] = [none; rope_count] }
@@ -86,6 +90,7 @@ fn Rigging.vacate(edit self, rope: Rope) {
 // down, with its own mate.
 pub fn Rigging.assign(edit self, goose: Goose, rope: Rope) {
   claim @holders[rope] == goose
+  claim adds_only(goose, old self, self)
 
   // If there's room for a goose that had no rope, nobody is disturbed.
   claim if not (old self).has(goose) and (old self).has_room(goose, rope) {
@@ -130,7 +135,7 @@ fn Rigging.trouble(self, goose: Goose, rope: Rope, beside: Rope) -> Int {
 pub fn Rigging.give(edit self, goose: Goose, rope: Rope) {
   claim @holders[rope] == goose
   claim every other: Goose {
-    if (old self).has(other) { @has(other) }
+    @has(other) == ((old self).has(other) or is_or_follows(other, goose))
   }
 
   var traded = copy self
@@ -148,13 +153,18 @@ pub fn Rigging.give(edit self, goose: Goose, rope: Rope) {
 // the places that it left. So a goose or a pair that's moved onto another trades places with it.
 fn Rigging.trade(edit self, goose: Goose, rope: Rope) {
   claim @holders[rope] == goose
+  claim adds_only(goose, old self, self)
 
   before = copy self
   @assign(goose, rope)
   own = before.rope_of(goose) else return
   for near in around(rope) {
+    invariant adds_only(goose, before, self)
+
     unseated = before.holders[near] else continue
     for left in around(own) {
+      invariant adds_only(goose, before, self)
+
       was_left = is_or_follows(before.holders[left], goose)
       if was_left and not @has(unseated) and @has_room(unseated, left) { @assign(unseated, left) }
     }
@@ -166,52 +176,126 @@ fn around(rope: Rope) -> List<Rope> {
   [previous(previous(rope)), previous(rope), rope, next(rope), next(next(rope))]
 }
 
-// A way to empty some neighboring ropes. The flock parts just before the rope `at`, and is pushed
-// `ahead` ropes clockwise on one side and `back` ropes the other way on the other.
-data Parting { at: Rope, ahead: Int, back: Int }
+// A way to empty some neighboring ropes. The flock parts just before the rope `at`. One side is
+// pushed `ahead` ropes clockwise, and the other `back` ropes counterclockwise.
+data Parting { at: Rope, ahead: Push, back: Push }
+
+// A pair that's half in the way goes whole, so the flock may part a rope outside those it empties.
+type Push = Int where -1 <= it <= 3
 
 // The others shift as little as they can to leave room for a goose and its mate. In a tie the room
 // for the mate is on the clockwise side, and after that they shift clockwise as much as they can.
 fn Rigging.with_room_for(self, goose: Goose, rope: Rope) -> Rigging {
-  require not @has(goose)
+  proved require not @has(goose)
   claim result.has_room(goose, rope)
-  claim every other: Goose { result.has(other) == @has(other) }
+  claim same_crew(self, result)
 
   width = if goose.mate() is none { 1 } else { 2 }
-  var ways = List<(Int, Rigging)>()
-  for side in 0..width {
-    // A pair that's half in the way goes whole, so the flock may part a rope to either side.
-    for back in -1..=width + 1 {
-      parting = Parting { at: along(rope, back - side), ahead: width - back, back }
-      if not @splits_pair(parting.at) { ways.push((side, @parted(parting))) }
+  proof has_gaps_for(self, goose)
+  clockwise = @least_shifted(rope, width)
+  if width == 1 { return clockwise }
+  counter = @least_shifted(previous(rope), width)
+  if @cost(counter).0 < @cost(clockwise).0 { counter } else { clockwise }
+}
+
+// The best way to empty `width` ropes, from `first` clockwise.
+fn Rigging.least_shifted(self, first: Rope, width: Int) -> Rigging {
+  proved require 1 <= width <= 2 and width <= gaps(@holders)
+  claim result.holders[first] is none and (width == 1 or result.holders[next(first)] is none)
+  claim same_crew(self, result)
+
+  var ways = List<Rigging>()
+  for back in -1..=width + 1 {
+    invariant every way in ways {
+      way.holders[first] is none
+        and (width == 1 or way.holders[next(first)] is none)
+        and same_crew(self, way)
     }
+
+    invariant back <= 1 or ways.size > 0
+    invariant back != 1 or ways.size > 0 or @splits_pair(first)
+
+    parting = Parting { at: along(first, back), ahead: width - back, back }
+    if not @splits_pair(parting.at) { ways.push(@parted(parting)) }
   }
 
-  best = ways.min_by(((side, way)) => {
-    shifts = @shifts_to(way)
-    (shifts.sum(shift => shift.abs()), side, -shifts.sum())
-  })
+  ways.min_by(way => @cost(way)) else never
+}
 
-  (best else never).1
+spec fn same_crew(before: Rigging, after: Rigging) -> Bool {
+  every goose: Goose { after.has(goose) == before.has(goose) }
 }
 
 fn Rigging.splits_pair(self, at: Rope) -> Bool {
   @holders[at] is some(goose) and is_or_follows(@holders[previous(at)], goose)
 }
 
-// Each empty rope takes up one rope of a push, so a goose with enough of them on both sides stays.
 fn Rigging.parted(self, parting: Parting) -> Rigging {
-  line = List.filled_by(rope_count, i => @holders[along(parting.at, i)])
+  proved require not @splits_pair(parting.at) and is_possible(self, parting)
+  claim every step in -parting.back..parting.ahead {
+    result.holders[along(parting.at, step)] is none
+  }
+
+  claim same_crew(self, result)
+
+  landings = List.filled_by(rope_count, rope => @landing(parting, rope))
+  proof lands_well(self, parting, landings)
+  @moved_to(landings)
+}
+
+// Where the goose on a rope ends up. Each empty rope between it and the parting takes up one rope
+// of a push.
+fn Rigging.landing(self, parting: Parting, rope: Rope) -> Rope {
+  along(rope, shift(@line_from(parting.at), parting, along(rope, -parting.at)))
+}
+
+fn shift(line: Line, parting: Parting, place: Rope) -> Int {
+  max(0, parting.ahead - gaps(line[..place])) - max(0, parting.back - gaps(line[place..]))
+}
+
+// The holders, clockwise from one of the ropes.
+type Line = List<Goose?> where it.size == rope_count
+
+fn Rigging.line_from(self, first: Rope) -> Line {
+  claim every i in 0..rope_count { result[i] == @holders[along(first, i)] }
+  claim gaps(result) == gaps(@holders)
+
+  @holders[first..] + @holders[..first]
+}
+
+fn gaps(holders: [Goose?]) -> Size { holders.count(holder => holder is none) }
+
+// Moves each goose from its rope to that rope's landing.
+fn Rigging.moved_to(self, landings: [Rope]) -> Rigging {
+  proved require landings.size == rope_count and can_land(self, landings)
+  claim same_crew(self, result)
+  claim every to: Rope {
+    result.holders[to] is none
+      or any from: Rope { @holders[from] is not none and landings[from] == to }
+  }
+
   var holders: [Goose?; rope_count] = [none; rope_count]
-  for i, holder in line {
-    shift = max(0, parting.ahead - gaps(line[..i])) - max(0, parting.back - gaps(line[i..]))
-    if holder is not none { holders[along(parting.at, i + shift)] = holder }
+  for rope, holder in @holders {
+    invariant every from in 0..rope {
+      @holders[from] is none or holders[landings[from]] == @holders[from]
+    }
+
+    invariant every to: Rope {
+      holders[to] is none
+        or any from in 0..rope { landings[from] == to and @holders[from] == holders[to] }
+    }
+
+    if holder is not none { holders[landings[rope]] = holder }
   }
 
   Rigging { holders }
 }
 
-fn gaps(holders: [Goose?]) -> Int { holders.count(holder => holder is none) }
+// The ropes that the geese shift in all, and then those that they shift counterclockwise.
+fn Rigging.cost(self, after: Rigging) -> (Int, Int) {
+  shifts = @shifts_to(after)
+  (shifts.sum(shift => shift.abs()), shifts.sum(shift => max(0, -shift)))
+}
 
 // How many ropes clockwise each goose has gone, by the shorter way around.
 fn Rigging.shifts_to(self, after: Rigging) -> List<Int> {
@@ -220,6 +304,13 @@ fn Rigging.shifts_to(self, after: Rigging) -> List<Int> {
     (from, to) = (try @rope_of(goose), try after.rope_of(goose))
     (to - from + half).floor_mod(rope_count) - half
   })
+}
+
+// Nobody has gained a rope, but for this goose and its mate.
+spec fn adds_only(goose: Goose, before: Rigging, after: Rigging) -> Bool {
+  every other: Goose {
+    if after.has(other) { before.has(other) or is_or_follows(other, goose) }
+  }
 }
 
 pub spec fn keeps_places(before: Rigging, after: Rigging) -> Bool {
