@@ -55,3 +55,14 @@ test "a reload in the middle of a flight shows its end" {
   tab.click("Watch again")
   expect league(tab) == 0
 }
+
+test "in summer 1, the globe never moves and isn't said to, and the bed is logged when it does" {
+  var summer = keeper.plainly_kept(1, :lodge)
+  summer.leave()
+  tab = open_summer(summer)
+  slides = tab.texts(css(".logbook li")).filter(entry => entry.contains("slides"))
+  expect tab.is_visible("Down after 87 leagues")
+  expect slides.size == 7 and not slides.any(entry => entry.contains("globe"))
+  expect slides.filter(entry => entry.contains("The bed"))
+    == ["87 The bed slides toward the Clock corner."]
+}
