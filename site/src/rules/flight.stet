@@ -152,13 +152,9 @@ pub fn Flight.advance(edit self) {
     @rigging.holders[rope] == if lets_go { none } else { before }
   }
 
-  // Any corner that's weak enough sends a piece sliding, and nothing else moves it.
+  // A piece stays put unless some corner is weak enough to loosen it.
   claim every i, item in (old @palace).furniture {
-    if any corner: Corner { (old self).sag(corner) > item.piece.grip } {
-      @palace.furniture[i].has_slid
-    } else {
-      @palace.furniture[i] == item
-    }
+    @palace.furniture[i] == item or any corner: Corner { (old self).sag(corner) > item.piece.grip }
   }
 
   // Loose pieces do move, and only toward the lowest corner.

@@ -30,6 +30,10 @@ spec fn is_next(before: Flight, after: Flight) -> Bool {
     before.status() == :aloft and after.league == before.league + 1 and lasts(before, after)
   }
 
+  claim if result {
+    palace.slid_toward(before.lowest_corner(), before.palace, after.palace)
+  }
+
   next_state(before) is some(next) and next == after
 }
 
@@ -37,6 +41,9 @@ spec fn is_next(before: Flight, after: Flight) -> Bool {
 fn next_state(flight: Flight) -> Flight? {
   claim (result is not none) == (flight.status() == :aloft)
   claim if result is some(next) { next.league == flight.league + 1 and lasts(flight, next) }
+  claim if result is some(next) {
+    palace.slid_toward(flight.lowest_corner(), flight.palace, next.palace)
+  }
 
   if flight.status() != :aloft { return none }
   var next = copy flight
@@ -143,6 +150,23 @@ pub proof fn lasts_throughout(journey: Journey, from: Int, to: Int) {
   if from < to {
     lasts_throughout(journey, from, to - 1)
     prove is_next(journey.states[to - 1], journey.states[to])
+  }
+}
+
+// In a journey that sets out with nothing slid, a piece has slid just if it has left its first
+// tile.
+pub proof fn slid_means_moved(journey: Journey, league: Int, i: Int) {
+  require 0 <= league < journey.states.size and 0 <= i < journey.states[0].palace.furniture.size
+  require not journey.states[0].palace.furniture[i].has_slid
+
+  spec home = journey.states[0].palace.furniture[i].tile
+  claim journey.states[league].palace.furniture.get(i)?.has_slid == any earlier in 0..=league {
+    journey.states[earlier].palace.furniture.get(i)?.tile != home
+  }
+
+  if league > 0 {
+    slid_means_moved(journey, league - 1, i)
+    prove is_next(journey.states[league - 1], journey.states[league])
   }
 }
 

@@ -38,6 +38,16 @@ test "a piece that slides is logged once, and costs a crown" {
   expect journey.crowns() == 1
 }
 
+test "a loose piece that has nowhere to go isn't logged, and costs no crown" {
+  // Rope 12 is empty, so a squall tips Clock, where the trolley already stands.
+  var flight = full_crew(700)
+  flight.palace.furnish(:trolley, Corner.clock.tile())
+  flight.squalls = [Squall { start: 0, corner: :clock }]
+  journey = Journey(flight)
+  expect flight.sag(:clock) > Piece.trolley.grip
+  expect journey.log.all(entry => entry.event is :enters(_)) and journey.crowns() == 3
+}
+
 test "a palace that never leaves the lawn wins nothing, though nothing slid" {
   journey = Journey(full_crew(5000))
   expect journey.leagues() == 0 and journey.crowns() == 0
@@ -102,7 +112,9 @@ test "a slide is logged toward the corner that was low, even if a bird lets go a
   expect journey.log[0] == Entry { league: 1, event: :slides(:trolley, :clock) }
 }
 
-test "the log has each first slide and each parting just once, at its league" (
+fn distance(a: Tile, b: Tile) -> Int { (a.column - b.column).abs() + (a.row - b.row).abs() }
+
+test "the log has each piece's first move and each parting just once, at its league" (
   seed: u32,
   residence: Residence,
   moves: List<(Goose, Rope)>,
@@ -112,10 +124,17 @@ test "the log has each first slide and each parting just once, at its league" (
   summer.fill_ropes()
   journey = Journey(summer.departure())
   for i, item in journey.start().palace.furniture {
-    first = journey.states.find_where(state => state.palace.furniture[i].has_slid)
+    first = journey.states.find_where(state => state.palace.furniture[i].tile != item.tile)
     logged = journey.log.filter(entry => entry.event is :slides(piece, _) and piece == item.piece)
     expect logged.size <= 1 and logged.first()?.league == first
+    if logged.first() is some(entry) and entry.event is :slides(_, corner) {
+      moved_to = journey.at(entry.league).palace.furniture[i].tile
+      expect distance(moved_to, corner.tile()) < distance(item.tile, corner.tile())
+    }
   }
+
+  has_no_slide = journey.log.all(entry => entry.event is not :slides(_, _))
+  expect journey.has_won(:poise) == (journey.has_won(:arrival) and has_no_slide)
 
   var expected = List<Entry>()
   for goose in journey.start().rigging.crew() {

@@ -43,6 +43,7 @@ pub const safe_sag = 6
 
 claim every piece: Piece { piece.grip >= safe_sag }
 
+// `has_slid` says whether it has ever moved to another tile.
 pub data Furnishing { piece: Piece, tile: Tile, has_slid: Bool = false }
 
 // `shell` is the weight of the empty building, in pounds.
@@ -149,7 +150,7 @@ pub fn Palace.tip(edit self, low: Corner, degrees: Int) {
   claim @weight() == old @weight()
   claim @furniture.size == old @furniture.size
   claim every i, before in old @furniture {
-    if degrees <= before.piece.grip { @furniture[i] == before } else { @furniture[i].has_slid }
+    if degrees <= before.piece.grip { @furniture[i] == before }
   }
 
   claim slid_toward(low, old self, self)
@@ -161,12 +162,12 @@ pub fn Palace.tip(edit self, low: Corner, degrees: Int) {
 }
 
 // The same pieces are there, and each is at most a tile from where it was, and no farther from
-// `low`.
+// `low`. It has slid just if it had already, or is on another tile.
 pub spec fn slid_toward(low: Corner, before: Palace, after: Palace) -> Bool {
   after.furniture.size == before.furniture.size and every i, was in before.furniture {
     now = after.furniture[i]
     now.piece == was.piece
-      and (now.has_slid or not was.has_slid)
+      and now.has_slid == (was.has_slid or now.tile != was.tile)
       and (now.tile.column - was.tile.column).abs() <= 1
       and (now.tile.row - was.tile.row).abs() <= 1
       and steps_between(now.tile, low.tile()) <= steps_between(was.tile, low.tile())
