@@ -40,7 +40,7 @@ pub view Help(on.close) {
         "Giving a goose a rope never costs another its own. Those in the way trade places with it if they can, and otherwise the others shift along as little as they must."
       </li>
       <li>
-        "A corner's weight goes mostly to the ropes nearest it, and a stronger goose takes a larger share. If a corner hangs more than {palace.safe_sag}° low, furniture slides toward it, which makes it heavier still."
+        "A corner's weight goes mostly to the ropes nearest it, and a stronger goose takes a larger share. If a corner hangs more than {palace.safe_sag}° low, furniture slides toward it, which makes it heavier still. A piece has only slid once it has moved to another tile."
       </li>
     </ul>
     <h3>"The flight"</h3>

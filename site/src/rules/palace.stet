@@ -26,7 +26,7 @@ pub fn Corner.tile(self) -> Tile {
   }
 }
 
-// A piece slides when a corner sags by more degrees than its `grip`.
+// A piece comes loose when a corner sags by more degrees than its `grip`.
 pub table Piece | title: Str          | pounds: Int | grip: Int {
   trolley       | "tea trolley"       | 10          | 6
   globe         | "globe"             | 15          | 7
@@ -201,7 +201,7 @@ fn Palace.slide(edit self, index: Int, goal: Tile) {
   column = Column(step(from.column, goal.column))
   row = Row(step(from.row, goal.row))
   ways = [Tile { column, row }, Tile { ..from, column }, Tile { ..from, row }]
-  tile = ways.first_where(way => @is_free(way)) else from
+  tile = ways.first_where(way => @is_free(way)) else return
   @furniture[index] = Furnishing { piece: @furniture[index].piece, tile, has_slid: true }
 }
 

@@ -50,6 +50,6 @@ test "a piece whose way is blocked goes across, or else along, or else stays" {
     palace.furnish(piece, Tile { column, row })
     var tipped = copy palace
     tipped.tip(:clock, 12)
-    expect places(tipped)[0] == end and tipped.furniture[0].has_slid
+    expect places(tipped)[0] == end and tipped.furniture[0].has_slid == (end != (3, 2))
   }
 }
