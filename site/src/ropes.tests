@@ -123,6 +123,15 @@ test "a load that would leave a goose spent in the last league isn't too much" {
     == ["The palace hangs well, and in still air every goose would last. Expect two squalls."]
 }
 
+test "the warning about a load says what it assumes" {
+  tab = open_summer(keeper.plainly_kept(127, :lodge))
+  warning = "Barnaby has too much to carry, and at this load would be spent by league 99."
+  expect tab.texts(css("#roster-barnaby .pounds")) == ["96 of 95 lb"]
+  expect tab.texts(css(".advice")) == [warning]
+  tab.click("Fly south")
+  expect tab.has_text(css("dialog"), warning)
+}
+
 test "each corner is shown its share of the weight" {
   // Each has 140 lb of the shell. The rest was added up by hand from where the six pieces stand.
   expect open_ropes().texts(css(".corners dt"))
