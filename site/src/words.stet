@@ -77,7 +77,7 @@ pub fn about_fault(fault: Fault) -> Text {
     :unused(goose) => "{goose.title} has no rope."
     :weak_corner(corner, degrees) => "The {corner.title} corner sags {degrees}°, so the furniture will slide. It needs stronger geese."
     :overloaded(goose, league) =>
-      "{goose.title} has too much to carry, and will be spent by league {league}."
+      "{goose.title} has too much to carry, and at this load would be spent by league {league}."
     :risky_corner(corner, degrees) => "The {corner.title} corner sags {degrees}°. That holds in still air, but a squall could tip it."
   }
 }
