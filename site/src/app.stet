@@ -16,6 +16,15 @@ import ./rules/journey { Journey }
 import ./rules/plan { Plan }
 import ./rules/season { weeks }
 import ./stage { Stage }
+import ./words
+
+// The first move ends this notice, so it's a toast: anything that took up room would shift the
+// calendar under the pointer as it went.
+task report_lost_save {
+  run while game.is_save_lost
+
+  _ = await toasts.show_with_button(words.lost_save, "OK", kind: :warning, duration: 0s)
+}
 
 view Page() {
   <div class="page" on.keydown={keys.press(event)} on.pointerdown={calendar.note_press(event)}>

@@ -1,6 +1,8 @@
+import json
 import test_tabs { BrowserTab, css, open_blank_tab, open_tab, wait }
 import ./helpers { day, open_fresh, open_summer, plan_block, row }
 import ./rules/keeper
+import ./rules/season { Residence }
 
 with test_tabs
 
@@ -54,11 +56,58 @@ test "on a phone, the ropes stay in view while the list of geese is scrolled" {
   expect tab.bounding_box(css("h1")).y < 0.0 and tab.bounding_box(css("canvas")).y == 0.0
 }
 
-test "a damaged save gives a fresh summer" {
+fn open_damaged(saved: Str) -> BrowserTab {
   tab = open_blank_tab()
-  tab.store(:local, "summer", `{"seed":1,"residence":"lodge","passed":13}`)
+  tab.store(:local, "summer", saved)
+  tab.store(:local, "honors", json.encode(game.Honors {
+    best: Map.of([2], n => (Residence.lodge, n)),
+  }))
+
+  tab.set_frame_rate(4)
   tab.visit("/")
-  expect tab.is_visible("Week 1 of 12")
+  tab
+}
+
+fn says_save_is_lost(tab: BrowserTab) -> Bool {
+  tab.is_visible("The saved summer couldn't be read, so this is a new one.")
+}
+
+test "a damaged save gives a fresh summer, and the page says so" {
+  tab = open_damaged(each(`{"seed":1,"residence":"lodge","passed":13}`, "null", ""))
+  expect tab.is_visible("Week 1 of 12") and says_save_is_lost(tab)
+}
+
+test "a lost summer is reported on each visit until a new one is saved, and the crowns are kept" {
+  tab = open_damaged("not a summer")
+  expect tab.is_visible("Week 1 of 12") and says_save_is_lost(tab)
+  tab.click("OK")
+  tab.click("New summer")
+  expect tab.name_of(css("#choose-lodge .crowns")) == "Your best: 2 crowns"
+  tab.reload()
+  wait(15s)
+  expect says_save_is_lost(tab)
+
+  cell = tab.bounding_box(day("digby", 1))
+  tab.click(day("digby", 1))
+  wait(1s)
+  expect not says_save_is_lost(tab) and tab.bounding_box(day("digby", 1)) == cell
+  tab.reload()
+  expect not says_save_is_lost(tab) and row(tab, "digby") == "LRRRRRRRRRRR"
+}
+
+test "a lost summer is still reported if the new one couldn't be saved" {
+  tab = open_damaged("not a summer")
+  tab.set_storage_full(true)
+  tab.click(day("digby", 1))
+  tab.reload()
+  expect says_save_is_lost(tab)
+}
+
+test "a first visit says nothing of a lost summer, and nor does a reload of it" {
+  tab = open_tab("/")
+  expect not says_save_is_lost(tab)
+  tab.reload()
+  expect not says_save_is_lost(tab)
 }
 
 test "the game goes on when nothing can be saved" {

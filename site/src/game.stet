@@ -22,6 +22,9 @@ var history = undo.History<Summer>.new()
 
 live saved = storage.slot("summer", @first_summer, on.outside_change: forget_edits())
 
+// A summer is saved but can't be read, so the one that's showing is new.
+pub live is_save_lost = @saved.is_unreadable
+
 live saved_honors = storage.slot("honors", Honors {})
 
 pub live honors = @saved_honors.value

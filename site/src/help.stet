@@ -55,6 +55,10 @@ pub view Help(on.close) {
         "The palace comes down once the strength on the ropes is under {flight.least_lift}% of its weight."
       </li>
     </ul>
+    <h3>"Saving"</h3>
+    <ul>
+      <li>"The summer is saved in this browser from your first move. If it can't be read, the page says so and deals a new one, and your best crowns are kept."</li>
+    </ul>
     <h3>"Keys"</h3>
     <shortcuts.Sheet commands={keys.commands}/>
     <footer><button class="primary" on.click={on.close()}>"Close"</button></footer>

@@ -12,6 +12,8 @@ import ./rules/training { Nature, Outing, Weather }
 
 pub const months: List<Text> = ["June", "July", "August"]
 
+pub const lost_save = "The saved summer couldn't be read, so this is a new one."
+
 pub fn about_outing(outing: Outing) -> Text {
   match outing {
     :rest => "Tiredness fades quickly, and strength only a little."
