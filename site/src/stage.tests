@@ -1,6 +1,7 @@
 import test_tabs { BrowserTab, css, wait }
 import ./art/pen { Point, at }
-import ./helpers { day, open_fresh, plan_block }
+import ./helpers { day, open_fresh, open_summer, plan_block }
+import ./rules/keeper
 import ./rules/summer { Summer }
 
 with test_tabs
@@ -15,6 +16,7 @@ fn color(tab: BrowserTab, point: Point) -> Text {
 
 const grass = "a8d081"
 const canada_wing = "8b7159"
+const arrow_red = "c5221f"
 
 test "a goose that's sent paddling this week is drawn on the pond" {
   tab = open_fresh()
@@ -44,4 +46,12 @@ test "the piano is drawn on its tile once it has been moved in" {
   expect color(tab, lid) != "2b2430"
   for _ in 0..4 { tab.click("Play this week") }
   expect color(tab, lid) == "2b2430"
+}
+
+test "a piece that's wedged in has no arrow on the roof" {
+  // In summer 16, Ivy is low enough to loosen everything, but the piano gets in the clock's way.
+  tab = open_summer(keeper.plainly_kept(16, :lodge))
+  (below_trolley, below_clock) = (at(282.0, 302.0), at(282.0, 414.0))
+  expect color(tab, below_trolley) == arrow_red
+  expect color(tab, below_clock) != arrow_red
 }
