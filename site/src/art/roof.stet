@@ -2,7 +2,7 @@
 // taken.
 import ../rules/flight { Flight }
 import ../rules/load
-import ../rules/palace { Corner, Furnishing, Tile, safe_sag }
+import ../rules/palace { Corner, Furnishing, Piece, Tile, safe_sag }
 import ../rules/rigging { Rope, rope_count }
 import ./bird { Figure }
 import ./building
@@ -43,8 +43,9 @@ pub fn draw(pen: Pen, departure: Flight, time: F64) {
   for rope in 0..rope_count { draw_rope(pen, departure, rope) }
   floor(pen)
   low = departure.lowest_corner()
+  sliding = about_to_slide(departure)
   for item in departure.palace.furniture.sorted_by(item => item.tile.row) {
-    draw_piece(pen, item, low, departure.sag(low), time)
+    draw_piece(pen, item, low, sliding.has(item.piece), time)
   }
 
   for corner in Corner.all { tower(pen, corner, departure.sag(corner), time) }
@@ -99,10 +100,15 @@ fn floor(pen: Pen) {
   }
 }
 
+// The pieces that would move in the first league.
+fn about_to_slide(departure: Flight) -> List<Piece> {
+  degrees = departure.sag(departure.lowest_corner())
+  departure.palace.furniture.map(item => item.piece).filter(piece => degrees > piece.grip)
+}
+
 // A piece that's going to slide trembles, and an arrow shows which way it will go.
-fn draw_piece(pen: Pen, item: Furnishing, low: Corner, degrees: Int, time: F64) {
+fn draw_piece(pen: Pen, item: Furnishing, low: Corner, will_slide: Bool, time: F64) {
   middle = middle_of(item.tile)
-  will_slide = degrees > item.piece.grip
   if will_slide {
     way = middle_of(low.tile()) - middle
     placed(pen, middle, 1.0, way.y.atan2(way.x), () => arrow(pen))
