@@ -54,7 +54,7 @@ A saved summer is checked as it's read, and one whose ropes break a rule isn't u
 - Nobody lets go in the last league. A bird that's spent there has flown the whole way, and "Carries" and the warning about a load count it as lasting.
 - Giving a goose a rope never costs another goose its rope. Those in its way trade places with it, if they all fit in the ropes that it left. Otherwise the others make room: they keep their order around the roof, pairs stay side by side, and they shift by the fewest ropes in all. In a tie its mate takes the clockwise rope, and after that the way with the most clockwise shifting wins.
 - Furniture stays indoors however far it slides, and its weight goes with it.
-- A piece has slid only once it has moved to another tile. It's logged once, in the league of its first move, with the corner that it moved toward.
+- A piece has slid only once it has moved to another tile. It's logged once, in the league of its first move, with the corner that it moved toward. The arrows on the roof mark the pieces that would move in the first league.
 - Until August, the loads on the ropes leave out the furniture that's still to come, and the page says how much.
 - A summer that's replayed has the same weather, furniture and squalls.
 - If the saved summer can't be read, the page deals a new one, and says so on each visit until a summer has been saved. The best crowns are kept. Nothing is saved before the first move, so until then a reload deals a new flock.

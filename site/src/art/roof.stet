@@ -102,8 +102,10 @@ fn floor(pen: Pen) {
 
 // The pieces that would move in the first league.
 fn about_to_slide(departure: Flight) -> List<Piece> {
-  degrees = departure.sag(departure.lowest_corner())
-  departure.palace.furniture.map(item => item.piece).filter(piece => degrees > piece.grip)
+  low = departure.lowest_corner()
+  var tipped = copy departure.palace
+  tipped.tip(low, departure.sag(low))
+  tipped.furniture.filter(item => item.has_slid).map(item => item.piece)
 }
 
 // A piece that's going to slide trembles, and an arrow shows which way it will go.
