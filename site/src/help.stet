@@ -57,7 +57,9 @@ pub view Help(on.close) {
     </ul>
     <h3>"Saving"</h3>
     <ul>
-      <li>"The summer is saved in this browser from your first move. If it can't be read, the page says so and deals a new one, and your best crowns are kept."</li>
+      <li>
+        "The summer is saved in this browser from your first move. If it can't be read, the page says so and deals a new one, and your best crowns are kept."
+      </li>
     </ul>
     <h3>"Keys"</h3>
     <shortcuts.Sheet commands={keys.commands}/>

@@ -147,10 +147,7 @@ pub proof fn lasts_throughout(journey: Journey, from: Int, to: Int) {
   claim lasts(journey.states[from], journey.states[to])
   claim journey.states[to].league - journey.states[from].league == to - from
 
-  if from < to {
-    lasts_throughout(journey, from, to - 1)
-    prove is_next(journey.states[to - 1], journey.states[to])
-  }
+  if from < to { lasts_throughout(journey, from, to - 1) }
 }
 
 // In a journey that sets out with nothing slid, a piece has slid just if it has left its first
@@ -164,10 +161,7 @@ pub proof fn slid_means_moved(journey: Journey, league: Int, i: Int) {
     journey.states[earlier].palace.furniture.get(i)?.tile != home
   }
 
-  if league > 0 {
-    slid_means_moved(journey, league - 1, i)
-    prove is_next(journey.states[league - 1], journey.states[league])
-  }
+  if league > 0 { slid_means_moved(journey, league - 1, i) }
 }
 
 // The league at which a goose let go of its rope, and why.

@@ -159,19 +159,15 @@ fn Rigging.trade(edit self, goose: Goose, rope: Rope) {
   @assign(goose, rope)
   own = before.rope_of(goose) else return
   for near in around(rope) {
-    invariant adds_only(goose, before, self)
-
     unseated = before.holders[near] else continue
     for left in around(own) {
-      invariant adds_only(goose, before, self)
-
       was_left = is_or_follows(before.holders[left], goose)
       if was_left and not @has(unseated) and @has_room(unseated, left) { @assign(unseated, left) }
     }
   }
 }
 
-// The ropes that a move to or from this one can change, in clockwise order.
+// The ropes that a trade to or from this one can change, in clockwise order.
 fn around(rope: Rope) -> List<Rope> {
   [previous(previous(rope)), previous(rope), rope, next(rope), next(next(rope))]
 }

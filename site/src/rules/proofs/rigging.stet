@@ -23,7 +23,7 @@ spec fn can_land(rigging: Rigging, landings: [Rope]) -> Bool {
   }
 }
 
-// There's a rope to spare, as well as the one that this goose would have had.
+// There's a rope to spare, as well as one for this goose.
 proof fn has_gaps_for(rigging: Rigging, goose: Goose) {
   require not rigging.has(goose)
   claim gaps(rigging.holders) >= 2
@@ -38,6 +38,7 @@ proof fn each_rope_counts(holders: [Goose?]) {
   if holders.size > 0 { each_rope_counts(holders[..holders.size - 1]) }
 }
 
+// How far clockwise from the parting a goose lands.
 spec fn new_place(line: Line, parting: Parting, place: Rope) -> Int {
   place + shift(line, parting, place)
 }
@@ -47,11 +48,6 @@ proof fn stays_in_range(line: Line, parting: Parting, a: Rope) {
   claim if line[a] is not none {
     parting.ahead <= new_place(line, parting, a) < rope_count - parting.back
   }
-
-  prove gaps(line[..a]) + gaps(line[a..]) == gaps(line)
-  prove gaps(line[..a]) <= a
-  prove line[a] is none or gaps(line[a..]) == gaps(line[a + 1..])
-  prove gaps(line[a + 1..]) <= 11 - a
 }
 
 proof fn stays_in_order(line: Line, parting: Parting, a: Rope, b: Rope) {
@@ -62,14 +58,6 @@ proof fn stays_in_order(line: Line, parting: Parting, a: Rope, b: Rope) {
 
   claim if a + 1 == b and line[a] is not none {
     new_place(line, parting, a) + 1 == new_place(line, parting, b)
-  }
-
-  if a < b and line[a] is not none {
-    prove gaps(line[..a]) + gaps(line[a..]) == gaps(line)
-    prove gaps(line[..b]) + gaps(line[b..]) == gaps(line)
-    prove gaps(line[..a + 1]) == gaps(line[..a])
-    prove gaps(line[..b]) == gaps(line[..a + 1]) + gaps(line[a + 1..b])
-    prove gaps(line[a + 1..b]) <= b - a - 1
   }
 }
 
@@ -94,6 +82,8 @@ proof fn lands_apart(rigging: Rigging, parting: Parting, a: Rope, b: Rope) {
   lands_at(rigging, parting, b)
   stays_in_range(line, parting, i)
   stays_in_range(line, parting, j)
+
+  // Whichever is first in the line stays first.
   stays_in_order(line, parting, i, j)
   stays_in_order(line, parting, j, i)
 }
@@ -104,8 +94,6 @@ proof fn lands_beside(rigging: Rigging, parting: Parting, a: Rope) {
     or next(a) == parting.at
     or rigging.landing(parting, next(a)) == next(rigging.landing(parting, a))
 
-  lands_at(rigging, parting, a)
-  lands_at(rigging, parting, next(a))
   stays_in_order(
     rigging.line_from(parting.at),
     parting,
@@ -119,6 +107,7 @@ proof fn lands_clear(rigging: Rigging, parting: Parting, a: Rope, step: Int) {
   require -parting.back <= step < parting.ahead
   claim rigging.holders[a] is none or rigging.landing(parting, a) != along(parting.at, step)
 
+  // The ropes that are emptied are just those outside the range.
   lands_at(rigging, parting, a)
   stays_in_range(rigging.line_from(parting.at), parting, along(a, -parting.at))
 }
