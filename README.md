@@ -4,7 +4,7 @@ A game on a canvas. You're the royal goose keeper, with twelve weeks to get elev
 
 1. **Plan the outings.** Pick one and drag across the calendar. Practice builds strength slowly and tiredness quickly, each bird has its own nature, and the goslings need time with a parent before they can fly. Play a week at a time, since the forecast only reaches three weeks ahead.
 2. **Give out the ropes.** Drag a goose to a rope, or click one and then the other, and the rest trade places or make room. Mates insist on neighboring ropes, and a weak corner sends the furniture sliding.
-3. **Fly south.** There's a crown for arriving, one if nothing slid, and one if all eleven geese flew the whole way. Then try the ropes or the summer again, or take a heavier palace.
+3. **Fly south.** You may halt twice on the way, to rest the geese and give out the ropes again. There's a crown for arriving, one if nothing slid, and one if all eleven geese flew nonstop. Then try the ropes or the summer again, or take a heavier palace.
 
 The book at the top of the page has the rules and the keys. The game is saved in the browser as you go.
 
@@ -14,6 +14,14 @@ The book at the top of the page has the rules and the keys. The game is saved in
     stet release        # writes the site to site/dist
 
 It's written in Stet, whose pages are experimental. It has only been tried in Chromium.
+
+## Halts
+
+- Leagues 40, 60 and 85 are landing places. If the palace is still aloft after one, and has halted less than twice, the flight waits for "Halt here" or "Fly on". Nothing beyond an open choice is shown.
+- At a halt each goose sheds half as much tiredness as in a week of rest, and those that let go catch up, without ropes. The furniture goes back to its first tiles, but a piece that slid still counts as having slid. The Queen buys 40 lb of souvenirs, which hang equally from the four corners.
+- On the ground, the ropes are given out as on departure day, to any goose that has fledged. What a goose can carry counts only the leagues that remain, with no further halt. Undo takes back only this halt's moves. Taking off with too little strength ends the flight there.
+- Any halt forfeits the third crown. Best crowns are recorded once the flight's last choice is settled.
+- The choices are saved, so a reload returns to an open choice or a halt, and watching again asks nothing. "Change the ropes" and "Replay from June" forget them. A flight that was saved before there were halts has flown on everywhere.
 
 ## What's proved
 
@@ -51,11 +59,11 @@ A saved summer is checked as it's read, and one whose ropes break a rule isn't u
 ## Where the brief was silent
 
 - The palace comes down, under the Queen's parasol, once the strength on the ropes is less than 60% of its weight. That's also what happens if the last birds all let go together, before the last league.
-- A bird that has let go doesn't come back, and a gosling doesn't follow its parents.
+- A bird that has let go only comes back at a halt, and a gosling doesn't follow its parents.
 - Nobody lets go in the last league. A bird that's spent there has flown the whole way, and "Carries" and the warning about a load count it as lasting.
 - Giving a goose a rope never costs another goose its rope. Those in its way trade places with it, if they all fit in the ropes that it left. Otherwise the others make room: they keep their order around the roof, pairs stay side by side and the same way around, and they shift by the fewest ropes in all. In a tie its mate takes the clockwise rope, and after that the way with the most clockwise shifting wins.
 - Furniture stays indoors however far it slides, and its weight goes with it.
-- A piece has slid only once it has moved to another tile. It's logged once, in the league of its first move, with the corner that it moved toward. The arrows on the roof mark the pieces that would move in the first league.
+- A piece has slid only once it has moved to another tile. Its first move is logged, and its first after each halt, with the corner that it moved toward. The arrows on the roof mark the pieces that would move in the first league.
 - Until August, the loads on the ropes leave out the furniture that's still to come, and the page says how much.
 - A summer that's replayed has the same weather, furniture and squalls.
 - If the saved summer can't be read, the page deals a new one, and says so on each visit until a summer has been saved. The best crowns are kept. Nothing is saved before the first move, so until then a reload deals a new flock.
