@@ -135,7 +135,7 @@ pub proof fn easier_is_never_worse(
 pub fn Flight.advance(edit self) {
   require @league < route.length
   claim @league == old @league + 1
-  claim @palace.weight() == old @palace.weight()
+  claim @palace.weight() == old @palace.weight() and @palace.halts == old @palace.halts
   claim @palace.furniture.size == old @palace.furniture.size
   claim @squalls == old @squalls
 
@@ -202,6 +202,28 @@ fn without_spent(take rigging: Rigging, flock: Flock) -> Rigging {
   }
 
   rigging
+}
+
+pub fn Flight.halts_left(self) -> Int { route.most_halts - @palace.halts }
+
+pub fn Flight.can_halt(self) -> Bool {
+  claim result == (@league is 40 | 60 | 85 and @status() == :aloft and @palace.halts < 2)
+
+  route.landing_place_at(@league) is not none and @status() == :aloft and @halts_left() > 0
+}
+
+// The flight on the ground, with the ropes that the keeper has given out there.
+pub fn Flight.after_halt(self, ropes: Rigging) -> Flight {
+  require @can_halt()
+  claim result.league == @league and result.squalls == @squalls and result.rigging == ropes
+  claim result.palace == @palace.after_halt()
+  claim every goose: Goose { result.bird(goose) == @bird(goose).after_halt() }
+
+  // So whoever is given a rope, no spent bird has to take off.
+  claim every goose: Goose { not wants_out(result.bird(goose)) }
+
+  flock = @flock.map(bird => bird.after_halt())
+  Flight { ..self, flock, rigging: ropes, palace: @palace.after_halt() }
 }
 
 // The league at which a bird would be spent, if it set out now in still air and its load never

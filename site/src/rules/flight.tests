@@ -130,3 +130,25 @@ test "a league in a squall costs 30% of an ordinary one more" {
   stormy.advance()
   expect (calm.bird(:gertrude).tiredness, stormy.bird(:gertrude).tiredness) == (807, 1062)
 }
+
+test "a palace may halt at three places, twice at most, and only if it's still aloft" {
+  leagues = List.filled_by(101, league => league)
+  expect leagues.filter(league => Flight { ..full_crew(800), league }.can_halt()) == [40, 60, 85]
+  expect not Flight { ..full_crew(1834), league: 40 }.can_halt()
+
+  var flight = full_crew(800)
+  for league in [40, 60] {
+    flight = Flight { ..flight, league }.after_halt(flight.rigging)
+  }
+
+  expect flight.halts_left() == 0 and not Flight { ..flight, league: 85 }.can_halt()
+}
+
+test "a halt rests every goose, on a rope or not, and the loads take in the souvenirs" {
+  var flight = Flight { ..full_crew(800), league: 40 }
+  for goose in Goose.all { flight.flock[Int(goose)].tiredness = 80_000 }
+  flight.rigging.release(:digby)
+  halted = flight.after_halt(flight.rigging)
+  expect halted.flock.all(bird => bird.tiredness == 62_000)
+  expect halted.rigging.crew().size == 9 and halted.loads().sum() == 840
+}

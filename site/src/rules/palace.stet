@@ -1,6 +1,7 @@
 // The palace, its furniture, and how the furniture slides.
 must not panic
 
+import ./route { Halts, most_halts }
 import ./training { fine }
 
 // The floor is tiled. Columns run from left to right, and rows from the back to the front.
@@ -43,20 +44,31 @@ pub const safe_sag = 6
 
 claim every piece: Piece { piece.grip >= safe_sag }
 
-// `has_slid` says whether it has ever moved to another tile.
-pub data Furnishing { piece: Piece, tile: Tile, has_slid: Bool = false }
+// `home` is its first tile, and `has_slid` says whether it has ever moved to another.
+pub data Furnishing { piece: Piece, tile: Tile, home: Tile, has_slid: Bool = false }
+
+// The Queen buys this many pounds of souvenirs at each halt.
+pub const souvenir_pounds = 40
 
 // `shell` is the weight of the empty building, in pounds.
-pub type Palace { pub readonly shell: u16, pub readonly furniture: List<Furnishing> = [] }
+pub type Palace {
+  pub readonly shell: u16,
+  pub readonly furniture: List<Furnishing> = [],
+  pub readonly halts: Halts = 0,
+}
   // No two pieces are ever on the same tile.
   claim every a in 0..@furniture.size {
     every b in 0..@furniture.size { a == b or @furniture[a].tile != @furniture[b].tile }
   }
+  claim every a in 0..@furniture.size {
+    every b in 0..@furniture.size { a == b or @furniture[a].home != @furniture[b].home }
+  }
 
 pub fn Palace.new(shell: u16) -> Palace { Palace { shell } }
 
-// No palace is heavier than the heaviest shell with a piano on every tile.
-pub const most_pounds = u16.max_value() + columns * rows * Piece.piano.pounds
+// No palace is heavier than the heaviest shell with a piano on every tile, and all its souvenirs.
+pub const most_pounds =
+  u16.max_value() + columns * rows * Piece.piano.pounds + most_halts * souvenir_pounds
 
 pub type Weight = Int where 0 <= it <= most_pounds
 
@@ -71,27 +83,47 @@ proof fn has_room_for_its_furniture(palace: Palace) {
   )
 }
 
+fn Palace.souvenirs(self) -> Int { @halts * souvenir_pounds }
+
 pub fn Palace.weight(self) -> Weight {
   proof has_room_for_its_furniture(self)
-  @shell + @furniture.sum(item => item.piece.pounds)
+  @shell + @souvenirs() + @furniture.sum(item => item.piece.pounds)
 }
 
 pub fn Palace.is_free(self, tile: Tile) -> Bool { @furniture.all(item => item.tile != tile) }
 
 pub fn Palace.furnish(edit self, piece: Piece, tile: Tile) {
-  require @is_free(tile)
+  require @is_free(tile) and @furniture.all(item => item.home != tile)
 
-  @furniture.push(Furnishing { piece, tile })
+  @furniture.push(Furnishing { piece, tile, home: tile })
 }
 
-// The weight that hangs from a corner, in thousandths of a pound. That's a quarter of the shell,
-// and more of each piece the nearer that it stands.
+// The furniture is put back, and the souvenirs come aboard.
+pub fn Palace.after_halt(self) -> Palace {
+  require @halts < most_halts
+  claim result.halts == @halts + 1 and result.shell == @shell
+  claim result.weight() == @weight() + 40
+  claim is_put_back(self, result)
+
+  furniture = @furniture.map(item => Furnishing { ..item, tile: item.home })
+  Palace { shell: @shell, furniture, halts: @halts + 1 }
+}
+
+// Each piece is on its first tile, and one that had slid still has.
+pub spec fn is_put_back(before: Palace, after: Palace) -> Bool {
+  after.furniture.size == before.furniture.size and every i, was in before.furniture {
+    after.furniture[i] == Furnishing { ..was, tile: was.home }
+  }
+}
+
+// The weight that hangs from a corner, in thousandths of a pound. That's a quarter of the shell
+// and of the souvenirs, and more of each piece the nearer that it stands.
 pub fn Palace.weight_at(self, corner: Corner) -> Int {
   claim result == burden(self, corner)
   claim 0 <= result <= @weight() * fine
 
   floor_area = (columns - 1) * (rows - 1)
-  @shell * fine / 4
+  (@shell + @souvenirs()) * fine / 4
     + @furniture.sum(item => item.piece.pounds * fine * leverage(item.tile, corner) / floor_area)
 }
 
@@ -100,7 +132,7 @@ pub spec fn burden(palace: Palace, corner: Corner) -> Int {
 
   claim result >= 0
 
-  palace.shell * 250 + palace.furniture.sum(item => weight_on(corner, item))
+  palace.shell * 250 + palace.halts * 10_000 + palace.furniture.sum(item => weight_on(corner, item))
 }
 
 // All of a piece's weight hangs from the corner that it stands in, and none from the far sides.
@@ -147,7 +179,7 @@ fn leverage(tile: Tile, corner: Corner) -> Size {
 
 // Each piece that loses its grip slides one tile toward the low corner, if there's room.
 pub fn Palace.tip(edit self, low: Corner, degrees: Int) {
-  claim @weight() == old @weight()
+  claim @weight() == old @weight() and @halts == old @halts
   claim @furniture.size == old @furniture.size
   claim every i, before in old @furniture {
     if degrees <= before.piece.grip { @furniture[i] == before }
@@ -167,6 +199,7 @@ pub spec fn slid_toward(low: Corner, before: Palace, after: Palace) -> Bool {
   after.furniture.size == before.furniture.size and every i, was in before.furniture {
     now = after.furniture[i]
     now.piece == was.piece
+      and now.home == was.home
       and now.has_slid == (was.has_slid or now.tile != was.tile)
       and (now.tile.column - was.tile.column).abs() <= 1
       and (now.tile.row - was.tile.row).abs() <= 1
@@ -202,7 +235,7 @@ fn Palace.slide(edit self, index: Int, goal: Tile) {
   row = Row(step(from.row, goal.row))
   ways = [Tile { column, row }, Tile { ..from, column }, Tile { ..from, row }]
   tile = ways.first_where(way => @is_free(way)) else return
-  @furniture[index] = Furnishing { piece: @furniture[index].piece, tile, has_slid: true }
+  @furniture[index] = Furnishing { ..@furniture[index], tile, has_slid: true }
 }
 
 fn step(from: Size, goal: Size) -> Int { from + (goal - from).clamp(-1, 1) }

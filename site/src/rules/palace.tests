@@ -53,3 +53,17 @@ test "a piece whose way is blocked goes across, or else along, or else stays" {
     expect places(tipped)[0] == end and tipped.furniture[0].has_slid == (end != (3, 2))
   }
 }
+
+test "a halt puts the furniture back, and hangs 10 lb of souvenirs from each corner" {
+  var palace = parlor()
+  for halts in 1..=2 {
+    palace.tip(:ivy, 7)
+    palace = palace.after_halt()
+    expect places(palace) == places(parlor())
+    expect palace.furniture.map(item => item.has_slid) == [false, true]
+    expect palace.weight() == 470 + 40 * halts
+    for corner in Corner.all {
+      expect palace.weight_at(corner) == parlor().weight_at(corner) + 10_000 * halts
+    }
+  }
+}

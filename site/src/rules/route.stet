@@ -7,6 +7,24 @@ pub const length = 100
 
 pub type League = Int where 0 <= it <= length
 
+// The keeper may halt at one of these, once its league has been flown.
+pub table LandingPlace | league: League {
+  foothills | 40
+  shore | 60
+  harbor | 85
+}
+
+pub const most_halts = 2
+
+pub type Halts = Int where 0 <= it <= most_halts
+
+pub fn landing_place_at(league: Int) -> LandingPlace? {
+  claim (result is not none) == (league is 40 | 60 | 85)
+  claim if result is some(place) { place.league == league }
+
+  LandingPlace.all.first_where(place => place.league == league)
+}
+
 // A region starts at the league `start`. Its `effort` is how tiring it is, as a percentage.
 pub table Region | title: Str          | start: Int | effort: Int {
   meadows        | "the home meadows"  | 0          | 95

@@ -100,6 +100,16 @@ pub fn Bird.after(self, session: Session) -> Bird {
   }
 }
 
+// A halt takes away half as much tiredness as a week of rest would, give or take rounding.
+pub fn Bird.after_halt(self) -> Bird {
+  spec shed_in_a_week = @tiredness - @after(Session { outing: :rest }).tiredness
+  claim 0 <= 2 * (@tiredness - result.tiredness) - shed_in_a_week <= 1
+  claim result.nature == @nature and result.earned == @earned
+  claim result.tiredness <= @tiredness and result.tiredness < spent
+
+  Bird { ..self, tiredness: @tiredness * (200 - @nature.recovers) / 200 }
+}
+
 // Next to a week of rest, practice always leaves a bird stronger. It also adds more points of
 // tiredness than pounds of strength, unless the bird is completely spent.
 pub proof fn practice_tires_faster_than_it_strengthens(bird: Bird, session: Session) {

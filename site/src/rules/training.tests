@@ -36,3 +36,9 @@ test "birds need different amounts of rest" {
   expect trained(:springy, [:haul, :haul, :rest, :rest]).tiredness < 10 * fine
   expect trained(:veteran, [:haul, :haul, :rest, :rest]).tiredness > 30 * fine
 }
+
+test "a halt takes away half as much tiredness as a week of rest, and no strength" {
+  birds = Nature.all.map(nature => Bird { nature, earned: 9000, tiredness: spent }.after_halt())
+  expect birds.map(bird => Int(bird.tiredness)) == [77_500, 77_500, 67_500, 86_500, 83_500, 72_500]
+  expect birds.all(bird => bird.earned == 9000)
+}
