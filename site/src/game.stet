@@ -3,6 +3,7 @@ import json { Json }
 import storage
 import extra/undo
 import ./rules/goose { Goose }
+import ./rules/inspection
 import ./rules/rigging { Rope }
 import ./rules/season { Residence, WeeksPassed, weeks }
 import ./rules/summer { Block, Cell, Summer }
@@ -48,6 +49,7 @@ pub live palace = @season.palace(@summer.passed)
 pub live pounds_to_come = @season.palace(weeks).weight() - @palace.weight()
 pub live timeline = @summer.timeline()
 pub live departure = @summer.departure()
+pub live faults = inspection.faults(@departure, @summer.fliers())
 pub live is_over = @summer.passed == weeks
 
 pub live weather: Weather = if @is_over {

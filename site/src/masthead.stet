@@ -7,7 +7,6 @@ import ./help { Help }
 import ./new_summer { NewSummer }
 import ./playback
 import ./ropes
-import ./rules/inspection
 import ./rules/route
 import ./rules/season { WeeksPassed, Whim, weeks }
 import ./sound
@@ -79,7 +78,7 @@ action depart() {
   skip if running
 
   ropes.let_go()
-  if inspection.faults(game.summer).first() is some(fault) {
+  if game.faults.first() is some(fault) {
     detail = words.about_fault(fault)
     if not await dialog.confirm(
       "Fly anyway?",

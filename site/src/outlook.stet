@@ -3,7 +3,6 @@ import icons { Icon }
 import ./art/building
 import ./game
 import ./rules/advice
-import ./rules/inspection
 import ./rules/palace { Corner, safe_sag }
 import ./rules/season { weeks }
 import ./rules/training { rounded }
@@ -55,7 +54,7 @@ pub view RopeOutlook() {
       }
     </dl>
     <Advice>
-      if inspection.faults(game.summer).first() is some(fault) {
+      if game.faults.first() is some(fault) {
         {words.about_fault(fault)}
       } else if game.pounds_to_come > 0 {
         "This would hold, but the Queen has {game.pounds_to_come} lb of furniture still to move in."

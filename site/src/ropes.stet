@@ -6,7 +6,6 @@ import extra/sortable/dragging
 import ./art/pen
 import ./art/roof
 import ./game
-import ./rules/flight
 import ./rules/goose { Goose }
 import ./rules/rigging { Rope, rope_count }
 import ./rules/season { weeks }
@@ -100,7 +99,7 @@ view RopeButton(rope: Rope) {
   >
     if @holder is some(goose) {
       pounds = game.departure.load_of(goose)
-      <span class="plate" class.over={pounds > flight.capacity(game.departure.bird(goose))}>
+      <span class="plate" class.over={pounds > game.departure.capacity_of(goose)}>
         <b>{goose.title}</b>" {pounds} lb"
       </span>
     } else {
@@ -141,7 +140,7 @@ const bar_pounds = 140
 view RosterRow(goose: Goose) {
   live can_fly = game.summer.plan.can_fly(goose, weeks)
   live rope = game.departure.rigging.rope_of(goose)
-  live capacity = flight.capacity(game.departure.bird(goose))
+  live capacity = game.departure.capacity_of(goose)
   live pounds = game.departure.load_of(goose)
 
   <button

@@ -5,7 +5,8 @@ type Outcome = no_warning | came_true | excused | untrue
 
 // A goose may outlast a warning only if the words assume its load, and that load became lighter.
 fn outcome_of_warning(summer: Summer) -> Outcome {
-  fault = inspection.faults(summer).first_where(it => it is :overloaded(_, _))
+  fault = inspection.faults(summer.departure(), summer.fliers())
+    .first_where(it => it is :overloaded(_, _))
   some(:overloaded(goose, league)) = fault else return :no_warning
   journey = Journey(summer.departure())
   if journey.leagues() < league or not journey.at(league).rigging.has(goose) { return :came_true }

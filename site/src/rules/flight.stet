@@ -226,14 +226,14 @@ pub fn Flight.after_halt(self, ropes: Rigging) -> Flight {
   Flight { ..self, flock, rigging: ropes, palace: @palace.after_halt() }
 }
 
-// The league at which a bird would be spent, if it set out now in still air and its load never
-// changed. It's none if the bird would last all the way, as one that's spent in the last league
-// has.
-pub fn spent_at(starting: Bird, pounds: Weight) -> League? {
-  claim if result is some(league) { league < 100 }
+// The league at which a bird would be spent, if it set out from the league `from` in still air, and
+// never halted or had its load changed. It's none if the bird would last all the way, as one that's
+// spent in the last league has.
+pub fn spent_at(starting: Bird, pounds: Weight, from: League = 0) -> League? {
+  claim if result is some(league) { from < league < 100 }
 
   var bird = starting
-  for league in 0..route.length - 1 {
+  for league in from..route.length - 1 {
     bird.tiredness = tiredness_after(bird, pounds, route.effort_at([], league))
     if wants_out(bird) { return league + 1 }
   }
@@ -241,15 +241,24 @@ pub fn spent_at(starting: Bird, pounds: Weight) -> League? {
   none
 }
 
-// The most whole pounds that a bird could carry all the way in still air.
-pub fn capacity(bird: Bird) -> Weight {
+// The most whole pounds that a bird could carry the rest of the way in still air.
+pub fn capacity(bird: Bird, from: League = 0) -> Weight {
+  claim result == 0 or spent_at(bird, result, from: from) is none
+  claim result == palace.most_pounds or spent_at(bird, result + 1, from: from) is not none
   claim terminates
 
-  var enough = 0, too_much = 2 * bird.strength() / fine
+  var enough = 0, too_much = palace.most_pounds + 1
   while too_much - enough > 1 {
     middle = (enough + too_much) / 2
-    if spent_at(bird, middle) is none { enough = middle } else { too_much = middle }
+    if spent_at(bird, middle, from: from) is none { enough = middle } else { too_much = middle }
   }
 
   enough
+}
+
+pub fn Flight.capacity_of(self, goose: Goose) -> Weight { capacity(@bird(goose), from: @league) }
+
+// The next squall on the way, unless they've all begun.
+pub fn Flight.squall_ahead(self) -> Squall? {
+  @squalls.first_where(squall => squall.start >= @league)
 }

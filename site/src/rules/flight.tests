@@ -152,3 +152,10 @@ test "a halt rests every goose, on a rope or not, and the loads take in the souv
   expect halted.flock.all(bird => bird.tiredness == 62_000)
   expect halted.rigging.crew().size == 9 and halted.loads().sum() == 840
 }
+
+test "a bird can carry far more for the few leagues that remain" {
+  // From 85 it has to last 14 leagues, which cost 9.52% at a load equal to its strength.
+  bird = Bird { nature: :steady, earned: 28_000 }
+  expect capacity(bird, from: 85) == 324
+  expect spent_at(bird, 325, from: 85) == 99
+}

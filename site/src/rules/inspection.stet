@@ -1,11 +1,10 @@
 // What's wrong with the ropes, most pressing first.
 must not panic
 
-import ./flight
+import ./flight { Flight }
 import ./goose { Goose }
 import ./palace { Corner, safe_sag }
 import ./route
-import ./summer { Summer }
 
 pub type Fault =
   | no_crew
@@ -15,30 +14,33 @@ pub type Fault =
   | overloaded(Goose, league: Int)
   | risky_corner(Corner, degrees: Int)
 
-pub fn faults(summer: Summer) -> List<Fault> {
-  departure = summer.departure()
+// `departure` is about to set out, from the lawn or from a halt.
+pub fn faults(departure: Flight, fliers: [Goose]) -> List<Fault> {
   if departure.rigging.crew().is_empty() { return [:no_crew] }
-  var faults = summer.fliers()
-    .filter(goose => not departure.rigging.has(goose))
-    .map(goose => Fault.unused(goose))
+  var faults =
+    fliers.filter(goose => not departure.rigging.has(goose)).map(goose => Fault.unused(goose))
   if departure.status() == :grounded { faults.push(:too_heavy) }
 
   low = departure.lowest_corner()
   degrees = departure.sag(low)
   if degrees > safe_sag { faults.push(:weak_corner(low, degrees)) }
   if first_spent(departure) is some((league, goose)) { faults.push(:overloaded(goose, league)) }
-  if safe_sag - route.squall_degrees < degrees <= safe_sag {
+  if departure.squall_ahead() is not none
+      and safe_sag - route.squall_degrees < degrees <= safe_sag {
     faults.push(:risky_corner(low, degrees))
   }
 
   faults
 }
 
-fn first_spent(departure: flight.Flight) -> (Int, Goose)? {
+fn first_spent(departure: Flight) -> (Int, Goose)? {
   departure.rigging.crew()
     .filter_map(
-      goose => flight.spent_at(departure.bird(goose), departure.load_of(goose))
-        .map(league => (Int(league), goose))
+      goose => flight.spent_at(
+        departure.bird(goose),
+        departure.load_of(goose),
+        from: departure.league,
+      ).map(league => (Int(league), goose))
     )
     .min_by(((league, _)) => league)
 }

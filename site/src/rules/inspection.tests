@@ -13,7 +13,8 @@ test "ropes that pass inspection win every crown in still air, and others don't"
   for (goose, rope) in moves { summer.give_rope(goose, rope) }
   summer.fill_ropes()
   journey = Journey(Flight { ..summer.departure(), squalls: [] })
-  expect faults(summer).all(fault => fault is :risky_corner(_, _)) == (journey.crowns() == 3)
+  expect faults(summer.departure(), summer.fliers()).all(fault => fault is :risky_corner(_, _))
+    == (journey.crowns() == 3)
 }
 
 test "a corner is warned of just when a squall on it would move the furniture" (
@@ -26,6 +27,22 @@ test "a corner is warned of just when a squall on it would move the furniture" (
   var stormy = summer.departure()
   stormy.squalls = [route.Squall { start: 0, corner: stormy.lowest_corner() }]
   stormy.advance()
-  expect faults(summer).any(fault => fault is :risky_corner(_, _) | :weak_corner(_, _))
+  expect faults(summer.departure(), summer.fliers())
+      .any(fault => fault is :risky_corner(_, _) | :weak_corner(_, _))
     == stormy.palace.furniture.any(item => item.has_slid)
+}
+
+fn halted(seed: u32, league: Int) -> Flight {
+  flight = copy Journey(keeper.plainly_kept(seed, :lodge).departure()).at(league)
+  flight.after_halt(flight.rigging)
+}
+
+test "at a halt, a load is judged by the leagues that remain" {
+  expect faults(halted(1, 40), Goose.all) == [:weak_corner(:ivy, 7), :overloaded(:gertrude, 82)]
+}
+
+test "a squall is only warned of while there's one ahead" {
+  flight = halted(12, 60)
+  expect faults(flight, Goose.all) == [:risky_corner(:ivy, 5)]
+  expect faults(Flight { ..flight, league: 85 }, Goose.all) == []
 }
