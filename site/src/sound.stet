@@ -26,7 +26,7 @@ pub fn mark(event: Event) {
     :follows(goose, _) => honk(goose, delay: 0.35)
     :slides(piece, _) =>
       tone(:triangle, 900.0 - F64(piece.pounds) * 11.0, 70.0, F64(Int(piece)) * 0.05, 0.5)
-    :enters(_) | :squall(_) => {}
+    :enters(_) | :squall(_) | :halts | :lifts_off(_, _) | :stays_down(_) => {}
   }
 }
 

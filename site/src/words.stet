@@ -3,7 +3,7 @@ import ./rules/advice { Concern }
 import ./rules/goose { Goose }
 import ./rules/inspection { Fault }
 import ./rules/journey { Event, Journey }
-import ./rules/palace { Corner }
+import ./rules/palace { Corner, souvenir_pounds }
 import ./rules/plan
 import ./rules/rigging { Rope }
 import ./rules/route
@@ -109,16 +109,6 @@ pub fn about_holding(held: Goose?) -> Text {
   "Choose a rope for {goose.title}. {mate.title} insists on the next one."
 }
 
-pub fn about_start(journey: Journey) -> Text {
-  start = journey.start()
-  geese = start.rigging.crew().size.with_noun("goose", "geese")
-  if journey.leagues() == 0 {
-    return "With {geese} on the ropes, the palace doesn't budge."
-  }
-
-  "The palace lifts off: {start.palace.weight().with_commas()} lb, hanging from {geese}."
-}
-
 pub fn about_event(event: Event) -> Text {
   match event {
     :enters(region) => "Over {region.title}."
@@ -126,8 +116,15 @@ pub fn about_event(event: Event) -> Text {
     :slides(piece, corner) => "The {piece.title} slides toward the {corner.title} corner."
     :drops_out(goose) => "{goose.title} is spent, and lets go."
     :follows(goose, mate) => "{goose.title} follows {mate.title}."
+    :halts =>
+      "The palace halts. The geese rest, and the Queen buys {souvenir_pounds} lb of souvenirs."
+    :lifts_off(pounds, geese) =>
+      "The palace lifts off: {pounds.with_commas()} lb, hanging from {count_of(geese)}."
+    :stays_down(geese) => "With {count_of(geese)} on the ropes, the palace doesn't budge."
   }
 }
+
+fn count_of(geese: Int) -> Text { geese.with_noun("goose", "geese") }
 
 // What a goose is doing at a league of the journey.
 pub fn about_part(journey: Journey, league: Int, goose: Goose) -> Text {

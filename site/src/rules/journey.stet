@@ -1,11 +1,12 @@
 // A whole flight, with what happened on the way and how the Queen judges it.
 must not panic
 
+import ./choice { Choice, Choices, nonstop }
 import ./flight { Flight }
 import ./goose { Goose, flock_size }
 import ./palace { Corner, Piece }
 import ./rigging { Rope }
-import ./route { Region }
+import ./route { LandingPlace, Region }
 
 pub type Event =
   | enters(Region)
@@ -13,71 +14,133 @@ pub type Event =
   | slides(Piece, Corner)
   | drops_out(Goose)
   | follows(Goose, mate: Goose)
+  | halts
+  | lifts_off(pounds: Int, geese: Int)
+  | stays_down(geese: Int)
 
 pub data Entry { league: Int, event: Event }
 
-// `states` has the flight at the start and after each league.
-pub type Journey { pub readonly states: List<Flight>, pub readonly log: List<Entry> }
+// `states` has the flight at the start and after each league, before any halt there.
+pub type Journey {
+  pub readonly states: List<Flight>,
+  pub readonly choices: Choices,
+  pub readonly log: List<Entry>,
+}
   claim @states.size > 0
-  // It goes on a league at a time for just as long as the palace is aloft.
-  claim every i in 1..@states.size { is_next(@states[i - 1], @states[i]) }
-  claim @states[@states.size - 1].status() != :aloft
+  // It goes on a league at a time for just as long as the palace is aloft, and isn't waiting for
+  // the keeper.
+  claim every i in 1..@states.size { is_next(@states[i - 1], @choices, @states[i]) }
+  claim next_state(@states[@states.size - 1], @choices) is none
 
-spec fn is_next(before: Flight, after: Flight) -> Bool {
+spec fn is_next(before: Flight, choices: Choices, after: Flight) -> Bool {
   opaque
 
   claim if result {
-    before.status() == :aloft and after.league == before.league + 1 and lasts(before, after)
+    after.league == before.league + 1 and lasts(onward(before, choices), after)
   }
 
   claim if result {
-    palace.slid_toward(before.lowest_corner(), before.palace, after.palace)
+    from = onward(before, choices)
+    palace.slid_toward(from.lowest_corner(), from.palace, after.palace)
   }
 
-  next_state(before) is some(next) and next == after
+  next_state(before, choices) is some(next) and next == after
 }
 
-// The flight a league later, unless it's over.
-fn next_state(flight: Flight) -> Flight? {
-  claim (result is not none) == (flight.status() == :aloft)
-  claim if result is some(next) { next.league == flight.league + 1 and lasts(flight, next) }
-  claim if result is some(next) {
-    palace.slid_toward(flight.lowest_corner(), flight.palace, next.palace)
+// Where there's nothing to choose, the palace flies on.
+fn choice_for(flight: Flight, choices: Choices) -> Choice {
+  claim flight.can_halt() or result == :flew_on
+  claim every place: LandingPlace {
+    if flight.can_halt() and flight.league == place.league { result == choices[Int(place)] }
   }
 
-  if flight.status() != :aloft { return none }
-  var next = copy flight
+  place = route.landing_place_at(flight.league) else return :flew_on
+  if flight.can_halt() { choices[Int(place)] } else { :flew_on }
+}
+
+// The flight as it's ready for the next league, which is just as it came unless it halts.
+fn onward(flight: Flight, choices: Choices) -> Flight {
+  claim match choice_for(flight, choices) {
+    :open | :flew_on => result == flight
+    :halted(ropes) | :took_off(ropes) => flight.can_halt() and result == flight.after_halt(ropes)
+  }
+
+  ropes = choice_for(flight, choices).ropes() else return flight
+  flight.after_halt(ropes)
+}
+
+// The flight a league later, unless it's over or is waiting for the keeper.
+fn next_state(flight: Flight, choices: Choices) -> Flight? {
+  spec from = onward(flight, choices)
+  claim (result is not none)
+    == (from.status() == :aloft and choice_for(flight, choices) is :flew_on | :took_off(_))
+  claim if result is some(next) { next.league == flight.league + 1 and lasts(from, next) }
+  claim if result is some(next) {
+    palace.slid_toward(from.lowest_corner(), from.palace, next.palace)
+  }
+
+  var next = onward(flight, choices)
+  if next.status() != :aloft or not choice_for(flight, choices).is_settled() { return none }
   next.advance()
   next
 }
 
-pub fn Journey.new(take flight: Flight) -> Journey {
-  claim result.states[0] == old flight
+pub fn Journey.new(take flight: Flight, choices: Choices = nonstop) -> Journey {
+  claim result.states[0] == old flight and result.choices == choices
   claim terminates
 
-  var states: List<Flight> = [flight], log = List<Entry>()
+  var states: List<Flight> = [flight]
   loop {
     invariant states.size > 0 and states[0] == old flight and states[states.size - 1] == flight
-    invariant every i in 1..states.size { is_next(states[i - 1], states[i]) }
+    invariant every i in 1..states.size { is_next(states[i - 1], choices, states[i]) }
     decreases route.length - flight.league
 
-    after = next_state(flight) else break
-    log.extend(events_between(flight, after).map(event => Entry { league: after.league, event }))
+    after = next_state(flight, choices) else break
     states.push(after)
     flight = after
   }
 
-  Journey { states, log }
+  Journey { log: log_of(states, choices), states, choices }
 }
 
-fn events_between(before: Flight, after: Flight) -> List<Event> {
-  require before.palace.furniture.size == after.palace.furniture.size
-
-  var events = List<Event>()
-  for i, item in after.palace.furniture {
-    if item.has_slid and not before.palace.furniture[i].has_slid {
-      events.push(:slides(item.piece, before.lowest_corner()))
+fn log_of(states: [Flight], choices: Choices) -> List<Entry> {
+  var log = List<Entry>(), since_halt = List<Event>()
+  for i, state in states {
+    (before, chosen) = (onward(state, choices), choice_for(state, choices))
+    if chosen.ropes() is not none {
+      log.push(Entry { league: state.league, event: :halts })
+      since_halt.clear()
     }
+
+    if chosen is :took_off(_) {
+      log.push(Entry { league: state.league, event: take_off(before) })
+    }
+
+    after = states.get(i + 1) else break
+    events = events_between(before, after, since_halt)
+    log.extend(events.map(event => Entry { league: after.league, event }))
+    since_halt.extend(events)
+  }
+
+  log
+}
+
+// What happens when the geese take the strain.
+pub fn take_off(flight: Flight) -> Event {
+  geese = flight.rigging.crew().size
+  if flight.status() == :aloft {
+    :lifts_off(flight.palace.weight(), geese)
+  } else {
+    :stays_down(geese)
+  }
+}
+
+// A piece's move is left out if one of the `earlier` events has it sliding.
+fn events_between(before: Flight, after: Flight, earlier: [Event]) -> List<Event> {
+  var events = List<Event>()
+  for piece in after.palace.moved_since(before.palace) {
+    is_told = earlier.any(event => event is :slides(told, _) and told == piece)
+    if not is_told { events.push(:slides(piece, before.lowest_corner())) }
   }
 
   leavers = before.rigging.crew().filter(goose => not after.rigging.has(goose))
@@ -108,7 +171,9 @@ fn sights(flight: Flight) -> List<Event> {
 
 pub fn Journey.leagues(self) -> Int { @states.size - 1 }
 pub fn Journey.start(self) -> read Flight { @states[0] }
-pub fn Journey.end(self) -> read Flight { @states[@leagues()] }
+
+// The flight as it stands now, after any halt at its last league.
+pub fn Journey.end(self) -> Flight { @leaving(@leagues()) }
 
 // The flight after this many leagues, or at its end if it didn't get that far.
 pub fn Journey.at(self, league: Int) -> read Flight {
@@ -117,7 +182,25 @@ pub fn Journey.at(self, league: Int) -> read Flight {
   @states[league.clamp(0, @leagues())]
 }
 
-// What holds from any state of a flight to any later one.
+// The flight after this many leagues and any halt there.
+pub fn Journey.leaving(self, league: Int) -> Flight { onward(@at(league), @choices) }
+
+pub fn Journey.choice_at(self, league: Int) -> Choice { choice_for(@at(league), @choices) }
+
+// The landing place at which it's waiting for the keeper, in the air or on the ground.
+pub fn Journey.waiting_at(self) -> LandingPlace? {
+  claim (result is none) == (@choice_at(@leagues()) is :flew_on | :took_off(_))
+  claim if result is some(place) {
+    @at(@leagues()).can_halt() and place.league == @end().league
+  } else {
+    @end().status() != :aloft
+  }
+
+  if @choice_at(@leagues()).is_settled() { return none }
+  route.landing_place_at(@at(@leagues()).league)
+}
+
+// What holds from any state of a flight to any later one, unless there's a halt between them.
 pub spec fn lasts(early: Flight, late: Flight) -> Bool {
   opaque
 
@@ -136,6 +219,7 @@ pub spec fn lasts(early: Flight, late: Flight) -> Bool {
     }
 
   late.palace.weight() == early.palace.weight()
+    and late.palace.halts == early.palace.halts
     and late.squalls == early.squalls
     and keeps_birds
     and takes_up_no_rope
@@ -144,6 +228,7 @@ pub spec fn lasts(early: Flight, late: Flight) -> Bool {
 
 pub proof fn lasts_throughout(journey: Journey, from: Int, to: Int) {
   require 0 <= from <= to < journey.states.size
+  require every league in from..to { journey.choice_at(league) == :flew_on }
   claim lasts(journey.states[from], journey.states[to])
   claim journey.states[to].league - journey.states[from].league == to - from
 
@@ -164,15 +249,19 @@ pub proof fn slid_means_moved(journey: Journey, league: Int, i: Int) {
   if league > 0 { slid_means_moved(journey, league - 1, i) }
 }
 
-// The league at which a goose let go of its rope, and why.
-pub fn Journey.parting(self, goose: Goose) -> Entry? {
-  @log.first_where(entry => entry.event is :drops_out(who) | :follows(who, _) and who == goose)
+// The first league after `since` at which a goose let go of its rope, and why.
+pub fn Journey.parting(self, goose: Goose, since: Int = 0) -> Entry? {
+  @log.first_where(
+    entry => entry.league > since
+      and entry.event is :drops_out(who) | :follows(who, _)
+      and who == goose
+  )
 }
 
 pub table Crown | title: Str {
   arrival       | "The palace arrived"
   poise         | "Nothing slid"
-  fellowship    | "All eleven geese flew the whole way"
+  fellowship    | "All eleven geese flew nonstop"
 }
 
 // There are no crowns for a palace that doesn't arrive.
@@ -182,7 +271,7 @@ pub fn Journey.has_won(self, crown: Crown) -> Bool {
     == (last.league == 100 and match crown {
       :arrival => true
       :poise => every item in last.palace.furniture { not item.has_slid }
-      :fellowship => every goose: Goose { last.rigging.has(goose) }
+      :fellowship => last.palace.halts == 0 and every goose: Goose { last.rigging.has(goose) }
     })
 
   end = @end()
@@ -190,7 +279,7 @@ pub fn Journey.has_won(self, crown: Crown) -> Bool {
   end.status() == :arrived and match crown {
     :arrival => true
     :poise => end.palace.furniture.all(item => not item.has_slid)
-    :fellowship => end.rigging.crew().size == flock_size
+    :fellowship => end.palace.halts == 0 and end.rigging.crew().size == flock_size
   }
 }
 

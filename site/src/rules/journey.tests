@@ -1,7 +1,7 @@
 import ./flight { full_crew }
 import ./keeper
 import ./palace { Tile }
-import ./rigging { Rope }
+import ./rigging { Rigging, Rope }
 import ./route { Squall }
 import ./season { Residence }
 
@@ -149,4 +149,107 @@ test "the log has each piece's first move and each parting just once, at its lea
   }
 
   expect partings(journey).size == expected.size and expected.all(entry => journey.log.has(entry))
+}
+
+fn summer_one(choices: Choices) -> Journey {
+  Journey(keeper.plainly_kept(1, :lodge).departure(), choices: choices)
+}
+
+// These are summer 1's on departure day.
+fn all_ropes() -> Rigging { full_crew(0).rigging }
+
+fn stops(journey: Journey) -> List<(Int, Event)> {
+  journey.log
+    .filter(entry => entry.event is :halts | :lifts_off(_, _) | :stays_down(_))
+    .map(entry => (entry.league, entry.event))
+}
+
+test "a journey goes only as far as its first choice that isn't settled" {
+  for (choices, league) in [
+    (choice.undecided, 40),
+    ([:flew_on, :open, :flew_on], 60),
+    ([:flew_on, :flew_on, :halted(all_ropes())], 85),
+  ] {
+    journey = summer_one(choices)
+    expect journey.leagues() == league and journey.waiting_at()?.league == league
+    expect journey.log.all(entry => entry.league <= league) and journey.crowns() == 0
+  }
+}
+
+test "summer 29 is down after exactly 85 leagues, and can't halt there" {
+  last = each(Choice.open, Choice.took_off(all_ropes()))
+  journey =
+    Journey(keeper.plainly_kept(29, :lodge).departure(), choices: [:flew_on, :flew_on, last])
+  expect journey.leagues() == 85 and journey.end().status() == :grounded
+  expect journey.waiting_at() is none and stops(journey).is_empty()
+}
+
+test "two halts get summer 1 south, and the log has a piece's first move after each" {
+  journey = summer_one([:took_off(all_ropes()), :took_off(all_ropes()), :open])
+  expect stops(journey)
+    == [(40, :halts), (40, :lifts_off(880, 11)), (60, :halts), (60, :lifts_off(920, 11))]
+  expect journey.log.filter(entry => entry.event is :slides(:trolley, _)).map(entry => entry.league)
+    == [1, 41, 61]
+  expect journey.parting(:gertrude)?.league == 86
+  expect journey.waiting_at() is none and journey.crowns() == 1
+}
+
+test "taking off with too little strength ends the flight at its halt" {
+  journey = summer_one([:took_off(Rigging()), :open, :open])
+  expect stops(journey) == [(40, :halts), (40, :stays_down(0))]
+  expect journey.leagues() == 40 and journey.waiting_at() is none and journey.crowns() == 0
+}
+
+test "a halt costs summer 105 its third crown, and no other" {
+  departure = keeper.plainly_kept(105, :lodge).departure()
+  journey = Journey(departure, choices: [:flew_on, :flew_on, :took_off(all_ropes())])
+  expect journey.end().rigging.crew().size == 11
+  expect Crown.all.map(crown => journey.has_won(crown)) == [true, true, false]
+}
+
+// The ropes that are given out at a halt, or none to fly on.
+type Stop = List<(Goose, Rope)>?
+
+test "a journey with halts matches a plain model" (
+  seed: u32,
+  residence: Residence,
+  wishes: [Stop; 3],
+) {
+  departure = keeper.plainly_kept(seed, residence).departure()
+  var flight = copy departure, choices = choice.undecided, halts = 0
+  var states: List<Flight> = [flight], slides = List<(Int, Piece)>(), told = List<Piece>()
+  while flight.status() == :aloft {
+    if [40, 60, 85].find(flight.league) is some(place) and halts < 2 {
+      choices[place] = :flew_on
+      if wishes[place] is some(moves) {
+        flight = flight.after_halt(flight.rigging)
+        for (goose, rope) in moves { flight.rigging.give(goose, rope) }
+        choices[place] = :took_off(flight.rigging)
+        halts += 1
+        told.clear()
+        expect flight.palace.furniture.map(item => item.tile)
+          == departure.palace.furniture.map(item => item.tile)
+        if flight.status() != :aloft { break }
+      }
+    }
+
+    expect flight.loads().sum() == departure.palace.weight() + 40 * halts
+    tiles = flight.palace.furniture.map(item => item.tile)
+    flight.advance()
+    states.push(flight)
+    for i, item in flight.palace.furniture {
+      if item.tile == tiles[i] or told.has(item.piece) { continue }
+      told.push(item.piece)
+      slides.push((flight.league, item.piece))
+    }
+  }
+
+  journey = Journey(departure, choices: choices)
+  expect journey.states == states and journey.end() == flight and journey.waiting_at() is none
+  expect stops(journey).size == 2 * halts
+  expect slides == journey.log.filter_map(entry => if entry.event is :slides(piece, _) {
+    (entry.league, piece)
+  } else {
+    none
+  })
 }

@@ -193,6 +193,13 @@ pub fn Palace.tip(edit self, low: Corner, degrees: Int) {
   }
 }
 
+// The pieces that aren't on the tiles where they were.
+pub fn Palace.moved_since(self, before: Palace) -> List<Piece> {
+  @furniture
+    .filter(now => not before.furniture.any(was => was.piece == now.piece and was.tile == now.tile))
+    .map(item => item.piece)
+}
+
 // The same pieces are there, and each is at most a tile from where it was, and no farther from
 // `low`. It has slid just if it had already, or is on another tile.
 pub spec fn slid_toward(low: Corner, before: Palace, after: Palace) -> Bool {
