@@ -7,7 +7,7 @@ import ./symbols { Tool }
 import ./words
 
 pub view Logbook(journey: Journey) {
-  live entries = journey.log.filter(entry => entry.league <= playback.league)
+  live entries = journey.log.filter(entry => playback.has_reached(entry))
 
   <section class="logbook sheet" aria-label="The log">
     <Controls/>

@@ -1,7 +1,7 @@
 // Plays the flight, all of which is worked out as soon as the palace leaves.
-import ./art/voyage { landing, lift_off }
+import ./art/legs { Leg, lift_off }
 import ./game
-import ./rules/journey { Journey }
+import ./rules/journey { Entry, Journey }
 import ./sound
 
 const leagues_a_second = 2.4
@@ -15,10 +15,11 @@ pub var is_hurried = false
 pub live journey: Journey? = game.summer.journey()
 
 live leagues = @journey?.leagues() else 0
-live end = F64(@leagues) + landing
+live end = @journey.map(flown => legs.end_of(flown)) else 0.0
 
 pub live position = min(@played, @end)
-pub live league = @position.to_int_clamped(0, @leagues)
+pub live leg = @journey.map(flown => legs.leg_at(flown, @position)) else Leg {}
+pub live league = (@position - @leg.delay).to_int_clamped(@leg.from, @leg.to)
 pub live is_finished = @played >= @end
 
 task play {
@@ -31,19 +32,24 @@ task play {
     // A hidden tab gets no frames, so a long gap counts as a short one.
     seconds = min(now - last_frame, 250.0) / 1000.0
     last_frame = now
-    from = @played
+    from = copy @league
     @played += seconds * leagues_a_second * (if @is_hurried { hurry } else { 1.0 })
-    sound_between(from, @played)
+    sound_since(from)
   }
 }
 
-fn sound_between(from: F64, to: F64) {
+fn sound_since(from: Int) {
   flown = @journey else return
   for entry in flown.log {
-    if from < F64(entry.league) <= to { sound.mark(entry.event) }
+    if from < entry.league <= @league { sound.mark(entry.event) }
   }
 
-  if from < @end <= to and flown.has_won(:arrival) { sound.fanfare() }
+  if @is_finished and flown.has_won(:arrival) { sound.fanfare() }
+}
+
+// A halt's league comes twice, and its take-off belongs to the second time.
+pub fn has_reached(entry: Entry) -> Bool {
+  entry.league <= if entry.event is :lifts_off(_, _) | :stays_down(_) { @leg.from } else { @league }
 }
 
 pub fn rewind() {

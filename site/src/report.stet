@@ -2,6 +2,7 @@
 import fields
 import icons { Icon }
 import extra/data_table
+import ./art/legs { Leg }
 import ./game
 import ./playback
 import ./rules/flight { Flight }
@@ -17,7 +18,7 @@ pub view Report(journey: Journey) {
     if playback.is_finished {
       <Verdict journey={journey}/>
     } else {
-      <Gauges flight={journey.at(playback.league)}/>
+      <Gauges flight={playback.leg.flight_at(journey, playback.league)}/>
     }
     <Crew journey={journey}/>
   </section>
@@ -61,13 +62,13 @@ view Verdict(journey: Journey) {
 pub data CrewRow { goose: Goose, load: Int, tired: Int, doing: Text }
 pub CrewRow is fields.Fields
 
-fn crew_row(journey: Journey, league: Int, goose: Goose) -> CrewRow {
-  flight = journey.at(league)
+fn crew_row(journey: Journey, leg: Leg, league: Int, goose: Goose) -> CrewRow {
+  flight = leg.flight_at(journey, league)
   CrewRow {
     goose,
     load: flight.load_of(goose),
     tired: flight.bird(goose).tiredness / training.fine,
-    doing: words.about_part(journey, league, goose),
+    doing: words.about_part(flight, goose, journey.parting(goose, since: leg.from)),
   }
 }
 
@@ -78,7 +79,7 @@ view Crew(journey: Journey) {
     data_table.column("tired", "Tired"),
     data_table.column("doing", "Doing", sortable: false),
   ]
-  live rows = Goose.all.map(goose => crew_row(journey, playback.league, goose))
+  live rows = Goose.all.map(goose => crew_row(journey, playback.leg, playback.league, goose))
   live table = data_table.table(@rows, row => row.goose.name, @columns)
 
   <data_table.Table table={@table} label="The flock" cards={false} class="crew">

@@ -1,8 +1,9 @@
 // What the page says about things.
 import ./rules/advice { Concern }
+import ./rules/flight { Flight }
 import ./rules/goose { Goose }
 import ./rules/inspection { Fault }
-import ./rules/journey { Event, Journey }
+import ./rules/journey { Entry, Event, Journey }
 import ./rules/palace { Corner, souvenir_pounds }
 import ./rules/plan
 import ./rules/rigging { Rope }
@@ -126,11 +127,14 @@ pub fn about_event(event: Event) -> Text {
 
 fn count_of(geese: Int) -> Text { geese.with_noun("goose", "geese") }
 
-// What a goose is doing at a league of the journey.
-pub fn about_part(journey: Journey, league: Int, goose: Goose) -> Text {
-  if journey.at(league).rigging.rope_of(goose) is some(rope) { return "On rope {rope + 1}" }
-  parting = journey.parting(goose) else return "Riding indoors"
-  "{if parting.event is :follows(_, _) { "Followed" } else { "Spent" }} at {parting.league}"
+// What a goose is doing. `next_parting` is its first since the palace last took off.
+pub fn about_part(flight: Flight, goose: Goose, next_parting: Entry?) -> Text {
+  if flight.rigging.rope_of(goose) is some(rope) { return "On rope {rope + 1}" }
+  if next_parting is some(parting) and parting.league <= flight.league {
+    "{if parting.event is :follows(_, _) { "Followed" } else { "Spent" }} at {parting.league}"
+  } else {
+    "Riding indoors"
+  }
 }
 
 pub fn about_ending(journey: Journey) -> Text {

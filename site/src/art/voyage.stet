@@ -9,30 +9,29 @@ import ../rules/training
 import ./bird { Figure }
 import ./building { Prop, Stance }
 import ./landscape
+import ./legs { Leg, landing, lift_off }
 import ./pen {
   Pen, Point, at, block, curve, height, line, outline, placed, scatter, shape, tag, width,
 }
 import ./sky
 
-// The playback's position is in leagues. It runs from before the first, while the palace lifts off,
-// to after the last, while it lands.
-pub const lift_off = 4.0
-pub const landing = 7.0
-
 // An instant of the playback, which is `part` of the way from one league's state to the next's.
-data Instant { position: F64, before: read Flight, after: read Flight, part: F64, altitude: F64 }
+// `league` runs on past the ends of the leg, while the palace lifts off and lands.
+data Instant { leg: Leg, league: F64, before: Flight, after: Flight, part: F64, altitude: F64 }
 
 fn instant_at(journey: Journey, position: F64) -> Instant {
-  league = position.floor().to_int_clamped()
-  end = F64(journey.leagues())
-  climbed =
-    smooth((position + lift_off) / lift_off) * smooth((end + landing - position) / (landing - 1.0))
+  leg = legs.leg_at(journey, position)
+  league = position - leg.delay
+  flown = league.floor().to_int_clamped()
+  climbed = smooth((league - F64(leg.from) + lift_off) / lift_off)
+    * smooth((F64(leg.to) + landing - league) / (landing - 1.0))
   Instant {
-    position,
-    before: journey.at(league),
-    after: journey.at(league + 1),
-    part: position - position.floor(),
-    altitude: if journey.leagues() == 0 { 0.0 } else { climbed },
+    leg,
+    league,
+    before: leg.flight_at(journey, flown),
+    after: leg.flight_at(journey, flown + 1),
+    part: league - league.floor(),
+    altitude: if leg.from == leg.to { 0.0 } else { climbed },
   }
 }
 
@@ -43,14 +42,14 @@ fn smooth(part: F64) -> F64 {
 
 pub fn draw(pen: Pen, residence: Residence, journey: Journey, position: F64, time: F64) {
   now = instant_at(journey, position)
-  landscape.draw(pen, distance(journey, position), now.altitude, time)
-  storm = storminess(journey.start(), position) * now.altitude
+  landscape.draw(pen, distance(now), now.altitude, time)
+  storm = storminess(now.before, now.league) * now.altitude
   block(pen, "rgb(52 60 92 / {storm * 0.5})", 0.0, 0.0, width, height)
 
   stance = stance_at(now, time + storm * time.sin() * 0.3)
-  has_landed = position > F64(journey.leagues()) and journey.leagues() > 0
-  if has_landed and journey.end().status() == :grounded {
-    parasol(pen, stance, smooth(position - F64(journey.leagues())))
+  has_landed = now.league > F64(now.leg.to) and now.leg.to > now.leg.from
+  if has_landed and now.before.status() == :grounded {
+    parasol(pen, stance, smooth(now.league - F64(now.leg.to)))
   }
 
   for rope in 0..rope_count {
@@ -64,31 +63,23 @@ pub fn draw(pen: Pen, residence: Residence, journey: Journey, position: F64, tim
 
   draw_geese(pen, journey, now, stance, time)
   if storm > 0.3 { sky.rain(pen, time, 0.7) }
-  if has_landed and journey.end().status() == :arrived and now.altitude < 0.3 {
-    confetti(pen, time)
-  }
+  if has_landed and now.before.status() == :arrived and now.altitude < 0.3 { confetti(pen, time) }
 }
 
-// The country slows to a stop under the palace, and stops at the league where the flight ended.
-fn distance(journey: Journey, position: F64) -> F64 {
-  end = F64(journey.leagues())
-  whole = end + lift_off + landing
-  gone = position + lift_off
-  ramp = min(landing, whole / 2.0)
-  covered = if gone < ramp {
-    gone * gone / (2.0 * ramp)
-  } else if gone > whole - ramp {
-    whole - ramp - (whole - gone).powi(2) / (2.0 * ramp)
-  } else {
-    gone - ramp / 2.0
-  }
-
-  end * covered / (whole - ramp)
+// The country gathers speed, and then runs behind the leagues by what it will take to slow to a
+// stop. Until then it mustn't depend on where the leg ends, or it would jump at each choice.
+fn distance(now: Instant) -> F64 {
+  (from, to) = (F64(now.leg.from), F64(now.leg.to))
+  gone = min(now.league, to) - from + lift_off
+  ramp = 2.0 * lift_off + landing
+  covered = if gone < ramp { gone * gone / (2.0 * ramp) } else { gone - ramp / 2.0 }
+  landed = ((now.league - to) / landing).clamp(0.0, 1.0)
+  to - max(0.0, to - from - covered) * (1.0 - landed).powi(2)
 }
 
-fn storminess(flight: Flight, position: F64) -> F64 {
+fn storminess(flight: Flight, league: F64) -> F64 {
   flight.squalls.sum(squall => {
-    since = position - F64(squall.start)
+    since = league - F64(squall.start)
     smooth(since + 1.0) * smooth(F64(route.squall_leagues) - since)
   })
 }
@@ -151,19 +142,14 @@ fn draw_rope(pen: Pen, now: Instant, stance: Stance, rope: Rope, time: F64) {
 }
 
 fn draw_geese(pen: Pen, journey: Journey, now: Instant, stance: Stance, time: F64) {
-  for rope in 0..rope_count {
-    goose = journey.start().rigging.holders[rope] else continue
+  for rope, holder in journey.leaving(now.leg.from).rigging.holders {
+    goose = holder else continue
     weariness = F64(now.before.bird(goose).tiredness) / F64(training.spent)
     pose: bird.Pose = :flying(time * 10.0 + F64(rope) * 1.3)
     figure = Figure { goose, place: post(stance, rope, time), pose, weariness }
-    if journey.parting(goose) is some(entry) and now.position >= F64(entry.league) {
-      draw_leaver(
-        pen,
-        figure,
-        now.position - F64(entry.league),
-        entry.event is :follows(_, _),
-        time,
-      )
+    if not now.before.rigging.has(goose)
+        and journey.parting(goose, since: now.leg.from) is some(entry) {
+      draw_leaver(pen, figure, now.league - F64(entry.league), entry.event is :follows(_, _), time)
     } else {
       bird.draw(pen, figure, time)
       tag(pen, goose.title, figure.place + at(-6.0, 24.0), plate: plate_for(weariness), size: 13.0)

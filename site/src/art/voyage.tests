@@ -1,4 +1,6 @@
+import ../rules/choice { Choice }
 import ../rules/goose { Goose }
+import ../rules/keeper
 import ../rules/palace { Palace, Tile }
 import ../rules/rigging { Rigging }
 
@@ -36,5 +38,42 @@ test "the palace starts and ends on the ground, and the country stops where the 
   end = F64(journey.leagues())
   expect [-lift_off, 0.0, end + landing].map(position => instant_at(journey, position).altitude)
     == [0.0, 1.0, 0.0]
-  expect distance(journey, -lift_off) == 0.0 and distance(journey, end + landing) == end
+  expect [-lift_off, end + landing].map(position => distance(instant_at(journey, position)))
+    == [0.0, end]
+}
+
+fn departure() -> Flight { keeper.plainly_kept(1, :lodge).departure() }
+
+test "the palace sets down at a halt as it flew, and lifts off with its furniture put back" {
+  journey = Journey(departure(), choices: [:took_off(departure().rigging), :open, :open])
+  instants = [40.0, 46.99, 47.0, 51.0].map(position => instant_at(journey, position))
+  expect instants.map(now => now.altitude.to_fixed(3)) == ["1.000", "0.000", "0.000", "1.000"]
+  expect instants.map(now => props_at(now) == building.props_of(departure().palace))
+    == [false, false, true, true]
+  expect distance(instants[2]) == 40.0
+
+  waiting = instant_at(journey, legs.end_of(journey))
+  expect waiting.league == 60.0 and waiting.altitude == 1.0
+}
+
+test "a palace that can't take off again stays where it halted" {
+  journey = Journey(departure(), choices: [:took_off(Rigging()), :open, :open])
+  for position in 47..=58 {
+    now = instant_at(journey, F64(position))
+    expect now.altitude == 0.0 and distance(now) == 40.0 and now.before.rigging == Rigging()
+  }
+}
+
+test "no choice changes the picture of a league that's been flown, and the country never jumps" {
+  waiting = Journey(departure(), choices: choice.undecided)
+  chosen = each(Choice.flew_on, Choice.took_off(departure().rigging))
+  journey = Journey(departure(), choices: [chosen, chosen, chosen])
+  for tenths in -40..(legs.end_of(journey) * 10.0).to_int_clamped() {
+    position = F64(tenths) / 10.0
+    (now, then) = (instant_at(journey, position), instant_at(waiting, position))
+    expect 0.0 <= distance(instant_at(journey, position + 0.1)) - distance(now) < 0.11
+    if position > 40.0 { continue }
+    expect stance_at(now, 0.0) == stance_at(then, 0.0) and props_at(now) == props_at(then)
+    expect (distance(now) - distance(then)).abs() < 0.000001
+  }
 }
