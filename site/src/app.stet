@@ -8,7 +8,6 @@ import ./game
 import ./keys
 import ./logbook { Logbook }
 import ./masthead { Masthead }
-import ./playback
 import ./profile { Profile }
 import ./report { Report }
 import ./ropes { RopeButtons }
@@ -29,7 +28,7 @@ task report_lost_save {
 view Page() {
   <div class="page" on.keydown={keys.press(event)} on.pointerdown={calendar.note_press(event)}>
     <Masthead/>
-    if playback.journey is some(journey) { <Flying journey={journey}/> } else { <Preparing/> }
+    if game.journey is some(journey) { <Flying journey={journey}/> } else { <Preparing/> }
     <dialog.ConfirmDialog/>
     <toasts.ToastList/>
     <tooltips.Tooltips/>

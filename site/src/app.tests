@@ -1,6 +1,6 @@
 import json
 import test_tabs { BrowserTab, css, open_blank_tab, open_tab, wait }
-import ./helpers { day, open_fresh, open_summer, plan_block, row }
+import ./helpers { day, fly_past, open_fresh, open_summer, plan_block, row }
 import ./rules/keeper
 import ./rules/season { Residence }
 
@@ -30,7 +30,12 @@ test "a whole game, from a blank plan to the Queen's verdict" {
   tab.click("Fly south")
   tab.click("Fly anyway")
   tab.click("Faster")
-  wait(17s)
+  for leg in [7s, 4s] {
+    wait(leg)
+    tab.click("Fly on")
+  }
+
+  wait(4s)
   expect tab.count(css(".verdict")) == 1
 }
 
@@ -45,6 +50,8 @@ test "every screen fits a small phone" {
   tab.click("Fly south")
   expect fits(tab)
   tab.click("Skip to the end")
+  expect fits(tab)
+  fly_past(tab, times: 3)
   expect fits(tab)
 }
 
@@ -121,8 +128,7 @@ test "the game goes on when nothing can be saved" {
 
 test "nothing that's done at random breaks the page" {
   set_time_limit(120s)
-  var flown = keeper.plainly_kept(2, :pavilion)
-  flown.leave()
+  flown = keeper.flown_nonstop(keeper.plainly_kept(2, :pavilion))
   for summer in [keeper.plainly_kept(2, :lodge), flown] {
     tab = open_summer(summer)
     expect tab.run_random_steps(50) succeeds
@@ -137,7 +143,20 @@ fn tips_out_of_reach(tab: BrowserTab) -> Int {
 
 test "on every screen, Tab reaches whatever has a tooltip" {
   tab = open_summer(keeper.well_kept(1, :lodge))
-  for step in ["Outings", "Ropes", "Fly south", "Skip to the end", "Replay from June"] {
+  skip = "Skip to the end"
+  for step in [
+    "Outings",
+    "Ropes",
+    "Fly south",
+    skip,
+    "Fly on",
+    skip,
+    "Fly on",
+    skip,
+    "Fly on",
+    skip,
+    "Replay from June",
+  ] {
     tab.click(step)
     expect tab.count(css("[data-tip]")) > 0 and tips_out_of_reach(tab) == 0
   }

@@ -4,7 +4,9 @@ import storage
 import extra/undo
 import ./rules/goose { Goose }
 import ./rules/inspection
+import ./rules/journey { Journey }
 import ./rules/rigging { Rope }
+import ./rules/route { LandingPlace }
 import ./rules/season { Residence, WeeksPassed, weeks }
 import ./rules/summer { Block, Cell, Summer }
 import ./rules/training { Outing, Weather }
@@ -48,6 +50,7 @@ pub live season = @summer.season()
 pub live palace = @season.palace(@summer.passed)
 pub live pounds_to_come = @season.palace(weeks).weight() - @palace.weight()
 pub live timeline = @summer.timeline()
+pub live journey: Journey? = @summer.journey()
 pub live departure = @summer.departure()
 pub live faults = inspection.faults(@departure, @summer.fliers())
 pub live is_over = @summer.passed == weeks
@@ -140,8 +143,19 @@ pub fn play_until(passed: WeeksPassed) {
 pub fn leave() {
   forget_edits()
   @saved.change(summer => summer.leave())
-  journey = @summer.journey() else return
-  (residence, crowns) = (copy @summer.residence, journey.crowns())
+  record_crowns()
+}
+
+pub fn fly_on(place: LandingPlace) {
+  @saved.change(summer => summer.fly_on(place))
+  record_crowns()
+}
+
+// A flight counts once its last choice is settled.
+fn record_crowns() {
+  flown = @journey else return
+  if flown.waiting_at() is not none { return }
+  (residence, crowns) = (copy @summer.residence, flown.crowns())
   @saved_honors.change(it => it.best[residence] = max(crowns, it.best.get(residence) else 0))
 }
 

@@ -42,3 +42,11 @@ pub fn row(tab: BrowserTab, goose: Str) -> Text {
 pub fn figures(tab: BrowserTab, goose: Str) -> List<Text> {
   tab.texts(css("#line-{goose} .figure"))
 }
+
+// Flies on from the open choice, and skips to whatever comes next.
+pub fn fly_past(tab: BrowserTab, times: Int = 1) {
+  for _ in 0..times {
+    tab.click("Fly on")
+    tab.click("Skip to the end")
+  }
+}

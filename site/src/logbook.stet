@@ -25,8 +25,9 @@ pub view Logbook(journey: Journey) {
 view Controls() {
   <div class="controls">
     <Tool
+      id="play"
       label={
-        if playback.is_finished {
+        if playback.is_at_end {
           "Watch again"
         } else if playback.is_paused {
           "Play"
@@ -35,7 +36,7 @@ view Controls() {
         }
       }
       icon={
-        if playback.is_finished {
+        if playback.is_at_end {
           icons.rotate_ccw
         } else if playback.is_paused {
           icons.play
@@ -43,7 +44,7 @@ view Controls() {
           icons.pause
         }
       }
-      on.click={if playback.is_finished { playback.rewind() } else { playback.toggle_pause() }}
+      on.click={if playback.is_at_end { playback.rewind() } else { playback.toggle_pause() }}
     />
     <input
       type="range"
@@ -62,7 +63,7 @@ view Controls() {
     <Tool
       label="Skip to the end"
       icon={icons.skip_forward}
-      disabled={playback.is_finished}
+      disabled={playback.is_at_end}
       on.click={playback.skip_to_end()}
     />
   </div>

@@ -1,5 +1,5 @@
 import test_tabs { BrowserTab, css, wait }
-import ./helpers { open_fresh, open_summer }
+import ./helpers { fly_past, open_fresh, open_summer }
 import ./rules/keeper
 
 with test_tabs
@@ -22,6 +22,8 @@ test "the flight plays, pauses, hurries and winds back" {
   wait(3s)
   expect 19 <= league(tab) - paused_at <= 22
 
+  tab.click("Skip to the end")
+  fly_past(tab, times: 2)
   tab.type("League", "61")
   expect tab.texts(css(".date > *")) == ["League 61 of 100", "Over the Narrow Sea"]
   expect tab.texts(css(".logbook li:not(.bad)")) == [
@@ -46,9 +48,14 @@ test "a keeper is warned of a fault, and may stay or go" {
   expect tab.is_visible("Watch again")
 }
 
-test "a reload in the middle of a flight shows its end" {
+test "a reload in the middle of a flight shows its next choice, or else its end" {
   tab = open_summer(keeper.well_kept(1, :lodge))
   tab.click("Fly south")
+  wait(1s)
+  tab.reload()
+  expect league(tab) == 40
+  fly_past(tab, times: 2)
+  tab.click("Fly on")
   wait(1s)
   tab.reload()
   expect league(tab) == 100
@@ -57,9 +64,7 @@ test "a reload in the middle of a flight shows its end" {
 }
 
 test "in summer 1, the globe never moves and isn't said to, and the bed is logged when it does" {
-  var summer = keeper.plainly_kept(1, :lodge)
-  summer.leave()
-  tab = open_summer(summer)
+  tab = open_summer(keeper.flown_nonstop(keeper.plainly_kept(1, :lodge)))
   slides = tab.texts(css(".logbook li")).filter(entry => entry.contains("slides"))
   expect tab.is_visible("Down after 87 leagues")
   expect slides.size == 7 and not slides.any(entry => entry.contains("globe"))

@@ -1,5 +1,5 @@
 import test_tabs { css }
-import ./helpers { day, open_fresh, open_summer, row }
+import ./helpers { day, fly_past, open_fresh, open_summer, row }
 import ./rules/keeper
 
 with test_tabs
@@ -20,11 +20,13 @@ test "the best flight with each palace is remembered, even after a worse one" {
   tab = open_summer(keeper.well_kept(1, :pavilion))
   tab.click("Fly south")
   tab.click("Skip to the end")
+  fly_past(tab, times: 3)
   tab.click("Change the ropes")
   tab.click("Stand Edith down")
   tab.click("Fly south")
   tab.click("Fly anyway")
   tab.reload()
+  while tab.is_visible("Fly on") { fly_past(tab) }
   tab.click("Play another summer")
   expect tab.name_of(css("#choose-pavilion .crowns")) == "Your best: 3 crowns"
   expect tab.name_of(css("#choose-lodge .crowns")) == "Your best: 0 crowns"

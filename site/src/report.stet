@@ -4,6 +4,7 @@ import icons { Icon }
 import extra/data_table
 import ./art/legs { Leg }
 import ./game
+import ./halt { Offer }
 import ./playback
 import ./rules/flight { Flight }
 import ./rules/goose { Goose }
@@ -15,6 +16,7 @@ import ./words
 
 pub view Report(journey: Journey) {
   <section class="desk sheet">
+    if playback.stop is some(place) { <Offer flight={journey.end()} place={place}/> }
     if playback.is_finished {
       <Verdict journey={journey}/>
     } else {

@@ -6,10 +6,7 @@ import ./rules/summer { Summer }
 
 with test_tabs
 
-fn open_flown(take summer: Summer) -> BrowserTab {
-  summer.leave()
-  open_summer(summer)
-}
+fn open_flown(summer: Summer) -> BrowserTab { open_summer(keeper.flown_nonstop(summer)) }
 
 fn column(tab: BrowserTab, number: Int) -> List<Text> {
   tab.texts(css(".crew td:nth-child({number})"))

@@ -71,7 +71,7 @@ fn animate(canvas: HTMLCanvasElement) {
 
 // `time` is on the scenery's clock, and `seconds` have passed since the last frame.
 fn paint(context: Pen, time: F64, seconds: F64) {
-  if playback.journey is some(journey) {
+  if game.journey is some(journey) {
     return voyage.draw(context, game.summer.residence, journey, playback.position, time)
   }
 

@@ -110,6 +110,15 @@ pub fn about_holding(held: Goose?) -> Text {
   "Choose a rope for {goose.title}. {mate.title} insists on the next one."
 }
 
+pub fn about_halting() -> Text {
+  "A halt rests the geese, puts the furniture back and lets you change the ropes. It costs the third crown, and the Queen will buy {souvenir_pounds} lb of souvenirs."
+}
+
+pub fn about_squall(ahead: route.Squall?) -> Text {
+  squall = ahead else return "No squall is ahead."
+  "A squall is ahead at league {squall.start}, on the {squall.corner.title} corner."
+}
+
 pub fn about_event(event: Event) -> Text {
   match event {
     :enters(region) => "Over {region.title}."

@@ -38,5 +38,9 @@ pub fn end_of(journey: Journey) -> F64 {
 
 // The flight at a league of this leg, or else at the nearer of its ends.
 pub fn Leg.flight_at(self, journey: Journey, league: Int) -> Flight {
-  if league <= @from or @from == @to { journey.leaving(@from) } else { journey.at(min(league, @to)) }
+  if league <= @from or @from == @to {
+    journey.leaving(@from)
+  } else {
+    journey.at(min(league, @to))
+  }
 }

@@ -25,3 +25,7 @@ pub fn Choice.is_settled(self) -> Bool { self is :flew_on | :took_off(_) }
 pub fn Choice.ropes(self) -> Rigging? {
   if self is :halted(ropes) | :took_off(ropes) { ropes } else { none }
 }
+
+pub spec fn keeps_settled(before: Choices, after: Choices) -> Bool {
+  every i in 0..place_count { not before[i].is_settled() or after[i] == before[i] }
+}

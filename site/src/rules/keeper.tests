@@ -4,6 +4,7 @@ import random { Rng }
 import ./flight
 import ./goose { Goose }
 import ./journey { Journey }
+import ./route { LandingPlace }
 import ./season { Residence }
 import ./summer { Block, Cell, Summer }
 import ./training { Outing, spent }
@@ -87,6 +88,12 @@ pub fn plainly_kept(seed: u32, residence: Residence) -> Summer {
   raise_goslings(edit summer)
   for rope, goose in Goose.all { summer.give_rope(goose, rope) }
   for _ in 0..12 { summer.pass_week() }
+  summer
+}
+
+pub fn flown_nonstop(take summer: Summer) -> Summer {
+  summer.leave()
+  for place in LandingPlace.all { summer.fly_on(place) }
   summer
 }
 

@@ -9,9 +9,9 @@ pub type League = Int where 0 <= it <= length
 
 // The keeper may halt at one of these, once its league has been flown.
 pub table LandingPlace | league: League {
-  foothills | 40
-  shore | 60
-  harbor | 85
+  foothills            | 40
+  shore                | 60
+  harbor               | 85
 }
 
 pub const most_halts = 2

@@ -3,11 +3,13 @@
 must not panic
 
 import json { Json }
+import ./choice { Choices, nonstop, undecided }
 import ./flight { Flight }
 import ./goose { Goose, flock_size }
 import ./journey { Journey }
 import ./plan { Plan, Timeline }
 import ./rigging { Rigging, Rope }
+import ./route { LandingPlace }
 import ./season { Residence, Season, Week, WeeksPassed, weeks }
 import ./training { Outing }
 
@@ -31,6 +33,8 @@ pub type Summer {
   pub readonly plan: Plan = Plan {},
   pub readonly rigging: Rigging = Rigging(),
   pub readonly has_left: Bool = false,
+  // A summer that was saved before there were halts has flown on everywhere.
+  pub readonly choices: Choices = nonstop,
 }
   claim if @has_left { @passed == weeks }
   claim every method { @seed == old @seed and @residence == old @residence }
@@ -47,6 +51,10 @@ pub type Summer {
   claim every method except [give_rope, fill_ropes, stand_down] { @rigging == old @rigging }
   claim every method except [pass_week, return_to_june] { @passed == old @passed }
   claim every method except [leave, return_to_ropes, return_to_june] { @has_left == old @has_left }
+  // Short of going back to before the palace left, a choice that's settled stays so.
+  claim every method except [return_to_ropes, return_to_june] {
+    if old @has_left { choice.keeps_settled(old @choices, @choices) }
+  }
 
 spec fn carries_on(before: Summer, after: Summer) -> Bool {
   after.seed == before.seed
@@ -73,7 +81,9 @@ pub proof fn played_weeks_stand(before: Summer, after: Summer, done: WeeksPassed
 
 pub Summer is Json
 
-pub fn Summer.new(seed: u32, residence: Residence) -> Summer { Summer { seed, residence } }
+pub fn Summer.new(seed: u32, residence: Residence) -> Summer {
+  Summer { seed, residence, choices: undecided }
+}
 
 pub fn Summer.season(self) -> Season { Season(@seed, @residence) }
 
@@ -186,17 +196,44 @@ pub fn Summer.departure(self) -> Flight {
 }
 
 pub fn Summer.leave(edit self) {
-  claim identical(self, Summer { ..old self, has_left: @passed == weeks })
+  claim if old @has_left or @passed < weeks {
+    identical(self, old self)
+  } else {
+    identical(self, Summer { ..old self, has_left: true, choices: undecided })
+  }
 
-  if @passed == weeks { @has_left = true }
+  if @has_left or @passed < weeks { return }
+  @has_left = true
+  @choices = undecided
 }
 
-// The whole flight, once the palace has left. It's what the page plays and the Queen judges.
+// The flight so far, once the palace has left. It's what the page plays and the Queen judges.
 pub fn Summer.journey(self) -> Journey? {
   claim (result is not none) == @has_left
-  claim if result is some(flown) { flown.states[0] == @departure() }
+  claim if result is some(flown) {
+    flown.states[0] == @departure() and flown.choices == @choices
+  }
 
-  if @has_left { Journey(@departure()) } else { none }
+  if @has_left { Journey(@departure(), choices: @choices) } else { none }
+}
+
+// The flight, if it's over this place and waiting for a choice. Each choice names its place, since
+// another tab may have gone on to the next.
+fn Summer.waiting_over(self, place: LandingPlace) -> Flight? {
+  claim (result is not none)
+    == (@choices[Int(place)] == :open and @journey() is some(flown) and flown.waiting_at() == place)
+
+  flown = try @journey()
+  if flown.waiting_at() == place and @choices[Int(place)] == :open { flown.end() } else { none }
+}
+
+pub fn Summer.fly_on(edit self, place: LandingPlace) {
+  claim every other: LandingPlace {
+    is_chosen = other == place and (old self).waiting_over(place) is not none
+    @choices[Int(other)] == if is_chosen { :flew_on } else { (old @choices)[Int(other)] }
+  }
+
+  if @waiting_over(place) is not none { @choices[Int(place)] = :flew_on }
 }
 
 // At no league does a gosling that hasn't fledged hold a rope, or carry anything.
@@ -210,15 +247,16 @@ pub proof fn nestlings_never_pull(summer: Summer, flown: Journey, league: Int, g
 
 // Goes back to the morning of departure, for another try at the ropes.
 pub fn Summer.return_to_ropes(edit self) {
-  claim not @has_left
+  claim not @has_left and @choices == undecided
 
   @has_left = false
+  @choices = undecided
 }
 
 // Goes back to the first week, and keeps the plan and the ropes to improve on.
 pub fn Summer.return_to_june(edit self) {
-  claim identical(self, Summer { ..old self, passed: 0, has_left: false })
+  claim identical(self, Summer { ..old self, passed: 0, has_left: false, choices: undecided })
 
-  @has_left = false
+  @return_to_ropes()
   @passed = 0
 }
