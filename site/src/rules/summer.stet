@@ -37,8 +37,12 @@ pub type Summer {
   pub readonly choices: Choices = nonstop,
 }
   claim if @has_left { @passed == weeks }
+  // Only a goose that has fledged has a rope at a halt.
+  claim every chosen in @choices {
+    if chosen.ropes() is some(ropes) { @has_left and all_fledged(@plan, ropes) }
+  }
   claim every method { @seed == old @seed and @residence == old @residence }
-  // Nothing changes the plan or the ropes of a palace that has left.
+  // Nothing changes the plan or departure day's ropes once the palace has left.
   claim every method {
     if old @has_left {
       @rigging == old @rigging and plan.agree_before(old @plan, @plan, weeks)
@@ -55,6 +59,10 @@ pub type Summer {
   claim every method except [return_to_ropes, return_to_june] {
     if old @has_left { choice.keeps_settled(old @choices, @choices) }
   }
+
+fn all_fledged(kept: Plan, ropes: Rigging) -> Bool {
+  Goose.all.all(goose => not ropes.has(goose) or kept.can_fly(goose, weeks))
+}
 
 spec fn carries_on(before: Summer, after: Summer) -> Bool {
   after.seed == before.seed
@@ -116,18 +124,45 @@ pub fn Summer.pass_week(edit self) {
   if @passed < weeks { @passed += 1 }
 }
 
+fn Summer.halted_at(self) -> LandingPlace? {
+  if not @has_left { return none }
+  LandingPlace.all.first_where(place => @choices[Int(place)] is :halted(_))
+}
+
+fn Summer.is_on_ground(self) -> Bool { not @has_left or @halted_at() is not none }
+
+// The ropes that the keeper's moves change. They're departure day's, unless the palace has halted.
+pub fn Summer.ropes(self) -> Rigging {
+  if @halted_at() is some(place) and @choices[Int(place)] is :halted(ropes) {
+    ropes
+  } else {
+    @rigging
+  }
+}
+
+fn Summer.with_ropes(self, ropes: Rigging) -> Summer {
+  proved require not @has_left or all_fledged(@plan, ropes)
+  claim result.ropes() == ropes and result.halted_at() == @halted_at()
+
+  place = @halted_at() else return Summer { ..self, rigging: ropes }
+  var choices = copy @choices
+  choices[Int(place)] = :halted(ropes)
+  Summer { ..self, choices }
+}
+
 pub fn Summer.give_rope(edit self, goose: Goose, rope: Rope) {
-  spec is_allowed = not old @has_left and plan.has_fledged(old @plan, goose, weeks)
-  claim if is_allowed { @rigging.holders[rope] == goose } else { identical(self, old self) }
+  spec is_allowed = old @is_on_ground() and plan.has_fledged(old @plan, goose, weeks)
+  claim if is_allowed { @ropes().holders[rope] == goose } else { identical(self, old self) }
 
   // It never takes a goose that can fly off the ropes.
   claim every other: Goose {
-    if (old @rigging).has(other) and plan.has_fledged(@plan, other, weeks) { @rigging.has(other) }
+    if (old @ropes()).has(other) and plan.has_fledged(@plan, other, weeks) { @ropes().has(other) }
   }
 
-  if @has_left or not @plan.can_fly(goose, weeks) { return }
-  @rigging = @without_nestlings()
-  @rigging.give(goose, rope)
+  if not @is_on_ground() or not @plan.can_fly(goose, weeks) { return }
+  var ropes = @without_nestlings(@ropes())
+  ropes.give(goose, rope)
+  self = @with_ropes(ropes)
 }
 
 // The geese who will be able to fly on the day.
@@ -137,34 +172,38 @@ pub fn Summer.fliers(self) -> List<Goose> { Goose.all.filter(goose => @plan.can_
 // they're harder to fit.
 pub fn Summer.fill_ropes(edit self) {
   // It moves nobody who can fly.
-  claim every rope, holder in (old @rigging).holders {
+  claim every rope, holder in (old @ropes()).holders {
     if holder is some(goose) and plan.has_fledged(@plan, goose, weeks) {
-      @rigging.holders[rope] == goose
+      @ropes().holders[rope] == goose
     }
   }
 
-  if @has_left { return }
-  @rigging = @without_nestlings()
-  for goose in @fliers().sorted_by(goose => goose.mate() is none) { @rigging.seat(goose) }
+  if not @is_on_ground() { return }
+  var ropes = @without_nestlings(@ropes())
+  for goose in @fliers().sorted_by(goose => goose.mate() is none) { ropes.seat(goose) }
+  self = @with_ropes(ropes)
 }
 
 pub fn Summer.stand_down(edit self, goose: Goose) {
-  claim @has_left or not @rigging.has(goose)
+  claim if old @is_on_ground() { not @ropes().has(goose) }
 
   // Nobody else loses a rope, but for its mate.
-  claim every rope, holder in (old @rigging).holders {
-    holder == goose or holder == goose.mate() or @rigging.holders[rope] == holder
+  claim every rope, holder in (old @ropes()).holders {
+    holder == goose or holder == goose.mate() or @ropes().holders[rope] == holder
   }
 
-  if not @has_left { @rigging.release(goose) }
+  if not @is_on_ground() { return }
+  var ropes = @ropes()
+  ropes.release(goose)
+  self = @with_ropes(ropes)
 }
 
 // A change of plan can leave a rope with a gosling that won't have fledged. It rides indoors, and
 // its rope counts as empty.
-fn Summer.without_nestlings(self) -> Rigging {
-  claim every rope: Rope { result.holders[rope] == flier_on(self, rope) }
+fn Summer.without_nestlings(self, ropes: Rigging) -> Rigging {
+  claim every rope: Rope { result.holders[rope] == flier_on(@plan, ropes, rope) }
 
-  var rigging = copy @rigging
+  var rigging = copy ropes
   for goose in Goose.all {
     if not @plan.can_fly(goose, weeks) { rigging.release(goose) }
   }
@@ -172,16 +211,19 @@ fn Summer.without_nestlings(self) -> Rigging {
   rigging
 }
 
-spec fn flier_on(summer: Summer, rope: Rope) -> Goose? {
-  goose = try summer.rigging.holders[rope]
-  if plan.has_fledged(summer.plan, goose, weeks) { goose } else { none }
+spec fn flier_on(kept: Plan, ropes: Rigging, rope: Rope) -> Goose? {
+  goose = try ropes.holders[rope]
+  if plan.has_fledged(kept, goose, weeks) { goose } else { none }
 }
 
 // The flight as it would begin if the plan were kept, with the furniture that has come so far.
 pub fn Summer.departure(self) -> Flight {
   claim result.league == 0 and result.squalls == @season().squalls
   claim result.palace == @season().palace(@passed) and result.palace.shell == @residence.shell
-  claim every rope: Rope { result.rigging.holders[rope] == flier_on(self, rope) }
+  claim every rope: Rope {
+    result.rigging.holders[rope] == flier_on(@plan, @rigging, rope)
+  }
+
   claim every goose: Goose {
     result.bird(goose) == plan.condition(@plan, @season(), @passed, goose, weeks)
   }
@@ -189,7 +231,7 @@ pub fn Summer.departure(self) -> Flight {
   season = @season()
   Flight {
     flock: @timeline()[weeks],
-    rigging: @without_nestlings(),
+    rigging: @without_nestlings(@rigging),
     palace: season.palace(@passed),
     squalls: season.squalls,
   }
@@ -234,6 +276,29 @@ pub fn Summer.fly_on(edit self, place: LandingPlace) {
   }
 
   if @waiting_over(place) is not none { @choices[Int(place)] = :flew_on }
+}
+
+// Those who are still pulling keep their ropes, and the rest catch up without any.
+pub fn Summer.halt(edit self, place: LandingPlace) {
+  claim every other: LandingPlace {
+    if other == place and (old self).waiting_over(place) is some(flight) {
+      @choices[Int(other)] == :halted(flight.rigging)
+    } else {
+      @choices[Int(other)] == (old @choices)[Int(other)]
+    }
+  }
+
+  if @waiting_over(place) is some(flight) { @choices[Int(place)] = :halted(flight.rigging) }
+}
+
+pub fn Summer.take_off(edit self, place: LandingPlace) {
+  claim every other: LandingPlace {
+    before = (old @choices)[Int(other)]
+    @choices[Int(other)]
+      == if other == place and before is :halted(ropes) { :took_off(ropes) } else { before }
+  }
+
+  if @choices[Int(place)] is :halted(ropes) { @choices[Int(place)] = :took_off(ropes) }
 }
 
 // At no league does a gosling that hasn't fledged hold a rope, or carry anything.

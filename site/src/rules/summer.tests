@@ -1,4 +1,5 @@
 import json
+import ./keeper
 
 pub fn row(goose: Goose, from: Week, to: Week) -> Block {
   Block { from: Cell { goose, week: from }, to: Cell { goose, week: to } }
@@ -145,4 +146,76 @@ test "filling seats as many as any seating could, whichever ropes the single gee
   summer.fill_ropes()
   empty = every_rope.filter(rope => not ropes.has(rope))
   expect summer.rigging.crew().size == singles.size + 2 * pairs_that_fit(empty, 3)
+}
+
+// Wren never fledges, and Horace sets out with no rope.
+pub fn halted_without_wren() -> Summer {
+  var summer = keeper.plainly_kept(105, :lodge)
+  summer.return_to_june()
+  summer.paint(row(:edith, 0, 0), :rest)
+  summer.give_rope(:gertrude, 9)
+  summer.give_rope(:pip, 11)
+  summer.stand_down(:horace)
+  for _ in 0..12 { summer.pass_week() }
+  summer.leave()
+  summer.halt(:foothills)
+  summer
+}
+
+test "at a halt, a grown goose that set out with no rope can have one, but not a nestling" {
+  var summer = halted_without_wren()
+  summer.give_rope(:wren, 8)
+  expect summer == halted_without_wren() and summer.ropes().crew().size == 9
+  if each(true, false) { summer.fill_ropes() } else { summer.give_rope(:horace, 8) }
+  summer.take_off(:foothills)
+  crew = summer.journey()?.at(41).rigging.crew() else []
+  expect crew.size == 10 and not crew.has(:wren)
+}
+
+test "a save that gives a nestling a rope at a halt isn't read" {
+  var summer = halted_without_wren()
+  summer.give_rope(:horace, 8)
+  expect json.try_decode<Summer>(json.encode(summer)) == summer
+  expect json.try_decode<Summer>(json.encode(summer).replace("horace", "wren")) is none
+}
+
+type Move =
+  | fly_on(LandingPlace)
+  | halt(LandingPlace)
+  | take_off(LandingPlace)
+  | give(Goose, Rope)
+  | stand_down(Goose)
+  | fill
+  | leave
+
+test "no move on the way, in turn or out of it, changes a league that's flown or what's logged" (
+  seed: u32,
+  moves: [Move; 40],
+) {
+  var summer = keeper.plainly_kept(seed, :lodge)
+  summer.leave()
+  var before = summer.journey() else panic("it has left")
+  for move in moves {
+    match move {
+      :fly_on(place) => summer.fly_on(place)
+      :halt(place) => summer.halt(place)
+      :take_off(place) => summer.take_off(place)
+      :give(goose, rope) => summer.give_rope(goose, rope)
+      :stand_down(goose) => summer.stand_down(goose)
+      :fill => summer.fill_ropes()
+      :leave => summer.leave()
+    }
+
+    after = summer.journey() else panic("it has left")
+    expect after.states[..before.states.size] == before.states
+    expect after.log[..before.log.size] == before.log
+    expect LandingPlace.all.all(
+      place => place.league <= after.leagues() or summer.choices[Int(place)] == :open
+    )
+    before = after
+  }
+
+  expect json.try_decode<Summer>(json.encode(summer)) == summer
+  summer.return_to_ropes()
+  expect summer == keeper.plainly_kept(seed, :lodge)
 }
