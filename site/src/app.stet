@@ -5,9 +5,11 @@ import widgets/tooltips
 import ./calendar
 import ./desk { Desk }
 import ./game
+import ./halt { HaltDesk }
 import ./keys
 import ./logbook { Logbook }
 import ./masthead { Masthead }
+import ./playback
 import ./profile { Profile }
 import ./report { Report }
 import ./ropes { RopeButtons }
@@ -49,10 +51,12 @@ view Preparing() {
 }
 
 view Flying(journey: Journey) {
-  <main class="flying">
-    <Stage></Stage>
+  <main class="flying" class.doing-ropes={playback.is_halted}>
+    <Stage>
+      if playback.is_halted { <RopeButtons/> }
+    </Stage>
     <Logbook journey={journey}/>
-    <Report journey={journey}/>
+    if playback.is_halted { <HaltDesk/> } else { <Report journey={journey}/> }
   </main>
 }
 

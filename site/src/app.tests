@@ -3,6 +3,7 @@ import test_tabs { BrowserTab, css, open_blank_tab, open_tab, wait }
 import ./helpers { day, fly_past, open_fresh, open_summer, plan_block, row }
 import ./rules/keeper
 import ./rules/season { Residence }
+import ./rules/summer { halted_without_wren }
 
 with test_tabs
 
@@ -42,6 +43,7 @@ test "a whole game, from a blank plan to the Queen's verdict" {
 fn fits(tab: BrowserTab) -> Bool { not tab.overflows_horizontally(css("html")) }
 
 test "every screen fits a small phone" {
+  set_time_limit(120s)
   tab = open_summer(keeper.well_kept(1, :lodge))
   tab.resize(340, 700)
   expect fits(tab)
@@ -51,7 +53,12 @@ test "every screen fits a small phone" {
   expect fits(tab)
   tab.click("Skip to the end")
   expect fits(tab)
-  fly_past(tab, times: 3)
+  for step in ["Halt here", "Skip to the end", "Take off", "Skip to the end"] {
+    tab.click(step)
+    expect fits(tab)
+  }
+
+  fly_past(tab, times: 2)
   expect fits(tab)
 }
 
@@ -129,7 +136,7 @@ test "the game goes on when nothing can be saved" {
 test "nothing that's done at random breaks the page" {
   set_time_limit(120s)
   flown = keeper.flown_nonstop(keeper.plainly_kept(2, :pavilion))
-  for summer in [keeper.plainly_kept(2, :lodge), flown] {
+  for summer in [keeper.plainly_kept(2, :lodge), flown, halted_without_wren()] {
     tab = open_summer(summer)
     expect tab.run_random_steps(50) succeeds
     tab.close()

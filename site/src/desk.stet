@@ -40,7 +40,7 @@ pub view Desk() {
   </section>
 }
 
-view UndoButtons() {
+pub view UndoButtons() {
   <div>
     <Tool label="Undo" icon={icons.undo_2} disabled={not game.can_undo} on.click={game.undo()}/>
     <Tool label="Redo" icon={icons.redo_2} disabled={not game.can_redo} on.click={game.redo()}/>

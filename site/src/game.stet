@@ -51,7 +51,9 @@ pub live palace = @season.palace(@summer.passed)
 pub live pounds_to_come = @season.palace(weeks).weight() - @palace.weight()
 pub live timeline = @summer.timeline()
 pub live journey: Journey? = @summer.journey()
-pub live departure = @summer.departure()
+
+// The flight that the ropes are being given out for, on the lawn or at a halt.
+pub live departure = @journey?.end() else @summer.departure()
 pub live faults = inspection.faults(@departure, @summer.fliers())
 pub live is_over = @summer.passed == weeks
 
@@ -61,7 +63,7 @@ pub live weather: Weather = if @is_over {
   @season.forecast(@summer.passed, @summer.passed) else :fair
 }
 
-pub live can_fill_ropes = with_ropes_filled(@summer).rigging != @departure.rigging
+pub live can_fill_ropes = with_ropes_filled(@summer).ropes() != @departure.rigging
 pub live can_undo = @history.can_undo()
 pub live can_redo = @history.can_redo()
 
@@ -148,6 +150,14 @@ pub fn leave() {
 
 pub fn fly_on(place: LandingPlace) {
   @saved.change(summer => summer.fly_on(place))
+  record_crowns()
+}
+
+pub fn halt(place: LandingPlace) { @saved.change(summer => summer.halt(place)) }
+
+pub fn take_off(place: LandingPlace) {
+  forget_edits()
+  @saved.change(summer => summer.take_off(place))
   record_crowns()
 }
 

@@ -1,7 +1,10 @@
-// The choice at a landing place.
+// The choice at a landing place, and the keeper's desk at a halt.
 import icons { Icon }
+import ./desk { UndoButtons }
 import ./game
+import ./outlook { RopeOutlook }
 import ./playback
+import ./ropes { Roster }
 import ./rules/flight { Flight }
 import ./rules/route { LandingPlace }
 import ./words
@@ -21,6 +24,7 @@ pub view Offer(flight: Flight, place: LandingPlace) {
     <p>{words.about_halting()}</p>
     <SquallAhead flight={flight}/>
     <div class="answers">
+      <button on.click={halt_here(place)}>"Halt here"</button>
       <button on.click={fly_on(place)}>"Fly on"</button>
     </div>
   </section>
@@ -29,6 +33,25 @@ pub view Offer(flight: Flight, place: LandingPlace) {
 fn fly_on(place: LandingPlace) {
   playback.resume()
   game.fly_on(place)
+}
+
+fn halt_here(place: LandingPlace) {
+  playback.resume()
+  game.halt(place)
+}
+
+pub view HaltDesk() {
+  <section class="desk sheet">
+    <header>
+      <h2 tabindex="-1" autofocus={not playback.is_paused}>
+        "Halted at league {game.departure.league}"
+      </h2>
+      <UndoButtons/>
+    </header>
+    <SquallAhead flight={game.departure}/>
+    <Roster/>
+    <RopeOutlook/>
+  </section>
 }
 
 view SquallAhead(flight: Flight) {

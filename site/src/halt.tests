@@ -1,6 +1,8 @@
-import test_tabs { BrowserTab, css, open_blank_tab, wait }
+import test_tabs { BrowserTab, css, open_blank_tab, open_tab, wait }
 import ./helpers { fly_past, open_summer }
+import ./rules/goose { Goose }
 import ./rules/keeper
+import ./rules/summer { halted_without_wren }
 
 with test_tabs
 
@@ -106,4 +108,211 @@ test "a flight that was saved before there were halts has flown on everywhere" {
   expect crowns(tab) == 3 and not tab.is_visible("Fly on")
   for step in ["Change the ropes", "Fly south", "Fly anyway", "Skip to the end"] { tab.click(step) }
   expect tab.value("League") == "40" and tab.is_visible("Fly on")
+}
+
+fn halt(tab: BrowserTab) {
+  tab.click("Halt here")
+  tab.click("Skip to the end")
+}
+
+fn take_off(tab: BrowserTab, anyway: Bool = false) {
+  tab.click("Take off")
+  if anyway { tab.click("Take off anyway") }
+  tab.click("Skip to the end")
+}
+
+fn give(tab: BrowserTab, goose: Str, rope: Int) {
+  tab.click("Pick up {goose}")
+  tab.click(css("#rope-{rope - 1}"))
+}
+
+// A goose's tiredness, rope and load at a halt.
+fn roster(tab: BrowserTab, goose: Str) -> List<Text> {
+  tab.texts(css("#roster-{goose} small, #roster-{goose} .muted, #roster-{goose} .pounds"))
+}
+
+// A goose's tiredness and what it's doing, from the flock's table.
+fn crew(tab: BrowserTab, goose: Goose) -> List<Text> {
+  [3, 4].map(column => tab.texts(css(".crew td:nth-child({column})"))[Int(goose)])
+}
+
+test "summer 1 arrives with halts at 40 and 60, and is watched again without a question" {
+  set_time_limit(120s)
+  tab = open_at_40(1)
+  expect (crew(tab, :gertrude)[0], crew(tab, :horace)[0]) == ("72%", "38%")
+  halt(tab)
+  expect roster(tab, "gertrude") == ["60% tired", "Rope 10", "104 of 90 lb"]
+  expect roster(tab, "horace")[0] == "26% tired"
+  expect tab.texts(css(".corners div:last-child > *")) == ["Ivy 257 lb", "7° low"]
+  expect tab.is_visible("Its load, of the most that it can carry for the last 60 leagues")
+  expect log(tab).last()
+    == "40 The palace halts. The geese rest, and the Queen buys 40 lb of souvenirs."
+  take_off(tab, anyway: true)
+  expect log(tab).has("40 The palace lifts off: 880 lb, hanging from 11 geese.")
+  for league in [1, 41] {
+    expect log(tab).has("{league} The tea trolley slides toward the Ivy corner.")
+  }
+
+  expect offer(tab)[..2] == ["League 60 of 100", "1 halt left"]
+  halt(tab)
+  take_off(tab, anyway: true)
+  whole = log(tab)
+  expect whole.has("60 The palace lifts off: 920 lb, hanging from 11 geese.")
+  expect whole.has("86 Gertrude is spent, and lets go.") and crowns(tab) == 1
+  expect tab.has_text(css(".verdict p"), "How wise to stop for souvenirs.")
+
+  tab.click("Watch again")
+  tab.click("Faster")
+  wait(20s)
+  expect log(tab) == whole and crowns(tab) == 1
+}
+
+fn open_halted_at_85(seed: u32) -> BrowserTab {
+  tab = open_at_40(seed)
+  fly_past(tab, times: 2)
+  halt(tab)
+  tab
+}
+
+test "the geese that let go catch up at a halt, and can take ropes again" {
+  set_time_limit(120s)
+  tab = open_halted_at_85(1)
+  for (goose, tired) in [
+    ("agatha", 86), ("barnaby", 59), ("wren", 72), ("gertrude", 83), ("horace", 67),
+  ] {
+    expect roster(tab, goose)[..2] == ["{tired}% tired", "No rope"]
+  }
+
+  for (goose, rope) in [("Agatha", 1), ("Wren", 9), ("Gertrude", 10), ("Horace", 11)] {
+    give(tab, goose, rope)
+  }
+
+  expect roster(tab, "barnaby")[1] == "Rope 2"
+  expect roster(tab, "gertrude")[2] == "104 of 136 lb" and roster(tab, "digby")[2] == "84 of 274 lb"
+  take_off(tab, anyway: true)
+  expect crowns(tab) == 1 and crew(tab, :agatha) == ["96%", "On rope 1"]
+  expect Goose.all.all(goose => crew(tab, goose)[1].starts_with("On rope"))
+  for (league, doing) in [(70, "Spent at 61"), (85, "Spent at 61"), (90, "On rope 10")] {
+    tab.type("League", "{league}")
+    expect crew(tab, :gertrude)[1] == doing
+  }
+}
+
+test "with too little strength on the ropes, the flight ends at its halt" {
+  tab = open_halted_at_85(1)
+  tab.click("Stand Pip down")
+  take_off(tab, anyway: true)
+  expect tab.texts(css(".verdict h2, .verdict p"))
+    == ["Down after 85 leagues", "“We stopped for souvenirs, Keeper. We had not meant to stay.”"]
+  expect crowns(tab) == 0 and log(tab).count(entry => entry.contains("lifts off")) == 1
+  expect log(tab).last() == "85 With 5 geese on the ropes, the palace doesn't budge."
+  expect crew(tab, :gertrude) == ["83%", "Riding indoors"]
+}
+
+test "a halt outlasts a reload, and is forgotten when the flight is tried again" {
+  set_time_limit(120s)
+  tab = open_at_40(12)
+  fly_past(tab)
+  halt(tab)
+  expect tab.is_visible("A squall is ahead at league 70, on the Ivy corner.")
+  expect tab.texts(css(".corners dd"))[3] == "5° low"
+  give(tab, "Pip", 12)
+  expect tab.texts(css(".corners dd"))[3] == "level"
+  tab.reload()
+  expect tab.is_visible("Halted at league 60")
+  expect roster(tab, "pip")[1] == "Rope 12" and roster(tab, "horace")[0] == "68% tired"
+  take_off(tab)
+  fly_past(tab)
+  expect crowns(tab) == 2 and not log(tab).any(entry => entry.contains("slides"))
+
+  if each(true, false) {
+    tab.click("Change the ropes")
+  } else {
+    for step in ["Replay from June", "Skip to departure"] { tab.click(step) }
+  }
+
+  expect roster(tab, "pip")[0] == "Rope 3"
+  for step in ["Fly south", "Fly anyway", "Skip to the end"] { tab.click(step) }
+  expect offer(tab)[..2] == ["League 40 of 100", "2 halts left"]
+}
+
+test "a halt forfeits the third crown, and the best waits for the take-off" {
+  set_time_limit(120s)
+  tab = open_halted_at_85(105)
+  expect best(tab) == "Your best: 0 crowns"
+  take_off(tab)
+  expect crowns(tab) == 2 and best(tab) == "Your best: 2 crowns"
+  expect tab.has_text(css(".verdict li:not(.won)"), "All eleven geese flew nonstop")
+  expect tab.has_text(css(".verdict p"), "Not a drop spilled, and such charming souvenirs.")
+  for step in ["Change the ropes", "Fly south", "Fly anyway", "Skip to the end"] { tab.click(step) }
+  fly_past(tab, times: 3)
+  expect crowns(tab) == 3 and best(tab) == "Your best: 3 crowns"
+}
+
+test "at a halt, filling the ropes finds one for Horace and leaves a nestling indoors" {
+  tab = open_summer(halted_without_wren())
+  expect tab.texts(css(".advice")) == ["Horace has no rope."]
+  tab.click("Fill empty ropes")
+  expect tab.count(css(".vacant")) == 2 and roster(tab, "horace")[1] != "No rope"
+  expect tab.is_disabled("Fill empty ropes") and tab.is_disabled("Pick up Wren")
+}
+
+test "Undo takes back only this halt's moves" {
+  set_time_limit(120s)
+  tab = open_summer(keeper.plainly_kept(1, :lodge))
+  give(tab, "Horace", 12)
+  give(tab, "Horace", 11)
+  for step in ["Fly south", "Fly anyway", "Skip to the end"] { tab.click(step) }
+  for (from, to) in [(3, 6), (6, 3)] {
+    halt(tab)
+    expect tab.is_disabled("Undo")
+    give(tab, "Pip", to)
+    for _ in 0..2 { tab.press("ctrl+z") }
+    expect roster(tab, "pip")[1] == "Rope {from}" and tab.is_disabled("Undo")
+    tab.click("Redo")
+    take_off(tab, anyway: true)
+    tab.press("ctrl+z")
+    expect crew(tab, :pip)[1] == "On rope {to}"
+  }
+}
+
+test "a take-off that's confirmed late doesn't leave a halt that another tab has made since" {
+  set_time_limit(120s)
+  first = open_at_40(1)
+  halt(first)
+  first.click("Take off")
+  second = open_tab("/")
+  second.set_frame_rate(4)
+  take_off(second, anyway: true)
+  halt(second)
+  first.click("Take off anyway")
+  expect first.is_visible("Halted at league 60") and second.is_visible("Halted at league 60")
+}
+
+test "a halt is made by keyboard, and the focus follows the flight" {
+  set_time_limit(120s)
+  tab = open_summer(keeper.well_kept(1, :lodge))
+  tab.press_in("Fly south", "enter")
+  tab.press_in("Skip to the end", "enter")
+  tab.press("tab")
+  expect tab.is_focused("Halt here")
+  tab.press("enter")
+  expect tab.is_focused(css("#play")) and tab.name_of(css("canvas")) == "The palace in flight"
+  wait(4s)
+  expect tab.is_focused(css("h2")) and tab.name_of(css("canvas")) == "The palace from above"
+  tab.press_in("Pick up Pip", "enter")
+  tab.press_in(css("#rope-0"), "enter")
+  expect roster(tab, "pip")[1] == "Rope 1"
+  tab.press("ctrl+z")
+  tab.press_in("Take off", "enter")
+  expect tab.is_focused(css("#play"))
+}
+
+test "on a small phone, the choice comes into view when the flight reaches it" {
+  tab = open_summer(keeper.well_kept(1, :lodge))
+  tab.resize(340, 600)
+  for step in ["Fly south", "Skip to the end"] { tab.click(step) }
+  wait(1s)
+  button = tab.bounding_box("Halt here")
+  expect 0.0 <= button.y and button.y + button.height <= 600.0
 }

@@ -7,7 +7,7 @@ import ./help { Help }
 import ./new_summer { NewSummer }
 import ./playback
 import ./ropes
-import ./rules/route
+import ./rules/route { LandingPlace }
 import ./rules/season { WeeksPassed, Whim, weeks }
 import ./sound
 import ./symbols { Tool, WeatherIcon }
@@ -40,7 +40,7 @@ view Date() {
   if game.summer.has_left {
     <b>"League {playback.league} of {route.length}"</b>
     <span class="muted">
-      "{if playback.is_finished { "In" } else { "Over" }} {route.region_at(playback.league).title}"
+      "{if playback.is_halted { "Beside" } else if playback.is_finished { "In" } else { "Over" }} {route.region_at(playback.league).title}"
     </span>
   } else if game.is_over {
     <b role="status">"Departure day"</b>
@@ -59,6 +59,8 @@ view TurnButtons() {
     <button class="primary" on.click={play_until(game.summer.passed + 1)}>"Play this week"</button>
   } else if not game.summer.has_left {
     <button class="primary" on.click={depart()}>"Fly south"</button>
+  } else if playback.is_halted and playback.stop is some(place) {
+    <button class="primary" on.click={take_off(place)}>"Take off"</button>
   } else if playback.is_finished {
     <button class="primary" on.click={@open_sheet = :new_summer}>"Play another summer"</button>
   }
@@ -77,19 +79,24 @@ fn play_until(passed: WeeksPassed) {
 action depart() {
   skip if running
 
-  ropes.let_go()
-  if game.faults.first() is some(fault) {
-    detail = words.about_fault(fault)
-    if not await dialog.confirm(
-      "Fly anyway?",
-      detail: detail,
-      accept: "Fly anyway",
-      decline: "Not yet",
-    ) {
-      return
-    }
-  }
-
+  if not await is_ready("Fly anyway") { return }
   playback.rewind()
   game.leave()
+}
+
+action take_off(place: LandingPlace) {
+  skip if running
+
+  // Another tab may have taken off while this one was asking.
+  if not await is_ready("Take off anyway") or playback.stop != place { return }
+  playback.resume()
+  game.take_off(place)
+}
+
+// If something is wrong with the ropes, the keeper is asked whether to go `anyway`.
+fn is_ready(anyway: Str) -> Bool {
+  ropes.let_go()
+  fault = game.faults.first() else return true
+  detail = words.about_fault(fault, is_halted: game.summer.has_left)
+  await dialog.confirm("{anyway}?", detail: detail, accept: anyway, decline: "Not yet")
 }

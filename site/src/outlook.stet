@@ -47,7 +47,7 @@ pub view RopeOutlook() {
         <div style.border-color={building.color_of(corner)}>
           <dt>
             {corner.title}" "
-            <span class="muted">"{rounded(game.palace.weight_at(corner))} lb"</span>
+            <span class="muted">"{rounded(game.departure.palace.weight_at(corner))} lb"</span>
           </dt>
           <dd class.danger={degrees > safe_sag}>{words.about_sag(degrees)}</dd>
         </div>
@@ -55,9 +55,11 @@ pub view RopeOutlook() {
     </dl>
     <Advice>
       if game.faults.first() is some(fault) {
-        {words.about_fault(fault)}
+        {words.about_fault(fault, is_halted: game.summer.has_left)}
       } else if game.pounds_to_come > 0 {
         "This would hold, but the Queen has {game.pounds_to_come} lb of furniture still to move in."
+      } else if game.summer.has_left {
+        "The palace hangs well, and in still air every goose would last."
       } else {
         "The palace hangs well, and in still air every goose would last. Expect two squalls."
       }

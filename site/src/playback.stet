@@ -23,6 +23,7 @@ pub live is_at_end = @played >= @end
 
 // The landing place at which the playback is waiting for the keeper.
 pub live stop: LandingPlace? = if @is_at_end { game.journey?.waiting_at() } else { none }
+pub live is_halted = @stop is some(place) and game.summer.choices[Int(place)] is :halted(_)
 pub live is_finished = @is_at_end and @stop is none
 
 task play {

@@ -35,6 +35,7 @@
 
 .pick { display: grid; flex: 1; grid-template-columns: 26px 66px 58px 1fr 96px; align-items: center; gap: 6px; height: 100%; padding: 0 3px; background: none; text-align: left; cursor: grab }
 .pick:disabled { cursor: default }
+.pick small { display: block; color: var(--muted-foreground); font-size: 11px; line-height: 1 }
 .nestling { grid-column: 3 / -1 }
 .pounds { font-variant-numeric: tabular-nums; text-align: right }
 

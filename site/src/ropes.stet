@@ -9,6 +9,7 @@ import ./game
 import ./rules/goose { Goose }
 import ./rules/rigging { Rope, rope_count }
 import ./rules/season { weeks }
+import ./rules/training { fine }
 import ./sound
 import ./symbols { Portrait }
 import ./words
@@ -115,7 +116,7 @@ pub view Roster() {
       "Fill empty ropes"
     </button>
   </div>
-  <p class="legend muted">{words.about_loads(game.pounds_to_come)}</p>
+  <p class="legend muted">{words.about_loads(game.departure.league, game.pounds_to_come)}</p>
   <ul class="roster" on.touchmove={if @drag.is_lifted { event.prevent_default() }}>
     for goose in Goose.all {
       <li
@@ -134,8 +135,13 @@ pub view Roster() {
   }
 }
 
-// The bars are drawn to a scale on which this fills the row.
-const bar_pounds = 140
+// The bars are drawn to a scale on which this fills the row. A goose can carry far more from a
+// halt, so there it's the most that any can.
+live bar_pounds: Int = if game.summer.has_left {
+  Goose.all.map(goose => game.departure.capacity_of(goose)).max() else never
+} else {
+  140
+}
 
 view RosterRow(goose: Goose) {
   live can_fly = game.summer.plan.can_fly(goose, weeks)
@@ -146,16 +152,24 @@ view RosterRow(goose: Goose) {
   <button
     class="plain pick"
     aria-label="Pick up {goose.title}"
+    aria-describedby={if game.summer.has_left { "tired-{goose.name}" } else { none }}
     aria-pressed={@held == goose}
     disabled={not @can_fly}
     on.pointerdown={if @can_fly { @drag.begin(goose, event.handle) }}
     on.click={if @held == goose { let_go() } else { pick_up(goose) }}
   >
     <Portrait goose={goose}/>
-    <b>{goose.title}</b>
+    <span>
+      <b>{goose.title}</b>
+      if game.summer.has_left {
+        <small id="tired-{goose.name}">
+          "{game.departure.bird(goose).tiredness / fine}% tired"
+        </small>
+      }
+    </span>
     if @can_fly {
       <span class="muted">{@rope.map(taken => "Rope {taken + 1}") else "No rope"}</span>
-      <span class="bar" style.width="{min(100, @capacity * 100 / bar_pounds)}%">
+      <span class="bar" style.width="{min(100, @capacity * 100 / @bar_pounds)}%">
         <i
           class.over={@pounds > @capacity}
           style.width="{min(100, @pounds * 100 / max(1, @capacity))}%"

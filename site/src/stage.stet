@@ -15,10 +15,12 @@ var lawn = Grounds()
 
 live residents = Goose.all.map(resident)
 
-live description = if game.summer.has_left {
-  "The palace in flight"
-} else if game.job == :ropes {
+live shows_roof = if game.summer.has_left { playback.is_halted } else { game.job == :ropes }
+
+live description = if @shows_roof {
   "The palace from above"
+} else if game.summer.has_left {
+  "The palace in flight"
 } else {
   "The palace grounds"
 }
@@ -71,11 +73,11 @@ fn animate(canvas: HTMLCanvasElement) {
 
 // `time` is on the scenery's clock, and `seconds` have passed since the last frame.
 fn paint(context: Pen, time: F64, seconds: F64) {
+  if @shows_roof { return roof.draw(context, game.departure, time) }
   if game.journey is some(journey) {
     return voyage.draw(context, game.summer.residence, journey, playback.position, time)
   }
 
-  if game.job == :ropes { return roof.draw(context, game.departure, time) }
   @lawn.move(@residents, time, seconds)
   garden.draw(context, game.summer.residence, game.palace, game.weather, time)
   @lawn.draw(context, @residents, game.chosen, time)

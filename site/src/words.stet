@@ -73,9 +73,10 @@ pub fn about_family(goose: Goose) -> Text {
   "{mother.title} and {father.title}'s gosling"
 }
 
-pub fn about_fault(fault: Fault) -> Text {
+pub fn about_fault(fault: Fault, is_halted: Bool = false) -> Text {
   match fault {
     :no_crew => "No goose that can fly has a rope yet."
+    :too_heavy if is_halted => "These geese can't lift the palace, so the flight would end here."
     :too_heavy => "These geese can't even lift the palace off the lawn."
     :unused(goose) => "{goose.title} has no rope."
     :weak_corner(corner, degrees) => "The {corner.title} corner sags {degrees}°, so the furniture will slide. It needs stronger geese."
@@ -94,7 +95,11 @@ pub fn about_rope(rope: Rope) -> Text {
   "{if rope % 3 == 0 { "on" } else { "beside" }} the {nearest.title} tower"
 }
 
-pub fn about_loads(pounds_to_come: Int) -> Text {
+pub fn about_loads(league: Int, pounds_to_come: Int) -> Text {
+  if league > 0 {
+    return "Its load, of the most that it can carry for the last {route.length - league} leagues"
+  }
+
   which = if pounds_to_come == 0 {
     "on the day"
   } else {
@@ -155,13 +160,23 @@ pub fn about_ending(journey: Journey) -> Text {
 
 pub fn queens_remark(journey: Journey) -> Str {
   if journey.leagues() == 0 { return "The south looks remarkably like home." }
+  if journey.choice_at(journey.leagues()) is :took_off(_) {
+    return "We stopped for souvenirs, Keeper. We had not meant to stay."
+  }
+
   if not journey.has_won(:arrival) { return remark_on_landing(route.region_at(journey.leagues())) }
+  if journey.end().palace.halts > 0 { return remark_on_halting(journey.has_won(:poise)) }
   match (journey.has_won(:poise), journey.has_won(:fellowship)) {
     (true, true) => "Have We left yet? Oh. Arise, Keeper, and have an orange."
     (true, false) => "Not a drop spilled. But We do like to see every goose at its rope."
     (false, true) => "Splendid birds. Now kindly find out where the tea has gone."
     (false, false) => "We have arrived, and so, in a heap, has the furniture."
   }
+}
+
+table remark_on_halting(has_poise: Bool) -> Str {
+  true => "Not a drop spilled, and such charming souvenirs. Next year, though, nonstop."
+  false => "How wise to stop for souvenirs. They can replace what was broken."
 }
 
 table remark_on_landing(region: route.Region) -> Str {

@@ -32,8 +32,8 @@ pub fn position_of(journey: Journey, league: Int) -> F64 {
 
 // At an open choice the palace stays in the air.
 pub fn end_of(journey: Journey) -> F64 {
-  last = journey.leagues()
-  position_of(journey, last) + (if journey.choice_at(last) == :open { 0.0 } else { landing })
+  last = leg_at(journey, F64.max_value())
+  F64(last.to) + last.delay + (if journey.choice_at(last.to) == :open { 0.0 } else { landing })
 }
 
 // The flight at a league of this leg, or else at the nearer of its ends.

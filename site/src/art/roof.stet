@@ -105,7 +105,7 @@ fn about_to_slide(departure: Flight) -> List<Piece> {
   low = departure.lowest_corner()
   var tipped = copy departure.palace
   tipped.tip(low, departure.sag(low))
-  tipped.furniture.filter(item => item.has_slid).map(item => item.piece)
+  tipped.moved_since(departure.palace)
 }
 
 // A piece that's going to slide trembles, and an arrow shows which way it will go.

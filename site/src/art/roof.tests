@@ -1,4 +1,5 @@
 import ../rules/goose { Goose }
+import ../rules/journey { Journey }
 import ../rules/keeper
 import ../rules/season { Residence }
 
@@ -15,4 +16,10 @@ test "a piece is marked as sliding just if the first league takes it to another 
   for i, item in summer.departure().palace.furniture {
     expect marked.has(item.piece) == (flight.palace.furniture[i].tile != item.tile)
   }
+}
+
+test "at a halt, a piece isn't marked just for having slid before" {
+  flight = copy Journey(keeper.plainly_kept(1, :lodge).departure()).at(40)
+  expect flight.palace.furniture.count(item => item.has_slid) == 6
+  expect about_to_slide(flight.after_halt(flight.rigging)) == [:trolley]
 }

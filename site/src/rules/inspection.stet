@@ -25,12 +25,17 @@ pub fn faults(departure: Flight, fliers: [Goose]) -> List<Fault> {
   degrees = departure.sag(low)
   if degrees > safe_sag { faults.push(:weak_corner(low, degrees)) }
   if first_spent(departure) is some((league, goose)) { faults.push(:overloaded(goose, league)) }
-  if departure.squall_ahead() is not none
-      and safe_sag - route.squall_degrees < degrees <= safe_sag {
-    faults.push(:risky_corner(low, degrees))
+  if corner_at_risk(departure) is some(corner) {
+    sag = departure.sag(corner)
+    if safe_sag - route.squall_degrees < sag <= safe_sag { faults.push(:risky_corner(corner, sag)) }
   }
 
   faults
+}
+
+// From the lawn, a squall might press any corner. At a halt the keeper has been told which.
+fn corner_at_risk(departure: Flight) -> Corner? {
+  if departure.league == 0 { departure.lowest_corner() } else { departure.squall_ahead()?.corner }
 }
 
 fn first_spent(departure: Flight) -> (Int, Goose)? {

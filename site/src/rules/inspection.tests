@@ -41,8 +41,10 @@ test "at a halt, a load is judged by the leagues that remain" {
   expect faults(halted(1, 40), Goose.all) == [:weak_corner(:ivy, 7), :overloaded(:gertrude, 82)]
 }
 
-test "a squall is only warned of while there's one ahead" {
+test "at a halt, a squall is only warned of if it's still to come, and on that corner" {
   flight = halted(12, 60)
   expect faults(flight, Goose.all) == [:risky_corner(:ivy, 5)]
   expect faults(Flight { ..flight, league: 85 }, Goose.all) == []
+  squalls = [route.Squall { start: 70, corner: :bell }]
+  expect faults(Flight { ..flight, squalls }, Goose.all) == []
 }

@@ -140,9 +140,9 @@ pub fn Summer.ropes(self) -> Rigging {
   }
 }
 
-fn Summer.with_ropes(self, ropes: Rigging) -> Summer {
+fn Summer.with_ropes(take self, ropes: Rigging) -> Summer {
   proved require not @has_left or all_fledged(@plan, ropes)
-  claim result.ropes() == ropes and result.halted_at() == @halted_at()
+  claim result.ropes() == ropes and result.halted_at() == old @halted_at()
 
   place = @halted_at() else return Summer { ..self, rigging: ropes }
   var choices = copy @choices
