@@ -1,6 +1,12 @@
 .logbook { grid-area: under; align-self: start; padding-block: 8px }
 .controls { display: flex; align-items: center; gap: 8px }
-.controls input { flex: 1; min-width: 0 }
+.route { flex: 1; min-width: 0 }
+.route input { display: block; width: 100%; margin: 0 }
+
+/* The margins are half of the slider's thumb, so that each flagpole stands under its league. */
+.places { position: relative; margin: 0 10px; color: var(--muted-foreground); font-size: 11px; line-height: 1; pointer-events: none }
+.places span { position: absolute; display: flex; margin-left: -3px }
+.places :global(svg) { width: 12px; height: 12px; color: var(--gold); fill: currentColor }
 
 ol { height: 122px; margin: 6px 0 0; padding: 0; overflow-y: auto; font-size: 14px; list-style: none }
 li { display: grid; grid-template-columns: 28px 1fr; gap: 12px; margin: 0 }

@@ -2,7 +2,7 @@
 import icons
 import ./playback
 import ./rules/journey { Journey, take_off }
-import ./rules/route
+import ./rules/route { LandingPlace }
 import ./symbols { Tool }
 import ./words
 
@@ -46,14 +46,27 @@ view Controls() {
       }
       on.click={if playback.is_at_end { playback.rewind() } else { playback.toggle_pause() }}
     />
-    <input
-      type="range"
-      aria-label="League"
-      min="0"
-      max={route.length}
-      value={playback.league}
-      on.input={playback.seek(value)}
-    />
+    <div class="route">
+      <input
+        type="range"
+        aria-label="League"
+        min="0"
+        max={route.length}
+        value={playback.league}
+        on.input={playback.seek(value)}
+      />
+      <div class="places">
+        for place in LandingPlace.all {
+          <span
+            role="img"
+            aria-label="A landing place at league {place.league}"
+            style.left="{place.league * 100 / route.length}%"
+          >
+            <icons.Icon name={icons.flag_triangle_right}/>"{place.league}"
+          </span>
+        }
+      </div>
+    </div>
     <Tool
       label="Faster"
       icon={icons.fast_forward}

@@ -71,3 +71,13 @@ test "in summer 1, the globe never moves and isn't said to, and the bed is logge
   expect slides.filter(entry => entry.contains("The bed"))
     == ["87 The bed slides toward the Clock corner."]
 }
+
+test "the landing places are marked along the slider" {
+  tab = open_summer(keeper.flown_nonstop(keeper.plainly_kept(1, :lodge)))
+  expect tab.texts(css(".places span")) == ["40", "60", "85"]
+  slider = tab.bounding_box("League")
+  for league in [40, 60, 85] {
+    mark = tab.bounding_box(css(".places span", text: "{league}"))
+    expect ((mark.x - slider.x) / slider.width * 100.0 - F64(league)).abs() < 2.0
+  }
+}

@@ -1,6 +1,6 @@
 // The sky and the country that pass behind the palace on its way south.
-import ../rules/route { Region }
-import ./pen { Pen, Point, at, block, curve, height, placed, scatter, shape, width }
+import ../rules/route { LandingPlace, Region }
+import ./pen { Pen, Point, at, block, curve, gold, height, outline, oval, placed, scatter, shape, tag, width }
 import ./sky
 
 // A band of country. Nearer ones are larger and pass faster, and drop further as the palace climbs.
@@ -55,6 +55,22 @@ fn band(pen: Pen, layer: Layer, league: F64, level: F64, time: F64) {
       at(width / 2.0 + (F64(i) - league + scatter(i) * 0.5) * layer.spacing, level + 6.0 * size)
     landmark(pen, route.region_at(i), foot, size, i + 1000 * Int(layer), time)
   }
+
+  for place in LandingPlace.all {
+    if layer == :far or not (first <= place.league <= last) { continue }
+    landing_place(pen, at(width / 2.0 + (F64(place.league) - league) * layer.spacing, level), size, place)
+  }
+}
+
+// A green that's wide enough for the palace, with a flag that shows over the trees.
+fn landing_place(pen: Pen, foot: Point, size: F64, place: LandingPlace) {
+  placed(pen, foot, size, 0.0, () => {
+    oval(pen, "#e9dcb8", 0.0, 34.0, 200.0, 56.0)
+    oval(pen, "#a8d081", 0.0, 32.0, 186.0, 48.0)
+    outline(pen, "#7a5638", 3.0, "M160 30V-120")
+    shape(pen, gold, "M161-120H222L210-102L222-84H161z")
+    tag(pen, "{place.league}", at(186.0, -103.0), plate: "#00000000", size: 24.0)
+  })
 }
 
 table ground_color(region: Region, layer: Layer) -> Str {
