@@ -316,3 +316,9 @@ test "on a small phone, the choice comes into view when the flight reaches it" {
   button = tab.bounding_box("Halt here")
   expect 0.0 <= button.y and button.y + button.height <= 600.0
 }
+
+test "the handbook names the landing places" {
+  tab = open_at_40(1)
+  tab.click("How to play")
+  expect tab.has_text(css("dialog"), "Leagues 40, 60 and 85 are landing places.")
+}

@@ -6,7 +6,7 @@ import ./keys
 import ./rules/flight
 import ./rules/palace
 import ./rules/plan
-import ./rules/route
+import ./rules/route { LandingPlace }
 import ./rules/training { fine }
 
 pub view Help(on.close) {
@@ -55,10 +55,28 @@ pub view Help(on.close) {
         "The palace comes down once the strength on the ropes is under {flight.least_lift}% of its weight."
       </li>
     </ul>
+    <h3>"Halts"</h3>
+    <ul>
+      <li>
+        "Leagues {LandingPlace.foothills.league}, {LandingPlace.shore.league} and {LandingPlace.harbor.league} are landing places. At each, the flight waits for you to halt or fly on, until you've made {route.most_halts} halts."
+      </li>
+      <li>
+        "At a halt each goose sheds half as much tiredness as in a week of rest, and those that let go catch up, without ropes. The furniture is put back, but what slid still counts as having slid."
+      </li>
+      <li>
+        "Give out the ropes as on departure day, to any goose that has fledged. What it can carry counts only the leagues that remain, with no further halt. If you take off with too little strength, the flight ends there."
+      </li>
+      <li>
+        "The Queen buys {palace.souvenir_pounds} lb of souvenirs each time, which hang equally from the corners and never slide. Any halt forfeits the third crown, which is for flying nonstop with all eleven geese."
+      </li>
+    </ul>
     <h3>"Saving"</h3>
     <ul>
       <li>
         "The summer is saved in this browser from your first move. If it can't be read, the page says so and deals a new one, and your best crowns are kept."
+      </li>
+      <li>
+        "Your choices on the way are saved too, until you change the ropes or replay from June. A flight's crowns count toward your best once its last choice is settled."
       </li>
     </ul>
     <h3>"Keys"</h3>
