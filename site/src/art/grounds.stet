@@ -100,10 +100,11 @@ fn spot(first: Point, seat: Int, per_row: Int, across: F64, down: F64) -> Point 
   first + at((F64(column) + F64(row % 2) * 0.4) * across, F64(row) * down)
 }
 
+// The nests are far enough apart that no parent's head reaches the name of the one behind.
 table nest(gosling: Goose) -> Point {
-  :pip  => Point { x: 470.0, y: 478.0 }
-  :moss => Point { x: 482.0, y: 538.0 }
-  else  => Point { x: 470.0, y: 598.0 }
+  :pip  => Point { x: 470.0, y: 448.0 }
+  :moss => Point { x: 470.0, y: 527.0 }
+  else  => Point { x: 470.0, y: 606.0 }
 }
 
 // The goose that's drawn at a point, if any.
@@ -119,8 +120,10 @@ pub fn Grounds.draw(self, pen: Pen, residents: [Resident], chosen: Goose, time: 
   }
 
   from_the_back = residents.sorted_by(resident => @figures[resident.goose].place.y.to_int_clamped())
+  for resident in from_the_back { draw_resident(pen, resident, @figures[resident.goose], time) }
+
+  // The names go on last, so that a bird that comes close never hides one.
   for resident in from_the_back {
-    draw_resident(pen, resident, @figures[resident.goose], time)
     below = if resident.outing is none { 22.0 } else { 29.0 }
     plate = if resident.goose == chosen { gold } else { "#fffaf0c8" }
     tag(
