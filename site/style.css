@@ -57,6 +57,11 @@ main.flying { grid-template-columns: minmax(0, 3fr) minmax(0, 2fr) }
 .outing-haul { --fill: light-dark(#f7b184, #77391a); --mark: light-dark(#7a2f05, #ffd2b5) }
 .outing-nursery { --fill: light-dark(#f3d0ea, #582d50); --mark: light-dark(#8a2a72, #f7c8ec) }
 
+/* The desk is on the right, and toasts mustn't cover the advice at its foot. */
+@media (min-width: 1021px) {
+  .toasts { --toasts-inset: auto auto 1rem 1rem }
+}
+
 @media (max-width: 1020px) {
   main { grid-template: "stage" "desk" "under" / minmax(0, 1fr); max-width: 720px; margin: 0 auto }
   main.flying { grid-template: "stage" "under" "desk" / minmax(0, 1fr) }

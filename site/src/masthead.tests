@@ -1,4 +1,4 @@
-import test_tabs { css }
+import test_tabs { css, wait }
 import ./helpers { day, open_fresh, plan_block, row }
 
 with test_tabs
@@ -35,4 +35,16 @@ test "the sound stays off once it's turned off" {
   tab.reload()
   tab.click("Turn sound on")
   expect tab.is_visible("Turn sound off")
+}
+
+test "at 1366 by 800, the Queen's toasts cover neither the advice nor the ropes" {
+  tab = open_fresh()
+  tab.resize(1366, 800)
+  tab.click("Skip to departure")
+  wait(1s)
+  (advice, roof) = (tab.bounding_box(css(".advice")), tab.bounding_box(css(".ropes")))
+  for number in 1..=2 {
+    toast = tab.bounding_box(css(".toast:nth-child({number})"))
+    expect toast.x + toast.width < advice.x and toast.y > roof.y + roof.height
+  }
 }
