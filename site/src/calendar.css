@@ -13,6 +13,7 @@
 }
 
 .brushes [aria-pressed=true] { box-shadow: 0 0 0 2px var(--card), 0 0 0 4px var(--mark) }
+.brushes button:disabled { opacity: 0.45; box-shadow: none; cursor: not-allowed }
 .brush-hint { margin: 8px 0 4px; font-size: 13px; text-align: center }
 
 .calendar { font-size: 13px; user-select: none; --figures: repeat(3, 50px); --names: 102px }

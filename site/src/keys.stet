@@ -25,7 +25,7 @@ pub fn press(event: KeyEvent) {
 
   order = @listener.press(event, @commands) else return
   match order {
-    :pick(outing) => game.pick_brush(outing)
+    :pick(outing) => if not game.is_over { game.pick_brush(outing) }
     :undo => game.undo()
     :redo => game.redo()
   }

@@ -16,3 +16,14 @@ test "the keys that the handbook lists pick an outing, undo and redo" {
   tab.press("ctrl+shift+z")
   expect row(tab, "digby") == "RHRRRRRRRRRR"
 }
+
+test "on departure day the outings' buttons are disabled, and so are their keys" {
+  tab = open_fresh()
+  for _ in 0..11 { tab.click("Play this week") }
+  expect tab.count(css(".brushes :disabled")) == 0
+  tab.click("Play this week")
+  tab.click("Outings")
+  tab.press("4")
+  expect tab.count(css(".brushes :disabled")) == 5
+  expect tab.texts(css(".brushes [aria-pressed=true]")) == ["Laps"]
+}
