@@ -58,18 +58,19 @@ fn band(pen: Pen, layer: Layer, league: F64, level: F64, time: F64) {
 
   for place in LandingPlace.all {
     if layer == :far or not (first <= place.league <= last) { continue }
-    landing_place(pen, at(width / 2.0 + (F64(place.league) - league) * layer.spacing, level), size, place)
+    foot = at(width / 2.0 + (F64(place.league) - league) * layer.spacing, level)
+    placed(pen, foot, size, 0.0, () => landing_place(pen, place, layer))
   }
 }
 
-// A green that's wide enough for the palace, with a flag that shows over the trees.
-fn landing_place(pen: Pen, foot: Point, size: F64, place: LandingPlace) {
-  placed(pen, foot, size, 0.0, () => {
-    oval(pen, "#e9dcb8", 0.0, 34.0, 200.0, 56.0)
-    oval(pen, "#a8d081", 0.0, 32.0, 186.0, 48.0)
-    outline(pen, "#7a5638", 3.0, "M160 30V-120")
-    shape(pen, gold, "M161-120H222L210-102L222-84H161z")
-    tag(pen, "{place.league}", at(186.0, -103.0), plate: "#00000000", size: 24.0)
+// A green that's wide enough for the palace. The near one has its flag out of the palace's way.
+fn landing_place(pen: Pen, place: LandingPlace, layer: Layer) {
+  oval(pen, "#e9dcb8", 0.0, 48.0, 210.0, 68.0)
+  oval(pen, "#a8d081", 0.0, 46.0, 196.0, 60.0)
+  placed(pen, at(if layer == :near { 170.0 } else { 0.0 }, 40.0), 1.0, 0.0, () => {
+    outline(pen, "#7a5638", 3.0, "M0 0V-150")
+    shape(pen, gold, "M1-150H62L50-132L62-114H1z")
+    tag(pen, "{place.league}", at(26.0, -133.0), plate: "#00000000", size: 24.0)
   })
 }
 
