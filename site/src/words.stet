@@ -175,7 +175,7 @@ pub fn queens_remark(journey: Journey) -> Str {
 }
 
 table remark_on_halting(has_poise: Bool) -> Str {
-  true => "Not a drop spilled, and such charming souvenirs. Next year, though, nonstop."
+  true  => "Not a drop spilled, and such charming souvenirs. Next year, though, nonstop."
   false => "How wise to stop for souvenirs. They can replace what was broken."
 }
 

@@ -1,6 +1,8 @@
 // The sky and the country that pass behind the palace on its way south.
 import ../rules/route { LandingPlace, Region }
-import ./pen { Pen, Point, at, block, curve, gold, height, outline, oval, placed, scatter, shape, tag, width }
+import ./pen {
+  Pen, Point, at, block, curve, gold, height, outline, oval, placed, scatter, shape, tag, width,
+}
 import ./sky
 
 // A band of country. Nearer ones are larger and pass faster, and drop further as the palace climbs.

@@ -30,11 +30,17 @@ pub type Journey {
   // It goes on a league at a time for just as long as the palace is aloft, and isn't waiting for
   // the keeper.
   claim every i in 1..@states.size { is_next(@states[i - 1], @choices, @states[i]) }
-  claim next_state(@states[@states.size - 1], @choices) is none
+  claim not goes_on(@states[@states.size - 1], @choices)
+
+spec fn goes_on(flight: Flight, choices: Choices) -> Bool {
+  onward(flight, choices).status() == :aloft
+    and choice_for(flight, choices) is :flew_on | :took_off(_)
+}
 
 spec fn is_next(before: Flight, choices: Choices, after: Flight) -> Bool {
   opaque
 
+  claim if result { goes_on(before, choices) }
   claim if result {
     after.league == before.league + 1 and lasts(onward(before, choices), after)
   }
@@ -72,8 +78,7 @@ fn onward(flight: Flight, choices: Choices) -> Flight {
 // The flight a league later, unless it's over or is waiting for the keeper.
 fn next_state(flight: Flight, choices: Choices) -> Flight? {
   spec from = onward(flight, choices)
-  claim (result is not none)
-    == (from.status() == :aloft and choice_for(flight, choices) is :flew_on | :took_off(_))
+  claim (result is not none) == goes_on(flight, choices)
   claim if result is some(next) { next.league == flight.league + 1 and lasts(from, next) }
   claim if result is some(next) {
     palace.slid_toward(from.lowest_corner(), from.palace, next.palace)
@@ -235,13 +240,65 @@ pub proof fn lasts_throughout(journey: Journey, from: Int, to: Int) {
   if from < to { lasts_throughout(journey, from, to - 1) }
 }
 
+// Halts or none, no bird's strength changes, and the weight grows by just 40 lb for each halt.
+pub proof fn only_souvenirs_are_added(journey: Journey, league: Int) {
+  require 0 <= league < journey.states.size
+
+  spec start = journey.states[0]
+  spec now = journey.states[league]
+  spec halts = range_list(0, league).count(at => journey.choice_at(at) is :took_off(_))
+  claim now.palace.halts == start.palace.halts + halts
+  claim now.palace.weight() == start.palace.weight() + 40 * halts
+  claim every goose: Goose { now.bird(goose).strength() == start.bird(goose).strength() }
+
+  if league > 0 { only_souvenirs_are_added(journey, league - 1) }
+}
+
+// Whatever is chosen next, every league that has been flown stays as it was.
+pub proof fn flown_leagues_stand(before: Journey, after: Journey, league: Int) {
+  require after.states[0] == before.states[0]
+    and choice.keeps_settled(before.choices, after.choices)
+  require 0 <= league < before.states.size
+  claim league < after.states.size and after.states[league] == before.states[league]
+
+  if league > 0 {
+    flown_leagues_stand(before, after, league - 1)
+    prove is_next(before.states[league - 1], before.choices, before.states[league])
+    prove choice_for(after.states[league - 1], after.choices)
+      == choice_for(before.states[league - 1], before.choices)
+    prove league < after.states.size
+    prove is_next(after.states[league - 1], after.choices, after.states[league])
+  }
+}
+
+// Flying on changes nothing, so a flight with no halt is just one league after another.
+pub proof fn flying_on_changes_nothing(journey: Journey, league: Int) {
+  require journey.choices == nonstop
+  claim journey.leaving(league) == journey.at(league) and journey.waiting_at() is none
+}
+
+// A goose only ever holds a rope if the keeper gave it one, on departure day or at a halt.
+pub proof fn ropes_are_given(journey: Journey, league: Int, goose: Goose) {
+  require 0 <= league < journey.states.size and not journey.states[0].rigging.has(goose)
+  require every chosen in journey.choices {
+    if chosen.ropes() is some(ropes) { not ropes.has(goose) }
+  }
+
+  claim not journey.states[league].rigging.has(goose)
+  claim not journey.leaving(league).rigging.has(goose)
+
+  if league > 0 { ropes_are_given(journey, league - 1, goose) }
+}
+
 // In a journey that sets out with nothing slid, a piece has slid just if it has left its first
 // tile.
 pub proof fn slid_means_moved(journey: Journey, league: Int, i: Int) {
   require 0 <= league < journey.states.size and 0 <= i < journey.states[0].palace.furniture.size
   require not journey.states[0].palace.furniture[i].has_slid
+  require journey.states[0].palace.furniture[i].home == journey.states[0].palace.furniture[i].tile
 
   spec home = journey.states[0].palace.furniture[i].tile
+  claim journey.states[league].palace.furniture.get(i)?.home == home
   claim journey.states[league].palace.furniture.get(i)?.has_slid == any earlier in 0..=league {
     journey.states[earlier].palace.furniture.get(i)?.tile != home
   }

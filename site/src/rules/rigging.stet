@@ -323,6 +323,7 @@ fn Rigging.has_room(self, goose: Goose, rope: Rope) -> Bool {
 // ends of the gaps, since a pair in the middle of one could leave no room for the next pair.
 pub fn Rigging.seat(edit self, goose: Goose) {
   claim keeps_places(old self, self)
+  claim adds_only(goose, old self, self)
 
   ropes = List.filled_by(rope_count, rope => Rope(rope))
   for rope in ropes.sorted_by(rope => @has_no_neighbor(rope)) {

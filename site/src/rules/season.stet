@@ -114,6 +114,7 @@ pub fn Season.forecast(self, week: Week, passed: WeeksPassed) -> Weather? {
 // The palace as it stands once `passed` weeks have gone by.
 pub fn Season.palace(self, passed: WeeksPassed) -> Palace {
   claim result.shell == @residence.shell and result.furniture.all(item => not item.has_slid)
+  claim result.halts == 0 and result.furniture.all(item => item.home == item.tile)
   claim if passed == weeks { result.furniture.map(item => item.piece) == Piece.all }
 
   var palace = Palace(@residence.shell)

@@ -180,7 +180,13 @@ pub fn Summer.fill_ropes(edit self) {
 
   if not @is_on_ground() { return }
   var ropes = @without_nestlings(@ropes())
-  for goose in @fliers().sorted_by(goose => goose.mate() is none) { ropes.seat(goose) }
+  for goose in @fliers().sorted_by(goose => goose.mate() is none) {
+    invariant all_fledged(@plan, ropes)
+    invariant rigging.keeps_places(@without_nestlings(@ropes()), ropes)
+
+    ropes.seat(goose)
+  }
+
   self = @with_ropes(ropes)
 }
 
@@ -265,7 +271,21 @@ fn Summer.waiting_over(self, place: LandingPlace) -> Flight? {
   claim (result is not none)
     == (@choices[Int(place)] == :open and @journey() is some(flown) and flown.waiting_at() == place)
 
+  claim if result is some(flight) {
+    @journey() is some(flown) and flight == flown.at(flown.leagues())
+  }
+
+  claim if result is some(flight) { all_fledged(@plan, flight.rigging) }
+
   flown = try @journey()
+  prove every goose: Goose {
+    plan.has_fledged(@plan, goose, weeks) or not flown.end().rigging.has(goose)
+  } by {
+    if not plan.has_fledged(@plan, goose, weeks) {
+      nestlings_never_pull(self, flown, flown.leagues(), goose)
+    }
+  }
+
   if flown.waiting_at() == place and @choices[Int(place)] == :open { flown.end() } else { none }
 }
 
@@ -303,11 +323,13 @@ pub fn Summer.take_off(edit self, place: LandingPlace) {
 
 // At no league does a gosling that hasn't fledged hold a rope, or carry anything.
 pub proof fn nestlings_never_pull(summer: Summer, flown: Journey, league: Int, goose: Goose) {
-  require flown.states[0] == summer.departure() and 0 <= league < flown.states.size
+  require flown.states[0] == summer.departure() and flown.choices == summer.choices
+  require 0 <= league < flown.states.size
   require not plan.has_fledged(summer.plan, goose, weeks)
   claim not flown.states[league].rigging.has(goose) and flown.states[league].load_of(goose) == 0
+  claim not flown.leaving(league).rigging.has(goose)
 
-  journey.lasts_throughout(flown, 0, league)
+  journey.ropes_are_given(flown, league, goose)
 }
 
 // Goes back to the morning of departure, for another try at the ropes.
