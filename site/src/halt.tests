@@ -143,6 +143,10 @@ test "summer 1 arrives with halts at 40 and 60, and is watched again without a q
   halt(tab)
   expect roster(tab, "gertrude") == ["60% tired", "Rope 10", "104 of 90 lb"]
   expect roster(tab, "horace")[0] == "26% tired"
+  expect tab.texts(css(".advice")) == [
+    "The Ivy corner sags 7°, so the furniture will slide. It needs stronger geese. "
+      + "Gertrude has too much to carry, and at this load would be spent by league 82.",
+  ]
   expect tab.texts(css(".corners div:last-child > *")) == ["Ivy 257 lb", "7° low"]
   expect tab.is_visible("Its load, of the most that it can carry for the last 60 leagues")
   expect log(tab).last()
@@ -251,7 +255,9 @@ test "a halt forfeits the third crown, and the best waits for the take-off" {
 
 test "at a halt, filling the ropes finds one for Horace and leaves a nestling indoors" {
   tab = open_summer(halted_without_wren())
-  expect tab.texts(css(".advice")) == ["Horace has no rope."]
+  expect tab.texts(css(".advice")) == [
+    "Horace has no rope. Clover has too much to carry, and at this load would be spent by league 73.",
+  ]
   tab.click("Fill empty ropes")
   expect tab.count(css(".vacant")) == 2 and roster(tab, "horace")[1] != "No rope"
   expect tab.is_disabled("Fill empty ropes") and tab.is_disabled("Pick up Wren")

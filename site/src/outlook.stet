@@ -56,6 +56,11 @@ pub view RopeOutlook() {
     <Advice>
       if game.faults.first() is some(fault) {
         {words.about_fault(fault, is_halted: game.summer.has_left)}
+
+        // At a halt, how far a goose will get decides whether to halt again, so it's always told.
+        for i, other in game.faults[1..] key i {
+          if game.summer.has_left and other is :overloaded(_, _) { " {words.about_fault(other)}" }
+        }
       } else if game.pounds_to_come > 0 {
         "This would hold, but the Queen has {game.pounds_to_come} lb of furniture still to move in."
       } else if game.summer.has_left {
