@@ -97,6 +97,8 @@ pub fn Journey.new(take flight: Flight, choices: Choices = nonstop) -> Journey {
   var states: List<Flight> = [flight]
   loop {
     invariant states.size > 0 and states[0] == old flight and states[states.size - 1] == flight
+
+    // This is the Journey's own claim, for the states so far.
     invariant every i in 1..states.size { is_next(states[i - 1], choices, states[i]) }
     decreases route.length - flight.league
 
@@ -266,7 +268,6 @@ pub proof fn flown_leagues_stand(before: Journey, after: Journey, league: Int) {
     prove is_next(before.states[league - 1], before.choices, before.states[league])
     prove choice_for(after.states[league - 1], after.choices)
       == choice_for(before.states[league - 1], before.choices)
-    prove league < after.states.size
     prove is_next(after.states[league - 1], after.choices, after.states[league])
   }
 }

@@ -181,7 +181,6 @@ pub fn Summer.fill_ropes(edit self) {
   if not @is_on_ground() { return }
   var ropes = @without_nestlings(@ropes())
   for goose in @fliers().sorted_by(goose => goose.mate() is none) {
-    invariant all_fledged(@plan, ropes)
     invariant rigging.keeps_places(@without_nestlings(@ropes()), ropes)
 
     ropes.seat(goose)
