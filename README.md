@@ -17,13 +17,23 @@ It's written in Stet, whose pages are experimental. It has only been tried in Ch
 
 ## Open questions
 
-- Should the advice at a halt be departure day's to the letter? It differs in two ways. Since the page has told where the squall is, "a squall could tip it" is only said of that corner, and not at all once the squalls are past. And the warning about a load is shown even when another fault comes first.
+- May "Steady the palace" part two mates? The ticket asks for the best swap of any two ropes, but mates must hold neighboring ropes, and that rule comes first. So a press makes the best swap that keeps every pair together, and the button is disabled if only parting a pair would help.
+
+## Steadying the palace
+
+- "Steady the palace" is on the Ropes tab and at a halt. A press swaps what's on two ropes, one of which may be empty, and moves nobody else. The same geese have ropes afterward.
+- It makes the swap that leaves the lowest corner least low, in the whole degrees that the page shows. A tie goes to the swap with the lowest-numbered rope, and then to the one whose other rope is lowest-numbered. It doesn't look at tiredness or squalls ahead.
+- It never parts mates. A goose that has one can only trade with it, or cross to its other side.
+- It's enabled only while a corner is more than 6° low, and a swap would leave the lowest corner less low. So a press always does.
+- The rope of a gosling that won't fledge counts as empty. If a goose moves there, the gosling gets the rope that it left, in case the plan changes back.
+- The line beside the button says what a press did, until the next move. A press puts down any goose that was picked up. It's saved like any rope move, and is one step of Undo.
 
 ## Halts
 
 - Leagues 40, 60 and 85 are landing places. If the palace is still aloft after one, and has halted less than twice, the flight waits for "Halt here" or "Fly on". Nothing beyond an open choice is shown.
 - At a halt each goose sheds half as much tiredness as in a week of rest, and those that let go catch up, without ropes. The furniture goes back to its first tiles, but a piece that slid still counts as having slid. The Queen buys 40 lb of souvenirs, which hang equally from the four corners.
 - On the ground, the ropes are given out as on departure day, to any goose that has fledged. What a goose can carry counts only the leagues that remain, with no further halt. Undo takes back only this halt's moves. Taking off with too little strength ends the flight there.
+- The advice at a halt differs from departure day's in two ways. "A squall could tip it" is only said of the corner that the squall ahead will press, and not at all once the squalls are past. And the warning about a load is shown even when another fault comes first.
 - Any halt forfeits the third crown. Best crowns are recorded once the flight's last choice is settled.
 - The choices are saved, so a reload returns to an open choice or a halt, and watching again asks nothing. "Change the ropes" and "Replay from June" forget them. A flight that was saved before there were halts has flown on everywhere.
 
