@@ -172,6 +172,23 @@ fn around(rope: Rope) -> List<Rope> {
   [previous(previous(rope)), previous(rope), rope, next(rope), next(next(rope))]
 }
 
+// Two ropes whose holders are to change places.
+pub data Swap { first: Rope, second: Rope } where first < second
+
+// The ropes after a swap, unless that would part two mates.
+pub fn Rigging.swapped(self, swap: Swap) -> Rigging? {
+  var holders = copy @holders
+  holders.swap(swap.first, swap.second)
+  if keeps_mates_together(holders) { Rigging { holders } } else { none }
+}
+
+fn keeps_mates_together(holders: [Goose?; rope_count]) -> Bool {
+  every rope in 0..rope_count {
+    mate = holders[rope]?.mate()
+    mate is none or holders[next(rope)] == mate or holders[previous(rope)] == mate
+  }
+}
+
 // A way to empty some neighboring ropes. The flock parts just before the rope `at`. One side is
 // pushed `ahead` ropes clockwise, and the other `back` ropes counterclockwise.
 data Parting { at: Rope, ahead: Push, back: Push }

@@ -5,7 +5,7 @@ fn sketch(rigging: Rigging) -> Text {
   rigging.holders.map(holder => Text(holder?.title[..1] else ".")).join("")
 }
 
-fn drawn(picture: Str) -> Rigging {
+pub fn drawn(picture: Str) -> Rigging {
   var holders: [Goose?; rope_count] = [none; rope_count]
   for rope in 0..rope_count {
     holders[rope] = Goose.all.first_where(goose => goose.title[0] == picture[rope])
@@ -171,4 +171,18 @@ test "a move is a trade, or else the best of all the ways to make room" (
 
 test "every move on a full roof is a trade, or else the best of all the ways to make room" {
   expect follows_the_rules(drawn("ABPCDMEFWGH."), Goose.all[each(0..11)], each(0..12))
+}
+
+fn swapping(picture: Str, first: Int, second: Int) -> Text {
+  drawn(picture).swapped(Swap { first: first - 1, second: second - 1 }).map(sketch) else "refused"
+}
+
+test "a swap may turn a pair around or take one across its mate, but never parts them" {
+  expect swapping("ABPCD......H", 3, 12) == "ABHCD......P"
+  expect swapping("ABPCD......H", 1, 2) == "BAPCD......H"
+  expect swapping("ABPCD......H", 2, 12) == "AHPCD......B"
+  expect swapping("ABPCD......H", 4, 6) == "ABP.DC.....H"
+  expect swapping("ABPCD......H", 2, 3) == "refused"
+  expect swapping("ABPCD......H", 1, 7) == "refused"
+  expect swapping("ABCD........", 1, 3) == "refused"
 }
