@@ -8,9 +8,10 @@ import ./flight { Flight }
 import ./goose { Goose, flock_size }
 import ./journey { Journey }
 import ./plan { Plan, Timeline }
-import ./rigging { Rigging, Rope }
+import ./rigging { Rigging, Rope, Swap }
 import ./route { LandingPlace }
 import ./season { Residence, Season, Week, WeeksPassed, weeks }
+import ./steadying
 import ./training { Outing }
 
 // One goose's week in the plan.
@@ -52,7 +53,7 @@ pub type Summer {
   claim every method except [return_to_june] { carries_on(old self, self) }
   // Each move keeps to its own part of the summer.
   claim every method except [paint] { @plan == old @plan }
-  claim every method except [give_rope, fill_ropes, stand_down] { @rigging == old @rigging }
+  claim every method except [give_rope, fill_ropes, stand_down, steady] { @rigging == old @rigging }
   claim every method except [pass_week, return_to_june] { @passed == old @passed }
   claim every method except [leave, return_to_ropes, return_to_june] { @has_left == old @has_left }
   // Short of going back to before the palace left, a choice that's settled stays so.
@@ -201,6 +202,23 @@ pub fn Summer.stand_down(edit self, goose: Goose) {
   var ropes = @ropes()
   ropes.release(goose)
   self = @with_ropes(ropes)
+}
+
+// The flight that the ropes are being given out for, on the lawn or at a halt.
+fn Summer.flight_on_ground(self) -> Flight? {
+  flown = @journey() else return @departure()
+  place = try @halted_at()
+  if flown.waiting_at() == place { flown.end() } else { none }
+}
+
+// The swap that `steady` would make.
+pub fn Summer.steadying_swap(self) -> Swap? { steadying.best_swap(try @flight_on_ground()) }
+
+// A nestling's rope counts as empty, so a goose may move there. The nestling gets the rope that it
+// left, in case the plan changes back.
+pub fn Summer.steady(edit self) {
+  swap = @steadying_swap() else return
+  self = @with_ropes(@ropes().swapped(swap) else never)
 }
 
 // A change of plan can leave a rope with a gosling that won't have fledged. It rides indoors, and

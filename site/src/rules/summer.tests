@@ -186,6 +186,7 @@ type Move =
   | give(Goose, Rope)
   | stand_down(Goose)
   | fill
+  | steady
   | leave
 
 test "no move on the way, in turn or out of it, changes a league that's flown or what's logged" (
@@ -203,6 +204,7 @@ test "no move on the way, in turn or out of it, changes a league that's flown or
       :give(goose, rope) => summer.give_rope(goose, rope)
       :stand_down(goose) => summer.stand_down(goose)
       :fill => summer.fill_ropes()
+      :steady => summer.steady()
       :leave => summer.leave()
     }
 
@@ -218,4 +220,69 @@ test "no move on the way, in turn or out of it, changes a league that's flown or
   expect json.try_decode<Summer>(json.encode(summer)) == summer
   summer.return_to_ropes()
   expect summer == keeper.plainly_kept(seed, :lodge)
+}
+
+fn worst_sag(summer: Summer) -> Int {
+  flight = summer.journey()?.end() else summer.departure()
+  flight.sag(flight.lowest_corner())
+}
+
+test "steadying changes two ropes and lifts the lowest corner, until there's nothing to gain" (
+  seed: u32,
+  is_halted: Bool,
+  moves: List<(Goose, Rope)>,
+  resting: [Goose; 2],
+) {
+  var summer = keeper.plainly_kept(seed, :lodge)
+  if is_halted {
+    summer.leave()
+    summer.halt(:foothills)
+  }
+
+  for goose in resting { summer.stand_down(goose) }
+  for (goose, rope) in moves { summer.give_rope(goose, rope) }
+  loop {
+    before = copy summer
+    summer.steady()
+    if before.steadying_swap() is none {
+      expect summer == before
+      return
+    }
+
+    (was, now) = (before.ropes(), summer.ropes())
+    expect List.filled_by(12, rope => was.holders[rope] != now.holders[rope]).count(it => it) == 2
+    expect Goose.all.all(goose => was.has(goose) == now.has(goose))
+    expect worst_sag(summer) < worst_sag(before)
+  }
+}
+
+test "steadying does nothing in the air, and at a halt leaves departure day's ropes alone" {
+  var summer = keeper.plainly_kept(4, :lodge)
+  summer.leave()
+  aloft = copy summer
+  summer.steady()
+  expect summer == aloft and worst_sag(aloft) > 6
+  summer.halt(:foothills)
+  summer.steady()
+  expect summer.ropes().rope_of(:gertrude) == 11 and summer.rigging == aloft.rigging
+}
+
+test "steadying costs no rope to a gosling that won't fledge, even if a goose takes its place" {
+  for (seed, mover, to, wrens) in [(1, Goose.pip, 8, 2), (2, Goose.moss, 11, 8)] {
+    var summer = keeper.plainly_kept(u32(seed), :lodge)
+    summer.return_to_june()
+    summer.paint(row(:edith, 0, 0), :rest)
+    summer.steady()
+    expect summer.departure().rigging.rope_of(mover) == to
+    expect not summer.departure().rigging.has(:wren)
+    summer.paint(row(:edith, 0, 0), :nursery)
+    expect summer.departure().rigging.rope_of(:wren) == wrens
+  }
+}
+
+test "a saved halt that the flight never reached isn't steadied" {
+  var summer = keeper.plainly_kept(4, :lodge)
+  summer.leave()
+  summer.choices[1] = :halted(Rigging())
+  expect summer.steadying_swap() is none
 }
