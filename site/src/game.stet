@@ -64,6 +64,7 @@ pub live weather: Weather = if @is_over {
 }
 
 pub live can_fill_ropes = with_ropes_filled(@summer).ropes() != @departure.rigging
+pub live steadying_swap = @summer.steadying_swap()
 pub live can_undo = @history.can_undo()
 pub live can_redo = @history.can_redo()
 
@@ -117,6 +118,12 @@ pub fn stand_down(goose: Goose) {
 }
 
 pub fn fill_ropes() { revise(with_ropes_filled(@saved.value)) }
+
+pub fn steady() {
+  var revised = copy @saved.value
+  revised.steady()
+  revise(revised)
+}
 
 // Saves a change that can be undone.
 fn revise(revised: Summer) {

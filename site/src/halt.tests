@@ -263,6 +263,24 @@ test "at a halt, filling the ropes finds one for Horace and leaves a nestling in
   expect tab.is_disabled("Fill empty ropes") and tab.is_disabled("Pick up Wren")
 }
 
+test "steadying the palace at a halt changes the ropes from there on, and no earlier" {
+  set_time_limit(120s)
+  tab = open_at_40(4)
+  halt(tab)
+  expect tab.texts(css(".corners dd"))[0] == "8° low"
+  tab.click("Steady the palace")
+  expect tab.is_visible("Gertrude moves to rope 12.")
+  expect roster(tab, "gertrude")[1..] == ["Rope 12", "71 of 93 lb"]
+  expect tab.texts(css(".corners dd")) == ["1° low", "2° high", "level", "1° low"]
+  take_off(tab)
+  fly_past(tab, times: 2)
+  expect tab.is_visible("The palace has arrived") and crowns(tab) == 1
+  tab.type("League", "20")
+  expect crew(tab, :gertrude)[1] == "On rope 10"
+  for step in ["Skip to the end", "Change the ropes"] { tab.click(step) }
+  expect roster(tab, "gertrude")[0] == "Rope 10"
+}
+
 test "Undo takes back only this halt's moves" {
   set_time_limit(120s)
   tab = open_summer(keeper.plainly_kept(1, :lodge))

@@ -22,9 +22,10 @@
 .plate.over { background: #c5221f; color: white }
 .plate.vacant { background: #fffaf080 }
 
-.roster-head { display: flex; align-items: center; justify-content: space-between; gap: 12px; min-height: 40px }
-.roster-head p { margin: 0; font-size: 13px; line-height: 1.3 }
-.roster-head button { flex: none }
+/* The status has room for two lines, so that the list doesn't jump when it changes. */
+.roster-head { display: flex; flex-wrap: wrap; align-items: center; gap: 4px 8px; min-height: 40px }
+.roster-head p { display: flex; flex: 1 1 220px; align-items: center; min-height: 2lh; margin: 0; font-size: 13px; line-height: 1.3; outline: none }
+.roster-head div { display: flex; gap: 8px }
 
 .legend { margin: 4px 31px 0 0; font-size: 11px; text-align: right }
 .roster { margin: 0; padding: 0; font-size: 13px; list-style: none; user-select: none }

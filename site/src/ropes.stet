@@ -9,6 +9,7 @@ import ./game
 import ./rules/goose { Goose }
 import ./rules/rigging { Rope, rope_count }
 import ./rules/season { weeks }
+import ./rules/summer { Summer }
 import ./rules/training { fine }
 import ./sound
 import ./symbols { Portrait }
@@ -23,6 +24,17 @@ live held: Goose? = if @picked is some(goose) and game.summer.plan.can_fly(goose
   goose
 } else {
   none
+}
+
+// What "Steady the palace" last did. It's told only while the summer is as that press left it.
+data Press { told: Text, after: Summer }
+
+var last_press: Press? = none
+
+live status = if @held is none and @last_press is some(press) and press.after == game.summer {
+  press.told
+} else {
+  words.about_holding(@held)
 }
 
 live drag =
@@ -42,6 +54,7 @@ fn lift(goose: Goose) {
 pub fn let_go() {
   @picked = none
   @aimed_at = none
+  @last_press = none
 }
 
 fn aim() {
@@ -70,6 +83,17 @@ fn click_rope(rope: Rope) {
   } else if game.departure.rigging.holders[rope] is some(holder) {
     pick_up(holder)
   }
+}
+
+fn steady() {
+  swap = game.steadying_swap else return
+  told = words.about_swap(game.departure.rigging, swap)
+  let_go()
+  game.steady()
+  @last_press = Press { told, after: game.summer }
+
+  // The button is about to be disabled, and would lose the focus.
+  if game.steadying_swap is none { Window.focus("roster-status") }
 }
 
 // A button for each rope, which lies over its goose in the picture.
@@ -111,10 +135,15 @@ view RopeButton(rope: Rope) {
 
 pub view Roster() {
   <div class="roster-head">
-    <p class="muted" role="status">{words.about_holding(@held)}</p>
-    <button class="small" disabled={not game.can_fill_ropes} on.click={game.fill_ropes()}>
-      "Fill empty ropes"
-    </button>
+    <p id="roster-status" class="muted" role="status" tabindex="-1">{@status}</p>
+    <div>
+      <button class="small" disabled={not game.can_fill_ropes} on.click={game.fill_ropes()}>
+        "Fill empty ropes"
+      </button>
+      <button class="small" disabled={game.steadying_swap is none} on.click={steady()}>
+        "Steady the palace"
+      </button>
+    </div>
   </div>
   <p class="legend muted">{words.about_loads(game.departure.league, game.pounds_to_come)}</p>
   <ul class="roster" on.touchmove={if @drag.is_lifted { event.prevent_default() }}>

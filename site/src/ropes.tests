@@ -1,5 +1,5 @@
 import test_tabs { BrowserTab, css, open_tab }
-import ./helpers { day, open_fresh, open_summer, plan_block }
+import ./helpers { day, fly_past, open_fresh, open_summer, plan_block }
 import ./rules/keeper
 
 with test_tabs
@@ -220,4 +220,126 @@ test "however a held gosling comes to be too young, no rope is asked for" {
 
   expect tab.is_disabled("Pick up Pip") and tab.count(css(".holding, .held")) == 0
   expect tab.is_visible("Drag a goose to a rope, or click one and then the other.")
+}
+
+const steady_button = "Steady the palace"
+const idle_status = "Drag a goose to a rope, or click one and then the other."
+
+fn open_plain(seed: u32) -> BrowserTab { open_summer(keeper.plainly_kept(seed, :lodge)) }
+fn corners(tab: BrowserTab) -> List<Text> { tab.texts(css(".corners dd")) }
+fn said(tab: BrowserTab) -> Text { tab.texts(css(".roster-head [role=status]")).join("") }
+
+// A plain summer with these geese on the ropes, from the one numbered `first` onward.
+fn open_with_crew(seed: u32, crew: [Goose], first: Int = 1) -> BrowserTab {
+  var summer = keeper.plainly_kept(seed, :lodge)
+  for goose in Goose.all { summer.stand_down(goose) }
+  for i, goose in crew { summer.give_rope(goose, first - 1 + i) }
+  open_summer(summer)
+}
+
+test "one press turns summer 4 from a fall into three crowns" {
+  set_time_limit(120s)
+  tab = open_summer(keeper.flown_nonstop(keeper.plainly_kept(4, :lodge)))
+  expect tab.is_visible("Down after 82 leagues") and not tab.is_visible(steady_button)
+  tab.click("Change the ropes")
+  expect corners(tab)[0] == "8° low"
+  tab.click(steady_button)
+  expect said(tab) == "Gertrude moves to rope 12." and sketch(tab) == "ABPCDMEFW.HG"
+  expect tab.texts(css("#rope-11 .plate")) == ["Gertrude 67 lb"]
+  expect corners(tab) == ["1° low", "2° high", "level", "level"] and tab.is_disabled(steady_button)
+  for step in ["Fly south", "Skip to the end"] { tab.click(step) }
+  fly_past(tab, times: 3)
+  expect tab.count(css(".verdict .won")) == 3
+}
+
+test "a press is one step of Undo, and is saved" {
+  tab = open_plain(4)
+  tab.click(steady_button)
+  tab.click("Undo")
+  expect sketch(tab) == "ABPCDMEFWGH." and said(tab) == idle_status
+  expect tab.is_disabled("Undo") and not tab.is_disabled(steady_button)
+  tab.click("Redo")
+  tab.reload()
+  expect sketch(tab) == "ABPCDMEFW.HG"
+}
+
+test "of two swaps that do as well, a press makes the one with the lowest rope" {
+  tab = open_plain(55)
+  expect corners(tab)[0] == "10° low"
+  tab.click(steady_button)
+  expect said(tab) == "Moss moves to rope 12." and sketch(tab) == "ABPCD.EFWGHM"
+  expect corners(tab) == ["1° low", "2° low", "1° low", "4° high"]
+}
+
+test "a trade names first the goose that was on the lower-numbered rope" {
+  tab = open_with_crew(12, [
+    :agatha, :barnaby, :horace, :gertrude, :pip, :clover, :digby, :edith, :fergus, :moss, :wren,
+  ])
+  expect sketch(tab) == "ABHGPCDEFMW." and corners(tab)[3] == "7° low"
+  tab.click(steady_button)
+  expect said(tab) == "Horace and Moss trade ropes." and sketch(tab) == "ABMGPCDEFHW."
+  expect corners(tab) == ["1° low", "1° low", "4° high", "2° low"]
+}
+
+test "a press gives no rope to a goose that has stood down" {
+  tab = open_plain(5)
+  tab.click("Stand Gertrude down")
+  expect corners(tab)[3] == "17° low"
+  tab.click(steady_button)
+  expect said(tab) == "Moss moves to rope 10." and sketch(tab) == "ABPCD.EFWMH."
+  expect corners(tab) == ["1° low", "2° high", "level", "1° low"]
+}
+
+test "the palace can't be steadied at just 6° low, with no crew, or if no swap would help" {
+  sound = open_plain(9)
+  expect corners(sound)[1] == "6° low" and sound.is_disabled(steady_button)
+  sound.close()
+  bare = open_with_crew(3, [])
+  expect sketch(bare) == "............" and bare.is_disabled(steady_button)
+  bare.close()
+  alone = open_with_crew(3, [:horace], first: 11)
+  expect sketch(alone) == "..........H." and corners(alone).has("30° low")
+  expect alone.is_disabled(steady_button)
+}
+
+test "a press puts down a goose that's held, and is told until the next move" {
+  tab = open_plain(4)
+  tab.click("Pick up Pip")
+  tab.click(steady_button)
+  expect said(tab) == "Gertrude moves to rope 12." and tab.count(css(".holding, .held")) == 0
+  tab.click("Pick up Pip")
+  expect said(tab) == "Choose a rope for Pip."
+  tab.press("escape")
+  expect said(tab) == idle_status
+}
+
+test "by keyboard, the focus stays on the button until it's disabled, and then is beside it" {
+  tab = open_plain(16)
+  tab.press_in(steady_button, "enter")
+  expect said(tab) == "Barnaby moves to rope 12." and tab.is_focused(steady_button)
+  tab.press("space")
+  expect tab.is_disabled(steady_button) and tab.is_focused(css("#roster-status"))
+  for _ in 0..2 { tab.press("ctrl+z") }
+  expect sketch(tab) == "ABPCDMEFWGH."
+  tab.press("tab")
+  expect tab.is_focused(steady_button)
+}
+
+test "on a small phone the button is beside the other, and a tap doesn't shift the list" {
+  tab = open_plain(4)
+  tab.resize(340, 700)
+  (button, fill) = (tab.bounding_box(steady_button), tab.bounding_box("Fill empty ropes"))
+  expect button.y == fill.y and button.x + button.width <= 340.0
+  list = tab.bounding_box(css(".roster"))
+  tab.tap(steady_button)
+  expect said(tab) == "Gertrude moves to rope 12." and tab.bounding_box(css(".roster")) == list
+}
+
+test "a press in one tab is seen in another, which can't make it again" {
+  first = open_plain(4)
+  second = open_tab("/")
+  first.click(steady_button)
+  expect sketch(second) == "ABPCDMEFW.HG" and second.is_disabled(steady_button)
+  second.click("Stand Pip down")
+  expect said(first) == idle_status
 }

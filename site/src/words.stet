@@ -6,7 +6,7 @@ import ./rules/inspection { Fault }
 import ./rules/journey { Entry, Event, Journey }
 import ./rules/palace { Corner, souvenir_pounds }
 import ./rules/plan
-import ./rules/rigging { Rope }
+import ./rules/rigging { Rigging, Rope, Swap }
 import ./rules/route
 import ./rules/season { Residence, Whim }
 import ./rules/training { Nature, Outing, Weather }
@@ -113,6 +113,15 @@ pub fn about_holding(held: Goose?) -> Text {
   goose = held else return "Drag a goose to a rope, or click one and then the other."
   mate = goose.mate() else return "Choose a rope for {goose.title}."
   "Choose a rope for {goose.title}. {mate.title} insists on the next one."
+}
+
+pub fn about_swap(before: Rigging, swap: Swap) -> Text {
+  match (before.holders[swap.first], before.holders[swap.second]) {
+    (some(one), some(other)) => "{one.title} and {other.title} trade ropes."
+    (some(goose), none) => "{goose.title} moves to rope {swap.second + 1}."
+    (none, some(goose)) => "{goose.title} moves to rope {swap.first + 1}."
+    (none, none) => panic("a swap of two empty ropes steadies nothing")
+  }
 }
 
 pub fn about_halting() -> Text {

@@ -1,4 +1,5 @@
 import ./rules/keeper
+import ./rules/rigging { drawn }
 import ./rules/summer { Summer }
 
 type Outcome = no_warning | came_true | excused | untrue
@@ -30,4 +31,9 @@ test "no flight proves a warning about a load untrue" (
 test "a goose that outlasts its warning was relieved of the load that the warning assumed" {
   (seed, residence) = each((303, Residence.lodge), (589, Residence.pavilion))
   expect outcome_of_warning(keeper.plainly_kept(u32(seed), residence)) == :excused
+}
+
+test "a goose that moves to a lower-numbered rope is told by the rope that it goes to" {
+  expect about_swap(drawn("AB........H."), Swap { first: 2, second: 10 })
+    == "Horace moves to rope 3."
 }
