@@ -3,7 +3,7 @@
 A game on a canvas. You're the royal goose keeper, with twelve weeks to get eleven geese fit to carry a small palace a hundred leagues south.
 
 1. **Plan the outings.** Pick one and drag across the calendar. Practice builds strength slowly and tiredness quickly, each bird has its own nature, and the goslings need time with a parent before they can fly. Play a week at a time, since the forecast only reaches three weeks ahead.
-2. **Give out the ropes.** Drag a goose to a rope, or click one and then the other, and the rest trade places or make room. Mates insist on neighboring ropes, and a weak corner sends the furniture sliding.
+2. **Give out the ropes.** Drag a goose to a rope, or click one and then the other, and the rest trade places or make room. Mates insist on neighboring ropes, and a weak corner sends the furniture sliding. If you can't see which goose to move, press "Steady the palace".
 3. **Fly south.** You may halt twice on the way, to rest the geese and give out the ropes again. There's a crown for arriving, one if nothing slid, and one if all eleven geese flew nonstop. Then try the ropes or the summer again, or take a heavier palace.
 
 The book at the top of the page has the rules and the keys. The game is saved in the browser as you go.

@@ -42,6 +42,9 @@ pub view Help(on.close) {
       <li>
         "A corner's weight goes mostly to the ropes nearest it, and a stronger goose takes a larger share. If a corner hangs more than {palace.safe_sag}° low, furniture slides toward it, which makes it heavier still. A piece has only slid once it has moved to another tile."
       </li>
+      <li>
+        "While a corner is more than {palace.safe_sag}° low, “Steady the palace” makes the one swap of two ropes that leaves the lowest corner least low, if any would help. It never parts mates, and doesn't look at tiredness or squalls ahead, so the fine work is still yours. It works at a halt too."
+      </li>
     </ul>
     <h3>"The flight"</h3>
     <ul>

@@ -343,3 +343,9 @@ test "a press in one tab is seen in another, which can't make it again" {
   second.click("Stand Pip down")
   expect said(first) == idle_status
 }
+
+test "the handbook says when the palace can be steadied" {
+  tab = open_plain(4)
+  tab.click("How to play")
+  expect tab.has_text(css("dialog"), "While a corner is more than 6° low, “Steady the palace”")
+}
