@@ -8,7 +8,13 @@
 .places span { position: absolute; display: flex; margin-left: -3px }
 .places :global(svg) { width: 12px; height: 12px; color: var(--gold); fill: currentColor }
 
-ol { height: 122px; margin: 6px 0 0; padding: 0; overflow-y: auto; font-size: 14px; list-style: none }
+/* The flags hang down into the top margin. The height is in whole lines, so that none is cut in half. */
+ol { height: 6lh; margin: 17px 0 0; padding: 0; overflow-y: auto; font-size: 14px; line-height: 20px; list-style: none }
 li { display: grid; grid-template-columns: 28px 1fr; gap: 12px; margin: 0 }
 li b { color: var(--muted-foreground); font-variant-numeric: tabular-nums; text-align: right }
 .bad { color: var(--destructive) }
+
+/* A wide picture leaves less room under it in a short window. */
+@media (min-width: 1241px) and (max-height: 849px) {
+  ol { height: 4lh }
+}

@@ -81,3 +81,16 @@ test "the landing places are marked along the slider" {
     expect ((mark.x - slider.x) / slider.width * 100.0 - F64(league)).abs() < 2.0
   }
 }
+
+test "at 1366 by 800, the log's newest line is in the window, and its top is clear of the flags" {
+  tab = open_summer(keeper.flown_nonstop(keeper.plainly_kept(1, :lodge)))
+  tab.resize(1366, 800)
+  tab.type("League", "50")
+  wait(1s)
+  (sheet, log) = (tab.bounding_box(css(".logbook")), tab.bounding_box(css(".logbook ol")))
+  newest = tab.bounding_box(css(".logbook li:last-child"))
+  flag = tab.bounding_box(css(".places span", text: "40"))
+  expect tab.bounding_box(css("h1")).y > 0.0 and sheet.y + sheet.height <= 800.0
+  expect log.y <= newest.y and newest.y + newest.height <= log.y + log.height + 1.0
+  expect log.y - (flag.y + flag.height) >= 8.0
+}
