@@ -5,7 +5,7 @@ import ./choice { Choice, Choices, nonstop }
 import ./flight { Flight }
 import ./goose { Goose, flock_size }
 import ./palace { Corner, Piece }
-import ./rigging { Rope }
+import ./rigging { Rigging, Rope }
 import ./route { LandingPlace, Region }
 
 pub type Event =
@@ -270,6 +270,25 @@ pub proof fn flown_leagues_stand(before: Journey, after: Journey, league: Int) {
       == choice_for(before.states[league - 1], before.choices)
     prove is_next(after.states[league - 1], after.choices, after.states[league])
   }
+}
+
+// Giving out other ropes at a halt changes nothing else about the flight that's waiting there.
+pub proof fn only_the_ropes_change(
+  before: Journey,
+  after: Journey,
+  place: LandingPlace,
+  ropes: Rigging,
+) {
+  require after.states[0] == before.states[0]
+    and choice.keeps_settled(before.choices, after.choices)
+  require before.waiting_at() == place and before.choices[Int(place)] is :halted(_)
+  require after.choices[Int(place)] == :halted(ropes)
+  claim after.waiting_at() == place and after.end() == Flight { ..before.end(), rigging: ropes }
+
+  spec last = before.leagues()
+  flown_leagues_stand(before, after, last)
+  prove choice_for(after.states[last], after.choices) == :halted(ropes)
+  prove after.leagues() == last
 }
 
 // Flying on changes nothing, so a flight with no halt is just one league after another.

@@ -206,19 +206,70 @@ pub fn Summer.stand_down(edit self, goose: Goose) {
 
 // The flight that the ropes are being given out for, on the lawn or at a halt.
 fn Summer.flight_on_ground(self) -> Flight? {
+  claim match @journey() {
+    none => result == @departure()
+    some(flown) => if @halted_at() is some(place) and flown.waiting_at() == place {
+      result == flown.end()
+    } else {
+      result is none
+    }
+  }
+
   flown = @journey() else return @departure()
   place = try @halted_at()
   if flown.waiting_at() == place { flown.end() } else { none }
 }
 
 // The swap that `steady` would make.
-pub fn Summer.steadying_swap(self) -> Swap? { steadying.best_swap(try @flight_on_ground()) }
+pub fn Summer.steadying_swap(self) -> Swap? {
+  claim match @flight_on_ground() {
+    some(flight) => result == steadying.best_swap(flight)
+    none => result is none
+  }
+
+  steadying.best_swap(try @flight_on_ground())
+}
 
 // A nestling's rope counts as empty, so a goose may move there. The nestling gets the rope that it
 // left, in case the plan changes back.
 pub fn Summer.steady(edit self) {
+  spec chosen = (old self).steadying_swap()
+  claim if chosen is some(swap) {
+    rigging.is_swap(old @ropes(), swap, @ropes()) and rigging.same_crew(old @ropes(), @ropes())
+  } else {
+    identical(self, old self)
+  }
+
+  claim if chosen is some(swap) {
+    (old self).flight_on_ground() is some(before)
+      and @flight_on_ground() is some(after)
+      and steadying.is_steadied(before, swap, after)
+  }
+
   swap = @steadying_swap() else return
-  self = @with_ropes(@ropes().swapped(swap) else never)
+  ropes = @ropes().swapped(swap) else never
+  proof the_swap_shows(self, swap, ropes)
+  self = @with_ropes(ropes)
+}
+
+// Swapping the ropes that are saved makes the same swap in the flight, and changes no more of it.
+proof fn the_swap_shows(summer: Summer, swap: Swap, ropes: Rigging) {
+  require summer.ropes().swapped(swap) == ropes
+
+  spec changed = summer.with_ropes(ropes)
+  claim if summer.flight_on_ground() is some(before) {
+    before.rigging.swapped(swap) is some(shown)
+      and changed.flight_on_ground() == Flight { ..before, rigging: shown }
+  }
+
+  if summer.halted_at() is some(place) {
+    prove changed.departure() == summer.departure()
+    if summer.journey() is some(was)
+        and changed.journey() is some(now)
+        and was.waiting_at() == place {
+      journey.only_the_ropes_change(was, now, place, ropes)
+    }
+  }
 }
 
 // A change of plan can leave a rope with a gosling that won't have fledged. It rides indoors, and
