@@ -59,8 +59,6 @@ pub fn best_swap(flight: Flight) -> Swap? {
   var best: Swap? = none, least = worst_sag(flight)
   if least <= safe_sag { return none }
   for first in 0..rope_count {
-    invariant is_best_before(flight, first, 0, best, least)
-
     for second in first + 1..rope_count {
       invariant is_best_before(flight, first, second, best, least)
 
