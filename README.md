@@ -26,7 +26,7 @@ It's written in Stet, whose pages are experimental. It has only been tried in Ch
 - It never parts mates. A goose that has one can only trade with it, or cross to its other side.
 - It's enabled only while a corner is more than 6° low, and a swap would leave the lowest corner less low. So a press always does.
 - The rope of a gosling that won't fledge counts as empty. If a goose moves there, the gosling gets the rope that it left, in case the plan changes back.
-- The line beside the button says what a press did, until the next move. A press puts down any goose that was picked up. It's saved like any rope move, and is one step of Undo.
+- The line beside the button says what a press did, until the next move or Undo. A press puts down any goose that was picked up. It's saved like any rope move, and is one step of Undo.
 
 ## Halts
 
@@ -42,6 +42,7 @@ It's written in Stet, whose pages are experimental. It has only been tried in Ch
 These hold for every summer, every plan, every way of giving out the ropes and every choice of halts. The files are in site/src/rules. Every claim there is proved.
 
 - **Ropes** (rigging.stet). A rope has at most one goose, and a goose at most one rope. A goose that has a mate only ever holds the rope next to its mate's, on the ground and in the air. A move gives ropes to the goose and its mate and to nobody else, and everyone who had a rope still has one. Where the others end up is only tested.
+- **Steadying** (steadying.stet, rigging.stet, summer.stet). On the lawn or at a halt, there's a swap to make exactly if a corner is more than 6° low, and some swap that keeps mates together would leave the lowest corner less low. It's the best of those, with ties broken by the ropes' numbers. Making it changes exactly two ropes and nothing else about the flight, the same geese have ropes afterward, and the lowest corner is less low than the lowest was. With no swap to make, nothing changes. That the button is enabled by that swap, and what the page says of it, are only tested.
 - **The load** (load.stet, flight.stet). While any bird is left, the loads add up to exactly the palace's weight, with its souvenirs. An empty rope carries nothing, and no load is negative. So all that a bird carried passes to those who remain.
 - **Each bird's share** (load.stet, palace.stet). A corner bears a quarter of the shell and of the souvenirs, and more of each piece the nearer that it stands. That's divided among the birds by their strength times their nearness to the corner. A bird's load differs from the sum of its four parts by at most 1.25 lb plus 0.04% of the strength on the ropes, which is under 1.75 lb for a flock of 1,200 lb. That sum never falls just because another bird lets go.
 - **Sag** (load.stet, flight.stet). A corner sags half a degree for each percent of strain that it has over the flock's, up to 30°. One that has as large a part of the strength as of the weight never hangs low in still air. One that has a quarter of the weight and only three sixteenths of the strength hangs at least 8° low, which is enough to move the trolley, unless the flock could lift the palace twice over.
@@ -70,7 +71,7 @@ The proofs take as given the tables of natures, outings, weather, furniture, reg
 - The advice, the inspection of the ropes, the squall that's said to be ahead, and the log.
 - When the best crowns are recorded, and that a save from before there were halts still opens.
 - The game can be won and lost. A keeper that knows only what a player does wins every crown with the heaviest palace in each of 20 summers. A flock that never practices, or never rests, can't carry the lightest.
-- All of the page: the figures, lists and chart, dragging and interrupted drags, double clicks and pinches, tooltips and halts by keyboard, undo, saving, a lost save, two tabs and a phone's screen. Of the pictures, tests check a few pixels, the palace's tilt, its setting down and lifting off, the room for names in the nursery and which pieces have arrows. Nobody has listened to the sound.
+- All of the page: the figures, lists and chart, dragging and interrupted drags, double clicks and pinches, tooltips, halts and steadying by keyboard, undo, saving, a lost save, two tabs, a phone's screen and the log's fit at 1366 by 800. Of the pictures, tests check a few pixels, the palace's tilt, its setting down and lifting off, the room for names in the nursery and which pieces have arrows. Nobody has listened to the sound.
 
 A saved summer is checked as it's read, and one whose ropes break a rule isn't used.
 
@@ -92,7 +93,8 @@ A saved summer is checked as it's read, and one whose ropes break a rule isn't u
 
 site/src/rules has the game as plain values and functions, and its proofs/ folder has the arithmetic behind the shares and behind making room on the ropes. site/src/art draws on the canvas. In site/src, game.stet and playback.stet hold the game's state, words.stet has most of what the page says, and the rest are the parts of the page.
 
-The page uses Stet's look, icons, dialogs, tabs, toasts, tooltips, shortcuts and undo, and extra/data_table for the flock in flight. It leaves two parts that might have fitted.
+The page uses Stet's look, icons, dialogs, tabs, toasts, tooltips, shortcuts and undo, and extra/data_table for the flock in flight. It leaves a part that might have fitted in three places.
 
 - The calendar isn't a data_table or its grid. Its rows are families in a fixed order, and one drag paints a block of cells, where the grid selects cells to type or paste into.
 - The ropes aren't a Sortable, since they're fixed places on a picture, with gaps, and mates move together. They do use its dragging helper.
+- What "Steady the palace" did isn't a toast. It has to go as soon as Undo makes it untrue, and on a phone a toast would cover the list or the corners. The roster's status line says it.
