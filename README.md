@@ -93,7 +93,7 @@ A saved summer is checked as it's read, and one whose ropes break a rule isn't u
 
 site/src/rules has the game as plain values and functions, and its proofs/ folder has the arithmetic behind the shares and behind making room on the ropes. site/src/art draws on the canvas. In site/src, game.stet and playback.stet hold the game's state, words.stet has most of what the page says, and the rest are the parts of the page.
 
-The page uses Stet's look, icons, dialogs, tabs, toasts, tooltips, shortcuts and undo, and extra/data_table for the flock in flight. It leaves a part that might have fitted in three places.
+The page uses Stet's look, icons, dialogs, tabs, toasts, tooltips, shortcuts and undo, and extra/data_table for the flock in flight. It leaves three parts that might have fitted.
 
 - The calendar isn't a data_table or its grid. Its rows are families in a fixed order, and one drag paints a block of cells, where the grid selects cells to type or paste into.
 - The ropes aren't a Sortable, since they're fixed places on a picture, with gaps, and mates move together. They do use its dragging helper.
