@@ -41,24 +41,30 @@ It's written in Stet, whose pages are experimental. It has only been tried in Ch
 
 These hold for every summer, every plan, every way of giving out the ropes and every choice of halts. The files are in site/src/rules. Every claim there is proved.
 
-- **Ropes** (rigging.stet). A rope has at most one goose, and a goose at most one rope. A goose that has a mate only ever holds the rope next to its mate's, on the ground and in the air. A move gives ropes to the goose and its mate and to nobody else, and everyone who had a rope still has one. Where the others end up is only tested.
-- **Steadying** (steadying.stet, rigging.stet, summer.stet). On the lawn or at a halt, there's a swap to make exactly if a corner is more than 6° low, and some swap that keeps mates together would leave the lowest corner less low. It's the best of those, with ties broken by the ropes' numbers. Making it changes exactly two ropes and nothing else about the flight, the same geese have ropes afterward, and the lowest corner is less low than the lowest was. With no swap to make, nothing changes. That the button is enabled by that swap, and what the page says of it, are only tested.
+Several rules share two gaps. Tiring, dropping out and sliding are proved for any one league, but that a whole flight applies them in every league is only tested. And what a move does to the ropes is proved, but that moves are always allowed on the ground, whether on the lawn or at a halt, is only tested.
+
+- **Ropes** (rigging.stet). A rope has at most one goose, and a goose at most one rope. A goose that has a mate only ever holds the rope next to its mate's, on the ground and in the air. A move gives ropes to the goose and its mate and to nobody else, and every goose that had a rope and can fly still has one. Where the others end up is only tested.
+- **Steadying** (steadying.stet, rigging.stet, summer.stet). On the ground, there's a swap to make exactly if a corner is more than 6° low, and some swap that keeps mates together would leave the lowest corner less low. It's the best of those, with ties broken by the ropes' numbers. Making it changes exactly two ropes and nothing else about the flight, the same geese have ropes afterward, and the lowest corner is less low than the lowest was. With no swap to make, nothing changes. That the button is enabled by that swap, and what the page says of it, are only tested.
 - **The load** (load.stet, flight.stet). While any bird is left, the loads add up to exactly the palace's weight, with its souvenirs. An empty rope carries nothing, and no load is negative. So all that a bird carried passes to those who remain.
-- **Each bird's share** (load.stet, palace.stet). A corner bears a quarter of the shell and of the souvenirs, and more of each piece the nearer that it stands. That's divided among the birds by their strength times their nearness to the corner. A bird's load differs from the sum of its four parts by at most 1.25 lb plus 0.04% of the strength on the ropes, which is under 1.75 lb for a flock of 1,200 lb. That sum never falls just because another bird lets go.
+- **Each bird's share** (load.stet, palace.stet). A corner bears a quarter of the shell and of the souvenirs, and more of each piece the nearer that it stands. That's divided among the birds by their strength times their nearness to the corner. A bird's share is what it gets from all four corners, and never falls just because another bird lets go. Rounding puts its load within 1.25 lb of that share, plus 0.04% of the strength on the ropes, which is under 1.75 lb in all for a flock that can lift 1,200 lb.
 - **Sag** (load.stet, flight.stet). A corner sags half a degree for each percent of strain that it has over the flock's, up to 30°. One that has as large a part of the strength as of the weight never hangs low in still air. One that has a quarter of the weight and only three sixteenths of the strength hangs at least 8° low, which is enough to move the trolley, unless the flock could lift the palace twice over.
 - **Furniture** (flight.stet, palace.stet, journey.stet). A piece is loose in a league when any corner sags by more than its grip, and otherwise stays put. In a league it moves at most a tile, never away from the lowest corner, and never shares a tile. If the tile ahead of a loose piece is free, that piece or another slides onto it. At every league, a piece counts as having slid exactly if it has ever left its first tile, and that's what the crown goes by. That the log and the pictures agree is only tested, and so is how a piece gets around one that's in its way.
 - **Dropping out** (flight.stet). After each league but the last, a bird has let go exactly if it's 100% tired or its mate is. In the last, nobody lets go. A bird tires by the square of its own load over its own strength, times the effort of that league, so a lighter load never tires it more. One that has no rope doesn't tire.
 - **Squalls** (season.stet, route.stet, flight.stet). Every departure has two on its route, which don't overlap. Each lasts six leagues, adds 30% of an ordinary league's effort, and presses its corner 3° lower.
-- **The journey** (journey.stet, summer.stet). It starts from the summer's departure, with the flock that the plan made, the keeper's ropes, the chosen palace and all of the furniture. Each state is the one before it, after any halt there, flown a league. That goes on for just as long as the palace is aloft and isn't waiting for the keeper. No bird's strength ever changes, and only at a halt does the weight change, or a bird get less tired or take up a rope. That the page draws and reports those states is only tested.
+- **The journey** (journey.stet, summer.stet). It starts from the summer's departure, with the flock that the plan made, the keeper's ropes, the chosen palace and all of the furniture. It goes on a league at a time, for just as long as the palace is aloft and isn't waiting for the keeper. No bird's strength ever changes, and only at a halt does the weight change, or a bird get less tired or take up a rope. That the page draws and reports that journey is only tested.
 - **A halt** (flight.stet, palace.stet, training.stet). The palace can halt exactly if it's aloft after league 40, 60 or 85, and has halted less than twice. Each goose sheds half as much tiredness as in a week of rest, give or take rounding, so none takes off spent. Every piece is back on its first tile, one that had slid still has, and the palace is 40 lb heavier.
 - **The choices** (journey.stet, summer.stet). The keeper can halt or fly on only where the flight is waiting, and flying on changes nothing. A halt begins with the ropes of those who were still pulling. Short of going back to before the palace left, no move changes a choice that's settled, and so none changes a league that has been flown. Going back forgets them all. That what's already in the log stays too is only tested.
-- **What a bird can carry** (flight.stet). By the forecast for the leagues that remain, it lasts with that load, unless that's nothing, and not with a pound more. That the forecast matches the flight is only tested.
+- **What a bird can carry** (flight.stet). By the game's estimate, the bird lasts with that load, unless it's 0 lb, and not with a pound more. That the estimate matches a flight in still air, and counts only the leagues that remain, is only tested.
 - **The end** (flight.stet, journey.stet). The palace arrives exactly if it has flown 100 leagues. Before that, it's down exactly if the strength on the ropes is under 60% of its weight, or there's none. The crowns go for arriving, for arriving with nothing slid, and for arriving with every goose on a rope and no halt.
 - **Training** (training.stet, plan.stet). Each week changes a bird by exactly what the tables give for its nature, its outing and the weather. It gains only a fifth as much if it starts over 50% tired. It tires a fifth less just when its mate is on the same outing. Next to a week of rest, practice always leaves a bird stronger, and adds more points of tiredness than pounds of strength, unless it leaves the bird 100% tired. A week of rest takes away at least a quarter of its tiredness, and at most an eighth of the strength that it has earned, give or take rounding.
 - **The forecast** (season.stet). It tells the weather of the present week and the next two, and is never wrong.
 - **Goslings** (plan.stet, summer.stet). A gosling fledges after four weeks with either parent in the nursery, and gains nothing from an outing until then. One that hasn't fledged holds no rope and carries nothing, at any league or halt.
-- **The keeper's moves** (summer.stet). Planning changes just the cells that were picked, and sends only parents to the nursery. Short of going back to June, no move changes a week that has been played, or its result. Planning and playing a week never change who was given which rope, and giving out the ropes never changes the plan. The palace leaves only when it's told to, once the twelfth week is over, and then no move changes its plan or departure day's ropes. Until then, and again at a halt, a goose that can fly gets the rope that it's given, no other that can fly is left without one for it, and filling the ropes moves no such goose. Standing a goose down frees only its rope and its mate's. Undo, a new summer and another tab replace the whole summer, so they're only tested.
+- **Planning** (summer.stet). It changes just the cells that were picked, and sends only parents to the nursery. Short of going back to June, no move changes a week that has been played, or its result. Planning and playing a week never change who was given which rope.
+- **Giving out the ropes** (summer.stet). On the ground, a goose that can fly gets the rope that it's given. Filling the ropes moves no goose that can fly, and standing one down frees only its rope and its mate's. None of these changes the plan.
+- **Leaving** (summer.stet). The palace leaves only when it's told to, once the twelfth week is over. While it's away, no move changes its plan or departure day's ropes.
 - **No panics.** Given values of the types that it asks for, no function in site/src/rules can panic, and working out a journey always ends. That doesn't cover the page, the pictures or Stet's widgets. They keep some checks at run time, on indexes, on overflow and on the numbers that they pass to the rules.
+
+Undo, a new summer and another tab replace the whole summer, so they're only tested.
 
 The proofs take as given the tables of natures, outings, weather, furniture, regions, families and the ropes' places. They also assume that memory doesn't run out, that Stet's libraries keep their claims, and that the rules' functions return when a claim calls them.
 
