@@ -40,3 +40,46 @@
 - Painting over played weeks, a flock that sets out spent, and dragging, halting and steadying by touch in dark mode.
 
 Sound, a real screen reader and other browsers weren't tried.
+
+## 2027-01-09, at 5a3af37
+
+This one looked where the last didn't: the calendar, the rule for trades, the endings, sound and touch. The code is unchanged, so the three bugs above still stand. Each bug below was seen on the released page, in Chromium.
+
+### Bugs, worst first
+
+**1. On a phone, a touch that stops the page scrolling changes the plan.**
+
+- Input: at 390 by 700 with an emulated touch screen, open summer 4's plan in week 1, with Laps picked. Flick the page up toward the calendar. While it's still gliding, put a finger on it to stop it, and lift the finger.
+- Right answer: the page stops, and that's all. The browser sends no click for such a touch, and the same touch on "Stand Clover down" does nothing.
+- What it did: it planned the cell that was passing under the finger, and saved that. Agatha's third week went from Nursery to Laps, so Pip no longer fledged, and the flock fell from 1,046 lb to 959. Undo mends it, but only if the keeper notices before playing a week. With Haul picked, at 390 by 500, three tries in three changed the plan.
+
+**2. Rope moves don't always trade when README.md and the handbook say that they do.**
+
+- Input: in summer 1, give Pip rope 5, so that the ropes begin Agatha, Barnaby, Clover, Digby, Pip and Moss. Then give Agatha rope 6. Barnaby takes rope 5.
+- Right answer: Pip and Moss go to ropes 1 and 2, and nobody else moves. "Those in its way trade places with it, if they all fit in the ropes that it left." Giving Barnaby rope 5 instead seats the pair in just the same way, and does make that trade.
+- What it did: Clover and Digby, who weren't in the way, were moved to ropes 1 and 2, and Pip and Moss to 3 and 4.
+- It also trades where README.md says that it doesn't. From summer 1's first ropes, give Horace rope 4. Clover and Digby don't fit in the one rope that he left, so the others should make room and keep their order. Instead the pair cross the roof to ropes 11 and 12, and rope 5 is left empty.
+- Nobody loses a rope. The ticket in d6348c1 kept the trades of its day unchanged, so the owner may prefer to mend the words.
+
+**3. A palace on dry land is said to be in the sea.**
+
+- Input: fly `plainly_kept(16, :pavilion)` nonstop. It's down after 60 leagues. Or halt summer 1 at 60, stand Agatha, Clover and Edith down, and take off anyway.
+- Right answer: the words agree with the picture, where the whole palace stands on the landing place's green.
+- What it did: in the first, the top of the page said "In the Narrow Sea", and the Queen said "It is fortunate for you that the palace floats." In the second, "Beside the Narrow Sea" became "In the Narrow Sea", though the palace never budged.
+
+### For the owner to decide
+
+- **"That's enough if the ropes share it well" leaves out the squalls.** Take seed 4 and the Rose Pavilion, with the mothers in the nursery for four weeks and Paddle in every other cell. In week 12 the page says those words, for 923 lb against 920. The best ropes that a search of 6,000 tries found are down after 94 leagues, flown nonstop. They arrive with a halt at 60, which forfeits a crown.
+- **A goose that's picked up stays in hand through a replay or a new summer.** In summer 4, pick up Agatha, press "Replay this summer" and "Skip to departure", and click Gertrude on the roof. That moves four geese, where a click usually picks her up. The status line does still say "Choose a rope for Agatha."
+- **A phone on its side cuts off the palace.** At 844 by 390, the picture is taller than the window. After "Fly south" it shows the geese and the roof, and the furniture slides out of sight.
+
+### What else was tried, with nothing wrong
+
+- 420 random steps of planning in six summers: drags, drags that leave the calendar or end in Escape, week headings, keys, Undo, Redo, played weeks and reloads. After each, the saved plan, the forecast's reach, the nests, the overtired marks and every goose's three figures agreed with a separate model.
+- Sound, by recording the tones that the page starts in two whole flights. There was a sound for each slide and each goose that let go, and a fanfare only on arrival. Muting outlasts a reload. Nobody has listened to it.
+- Sorting the flock's table in flight, the slider pushed past an open choice, and the log after "Watch again" and a reload.
+- Going Back to the page after another tab has played a week, and a browser that refuses all storage.
+- Fourteen quick clicks on "Play this week", Enter held on "Fly south", and double taps on "Play another summer" and "Replay from June". Shortcuts under the handbook, and a landing place reached while it's open.
+- Windows 320 and 1030 wide.
+
+A real phone, a real screen reader and other browsers weren't tried.
