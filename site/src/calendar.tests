@@ -1,5 +1,6 @@
 import test_tabs { BrowserTab, css, open_tab, role, wait }
 import ./helpers { day, drag_out, figures, open_fresh, open_summer, plan_block, row }
+import ./rules/keeper
 import ./rules/summer { Summer }
 
 with test_tabs
@@ -232,4 +233,29 @@ test "the keyboard can find out what Carries means, and a past week's weather" {
   expect tab.texts(role(:tooltip)) == ["Breezy: practice builds 30% more strength"]
   tab.press("enter")
   expect row(tab, "digby") == "RRRRRRRRRRRR"
+}
+
+// Summer 4, replayed from June with Laps picked, and scrolled so that the whole calendar shows.
+fn open_on_phone() -> BrowserTab {
+  var summer = keeper.plainly_kept(4, :lodge)
+  summer.return_to_june()
+  tab = open_summer(summer)
+  tab.resize(390, 700)
+  tab.scroll_by(css("canvas"), 0.0, 350.0)
+  wait(1s)
+  tab
+}
+
+fn scroll_page(tab: BrowserTab, pixels: F64) { tab.scroll_by(css("#line-digby"), 0.0, pixels) }
+
+test "on a phone, a finger that the page scrolls under plans nothing, and a tap at rest does" {
+  tab = open_on_phone()
+  tab.finger_down(day("agatha", 3), 10.0, 10.0)
+  scroll_page(tab, 60.0)
+  tab.finger_up()
+  expect row(tab, "agatha") == "NNNNLLLLLLRR" and tab.is_disabled("Undo")
+  expect tab.texts(css(".totals b"))[0] == "1,046 lb"
+  wait(1s)
+  tab.tap(day("agatha", 3))
+  expect row(tab, "agatha") == "NNLNLLLLLLRR" and tab.texts(css(".totals b"))[0] == "959 lb"
 }
