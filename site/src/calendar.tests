@@ -259,3 +259,84 @@ test "on a phone, a finger that the page scrolls under plans nothing, and a tap 
   tab.tap(day("agatha", 3))
   expect row(tab, "agatha") == "NNLNLLLLLLRR" and tab.texts(css(".totals b"))[0] == "959 lb"
 }
+
+// The touches that can plan. The last lands just above a heading, where a scroll can bring it.
+type Touch = cell | drag | heading | above_heading
+
+type Scroll = until_it_lands | under_it | there_and_back
+
+fn touch(tab: BrowserTab, kind: Touch, while_down: fn()) {
+  match kind {
+    :cell | :drag => tab.finger_down(day("agatha", 3), 10.0, 10.0)
+    :heading => tab.finger_down("Plan week 3 for everyone", 10.0, 15.0)
+    :above_heading => {
+      (months, heading) = (css(".months"), tab.bounding_box("Plan week 3 for everyone"))
+      box = tab.bounding_box(months)
+      tab.finger_down(months, heading.x - box.x + 10.0, box.height - 6.0)
+    }
+  }
+
+  while_down()
+  if kind == :drag { tab.finger_move(day("agatha", 8), 10.0, 10.0) }
+  tab.finger_up()
+}
+
+test "no touch changes the plan if the page is scrolling when it lands, or scrolls before it lifts" {
+  set_time_limit(120s)
+  tab = open_on_phone()
+  saved = tab.stored(:local, "summer")
+  kind = each(Touch.cell, Touch.drag, Touch.heading, Touch.above_heading)
+  for scroll in Scroll.all {
+    if scroll == :until_it_lands {
+      for pixels in [-12.0, -8.0, -4.0] {
+        scroll_page(tab, pixels)
+        wait(20ms)
+      }
+    }
+
+    touch(tab, kind, () => {
+      if scroll != :until_it_lands { scroll_page(tab, 16.0) }
+      if scroll == :there_and_back { scroll_page(tab, -16.0) }
+      wait(200ms)
+    })
+
+    expect tab.stored(:local, "summer") == saved and tab.is_disabled("Undo")
+    wait(1s)
+  }
+
+  touch(tab, kind, () => {})
+  expect tab.is_disabled("Undo") == (kind == :above_heading)
+}
+
+test "a tap plans at once in the place where a finger has stopped the page" {
+  tab = open_on_phone()
+  scroll_page(tab, 20.0)
+  touch(tab, :cell, () => wait(200ms))
+  touch(tab, :cell, () => {})
+  expect row(tab, "agatha") == "NNLNLLLLLLRR"
+}
+
+// Fergus's chart has a shorter caption than Agatha's, so choosing him pulls the page's foot up.
+test "at the foot of the page, a tap that makes the page shorter plans just its own cell" {
+  tab = open_on_phone()
+  scroll_page(tab, 2000.0)
+  wait(1s)
+  top = tab.bounding_box(css("h1")).y
+  tab.finger_down(day("fergus", 12), 10.0, 3.0)
+  wait(50ms)
+  tab.finger_up()
+  expect tab.bounding_box(css("h1")).y > top
+  expect row(tab, "fergus") == "LLLLLLLLLLRL" and row(tab, "edith") == "NNNNLLLLLLRR"
+}
+
+test "the mouse and the keys plan while the page scrolls, even after a touch that didn't" {
+  tab = open_on_phone()
+  touch(tab, :heading, () => scroll_page(tab, 4.0))
+  tab.press_in("Plan week 11 for everyone", "enter")
+  expect row(tab, "digby") == "LLLLLLLLLLLR"
+  drag_out(tab, day("agatha", 1), day("agatha", 2))
+  scroll_page(tab, 4.0)
+  tab.pointer_up()
+  tab.click("Plan week 12 for everyone")
+  expect row(tab, "agatha") == "LLNNLLLLLLLL"
+}
