@@ -19,6 +19,11 @@ It's written in Stet, whose pages are experimental. It has only been tried in Ch
 
 - May "Steady the palace" part two mates? The ticket asks for the best swap of any two ropes, but mates must hold neighboring ropes, and that rule comes first. So a press makes the best swap that keeps every pair together, and the button is disabled if only parting a pair would help.
 
+## Planning by touch
+
+- A touch plans nothing, on a cell or a week's heading, if the page is scrolling when the finger lands or scrolls before it lifts. The mouse, a pen and the keys plan regardless.
+- The page counts as scrolling for a tenth of a second after it last moved. So a tap that comes sooner than that after a scroll is ignored too, and a glide that has stood still for longer counts as over.
+
 ## Steadying the palace
 
 - "Steady the palace" is on the Ropes tab and at a halt. A press swaps what's on two ropes, one of which may be empty, and moves nobody else. The same geese have ropes afterward.
@@ -77,7 +82,7 @@ The proofs take as given the tables of natures, outings, weather, furniture, reg
 - The advice, the inspection of the ropes, the squall that's said to be ahead, and the log.
 - When the best crowns are recorded, and that a save from before there were halts still opens.
 - The game can be won and lost. A keeper that knows only what a player does wins every crown with the heaviest palace in each of 20 summers. A flock that never practices, or never rests, can't carry the lightest.
-- All of the page: the figures, lists and chart, dragging and interrupted drags, double clicks and pinches, tooltips, halts and steadying by keyboard, undo, saving, a lost save, two tabs, a phone's screen and the log's fit at 1366 by 800. Of the pictures, tests check a few pixels, the palace's tilt, its setting down and lifting off, the room for names in the nursery and which pieces have arrows. Nobody has listened to the sound.
+- All of the page: the figures, lists and chart, dragging and interrupted drags, double clicks and pinches, touches while the page scrolls, tooltips, halts and steadying by keyboard, undo, saving, a lost save, two tabs, a phone's screen and the log's fit at 1366 by 800. Of the pictures, tests check a few pixels, the palace's tilt, its setting down and lifting off, the room for names in the nursery and which pieces have arrows. A real glide was only tried by hand, with an emulated touch screen. Nobody has listened to the sound.
 
 A saved summer is checked as it's read, and one whose ropes break a rule isn't used.
 

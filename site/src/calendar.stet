@@ -6,13 +6,14 @@ import ./rules/goose { Goose, flock_size }
 import ./rules/season { Week, weeks }
 import ./rules/summer { Block, Cell }
 import ./rules/training { Outing, rounded }
+import ./scrolling
 import ./symbols { OutingIcon, Portrait, WeatherIcon }
 import ./words
 
 // The one cell that Tab stops at. The arrow keys move it.
 var cursor = Cell { goose: :agatha, week: 0 }
 
-// The latest press anywhere on the page, unless it began a stroke.
+// The latest press anywhere on the page, unless it began a stroke or stopped a scroll.
 data Press { x: F64, y: F64, time: F64 }
 var other_press: Press? = none
 
@@ -70,10 +71,7 @@ view WeekHead(week: Week) {
     aria-label="Plan week {week + 1} for everyone"
     data-tip={@outlook}
     aria-disabled={week < game.summer.passed}
-    on.click={game.paint(Block {
-      from: Cell { goose: :agatha, week },
-      to: Cell { goose: :horace, week },
-    })}
+    on.click={plan_week(event, week)}
   >
     "{week + 1}"
     if @weather is some(known) {
@@ -82,6 +80,13 @@ view WeekHead(week: Week) {
       <span class="unknown">"?"</span>
     }
   </button>
+}
+
+fn plan_week(event: PointerEvent, week: Week) {
+  is_by_key = event.click_count == 0
+  if is_by_key or not scrolling.is_stray_touch {
+    game.paint(Block { from: Cell { goose: :agatha, week }, to: Cell { goose: :horace, week } })
+  }
 }
 
 view GooseLine(goose: Goose) {
@@ -121,7 +126,7 @@ view GooseLine(goose: Goose) {
 fn press(event: PointerEvent, goose: Goose) {
   // A second finger means a pinch or a slip.
   if game.stroke is not none { return game.cancel_stroke() }
-  if event.button == 0 and not repeats_other_press(event) {
+  if event.button == 0 and not repeats_other_press(event) and not scrolling.is_stray_touch {
     game.begin_stroke(cell_under(event, goose))
   }
 }
@@ -137,7 +142,7 @@ fn repeats_other_press(event: PointerEvent) -> Bool {
 // The page passes on every press, after the calendar has had its own. A press never leaves a
 // dialog, so each one that can cover the calendar does too.
 pub fn note_press(event: PointerEvent) {
-  @other_press = if game.stroke is none {
+  @other_press = if game.stroke is none and not scrolling.is_stray_touch {
     Press { x: event.client_x, y: event.client_y, time: event.time_stamp }
   } else {
     none

@@ -260,7 +260,8 @@ test "on a phone, a finger that the page scrolls under plans nothing, and a tap 
   expect row(tab, "agatha") == "NNLNLLLLLLRR" and tab.texts(css(".totals b"))[0] == "959 lb"
 }
 
-// The touches that can plan. The last lands just above a heading, where a scroll can bring it.
+// The touches that can plan. The last lands on the months, until a scroll brings a heading under
+// it.
 type Touch = cell | drag | heading | above_heading
 
 type Scroll = until_it_lands | under_it | there_and_back
@@ -268,11 +269,11 @@ type Scroll = until_it_lands | under_it | there_and_back
 fn touch(tab: BrowserTab, kind: Touch, while_down: fn()) {
   match kind {
     :cell | :drag => tab.finger_down(day("agatha", 3), 10.0, 10.0)
-    :heading => tab.finger_down("Plan week 3 for everyone", 10.0, 15.0)
+    :heading => tab.finger_down("Plan week 3 for everyone", 10.0, 4.0)
     :above_heading => {
       (months, heading) = (css(".months"), tab.bounding_box("Plan week 3 for everyone"))
       box = tab.bounding_box(months)
-      tab.finger_down(months, heading.x - box.x + 10.0, box.height - 6.0)
+      tab.finger_down(months, heading.x - box.x + 10.0, 1.0)
     }
   }
 
@@ -295,8 +296,8 @@ test "no touch changes the plan if the page is scrolling when it lands, or scrol
     }
 
     touch(tab, kind, () => {
-      if scroll != :until_it_lands { scroll_page(tab, 16.0) }
-      if scroll == :there_and_back { scroll_page(tab, -16.0) }
+      if scroll != :until_it_lands { scroll_page(tab, 26.0) }
+      if scroll == :there_and_back { scroll_page(tab, -26.0) }
       wait(200ms)
     })
 
