@@ -213,6 +213,20 @@ test "with too little strength on the ropes, the flight ends at its halt" {
   expect crew(tab, :gertrude) == ["83%", "Riding indoors"]
 }
 
+const cannot_lift = "These geese can't lift the palace, so the flight would end here."
+
+test "at a halt, the advice and the question say first that the geese can't lift the palace" {
+  tab = open_halted_at_85(2)
+  expect tab.texts(css(".advice")) == ["{cannot_lift} Agatha has no rope."]
+  tab.click("Take off")
+  expect tab.texts(css("dialog p")) == ["{cannot_lift} Agatha has no rope."]
+  tab.click("Not yet")
+  give(tab, "Pip", 1)
+  expect tab.texts(css(".advice")) == [
+    "Agatha has no rope. Pip has too much to carry, and at this load would be spent by league 91.",
+  ]
+}
+
 test "a halt outlasts a reload, and is forgotten when the flight is tried again" {
   set_time_limit(120s)
   tab = open_at_40(12)
