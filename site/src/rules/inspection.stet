@@ -16,6 +16,18 @@ pub type Fault =
 
 // `departure` is about to set out, from the lawn or from a halt.
 pub fn faults(departure: Flight, fliers: [Goose]) -> List<Fault> {
+  // The keeper is asked about the first fault, so a palace that won't lift is never passed over.
+  claim if departure.league < route.length {
+    (departure.status() == :grounded) == (result.first() is some(:no_crew | :too_heavy))
+  }
+
+  claim (result.first() == :no_crew) == every goose: Goose { not departure.rigging.has(goose) }
+
+  // Loads and corners are no concern of a palace that stays on the ground.
+  claim if departure.status() == :grounded {
+    every fault in result { fault is :no_crew | :too_heavy | :unused(_) }
+  }
+
   if departure.rigging.crew().is_empty() { return [:no_crew] }
   var faults =
     fliers.filter(goose => not departure.rigging.has(goose)).map(goose => Fault.unused(goose))
