@@ -33,12 +33,17 @@ It's written in Stet, whose pages are experimental. It has only been tried in Ch
 - The rope of a gosling that won't fledge counts as empty. If a goose moves there, the gosling gets the rope that it left, in case the plan changes back.
 - The line beside the button says what a press did, until the next move or Undo. A press puts down any goose that was picked up. It's saved like any rope move, and is one step of Undo.
 
+## Setting out
+
+- If something is wrong with the ropes, "Fly south" and "Take off" ask first, about the most pressing fault.
+- If the geese on the ropes can't lift the palace, the advice and the question say that first. Next they name the first goose that could fly and has no rope, if there is one, and they say nothing of loads or corners. If no goose has a rope, they say only that.
+
 ## Halts
 
 - Leagues 40, 60 and 85 are landing places. If the palace is still aloft after one, and has halted less than twice, the flight waits for "Halt here" or "Fly on". Nothing beyond an open choice is shown.
 - At a halt each goose sheds half as much tiredness as in a week of rest, and those that let go catch up, without ropes. The furniture goes back to its first tiles, but a piece that slid still counts as having slid. The Queen buys 40 lb of souvenirs, which hang equally from the four corners.
 - On the ground, the ropes are given out as on departure day, to any goose that has fledged. What a goose can carry counts only the leagues that remain, with no further halt. Undo takes back only this halt's moves. Taking off with too little strength ends the flight there.
-- The advice at a halt differs from departure day's in two ways. "A squall could tip it" is only said of the corner that the squall ahead will press, and not at all once the squalls are past. And the warning about a load is shown even when another fault comes first.
+- The advice at a halt differs from departure day's in two ways. "A squall could tip it" is only said of the corner that the squall ahead will press, and not at all once the squalls are past. And the warning about a load is shown even when another fault comes first, so long as the palace can be lifted.
 - Any halt forfeits the third crown. Best crowns are recorded once the flight's last choice is settled.
 - The choices are saved, so a reload returns to an open choice or a halt, and watching again asks nothing. "Change the ropes" and "Replay from June" forget them. A flight that was saved before there were halts has flown on everywhere.
 
@@ -50,6 +55,7 @@ Several rules share two gaps. Tiring, dropping out and sliding are proved for an
 
 - **Ropes** (rigging.stet). A rope has at most one goose, and a goose at most one rope. A goose that has a mate only ever holds the rope next to its mate's, on the ground and in the air. A move gives ropes to the goose and its mate and to nobody else, and every goose that had a rope and can fly still has one. Where the others end up is only tested.
 - **Steadying** (steadying.stet, rigging.stet, summer.stet). On the ground, there's a swap to make exactly if a corner is more than 6° low, and some swap that keeps mates together would leave the lowest corner less low. It's the best of those, with ties broken by the ropes' numbers. Making it changes exactly two ropes and nothing else about the flight, the same geese have ropes afterward, and the lowest corner is less low than the lowest was. With no swap to make, nothing changes. That the button is enabled by that swap, and what the page says of it, are only tested.
+- **Too little strength** (inspection.stet). On the lawn or at a halt, the first fault is that no goose has a rope exactly if none has. Otherwise it's that the palace can't be lifted, exactly if it can't, and that names the first flier without a rope. Either is then the only fault. That the advice and the question tell it is only tested.
 - **The load** (load.stet, flight.stet). While any bird is left, the loads add up to exactly the palace's weight, with its souvenirs. An empty rope carries nothing, and no load is negative. So all that a bird carried passes to those who remain.
 - **Each bird's share** (load.stet, palace.stet). A corner bears a quarter of the shell and of the souvenirs, and more of each piece the nearer that it stands. That's divided among the birds by their strength times their nearness to the corner. A bird's share is what it gets from all four corners, and never falls just because another bird lets go. Rounding puts its load within 1.25 lb of that share, plus 0.04% of the strength on the ropes, which is under 1.75 lb in all for a flock that can lift 1,200 lb.
 - **Sag** (load.stet, flight.stet). A corner sags half a degree for each percent of strain that it has over the flock's, up to 30°. One that has as large a part of the strength as of the weight never hangs low in still air. One that has a quarter of the weight and only three sixteenths of the strength hangs at least 8° low, which is enough to move the trolley, unless the flock could lift the palace twice over.
@@ -79,7 +85,7 @@ The proofs take as given the tables of natures, outings, weather, furniture, reg
 - Which cells a drag picks, who trades with whom, and that filling the ropes seats everyone who fits.
 - Geese that make room keep their order, shift the least and break ties as the rule says. That's compared with a search of every seating.
 - The natures and weather that a summer deals, and when the Queen's furniture comes.
-- The advice, the inspection of the ropes, the squall that's said to be ahead, and the log.
+- The advice, the rest of the inspection of the ropes, the squall that's said to be ahead, and the log.
 - When the best crowns are recorded, and that a save from before there were halts still opens.
 - The game can be won and lost. A keeper that knows only what a player does wins every crown with the heaviest palace in each of 20 summers. A flock that never practices, or never rests, can't carry the lightest.
 - All of the page: the figures, lists and chart, dragging and interrupted drags, double clicks and pinches, touches while the page scrolls, tooltips, halts and steadying by keyboard, undo, saving, a lost save, two tabs, a phone's screen and the log's fit at 1366 by 800. Of the pictures, tests check a few pixels, the palace's tilt, its setting down and lifting off, the room for names in the nursery and which pieces have arrows. A real glide was only tried by hand, with an emulated touch screen. Nobody has listened to the sound.

@@ -76,8 +76,11 @@ pub fn about_family(goose: Goose) -> Text {
 pub fn about_fault(fault: Fault, is_halted: Bool = false) -> Text {
   match fault {
     :no_crew => "No goose that can fly has a rope yet."
-    :too_heavy if is_halted => "These geese can't lift the palace, so the flight would end here."
-    :too_heavy => "These geese can't even lift the palace off the lawn."
+    :too_heavy(some(goose)) =>
+      "{about_fault(:too_heavy(none), is_halted: is_halted)} {about_fault(:unused(goose))}"
+    :too_heavy(none) if is_halted =>
+      "These geese can't lift the palace, so the flight would end here."
+    :too_heavy(none) => "These geese can't even lift the palace off the lawn."
     :unused(goose) => "{goose.title} has no rope."
     :weak_corner(corner, degrees) => "The {corner.title} corner sags {degrees}°, so the furniture will slide. It needs stronger geese."
     :overloaded(goose, league) =>

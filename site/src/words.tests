@@ -37,3 +37,11 @@ test "a goose that moves to a lower-numbered rope is told by the rope that it go
   expect about_swap(drawn("AB........H."), Swap { first: 2, second: 10 })
     == "Horace moves to rope 3."
 }
+
+test "a flock that's too weak with every goose on a rope is told only that" {
+  var summer = Summer(1, :folly)
+  for _ in 0..12 { summer.pass_week() }
+  summer.fill_ropes()
+  expect inspection.faults(summer.departure(), summer.fliers()).map(fault => about_fault(fault))
+    == ["These geese can't even lift the palace off the lawn."]
+}

@@ -8,7 +8,7 @@ import ./route
 
 pub type Fault =
   | no_crew
-  | too_heavy
+  | too_heavy(first_unused: Goose?)
   | unused(Goose)
   | weak_corner(Corner, degrees: Int)
   | overloaded(Goose, league: Int)
@@ -18,21 +18,22 @@ pub type Fault =
 pub fn faults(departure: Flight, fliers: [Goose]) -> List<Fault> {
   // The keeper is asked about the first fault, so a palace that won't lift is never passed over.
   claim if departure.league < route.length {
-    (departure.status() == :grounded) == (result.first() is some(:no_crew | :too_heavy))
+    (departure.status() == :grounded) == (result.first() is some(:no_crew | :too_heavy(_)))
   }
 
   claim (result.first() == :no_crew) == every goose: Goose { not departure.rigging.has(goose) }
 
   // Loads and corners are no concern of a palace that stays on the ground.
-  claim if departure.status() == :grounded {
-    every fault in result { fault is :no_crew | :too_heavy | :unused(_) }
+  claim if departure.status() == :grounded { result.size == 1 }
+  claim if result.first() is some(:too_heavy(named)) {
+    named == fliers.first_where(goose => not departure.rigging.has(goose))
   }
 
   if departure.rigging.crew().is_empty() { return [:no_crew] }
-  var faults =
-    fliers.filter(goose => not departure.rigging.has(goose)).map(goose => Fault.unused(goose))
-  if departure.status() == :grounded { faults.push(:too_heavy) }
+  unused = fliers.filter(goose => not departure.rigging.has(goose))
+  if departure.status() == :grounded { return [:too_heavy(unused.first())] }
 
+  var faults = unused.map(goose => Fault.unused(goose))
   low = departure.lowest_corner()
   degrees = departure.sag(low)
   if degrees > safe_sag { faults.push(:weak_corner(low, degrees)) }
