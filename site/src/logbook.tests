@@ -1,4 +1,4 @@
-import test_tabs { BrowserTab, css, wait }
+import test_tabs { BoundingBox, BrowserTab, css, wait }
 import ./helpers { fly_past, open_fresh, open_summer }
 import ./rules/keeper
 
@@ -93,4 +93,40 @@ test "at 1366 by 800, the log's newest line is in the window, and its top is cle
   expect tab.bounding_box(css("h1")).y > 0.0 and sheet.y + sheet.height <= 800.0
   expect log.y <= newest.y and newest.y + newest.height <= log.y + log.height + 1.0
   expect log.y - (flag.y + flag.height) >= 8.0
+}
+
+fn foot(box: BoundingBox) -> F64 { box.y + box.height }
+
+// What of the picture, the slider and the log's newest four lines can't be seen in the window.
+fn out_of_sight(tab: BrowserTab, window_height: Int) -> List<Text> {
+  var hidden = List<Text>()
+  if tab.bounding_box(css(".masthead")).y != 0.0 { hidden.push("the top of the page") }
+  for part in [css("canvas"), css(".route")] {
+    if foot(tab.bounding_box(part)) > F64(window_height) { hidden.push(part) }
+  }
+
+  log = tab.bounding_box(css(".logbook ol"))
+  lines = tab.bounding_boxes(css(".logbook li"))
+  for i in max(0, lines.size - 4)..lines.size {
+    is_in_log = log.y - 1.0 < lines[i].y and foot(lines[i]) < foot(log) + 1.0
+    if not is_in_log or foot(lines[i]) > F64(window_height) { hidden.push("line {i + 1}") }
+  }
+
+  hidden
+}
+
+test "on a laptop, the picture, the slider and the log's newest four lines are in the window" {
+  set_time_limit(120s)
+  (width, height) = each((1366, 650), (1536, 730), (1280, 600), (1024, 600))
+  tab = open_summer(keeper.plainly_kept(4, :lodge))
+  tab.resize(width, height)
+  for step in ["Fly south", "Fly anyway"] { tab.click(step) }
+  tab.type("League", "30")
+  expect out_of_sight(tab, height) == []
+  tab.click("Skip to the end")
+  expect tab.is_visible("Fly on") and out_of_sight(tab, height) == []
+  fly_past(tab, times: 2)
+  expect tab.is_visible("Down after 82 leagues") and out_of_sight(tab, height) == []
+  tab.resize(1366, 800)
+  expect tab.bounding_box(css("canvas")).width.round() == 786.0
 }
