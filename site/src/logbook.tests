@@ -1,6 +1,8 @@
-import test_tabs { BoundingBox, BrowserTab, css, wait }
+import json
+import test_tabs { BoundingBox, BrowserTab, css, open_blank_tab, wait }
 import ./helpers { fly_past, open_fresh, open_summer }
 import ./rules/keeper
+import ./rules/summer { Summer }
 
 with test_tabs
 
@@ -129,4 +131,47 @@ test "on a laptop, the picture, the slider and the log's newest four lines are i
   expect tab.is_visible("Down after 82 leagues") and out_of_sight(tab, height) == []
   tab.resize(1366, 800)
   expect tab.bounding_box(css("canvas")).width.round() == 786.0
+}
+
+// The picture and its sheet as they stand in a window that's tall enough for anything.
+fn at_ease(tab: BrowserTab, width: Int) -> (BoundingBox, BoundingBox) {
+  tab.resize(width, 1200)
+  (tab.bounding_box(css("canvas")), tab.bounding_box(css(".logbook ol")))
+}
+
+type Pause = choice | halt | verdict
+
+// Summer 1, whose log at the halt ends with the longest line of all.
+fn flown_to(pause: Pause) -> Summer {
+  var summer = keeper.plainly_kept(1, :lodge)
+  if pause == :verdict { return keeper.flown_nonstop(summer) }
+  summer.leave()
+  if pause == :halt { summer.halt(:foothills) }
+  summer
+}
+
+test "from 1024 by 600 up, a flight is all in sight, and its picture shrinks only if it must" {
+  set_time_limit(120s)
+  tab = open_blank_tab()
+
+  // Buttons are taller on a touch screen.
+  if each(false, true) { tab.add_touch_screen() }
+  tab.store(:local, "summer", json.encode(flown_to(Pause.all[each(0..3)])))
+  tab.set_frame_rate(4)
+  tab.visit("/")
+  for width in [1024, 1240, 1366, 2560] {
+    (full, log) = at_ease(tab, width)
+    expect log.height == 120.0
+
+    // The least height at which the full picture and four lines fit, and the sizes around it.
+    enough = (log.y + 80.0).ceil().to_int() else panic("not a height")
+    for height in [600, enough - 1, enough, enough + 30] {
+      tab.resize(width, height)
+      wait(250ms)
+      picture = tab.bounding_box(css("canvas"))
+      expect out_of_sight(tab, height) == []
+      expect (picture.width * 640.0 / 900.0 - picture.height).abs() < 1.0
+      if height >= enough { expect picture.width == full.width }
+    }
+  }
 }
