@@ -38,6 +38,11 @@ It's written in Stet, whose pages are experimental. It has only been tried in Ch
 - If something is wrong with the ropes, "Fly south" and "Take off" ask first, about the most pressing fault.
 - If the geese on the ropes can't lift the palace, the advice and the question say that first. Next they name the first goose that could fly and has no rope, if there is one, and they say nothing of loads or corners. If no goose has a rope, they say only that.
 
+## Watching the flight
+
+- In any window at least 1024 wide and 600 high, the whole picture, the slider and the log's newest four lines show without scrolling. That includes a landing place, a halt and the verdict.
+- As the window gets shorter, the log goes from six lines to four. Only then does the picture shrink, and it keeps its shape. Below 600 high it shrinks no further.
+
 ## Halts
 
 - Leagues 40, 60 and 85 are landing places. If the palace is still aloft after one, and has halted less than twice, the flight waits for "Halt here" or "Fly on". Nothing beyond an open choice is shown.
@@ -88,7 +93,7 @@ The proofs take as given the tables of natures, outings, weather, furniture, reg
 - The advice, the rest of the inspection of the ropes, the squall that's said to be ahead, and the log.
 - When the best crowns are recorded, and that a save from before there were halts still opens.
 - The game can be won and lost. A keeper that knows only what a player does wins every crown with the heaviest palace in each of 20 summers. A flock that never practices, or never rests, can't carry the lightest.
-- All of the page: the figures, lists and chart, dragging and interrupted drags, double clicks and pinches, touches while the page scrolls, tooltips, halts and steadying by keyboard, undo, saving, a lost save, two tabs, a phone's screen and the log's fit at 1366 by 800. Of the pictures, tests check a few pixels, the palace's tilt, its setting down and lifting off, the room for names in the nursery and which pieces have arrows. A real glide was only tried by hand, with an emulated touch screen. Nobody has listened to the sound.
+- All of the page: the figures, lists and chart, dragging and interrupted drags, double clicks and pinches, touches while the page scrolls, tooltips, halts and steadying by keyboard, undo, saving, a lost save, two tabs, a phone's screen and a flight's fit in windows from 1024 by 600 up. Of the pictures, tests check a few pixels, the palace's tilt, its setting down and lifting off, the room for names in the nursery and which pieces have arrows. A real glide was only tried by hand, with an emulated touch screen. Nobody has listened to the sound.
 
 A saved summer is checked as it's read, and one whose ropes break a rule isn't used.
 

@@ -5,6 +5,11 @@
 :root {
   --font-heading: "Iowan Old Style", "Palatino Linotype", Georgia, "Liberation Serif", serif;
   --gold: light-dark(#b9861b, #e8b84a);
+  --controls-height: 2rem;
+}
+
+@media (pointer: coarse) {
+  :root { --controls-height: 2.75rem }
 }
 
 html, body { background: light-dark(#f6eedf, #110e10) }
@@ -57,9 +62,16 @@ main.flying { grid-template-columns: minmax(0, 3fr) minmax(0, 2fr) }
 .outing-haul { --fill: light-dark(#f7b184, #77391a); --mark: light-dark(#7a2f05, #ffd2b5) }
 .outing-nursery { --fill: light-dark(#f3d0ea, #582d50); --mark: light-dark(#8a2a72, #f7c8ec) }
 
-/* The desk is on the right, and toasts mustn't cover the advice at its foot. */
 @media (min-width: 1021px) {
+  /* The desk is on the right, and toasts mustn't cover the advice at its foot. */
   .toasts { --toasts-inset: auto auto 1rem 1rem }
+
+  /* The height that a flight's picture and the log's lines have between them. The rest goes to the
+     masthead, the gap, the logbook's padding, its controls and its flags. */
+  main.flying { row-gap: 8px; --room: calc(max(100dvh, 600px) - 64px - 8px - 10px - var(--controls-height) - 17px) }
+
+  /* The picture shrinks only to leave room for four lines. */
+  .flying .stage { justify-self: center; width: min(100%, (var(--room) - 80px) * 900 / 640) }
 }
 
 @media (max-width: 1020px) {

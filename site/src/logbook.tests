@@ -133,12 +133,6 @@ test "on a laptop, the picture, the slider and the log's newest four lines are i
   expect tab.bounding_box(css("canvas")).width.round() == 786.0
 }
 
-// The picture and its sheet as they stand in a window that's tall enough for anything.
-fn at_ease(tab: BrowserTab, width: Int) -> (BoundingBox, BoundingBox) {
-  tab.resize(width, 1200)
-  (tab.bounding_box(css("canvas")), tab.bounding_box(css(".logbook ol")))
-}
-
 type Pause = choice | halt | verdict
 
 // Summer 1, whose log at the halt ends with the longest line of all.
@@ -160,11 +154,13 @@ test "from 1024 by 600 up, a flight is all in sight, and its picture shrinks onl
   tab.set_frame_rate(4)
   tab.visit("/")
   for width in [1024, 1240, 1366, 2560] {
-    (full, log) = at_ease(tab, width)
-    expect log.height == 120.0
+    tab.resize(width, 1200)
+    (full, controls) = (tab.bounding_box(css("canvas")), tab.bounding_box("Faster"))
+    expect full.width.round() == (F64(min(width, 1400) - 56) * 0.6).round()
+    expect tab.bounding_box(css(".logbook ol")).height == 120.0
 
-    // The least height at which the full picture and four lines fit, and the sizes around it.
-    enough = (log.y + 80.0).ceil().to_int() else panic("not a height")
+    // The masthead, four lines and the margins need no more than 181 pixels.
+    enough = (full.height + controls.height + 181.0).ceil().to_int() else panic("not a height")
     for height in [600, enough - 1, enough, enough + 30] {
       tab.resize(width, height)
       wait(250ms)
