@@ -68,6 +68,25 @@ test "the others make room, however a goose is moved, and one Undo puts them all
   expect sketch(tab) == "ABHCDMEFWGP."
 }
 
+test "a pair may take an empty rope to trade, but three geese don't fit in two ropes" {
+  tab = open_summer(keeper.plainly_kept(1, :lodge))
+  give(tab, "Horace", 4)
+  expect sketch(tab) == "ABPH.MEFWGCD"
+  tab.click("Undo")
+  give(tab, "Agatha", 6)
+  expect sketch(tab) == "PCDMBAEFWGH."
+}
+
+test "a mate takes the side on which those in the way can trade, and one Undo takes it back" {
+  tab = open_summer(keeper.plainly_kept(1, :lodge))
+  give(tab, "Pip", 5)
+  expect sketch(tab) == "ABCDPMEFWGH."
+  give(tab, "Agatha", 6)
+  expect sketch(tab) == "PMCDBAEFWGH."
+  tab.click("Undo")
+  expect sketch(tab) == "ABCDPMEFWGH."
+}
+
 test "a goose that's dropped on nothing, or put back with Escape, keeps its rope" {
   tab = open_ropes()
   give(tab, "Horace", 2)
