@@ -138,6 +138,14 @@ pub fn Rigging.give(edit self, goose: Goose, rope: Rope) {
     @has(other) == ((old self).has(other) or is_or_follows(other, goose))
   }
 
+  // If those in the way fit in the ropes that were left, with the mate on either side, nobody else
+  // moves.
+  spec clockwise = Move { before: old self, goose, rope, beside: next(rope) }
+  spec counter = Move { ..clockwise, beside: previous(rope) }
+  claim if clockwise.fits() or counter.fits() {
+    clockwise.is_all_that_moved(self) or counter.is_all_that_moved(self)
+  }
+
   var traded = copy self
   traded.trade(goose, rope)
   if @crew().all(other => traded.has(other)) {
@@ -146,6 +154,45 @@ pub fn Rigging.give(edit self, goose: Goose, rope: Rope) {
     @release(goose)
     self = @with_room_for(goose, rope)
     @assign(goose, rope)
+  }
+}
+
+// A goose is given `rope`, and if it has a mate, that goes on the rope `beside`.
+spec data Move { before: Rigging, goose: Goose, rope: Rope, beside: Rope }
+
+spec fn Move.takes(self, at: Rope) -> Bool {
+  at == @rope or (at == @beside and @goose.mate() is not none)
+}
+
+spec fn Move.held(self, at: Rope) -> Bool { is_or_follows(@before.holders[at], @goose) }
+spec fn Move.leaves(self, at: Rope) -> Bool { @held(at) and not @takes(at) }
+
+// Whether the holder of `at` is in the way, because its rope or its mate's is taken.
+spec fn Move.unseats(self, at: Rope) -> Bool {
+  @before.holders[at] is some(other)
+    and not @held(at)
+    and (is_or_follows(@before.holders[@rope], other)
+      or (@takes(@beside) and is_or_follows(@before.holders[@beside], other)))
+}
+
+// Whether those in the way fit in the ropes that were left.
+spec fn Move.fits(self) -> Bool { @ropes_in_way().size <= @ropes_left().size }
+
+spec fn Move.ropes_in_way(self) -> [Rope] { all_ropes().filter(at => @unseats(at)) }
+spec fn Move.ropes_left(self) -> [Rope] { all_ropes().filter(at => @leaves(at)) }
+
+spec fn all_ropes() -> [Rope] {
+  claim every rope: Rope { result.has(rope) }
+  claim result.all_distinct(rope => rope)
+
+  [0, 1, 2, 3, 4, 5, 6, 7, 8, 9, 10, 11]
+}
+
+// The mate is where this move puts it, and nobody has moved but the pair and those in their way.
+spec fn Move.is_all_that_moved(self, after: Rigging) -> Bool {
+  (@goose.mate() is none or after.holders[@beside] == @goose.mate()) and every at: Rope {
+    holder = @before.holders[at]
+    holder is none or @held(at) or @unseats(at) or after.holders[at] == holder
   }
 }
 

@@ -147,12 +147,56 @@ fn keeps_pairs(before: Rigging, moves: [(Int, Int)]) -> Bool {
   })
 }
 
-// Whether a move is the trade that leaves everyone a rope, or else the one best seating.
+fn is_of_pair(holder: Goose?, goose: Goose?) -> Bool {
+  holder is not none and goose is not none and (holder == goose or holder?.mate() == goose)
+}
+
+// The ropes after a trade with the mate on the rope `beside`, if there is one. Only on the side
+// that is tried first may a pair take an empty rope.
+fn trade_with(before: Rigging, goose: Goose, rope: Int, beside: Int, is_first_try: Bool) -> Text? {
+  was = before.holders
+  from = was.find(goose) else 0
+  left = [11, 0, 1]
+    .map(step => (from + step) % 12)
+    .filter(i => is_of_pair(was[i], goose) and i != rope and i != beside)
+  in_way = [10, 11, 0, 1, 2]
+    .filter_map(step => was[(rope + step) % 12])
+    .filter(
+      it => not is_of_pair(it, goose) and (is_of_pair(it, was[rope]) or is_of_pair(it, was[beside]))
+    )
+
+  var now = was.map(it => if is_of_pair(it, goose) or in_way.any(g => it == g) { none } else { it })
+  now[beside] = goose.mate()
+  now[rope] = goose
+  for i, other in in_way {
+    if i < left.size {
+      now[left[i]] = other
+    } else {
+      last = try left.last()
+      if not is_first_try or now[last] != other.mate() { return none }
+      now[try [(last + 1) % 12, (last + 11) % 12].first_where(it => now[it] is none)] = other
+    }
+  }
+
+  now.map(holder => Text(holder?.title[..1] else ".")).join("")
+}
+
+fn model_trade(before: Rigging, goose: Goose, rope: Int) -> Text? {
+  if goose.mate() is none { return trade_with(before, goose, rope, rope, true) }
+  was = before.holders
+  sides = [(rope + 1) % 12, (rope + 11) % 12].sorted_by(
+    i => (not is_of_pair(was[i], goose), not is_of_pair(was[i], was[rope]), was[i] is not none)
+  )
+
+  if trade_with(before, goose, rope, sides[0], true) is some(traded) { return traded }
+  trade_with(before, goose, rope, sides[1], false)
+}
+
+// Whether a move is the trade that there is, or else the one best seating.
 fn follows_the_rules(before: Rigging, goose: Goose, rope: Rope) -> Bool {
-  var traded = copy before, after = copy before
-  traded.trade(goose, rope)
+  var after = copy before
   after.give(goose, rope)
-  if Goose.all.all(other => traded.has(other) or not before.has(other)) { return after == traded }
+  if model_trade(before, goose, rope) is some(traded) { return sketch(after) == traded }
   all = seatings(before, goose, rope)
   least = all.map(seating => seating.cost).min()
   all.filter(seating => seating.cost == least).map(seating => seating.picture) == [sketch(after)]
@@ -170,7 +214,8 @@ test "a move is a trade, or else the best of all the ways to make room" (
 }
 
 test "every move on a full roof is a trade, or else the best of all the ways to make room" {
-  expect follows_the_rules(drawn("ABPCDMEFWGH."), Goose.all[each(0..11)], each(0..12))
+  roof = drawn(each("ABPCDMEFWGH.", "ABCDPMEFWGH.", "BPMCD.WGEFHA"))
+  expect follows_the_rules(roof, Goose.all[each(0..11)], each(0..12))
 }
 
 fn swapping(picture: Str, first: Int, second: Int) -> Text {
