@@ -24,6 +24,15 @@ It's written in Stet, whose pages are experimental. It has only been tried in Ch
 - A touch plans nothing, on a cell or a week's heading, if the page is scrolling when the finger lands or scrolls before it lifts. The mouse, a pen and the keys plan regardless.
 - The page counts as scrolling for a tenth of a second after it last moved. So a tap that comes sooner than that after a scroll is ignored too, and a glide that has stood still for longer counts as over.
 
+## Rope moves
+
+Giving a goose a rope never costs another goose its rope. Its mate takes a neighboring one. Those *in the way* are the other geese on the ropes that they take, with their own mates. The ropes that were *left* are those that the goose and its mate held, and no longer do.
+
+- A move trades if those in the way all fit in the ropes that were left, with the mate on either side. They take those ropes in their clockwise order, and nobody else moves.
+- It also trades if, taken in that order, only the second of a pair is left over, and a rope beside its mate's new one is then empty. It takes that rope, or the clockwise one if there are two.
+- If both sides would trade, in either of those ways, the mate takes a rope that it or the goose already holds. Failing that it takes the other rope of a pair that's on the given one, then an empty rope, and in a tie the clockwise one.
+- In any other move the others make room. They keep their order around the roof, pairs stay side by side and the same way around, and they shift by the fewest ropes in all. In a tie the mate takes the clockwise rope, and after that the way with the most clockwise shifting wins.
+
 ## Steadying the palace
 
 - "Steady the palace" is on the Ropes tab and at a halt. A press swaps what's on two ropes, one of which may be empty, and moves nobody else. The same geese have ropes afterward.
@@ -58,7 +67,7 @@ These hold for every summer, every plan, every way of giving out the ropes and e
 
 Several rules share two gaps. Tiring, dropping out and sliding are proved for any one league, but that a whole flight applies them in every league is only tested. And what a move does to the ropes is proved, but that moves are always allowed on the ground, whether on the lawn or at a halt, is only tested.
 
-- **Ropes** (rigging.stet). A rope has at most one goose, and a goose at most one rope. A goose that has a mate only ever holds the rope next to its mate's, on the ground and in the air. A move gives ropes to the goose and its mate and to nobody else, and every goose that had a rope and can fly still has one. Where the others end up is only tested.
+- **Ropes** (rigging.stet). A rope has at most one goose, and a goose at most one rope. A goose that has a mate only ever holds the rope next to its mate's, on the ground and in the air. A move gives ropes to the goose and its mate and to nobody else, and every goose that had a rope and can fly still has one. If those in the way fit in the ropes that were left, with the mate on either side, then only those in the way on the side that it takes are moved. Which side that is, and where the others end up, are only tested.
 - **Steadying** (steadying.stet, rigging.stet, summer.stet). On the ground, there's a swap to make exactly if a corner is more than 6° low, and some swap that keeps mates together would leave the lowest corner less low. It's the best of those, with ties broken by the ropes' numbers. Making it changes exactly two ropes and nothing else about the flight, the same geese have ropes afterward, and the lowest corner is less low than the lowest was. With no swap to make, nothing changes. That the button is enabled by that swap, and what the page says of it, are only tested.
 - **Too little strength** (inspection.stet). On the lawn or at a halt, the first fault is that no goose has a rope exactly if none has. Otherwise it's that the palace can't be lifted, exactly if it can't, and that names the first flier without a rope. Either is then the only fault. That the advice and the question tell it is only tested.
 - **The load** (load.stet, flight.stet). While any bird is left, the loads add up to exactly the palace's weight, with its souvenirs. An empty rope carries nothing, and no load is negative. So all that a bird carried passes to those who remain.
@@ -87,8 +96,8 @@ The proofs take as given the tables of natures, outings, weather, furniture, reg
 ## What's only tested
 
 - The shares of the load match a plain model to 1.1 lb, and nobody's load falls by more than a pound of rounding when a bird lets go.
-- Which cells a drag picks, who trades with whom, and that filling the ropes seats everyone who fits.
-- Geese that make room keep their order, shift the least and break ties as the rule says. That's compared with a search of every seating.
+- Which cells a drag picks, and that filling the ropes seats everyone who fits.
+- Who trades with whom matches a plain model. Geese that make room keep their order, shift the least and break ties as the rule says. That's compared with a search of every seating.
 - The natures and weather that a summer deals, and when the Queen's furniture comes.
 - The advice, the rest of the inspection of the ropes, the squall that's said to be ahead, and the log.
 - When the best crowns are recorded, and that a save from before there were halts still opens.
@@ -102,7 +111,6 @@ A saved summer is checked as it's read, and one whose ropes break a rule isn't u
 - The palace comes down, under the Queen's parasol, once the strength on the ropes is less than 60% of its weight. That's also what happens if the last birds all let go together, before the last league.
 - A bird that has let go only comes back at a halt, and a gosling doesn't follow its parents.
 - Nobody lets go in the last league. A bird that's spent there has flown the whole way, and "Carries" and the warning about a load count it as lasting.
-- Giving a goose a rope never costs another goose its rope. Those in its way trade places with it, if they all fit in the ropes that it left. Otherwise the others make room: they keep their order around the roof, pairs stay side by side and the same way around, and they shift by the fewest ropes in all. In a tie its mate takes the clockwise rope, and after that the way with the most clockwise shifting wins.
 - Furniture stays indoors however far it slides, and its weight goes with it.
 - A piece has slid only once it has moved to another tile. Its first move is logged, and its first after each halt, with the corner that it moved toward. The arrows on the roof mark the pieces that would move in the first league.
 - With the slider on a halt's league, the page shows the flight as it came in. What the halt changed shows from the lift-off. A goose that caught up and wasn't given a rope rides indoors.
@@ -113,7 +121,7 @@ A saved summer is checked as it's read, and one whose ropes break a rule isn't u
 
 ## The code
 
-site/src/rules has the game as plain values and functions, and its proofs/ folder has the arithmetic behind the shares and behind making room on the ropes. site/src/art draws on the canvas. In site/src, game.stet and playback.stet hold the game's state, words.stet has most of what the page says, and the rest are the parts of the page.
+site/src/rules has the game as plain values and functions, and its proofs/ folder has the arithmetic behind the shares, and the reasoning behind trading and making room on the ropes. site/src/art draws on the canvas. In site/src, game.stet and playback.stet hold the game's state, words.stet has most of what the page says, and the rest are the parts of the page.
 
 The page uses Stet's look, icons, dialogs, tabs, toasts, tooltips, shortcuts and undo, and extra/data_table for the flock in flight. It leaves three parts that might have fitted.
 

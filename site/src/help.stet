@@ -37,7 +37,7 @@ pub view Help(on.close) {
     <ul>
       <li>"Each rope takes one goose, and mates only fly on neighboring ropes."</li>
       <li>
-        "Giving a goose a rope never costs another its own. Those in the way trade places with it if they can, and otherwise the others shift along as little as they must."
+        "Giving a goose a rope never costs another its own. If those in the way all fit in the ropes that were left, with its mate on either side, they take those ropes in their clockwise order, and nobody else moves. They also trade if only the second of a pair is left over, and there's an empty rope for it beside its mate. Otherwise the others shift along as little as they must."
       </li>
       <li>
         "A corner's weight goes mostly to the ropes nearest it, and a stronger goose takes a larger share. If a corner hangs more than {palace.safe_sag}° low, furniture slides toward it, which makes it heavier still. A piece has only slid once it has moved to another tile."

@@ -381,3 +381,12 @@ test "the handbook says when the palace can be steadied" {
   tab.click("How to play")
   expect tab.has_text(css("dialog"), "While a corner is more than 6° low, “Steady the palace”")
 }
+
+test "the handbook says when a move trades" {
+  tab = open_plain(1)
+  tab.click("How to play")
+  expect tab.has_text(
+    css("dialog"),
+    "fit in the ropes that were left, with its mate on either side",
+  )
+}

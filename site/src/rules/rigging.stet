@@ -97,7 +97,14 @@ pub fn Rigging.assign(edit self, goose: Goose, rope: Rope) {
     keeps_places(old self, self)
   }
 
-  beside = @rope_for_mate(goose, rope)
+  @assign_both(goose, rope, @rope_for_mate(goose, rope))
+}
+
+// The same, with the mate on the rope `beside`.
+fn Rigging.assign_both(edit self, goose: Goose, rope: Rope, beside: Rope) {
+  proved require beside == next(rope) or beside == previous(rope)
+  claim Move { before: old self, goose, rope, beside }.has_begun(self)
+
   @release(goose)
   @vacate(rope)
   if goose.mate() is some(mate) {
@@ -146,15 +153,24 @@ pub fn Rigging.give(edit self, goose: Goose, rope: Rope) {
     clockwise.is_all_that_moved(self) or counter.is_all_that_moved(self)
   }
 
-  var traded = copy self
-  traded.trade(goose, rope)
-  if @crew().all(other => traded.has(other)) {
-    self = traded
-  } else {
-    @release(goose)
-    self = @with_room_for(goose, rope)
-    @assign(goose, rope)
+  first = @rope_for_mate(goose, rope)
+  second = if first == next(rope) { previous(rope) } else { next(rope) }
+  for tries, beside in [first, second] {
+    invariant self == old self
+    invariant tries < 1 or not Move { ..clockwise, beside: first }.fits()
+    invariant tries < 2 or not Move { ..clockwise, beside: second }.fits()
+
+    var traded = copy self
+    traded.trade(goose, rope, beside)
+    if @crew().all(other => traded.has(other)) {
+      self = traded
+      return
+    }
   }
+
+  @release(goose)
+  self = @with_room_for(goose, rope)
+  @assign(goose, rope)
 }
 
 // A goose is given `rope`, and if it has a mate, that goes on the rope `beside`.
@@ -198,20 +214,34 @@ spec fn Move.is_all_that_moved(self, after: Rigging) -> Bool {
 
 // Moves a goose to a rope as `assign` does, and then finds ropes for those whom that unseated, in
 // the places that it left. So a goose or a pair that's moved onto another trades places with it.
-fn Rigging.trade(edit self, goose: Goose, rope: Rope) {
+fn Rigging.trade(edit self, goose: Goose, rope: Rope, beside: Rope) {
+  proved require beside == next(rope) or beside == previous(rope)
   claim @holders[rope] == goose
   claim adds_only(goose, old self, self)
+  spec move = Move { before: old self, goose, rope, beside }
+  claim move.is_all_that_moved(self)
+  claim if move.fits() { keeps_crew(old self, self) }
 
   before = copy self
-  @assign(goose, rope)
+  @assign_both(goose, rope, beside)
+  proof there_are_places(move, self)
   own = before.rope_of(goose) else return
-  for near in around(rope) {
-    unseated = before.holders[near] else continue
-    for left in around(own) {
-      was_left = is_or_follows(before.holders[left], goose)
-      if was_left and not @has(unseated) and @has_room(unseated, left) { @assign(unseated, left) }
+  left = around(own).filter(at => is_or_follows(before.holders[at], goose))
+  prove every at: Rope { left.has(at) == is_or_follows(before.holders[at], goose) }
+  spec assigned = self
+  for i, near in around(rope) {
+    invariant keeps_places(assigned, self) and adds_only(goose, before, self)
+    invariant if move.fits() {
+      move.has_places(self) and every done in around(rope)[..i] { not move.is_waiting(self, done) }
     }
+
+    unseated = before.holders[near] else continue
+    spec was = self
+    @seat_among(unseated, left)
+    proof places_remain(move, was, self, near, left)
   }
+
+  proof the_way_is_near(move)
 }
 
 // The ropes that a trade to or from this one can change, in clockwise order.
@@ -397,6 +427,10 @@ spec fn adds_only(goose: Goose, before: Rigging, after: Rigging) -> Bool {
   }
 }
 
+spec fn keeps_crew(before: Rigging, after: Rigging) -> Bool {
+  every goose: Goose { after.has(goose) or not before.has(goose) }
+}
+
 pub spec fn keeps_places(before: Rigging, after: Rigging) -> Bool {
   every rope: Rope {
     before.holders[rope] is none or after.holders[rope] == before.holders[rope]
@@ -414,9 +448,29 @@ pub fn Rigging.seat(edit self, goose: Goose) {
   claim adds_only(goose, old self, self)
 
   ropes = List.filled_by(rope_count, rope => Rope(rope))
-  for rope in ropes.sorted_by(rope => @has_no_neighbor(rope)) {
+  @seat_among(goose, ropes.sorted_by(rope => @has_no_neighbor(rope)))
+}
+
+// Gives a goose the first of these ropes that has room for it, unless it has one.
+fn Rigging.seat_among(edit self, goose: Goose, ropes: [Rope]) {
+  claim is_seated_among(old self, self, goose, ropes)
+
+  for i, rope in ropes {
+    invariant is_seated_among(old self, self, goose, ropes[..i])
+    invariant @has(goose) or self == old self
+
     if not @has(goose) and @has_room(goose, rope) { @assign(goose, rope) }
   }
+}
+
+spec fn is_seated_among(before: Rigging, after: Rigging, goose: Goose, ropes: [Rope]) -> Bool {
+  keeps_places(before, after)
+    and adds_only(goose, before, after)
+    and (every at: Rope {
+      after.holders[at] == before.holders[at]
+        or (is_or_follows(after.holders[at], goose) and not before.has(goose))
+    })
+    and (after.has(goose) or every rope in ropes { not before.has_room(goose, rope) })
 }
 
 fn Rigging.has_no_neighbor(self, rope: Rope) -> Bool {

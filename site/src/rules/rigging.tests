@@ -63,7 +63,7 @@ test "a trade gives the goose its rope, and leaves alone whoever is far from it"
 ) {
   before = rigged(moves)
   var after = copy before
-  after.trade(goose, rope)
+  after.trade(goose, rope, each(next(rope), previous(rope)))
   expect after.holders[rope] == goose
   for far, holder in before.holders {
     is_far = 2 < (far - rope).floor_mod(rope_count) < rope_count - 2
