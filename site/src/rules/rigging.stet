@@ -137,8 +137,8 @@ fn Rigging.trouble(self, goose: Goose, rope: Rope, beside: Rope) -> Int {
   if is_or_follows(@holders[rope], holder) { 1 } else { 3 }
 }
 
-// The keeper's move, which costs nobody a rope. It's a trade if that leaves everyone one, and
-// otherwise the others make room.
+// The keeper's move, which costs nobody a rope. It's a trade if that leaves everyone one, with the
+// mate on either side, and otherwise the others make room.
 pub fn Rigging.give(edit self, goose: Goose, rope: Rope) {
   claim @holders[rope] == goose
   claim every other: Goose {
@@ -156,7 +156,6 @@ pub fn Rigging.give(edit self, goose: Goose, rope: Rope) {
   first = @rope_for_mate(goose, rope)
   second = if first == next(rope) { previous(rope) } else { next(rope) }
   for tries, beside in [first, second] {
-    invariant self == old self
     invariant tries < 1 or not Move { ..clockwise, beside: first }.fits()
     invariant tries < 2 or not Move { ..clockwise, beside: second }.fits()
 
@@ -227,7 +226,6 @@ fn Rigging.trade(edit self, goose: Goose, rope: Rope, beside: Rope) {
   proof there_are_places(move, self)
   own = before.rope_of(goose) else return
   left = around(own).filter(at => is_or_follows(before.holders[at], goose))
-  prove every at: Rope { left.has(at) == is_or_follows(before.holders[at], goose) }
   spec assigned = self
   for i, near in around(rope) {
     invariant keeps_places(assigned, self) and adds_only(goose, before, self)
@@ -457,20 +455,9 @@ fn Rigging.seat_among(edit self, goose: Goose, ropes: [Rope]) {
 
   for i, rope in ropes {
     invariant is_seated_among(old self, self, goose, ropes[..i])
-    invariant @has(goose) or self == old self
 
     if not @has(goose) and @has_room(goose, rope) { @assign(goose, rope) }
   }
-}
-
-spec fn is_seated_among(before: Rigging, after: Rigging, goose: Goose, ropes: [Rope]) -> Bool {
-  keeps_places(before, after)
-    and adds_only(goose, before, after)
-    and (every at: Rope {
-      after.holders[at] == before.holders[at]
-        or (is_or_follows(after.holders[at], goose) and not before.has(goose))
-    })
-    and (after.has(goose) or every rope in ropes { not before.has_room(goose, rope) })
 }
 
 fn Rigging.has_no_neighbor(self, rope: Rope) -> Bool {

@@ -205,22 +205,26 @@ proof fn few_are_unseated(move: Move) {
   prove every at: Rope { way.has(at) == move.unseats(at) }
   prove left.all_distinct(at => at)
   if left.size >= 1 { prove move.leaves(left[0]) }
+
+  // Two ropes that were left are the goose's and its mate's, so there can't be a third.
   if left.size >= 2 {
     prove move.leaves(left[1]) and left[0] != left[1]
-    prove move.goose.mate() is not none
     prove every at: Rope { move.held(at) == (at == left[0] or at == left[1]) }
   }
 
-  if left.size >= 3 {
-    prove move.leaves(left[2]) and left[2] != left[0] and left[2] != left[1]
-  }
-
+  if left.size >= 3 { prove move.leaves(left[2]) }
   prove way.size <= left.size <= 2
-  prove every at: Rope {
-    if move.unseats(at) {
-      way.size >= 1 and (at == way[0] or (way.size == 2 and at == way[1]))
-    }
-  }
+}
+
+// Nobody has changed but a goose that had no rope and its mate, and it has one if any had room.
+spec fn is_seated_among(before: Rigging, after: Rigging, goose: Goose, ropes: [Rope]) -> Bool {
+  keeps_places(before, after)
+    and adds_only(goose, before, after)
+    and (every at: Rope {
+      after.holders[at] == before.holders[at]
+        or (is_or_follows(after.holders[at], goose) and not before.has(goose))
+    })
+    and (after.has(goose) or every rope in ropes { not before.has_room(goose, rope) })
 }
 
 proof fn there_are_places(move: Move, now: Rigging) {
@@ -251,36 +255,21 @@ proof fn places_remain(move: Move, was: Rigging, now: Rigging, near: Rope, left:
     if was.has(goose) {
       prove every at: Rope { now.holders[at] == was.holders[at] }
     } else if goose.mate() is some(mate) {
-      prove move.is_waiting(was, near)
+      // A pair are all who wait, so both ropes are empty, and they're side by side.
       spec other = move.before.rope_of(mate) else never
-      prove other != near and move.is_waiting(was, other)
-      prove move.goose.mate() is not none
+      prove other != near and move.is_waiting(was, near) and move.is_waiting(was, other)
       spec own = move.before.rope_of(move.goose) else never
       prove move.held(own) and (move.held(next(own)) or move.held(previous(own)))
       prove was.has_room(goose, own)
-      prove now.has(goose) and now.has(mate)
       prove every at: Rope { not move.is_waiting(now, at) }
     } else {
-      prove move.is_waiting(was, near)
-      prove now.has(goose)
+      // A single goose takes one rope, which leaves the other for the one who may still wait.
+      prove move.is_waiting(was, near) and now.has(goose)
       spec taken = now.rope_of(goose) else never
       prove every at: Rope { at == taken or now.holders[at] == was.holders[at] }
-      prove every a: Rope {
-        if move.is_waiting(now, a) {
-          a != near and every b: Rope { b == a or not move.is_waiting(now, b) }
-        }
-      }
-
       if move.goose.mate() is some(mate) and move.before.rope_of(move.goose) is some(own) {
         spec other = move.before.rope_of(mate) else never
         prove own != other and move.held(own) and move.held(other)
-        prove every a: Rope {
-          if move.is_waiting(now, a) {
-            move.leaves(own)
-              and move.leaves(other)
-              and (now.holders[own] is none or now.holders[other] is none)
-          }
-        }
       }
     }
   }
