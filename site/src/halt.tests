@@ -327,6 +327,21 @@ test "a take-off that's confirmed late doesn't leave a halt that another tab has
   expect first.is_visible("Halted at league 60") and second.is_visible("Halted at league 60")
 }
 
+test "a take-off that's confirmed late doesn't leave with ropes that another tab has changed" {
+  set_time_limit(120s)
+  first = open_at_40(1)
+  halt(first)
+  first.click("Take off")
+  expect first.has_text(css("dialog"), "The Ivy corner sags 7°")
+  second = open_tab("/")
+  second.set_frame_rate(4)
+  for goose in ["Agatha", "Clover", "Edith"] { second.click("Stand {goose} down") }
+  first.click("Take off anyway")
+  expect first.is_visible("Halted at league 40") and second.is_visible("Halted at league 40")
+  first.click("Take off")
+  expect first.texts(css("dialog p")) == ["{cannot_lift} Agatha has no rope."]
+}
+
 test "a halt is made by keyboard, and the focus follows the flight" {
   set_time_limit(120s)
   tab = open_summer(keeper.well_kept(1, :lodge))

@@ -1,5 +1,6 @@
-import test_tabs { css, wait }
-import ./helpers { day, open_fresh, plan_block, row }
+import test_tabs { css, open_tab, wait }
+import ./helpers { day, open_fresh, open_summer, plan_block, row }
+import ./rules/keeper
 
 with test_tabs
 
@@ -46,5 +47,16 @@ test "at 1366 by 800, the Queen's toasts cover neither the advice nor the ropes"
   for number in 1..=2 {
     toast = tab.bounding_box(css(".toast:nth-child({number})"))
     expect toast.x + toast.width < advice.x and toast.y > roof.y + roof.height
+  }
+}
+
+test "a late “Fly anyway” doesn't send off a summer that another tab has begun since" {
+  first = open_summer(keeper.plainly_kept(4, :lodge))
+  second = open_tab("/")
+  first.click("Fly south")
+  for step in [Text("New summer"), css("#choose-folly"), "Skip to departure"] { second.click(step) }
+  first.click("Fly anyway")
+  for tab in [first, second] {
+    expect tab.is_visible("Departure day") and tab.count(css(".vacant")) == 12
   }
 }
