@@ -1,6 +1,9 @@
-import test_tabs { css, open_tab, wait }
+import json
+import test_tabs { BrowserTab, css, open_tab, wait }
 import ./helpers { day, open_fresh, open_summer, plan_block, row }
+import ./rules/goose { Goose }
 import ./rules/keeper
+import ./rules/summer { Block, Cell, Summer }
 
 with test_tabs
 
@@ -59,4 +62,87 @@ test "a late “Fly anyway” doesn't send off a summer that another tab has beg
   for tab in [first, second] {
     expect tab.is_visible("Departure day") and tab.count(css(".vacant")) == 12
   }
+}
+
+// On the lawn, or halted at 40.
+fn about_to_go(take summer: Summer, is_halted: Bool) -> Summer {
+  if is_halted {
+    summer.leave()
+    summer.halt(:foothills)
+  }
+
+  summer
+}
+
+type Change = ropes | plan | flock | palace | flown
+
+// Summer 1 with one thing changed. Unless it has been flown, it's still about to go.
+fn changed(is_halted: Bool, change: Change) -> Summer {
+  var summer = keeper.plainly_kept(
+    if change == :flock { 4 } else { 1 },
+    if change == :palace { :pavilion } else { :lodge },
+  )
+  if change == :flown { return keeper.flown_nonstop(summer) }
+  if change == :plan {
+    cell = Cell { goose: :horace, week: 0 }
+    summer.return_to_june()
+    summer.paint(Block { from: cell, to: cell }, :rest)
+    for _ in 0..12 { summer.pass_week() }
+  }
+
+  summer = about_to_go(summer, is_halted)
+  if change == :ropes { summer.stand_down(:pip) }
+  summer
+}
+
+// A tab that has been asleep may not have heard.
+fn save_elsewhere(tab: BrowserTab, summer: Summer, is_heard: Bool = true) {
+  tab.store(:local, "summer", json.encode(summer), is_heard: is_heard)
+}
+
+fn saved(tab: BrowserTab) -> Summer? { json.try_decode<Summer>(try tab.stored(:local, "summer")) }
+
+test "an answer counts only if the saved summer is just as it was when the question was asked" {
+  set_time_limit(120s)
+  (is_halted, is_heard) = (each(false, true), each(true, false))
+  (go, anyway) = if is_halted {
+    ("Take off", "Take off anyway")
+  } else {
+    ("Fly south", "Fly anyway")
+  }
+
+  asked = about_to_go(keeper.plainly_kept(1, :lodge), is_halted)
+  tab = open_summer(asked)
+  for change in Change.all {
+    tab.click(go)
+    save_elsewhere(tab, changed(is_halted, change), is_heard: is_heard)
+    tab.click(anyway)
+    expect saved(tab) == changed(is_halted, change) and tab.stored(:local, "honors") is none
+    save_elsewhere(tab, asked)
+  }
+
+  // A change that has been taken back is no change.
+  tab.click(go)
+  save_elsewhere(tab, changed(is_halted, :ropes))
+  save_elsewhere(tab, asked)
+  tab.click(anyway)
+  expect saved(tab) != asked and tab.is_visible("Pause")
+}
+
+test "a press that has nothing to ask doesn't send off a summer that it hasn't seen" {
+  var summer = keeper.well_kept(1, :lodge)
+  tab = open_summer(summer)
+  for goose in [Goose.agatha, :clover, :edith] { summer.stand_down(goose) }
+  save_elsewhere(tab, summer, is_heard: false)
+  tab.click("Fly south")
+  expect saved(tab) == summer
+  tab.click("Fly south")
+  expect tab.has_text(css("dialog"), "These geese can't even lift the palace off the lawn.")
+}
+
+test "an answer counts when nothing can be saved" {
+  tab = open_summer(keeper.plainly_kept(1, :lodge))
+  tab.set_storage_full(true)
+  for step in ["Stand Pip down", "Fly south", "Fly anyway"] { tab.click(step) }
+  expect tab.texts(css(".logbook li")) == ["0 The palace lifts off: 840 lb, hanging from 10 geese."]
 }
