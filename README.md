@@ -46,6 +46,7 @@ Giving a goose a rope never costs another goose its rope. Its mate takes a neigh
 
 - If something is wrong with the ropes, "Fly south" and "Take off" ask first, about the most pressing fault.
 - If the geese on the ropes can't lift the palace, the advice and the question say that first. Next they name the first goose that could fly and has no rope, if there is one, and they say nothing of loads or corners. If no goose has a rope, they say only that.
+- An answer counts only if the saved summer is just as it was when the question was asked. Otherwise the palace stays where it is, no crowns are recorded, and the next press asks afresh. A press with nothing to ask likewise does nothing if another tab has saved a change that this one didn't yet show.
 
 ## Watching the flight
 
@@ -63,7 +64,7 @@ Giving a goose a rope never costs another goose its rope. Its mate takes a neigh
 
 ## What's proved
 
-These hold for every summer, every plan, every way of giving out the ropes and every choice of halts. The files are in site/src/rules. Every claim there is proved.
+These hold for every summer, every plan, every way of giving out the ropes and every choice of halts. The files are in site/src/rules, but for app.stet. Every claim there is proved.
 
 Several rules share two gaps. Tiring, dropping out and sliding are proved for any one league, but that a whole flight applies them in every league is only tested. And what a move does to the ropes is proved, but that moves are always allowed on the ground, whether on the lawn or at a halt, is only tested.
 
@@ -86,12 +87,12 @@ Several rules share two gaps. Tiring, dropping out and sliding are proved for an
 - **Goslings** (plan.stet, summer.stet). A gosling fledges after four weeks with either parent in the nursery, and gains nothing from an outing until then. One that hasn't fledged holds no rope and carries nothing, at any league or halt.
 - **Planning** (summer.stet). It changes just the cells that were picked, and sends only parents to the nursery. Short of going back to June, no move changes a week that has been played, or its result. Planning and playing a week never change who was given which rope.
 - **Giving out the ropes** (summer.stet). On the ground, a goose that can fly gets the rope that it's given. Filling the ropes moves no goose that can fly, and standing one down frees only its rope and its mate's. None of these changes the plan.
-- **Leaving** (summer.stet). The palace leaves only when it's told to, once the twelfth week is over. While it's away, no move changes its plan or departure day's ropes.
+- **Leaving** (summer.stet). The palace leaves only when it's told to, once the twelfth week is over. While it's away, no move changes its plan or departure day's ropes. The page never sends it off, from the lawn or a halt, without checking the saved summer first (app.stet). That the check is against the summer that was asked about is only tested.
 - **No panics.** Given values of the types that it asks for, no function in site/src/rules can panic, and working out a journey always ends. That doesn't cover the page, the pictures or Stet's widgets. They keep some checks at run time, on indexes, on overflow and on the numbers that they pass to the rules.
 
 Undo, a new summer and another tab replace the whole summer, so they're only tested.
 
-The proofs take as given the tables of natures, outings, weather, furniture, regions, families and the ropes' places. They also assume that memory doesn't run out, that Stet's libraries keep their claims, and that the rules' functions return when a claim calls them.
+The proofs take as given the tables of natures, outings, weather, furniture, regions, families and the ropes' places. They also assume that memory doesn't run out, that Stet's libraries keep their claims, that a page behaves as Stet's experimental model says, and that the rules' functions return when a claim calls them.
 
 ## What's only tested
 
@@ -102,7 +103,7 @@ The proofs take as given the tables of natures, outings, weather, furniture, reg
 - The advice, the rest of the inspection of the ropes, the squall that's said to be ahead, and the log.
 - When the best crowns are recorded, and that a save from before there were halts still opens.
 - The game can be won and lost. A keeper that knows only what a player does wins every crown with the heaviest palace in each of 20 summers. A flock that never practices, or never rests, can't carry the lightest.
-- All of the page: the figures, lists and chart, dragging and interrupted drags, double clicks and pinches, touches while the page scrolls, tooltips, halts and steadying by keyboard, undo, saving, a lost save, two tabs, a phone's screen and a flight's fit in windows from 1024 by 600 up. Of the pictures, tests check a few pixels, the palace's tilt, its setting down and lifting off, the room for names in the nursery and which pieces have arrows. A real glide was only tried by hand, with an emulated touch screen. Nobody has listened to the sound.
+- All of the page: the figures, lists and chart, dragging and interrupted drags, double clicks and pinches, touches while the page scrolls, tooltips, halts and steadying by keyboard, undo, saving, a lost save, two tabs, late answers, a phone's screen and a flight's fit in windows from 1024 by 600 up. Of the pictures, tests check a few pixels, the palace's tilt, its setting down and lifting off, the room for names in the nursery and which pieces have arrows. A real glide was only tried by hand, with an emulated touch screen. Nobody has listened to the sound.
 
 A saved summer is checked as it's read, and one whose ropes break a rule isn't used.
 

@@ -87,16 +87,22 @@ action depart() {
 action take_off(place: LandingPlace) {
   skip if running
 
-  // Another tab may have taken off while this one was asking.
-  if not await is_ready("Take off anyway") or playback.stop != place { return }
+  if not await is_ready("Take off anyway") { return }
   playback.resume()
   game.take_off(place)
 }
 
-// If something is wrong with the ropes, the keeper is asked whether to go `anyway`.
+// If something is wrong with the ropes, the keeper is asked whether to go `anyway`. That only
+// counts for the summer that was inspected, which another tab may have changed.
 fn is_ready(anyway: Str) -> Bool {
   ropes.let_go()
-  fault = game.faults.first() else return true
-  detail = words.about_fault(fault, is_halted: game.summer.has_left)
-  await dialog.confirm("{anyway}?", detail: detail, accept: anyway, decline: "Not yet")
+  inspected = copy game.summer
+  if game.faults.first() is some(fault) {
+    detail = words.about_fault(fault, is_halted: game.summer.has_left)
+    if not await dialog.confirm("{anyway}?", detail: detail, accept: anyway, decline: "Not yet") {
+      return false
+    }
+  }
+
+  game.is_still(inspected)
 }
