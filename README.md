@@ -15,13 +15,9 @@ The book at the top of the page has the rules and the keys. The game is saved in
 
 It's written in Stet, whose pages are experimental. It has only been tried in Chromium.
 
-## Open questions
-
-- May "Steady the palace" part two mates? The ticket asks for the best swap of any two ropes, but mates must hold neighboring ropes, and that rule comes first. So a press makes the best swap that keeps every pair together, and the button is disabled if only parting a pair would help.
-
 ## Planning by touch
 
-- A touch plans nothing, on a cell or a week's heading, if the page is scrolling when the finger lands or scrolls before it lifts. The mouse, a pen and the keys plan regardless.
+- Scrolling the page by touch never changes the plan. A touch plans nothing, on a cell or a week's heading, if the page is scrolling when the finger lands or scrolls before it lifts. The mouse, a pen and the keys plan regardless.
 - The page counts as scrolling for a tenth of a second after it last moved. So a tap that comes sooner than that after a scroll is ignored too, and a glide that has stood still for longer counts as over.
 
 ## Rope moves
@@ -44,7 +40,7 @@ Giving a goose a rope never costs another goose its rope. Its mate takes a neigh
 
 ## Setting out
 
-- If something is wrong with the ropes, "Fly south" and "Take off" ask first, about the most pressing fault.
+- If something is wrong with the ropes, "Fly south" and "Take off" ask first, about the most pressing fault. So a palace that can't be lifted is never sent off without a question that says so, or that no goose has a rope.
 - If the geese on the ropes can't lift the palace, the advice and the question say that first. Next they name the first goose that could fly and has no rope, if there is one, and they say nothing of loads or corners. If no goose has a rope, they say only that.
 - An answer counts only if the saved summer is just as it was when the question was asked. Otherwise the palace stays where it is, no crowns are recorded, and the next press asks afresh. A press with nothing to ask likewise does nothing if another tab has saved a change that this one didn't yet show.
 
