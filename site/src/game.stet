@@ -149,7 +149,7 @@ pub fn play_until(passed: WeeksPassed) {
   if passed == weeks { @chosen_job = :ropes }
 }
 
-// Whether this is the summer that's saved. A tab that has been asleep may not have heard of a change.
+// Whether this is the summer that's saved. A tab that was asleep may not have heard of a change.
 pub fn is_still(seen: Summer) -> Bool {
   @saved.read_again()
   @saved.value == seen
