@@ -36,7 +36,7 @@ Giving a goose a rope never costs another goose its rope. Its mate takes a neigh
 - It never parts mates. A goose that has one can only trade with it, or cross to its other side.
 - It's enabled only while a corner is more than 6° low, and a swap would leave the lowest corner less low. So a press always does.
 - The rope of a gosling that won't fledge counts as empty. If a goose moves there, the gosling gets the rope that it left, in case the plan changes back.
-- The line beside the button says what a press did, until the next move or Undo. A press puts down any goose that was picked up. It's saved like any rope move, and is one step of Undo.
+- The line beside the button says what a press did, and the next move or Undo clears it, though it can come back (see Known faults). A press puts down any goose that was picked up. It's saved like any rope move, and is one step of Undo.
 
 ## Setting out
 
@@ -115,6 +115,14 @@ A saved summer is checked as it's read, and one whose ropes break a rule isn't u
 - Until August, the loads on the ropes leave out the furniture that's still to come, and the page says how much.
 - A summer that's replayed has the same weather, furniture and squalls.
 - If the saved summer can't be read, the page deals a new one, and says so on each visit until a summer has been saved. The best crowns are kept. Nothing is saved before the first move, so until then a reload deals a new flock.
+
+## Known faults
+
+- After "Steady the palace", standing a goose down and then filling the ropes or pressing Undo can bring back the line about that press.
+- A palace that ends on the green at league 60 is said to be "In the Narrow Sea". If it came down there, the Queen says that it floats.
+- A goose that's picked up stays in hand through a replay or a new summer.
+- At 390 by 700, Shift+Tab up the list of geese takes the focus behind the picture.
+- At 844 by 390, the picture is taller than the window.
 
 ## The code
 
