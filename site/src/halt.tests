@@ -227,6 +227,37 @@ test "at a halt, the advice and the question say first that the geese can't lift
   ]
 }
 
+test "a corner that's at risk on the lawn isn't at a halt, if the squall ahead is on another" {
+  set_time_limit(120s)
+  tab = open_summer(keeper.plainly_kept(5, :lodge))
+  warning = "The Clock corner sags 5°. That holds in still air, but a squall could tip it."
+  expect tab.texts(css(".advice")) == [warning]
+  tab.click("Fly south")
+  expect tab.texts(css("dialog p")) == [warning]
+  for step in ["Fly anyway", "Skip to the end"] { tab.click(step) }
+  halt(tab)
+  expect tab.texts(css(".date span")) == ["Beside the Gander Peaks"]
+  expect tab.texts(css(".advice"))
+    == ["The palace hangs well, and in still air every goose would last."]
+  tab.click("Take off")
+  expect tab.count(css("dialog")) == 0
+  tab.click("Skip to the end")
+  fly_past(tab, times: 2)
+  expect tab.is_visible("The palace has arrived") and crowns(tab) == 2
+}
+
+test "a halted flight that's wound back is shown in the air, with no ropes to give out" {
+  tab = open_at_40(5)
+  halt(tab)
+  tab.type("League", "20")
+  expect tab.texts(css(".date span")) == ["Over the Great Forest"]
+  expect tab.name_of(css("canvas")) == "The palace in flight" and tab.is_visible(css(".crew"))
+  expect tab.count(css(".roster, .rope")) == 0 and not tab.is_visible("Take off")
+  tab.click("Skip to the end")
+  expect tab.is_visible("Halted at league 40") and tab.is_visible("Take off")
+  expect tab.count(css(".roster")) == 1 and tab.count(css(".rope")) == 12
+}
+
 test "a halt outlasts a reload, and is forgotten when the flight is tried again" {
   set_time_limit(120s)
   tab = open_at_40(12)

@@ -133,6 +133,27 @@ test "on a laptop, the picture, the slider and the log's newest four lines are i
   expect tab.bounding_box(css("canvas")).width.round() == 786.0
 }
 
+test "the picture and the log have the size that suits each window" {
+  set_time_limit(120s)
+  var summer = keeper.plainly_kept(4, :lodge)
+  summer.leave()
+  tab = open_summer(summer)
+  tab.type("League", "30")
+  for (width, height, picture_width, log_height) in [
+    (1024, 600, 547.0, 80.0),
+    (1024, 650, 581.0, 100.0),
+    (1366, 650, 617.0, 80.0),
+    (1366, 849, 786.0, 80.0),
+    (1366, 850, 786.0, 120.0),
+    (1366, 500, 547.0, 80.0),
+    (1020, 650, 720.0, 120.0),
+  ] {
+    tab.resize(width, height)
+    expect tab.bounding_box(css("canvas")).width.round() == picture_width
+    expect tab.bounding_box(css(".logbook ol")).height.round() == log_height
+  }
+}
+
 type Pause = choice | halt | verdict
 
 // Summer 1, whose log at the halt ends with the longest line of all.

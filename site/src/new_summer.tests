@@ -16,6 +16,23 @@ test "a new summer replaces the old one for good, unless it's canceled" {
   expect tab.texts(css(".totals b")) == ["629 lb", "990 lb"]
 }
 
+test "a replay from a halt keeps the plan and departure day's ropes, and forgets the halt's" {
+  set_time_limit(120s)
+  var summer = keeper.plainly_kept(4, :lodge)
+  summer.leave()
+  summer.halt(:foothills)
+  tab = open_summer(summer)
+  tab.click("Steady the palace")
+  expect tab.is_visible("Gertrude moves to rope 12.")
+  for step in ["New summer", "Replay this summer"] { tab.click(step) }
+  expect tab.is_visible("Week 1 of 12") and tab.is_disabled("Undo")
+  expect row(tab, "agatha") == "NNNNLLLLLLRR" and row(tab, "gertrude") == "LLLLLLLLLLRR"
+  tab.click("New summer")
+  expect tab.is_disabled("Replay this summer")
+  for step in ["Cancel", "Skip to departure"] { tab.click(step) }
+  expect tab.texts(css("#roster-gertrude .muted")) == ["Rope 10"]
+}
+
 test "the best flight with each palace is remembered, even after a worse one" {
   tab = open_summer(keeper.well_kept(1, :pavilion))
   tab.click("Fly south")

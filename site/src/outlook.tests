@@ -1,5 +1,6 @@
 import test_tabs { BrowserTab, css }
-import ./helpers { day, open_fresh, plan_block }
+import ./helpers { day, open_fresh, open_summer, plan_block }
+import ./rules/keeper
 
 with test_tabs
 
@@ -30,4 +31,20 @@ test "the advice leads from a blank plan to one that's enough" {
   expect advice_in(tab).starts_with("Barnaby will start week 9 overtired")
   tab.click("Plan week 8 for everyone")
   expect advice_in(tab).starts_with("That's enough")
+}
+
+test "good ropes are only said to hang well once the Queen's furniture has all come" {
+  tab = open_summer(keeper.flown_nonstop(keeper.plainly_kept(6, :lodge)))
+  for step in ["Replay from June", "Ropes"] { tab.click(step) }
+  for pounds in [105, 45] {
+    expect advice_in(tab)
+      == "This would hold, but the Queen has {pounds} lb of furniture still to move in."
+    for _ in 0..4 { tab.click("Play this week") }
+  }
+
+  expect advice_in(tab)
+    == "The palace hangs well, and in still air every goose would last. Expect two squalls."
+  expect tab.is_visible(
+    "“We cannot be expected to winter without Our bath.” The palace is 45 lb heavier."
+  )
 }

@@ -23,6 +23,39 @@ test "a well kept flock wins three crowns" {
   expect column(tab, 4).all(doing => doing.starts_with("On rope"))
 }
 
+test "the Queen has a remark for each way of arriving nonstop" {
+  (seed, won, remark) = each(
+    (5, 3, "Have We left yet? Oh. Arise, Keeper, and have an orange."),
+    (22, 2, "Splendid birds. Now kindly find out where the tea has gone."),
+    (9, 1, "We have arrived, and so, in a heap, has the furniture."),
+  )
+  tab = open_flown(keeper.plainly_kept(u32(seed), :lodge))
+  expect tab.texts(css(".verdict h2, .verdict p")) == ["The palace has arrived", "“{remark}”"]
+  expect tab.count(css(".verdict .won")) == won
+}
+
+// Where a flight ends, how far that is, and what the Queen says.
+fn ending(summer: Summer) -> List<Text> {
+  tab = open_flown(summer)
+  told = tab.texts(css(".date span, .verdict h2, .verdict p"))
+  tab.close()
+  told
+}
+
+test "the page says where the palace came down, and the Queen remarks on the place" {
+  var summer = keeper.plainly_kept(1, :lodge)
+  expect ending(summer) == [
+    "In the orange groves",
+    "Down after 87 leagues",
+    "“So near that We can smell the marmalade.”",
+  ]
+  for goose in [Goose.agatha, :clover] { summer.stand_down(goose) }
+  expect ending(summer)
+    == ["In the Great Forest", "Down after 25 leagues", "“There is a squirrel in the throne room.”"]
+  expect ending(keeper.plainly_kept(3, :folly))
+    == ["In the Gander Peaks", "Down after 57 leagues", "“We asked for somewhere warm.”"]
+}
+
 test "when Agatha is spent, Barnaby goes too, and the others take up all that they carried" {
   tab = open_flown(keeper.plainly_kept(2, :pavilion))
   tab.type("League", "55")

@@ -87,6 +87,22 @@ test "a mate takes the side on which those in the way can trade, and one Undo ta
   expect sketch(tab) == "ABCDPMEFWGH."
 }
 
+test "at a halt, the others make room for geese that have caught up, and Undo puts them back" {
+  set_time_limit(120s)
+  var summer = keeper.plainly_kept(1, :lodge)
+  summer.leave()
+  tab = open_summer(summer)
+  fly_past(tab, times: 2)
+  for step in ["Halt here", "Skip to the end"] { tab.click(step) }
+  expect sketch(tab) == "..PCDMEF...."
+  give(tab, "Agatha", 5)
+  expect sketch(tab) == ".PCDABMEF..."
+  give(tab, "Gertrude", 8)
+  expect sketch(tab) == ".PCDABMGEF.."
+  for _ in 0..2 { tab.click("Undo") }
+  expect sketch(tab) == "..PCDMEF...." and tab.is_disabled("Undo")
+}
+
 test "a goose that's dropped on nothing, or put back with Escape, keeps its rope" {
   tab = open_ropes()
   give(tab, "Horace", 2)
