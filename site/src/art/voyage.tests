@@ -8,7 +8,7 @@ import ../rules/rigging { Rigging }
 fn weak_at(corner: Corner) -> Journey {
   var rigging = Rigging(), palace = Palace(600)
   for i, goose in [Goose.pip, :moss, :wren] {
-    rigging.assign(goose, 3 * ((Int(corner) + 1 + i) % 4))
+    rigging.seat_by_unseating(goose, 3 * ((Int(corner) + 1 + i) % 4))
   }
 
   palace.furnish(:trolley, Tile { column: 3, row: 2 })

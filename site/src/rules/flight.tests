@@ -3,7 +3,7 @@ import ./palace { Tile }
 // Every goose can lift 100 lb. The ropes go Agatha, Barnaby, Pip and so on, and the last is empty.
 pub fn full_crew(shell: u16) -> Flight {
   var rigging = Rigging()
-  for rope, goose in Goose.all { rigging.assign(goose, rope) }
+  for rope, goose in Goose.all { rigging.seat_by_unseating(goose, rope) }
   flock = List.filled(11, Bird { nature: :steady, earned: 28_000 })
   Flight { flock, rigging, palace: Palace(shell) }
 }
@@ -52,7 +52,10 @@ test "whichever corner is weak, the furniture slides to it" (corner: Corner) {
   var flight = full_crew(600)
   flight.palace.furnish(:trolley, Tile { column: 3, row: 2 })
   var rigging = Rigging()
-  for i, goose in Goose.all { rigging.assign(goose, (3 * Int(corner) + 1 + i) % 12) }
+  for i, goose in Goose.all {
+    rigging.seat_by_unseating(goose, (3 * Int(corner) + 1 + i) % 12)
+  }
+
   flight.rigging = rigging
   for _ in 0..3 { flight.advance() }
   expect flight.palace.furniture[0].tile == corner.tile()
@@ -105,7 +108,7 @@ test "spent birds keep their ropes in the last league, but not in the one before
 test "a bird is forecast to last just when it would keep its rope to the end" {
   // With her strength to carry, Gertrude tires by 0.68% in each of the last leagues.
   var rigging = Rigging()
-  rigging.assign(:gertrude, 0)
+  rigging.seat_by_unseating(:gertrude, 0)
   var forecasts = List<League?>()
   for tiredness in [15_000, 15_500, 16_000] {
     var flight = Flight { ..full_crew(100), rigging }
@@ -123,7 +126,7 @@ test "a bird is forecast to last just when it would keep its rope to the end" {
 test "a league in a squall costs 30% of an ordinary one more" {
   // Gertrude carries just her strength, over meadows that are worth 95% of an ordinary league.
   var rigging = Rigging()
-  rigging.assign(:gertrude, 0)
+  rigging.seat_by_unseating(:gertrude, 0)
   var calm = Flight { ..full_crew(100), rigging }
   var stormy = Flight { ..calm, squalls: [Squall { start: 0, corner: :rose }] }
   calm.advance()

@@ -223,7 +223,7 @@ test "a journey with halts matches a plain model" (
       choices[place] = :flew_on
       if wishes[place] is some(moves) {
         flight = flight.after_halt(flight.rigging)
-        for (goose, rope) in moves { flight.rigging.give(goose, rope) }
+        for (goose, rope) in moves { flight.rigging.seat_keeping_crew(goose, rope) }
         choices[place] = :took_off(flight.rigging)
         halts += 1
         told.clear()

@@ -51,7 +51,10 @@ fn improve_ropes(edit summer: Summer, edit rng: Rng, tries: Int) {
   var flight = summer.departure()
   for _ in 0..tries {
     var trial = copy flight
-    for _ in 0..=rng.below(3) { trial.rigging.give(Goose.all[rng.below(11)], rng.below(12)) }
+    for _ in 0..=rng.below(3) {
+      trial.rigging.seat_keeping_crew(Goose.all[rng.below(11)], rng.below(12))
+    }
+
     if worry(trial) <= worry(flight) { flight = trial }
   }
 

@@ -17,13 +17,13 @@ pub fn drawn(picture: Str) -> Rigging {
 // The ropes are counted from 1, as they are on the page.
 fn given(picture: Str, goose: Goose, number: Int) -> Text {
   var rigging = drawn(picture)
-  rigging.give(goose, number - 1)
+  rigging.seat_keeping_crew(goose, number - 1)
   sketch(rigging)
 }
 
 fn rigged(moves: [(Goose, Rope)]) -> Rigging {
   var rigging = Rigging()
-  for (goose, rope) in moves { rigging.give(goose, rope) }
+  for (goose, rope) in moves { rigging.seat_keeping_crew(goose, rope) }
   rigging
 }
 
@@ -63,7 +63,7 @@ test "a trade gives the goose its rope, and leaves alone whoever is far from it"
 ) {
   before = rigged(moves)
   var after = copy before
-  after.trade(goose, rope, each(next(rope), previous(rope)))
+  after.trade_or_unseat(goose, rope, each(next(rope), previous(rope)))
   expect after.holders[rope] == goose
   for far, holder in before.holders {
     is_far = 2 < (far - rope).floor_mod(rope_count) < rope_count - 2
@@ -195,7 +195,7 @@ fn model_trade(before: Rigging, goose: Goose, rope: Int) -> Text? {
 // Whether a move is the trade that there is, or else the one best seating.
 fn follows_the_rules(before: Rigging, goose: Goose, rope: Rope) -> Bool {
   var after = copy before
-  after.give(goose, rope)
+  after.seat_keeping_crew(goose, rope)
   if model_trade(before, goose, rope) is some(traded) { return sketch(after) == traded }
   all = seatings(before, goose, rope)
   least = all.map(seating => seating.cost).min()
@@ -208,7 +208,7 @@ test "a move is a trade, or else the best of all the ways to make room" (
   goose: Goose,
 ) {
   var rigging = drawn("ABPCDMEFWGH.")
-  for (mover, rope) in moves { rigging.give(mover, rope) }
+  for (mover, rope) in moves { rigging.seat_keeping_crew(mover, rope) }
   for other in stood_down { rigging.release(other) }
   for rope in 0..rope_count { expect follows_the_rules(rigging, goose, rope) }
 }

@@ -43,7 +43,7 @@ test "the swap is the best of all that keep mates together" (
 ) {
   var flight = keeper.plainly_kept(seed, residence).departure()
   for goose in resting { flight.rigging.release(goose) }
-  for (goose, rope) in moves { flight.rigging.give(goose, rope) }
+  for (goose, rope) in moves { flight.rigging.seat_keeping_crew(goose, rope) }
   expect numbers(best_swap(flight)) == slow_best(flight)
 }
 

@@ -162,7 +162,7 @@ pub fn Summer.give_rope(edit self, goose: Goose, rope: Rope) {
 
   if not @is_on_ground() or not @plan.can_fly(goose, weeks) { return }
   var ropes = @without_nestlings(@ropes())
-  ropes.give(goose, rope)
+  ropes.seat_keeping_crew(goose, rope)
   self = @with_ropes(ropes)
 }
 
@@ -184,7 +184,7 @@ pub fn Summer.fill_ropes(edit self) {
   for goose in @fliers().sorted_by(goose => goose.mate() is none) {
     invariant rigging.keeps_places(@without_nestlings(@ropes()), ropes)
 
-    ropes.seat(goose)
+    ropes.seat_if_room(goose)
   }
 
   self = @with_ropes(ropes)

@@ -3,12 +3,12 @@ part of rigging
 
 // Gives a goose a rope that has room for it, unless it has one or there's none. It starts from the
 // ends of the gaps, since a pair in the middle of one could leave no room for the next pair.
-pub fn Rigging.seat(edit self, goose: Goose) {
+pub fn Rigging.seat_if_room(edit self, goose: Goose) {
   claim keeps_places(old self, self)
   claim adds_only(goose, old self, self)
 
   ropes = List.filled_by(rope_count, rope => Rope(rope))
-  @seat_among(goose, ropes.sorted_by(rope => @has_no_neighbor(rope)))
+  @seat_if_room_among(goose, ropes.sorted_by(rope => @has_no_neighbor(rope)))
 }
 
 fn Rigging.has_no_neighbor(self, rope: Rope) -> Bool {
@@ -16,13 +16,13 @@ fn Rigging.has_no_neighbor(self, rope: Rope) -> Bool {
 }
 
 // Gives a goose the first of these ropes that has room for it, unless it has one.
-fn Rigging.seat_among(edit self, goose: Goose, ropes: [Rope]) {
+fn Rigging.seat_if_room_among(edit self, goose: Goose, ropes: [Rope]) {
   claim is_seated_among(old self, self, goose, ropes)
 
   for i, rope in ropes {
     invariant is_seated_among(old self, self, goose, ropes[..i])
 
-    if not @has(goose) and @has_room(goose, rope) { @assign(goose, rope) }
+    if not @has(goose) and @has_room(goose, rope) { @seat_by_unseating(goose, rope) }
   }
 }
 

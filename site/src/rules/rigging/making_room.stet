@@ -13,7 +13,7 @@ fn Rigging.with_room_for(self, goose: Goose, rope: Rope) -> Rigging {
   clockwise = @least_shifted(rope, width)
   if width == 1 { return clockwise }
   counter = @least_shifted(previous(rope), width)
-  if @cost(counter).0 < @cost(clockwise).0 { counter } else { clockwise }
+  if @cost(counter).in_all < @cost(clockwise).in_all { counter } else { clockwise }
 }
 
 // The best way to empty `width` ropes, from `first` clockwise.
@@ -40,10 +40,16 @@ fn Rigging.least_shifted(self, first: Rope, width: Int) -> Rigging {
   ways.min_by(way => @cost(way)) else never
 }
 
-// The ropes that the geese shift in all, and then those that they shift counterclockwise.
-fn Rigging.cost(self, after: Rigging) -> (Int, Int) {
+// How many ropes the geese shift. Costs are compared by these fields, in this order.
+data Cost { in_all: Int, counterclockwise: Int }
+Cost is Ordered
+
+fn Rigging.cost(self, after: Rigging) -> Cost {
   shifts = @shifts_to(after)
-  (shifts.sum(shift => shift.abs()), shifts.sum(shift => max(0, -shift)))
+  Cost {
+    in_all: shifts.sum(shift => shift.abs()),
+    counterclockwise: shifts.sum(shift => max(0, -shift)),
+  }
 }
 
 // How many ropes clockwise each goose has gone, by the shorter way around.

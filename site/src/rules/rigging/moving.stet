@@ -3,7 +3,7 @@ part of rigging
 
 // The keeper's move, which costs nobody a rope. It's a trade if that leaves everyone one, with the
 // mate on either side, and otherwise the others make room.
-pub fn Rigging.give(edit self, goose: Goose, rope: Rope) {
+pub fn Rigging.seat_keeping_crew(edit self, goose: Goose, rope: Rope) {
   claim @holders[rope] == goose
   claim every other: Goose {
     @has(other) == ((old self).has(other) or is_or_follows(other, goose))
@@ -24,7 +24,7 @@ pub fn Rigging.give(edit self, goose: Goose, rope: Rope) {
     invariant tries < 2 or not Move { ..clockwise, beside: second }.fits()
 
     var traded = copy self
-    traded.trade(goose, rope, beside)
+    traded.trade_or_unseat(goose, rope, beside)
     if @crew().all(other => traded.has(other)) {
       self = traded
       return
@@ -33,12 +33,12 @@ pub fn Rigging.give(edit self, goose: Goose, rope: Rope) {
 
   @release(goose)
   self = @with_room_for(goose, rope)
-  @assign(goose, rope)
+  @seat_by_unseating(goose, rope)
 }
 
-// Puts a goose on a rope, and its mate on a neighboring one. Any goose that's in their way stands
-// down, with its own mate.
-pub fn Rigging.assign(edit self, goose: Goose, rope: Rope) {
+// Puts a goose on a rope, and its mate on a neighboring one. Any goose that's in their way is
+// unseated: it loses its rope, and so does its own mate.
+pub fn Rigging.seat_by_unseating(edit self, goose: Goose, rope: Rope) {
   claim @holders[rope] == goose
   claim adds_only(goose, old self, self)
 
@@ -47,11 +47,11 @@ pub fn Rigging.assign(edit self, goose: Goose, rope: Rope) {
     keeps_places(old self, self)
   }
 
-  @assign_both(goose, rope, @rope_for_mate(goose, rope))
+  @seat_both_by_unseating(goose, rope, @rope_for_mate(goose, rope))
 }
 
 // The same, with the mate on the rope `beside`.
-fn Rigging.assign_both(edit self, goose: Goose, rope: Rope, beside: Rope) {
+fn Rigging.seat_both_by_unseating(edit self, goose: Goose, rope: Rope, beside: Rope) {
   proved require beside == next(rope) or beside == previous(rope)
   claim Move { before: old self, goose, rope, beside }.has_begun(self)
 
@@ -80,17 +80,16 @@ fn Rigging.has_room(self, goose: Goose, rope: Rope) -> Bool {
 fn Rigging.rope_for_mate(self, goose: Goose, rope: Rope) -> Rope {
   claim result == next(rope) or result == previous(rope)
 
-  if @trouble(goose, rope, previous(rope)) < @trouble(goose, rope, next(rope)) {
-    previous(rope)
-  } else {
-    next(rope)
-  }
+  clockwise = @trouble(goose, rope, next(rope))
+  counter = @trouble(goose, rope, previous(rope))
+  if Int(counter) < Int(clockwise) { previous(rope) } else { next(rope) }
 }
 
-// It's best if the pair have the rope `beside` already, and worst if it means unseating someone who
-// could otherwise have stayed.
-fn Rigging.trouble(self, goose: Goose, rope: Rope, beside: Rope) -> Int {
-  holder = @holders[beside] else return 2
-  if is_or_follows(holder, goose) { return 0 }
-  if is_or_follows(@holders[rope], holder) { 1 } else { 3 }
+// What the mate finds on a rope that it might take, from the least trouble to the most.
+type Trouble = own_pair | pair_already_in_way | empty_rope | bystander
+
+fn Rigging.trouble(self, goose: Goose, rope: Rope, beside: Rope) -> Trouble {
+  holder = @holders[beside] else return :empty_rope
+  if is_or_follows(holder, goose) { return :own_pair }
+  if is_or_follows(@holders[rope], holder) { :pair_already_in_way } else { :bystander }
 }

@@ -1,9 +1,9 @@
 // A move in which those in the way take the ropes that were left.
 part of rigging
 
-// Moves a goose to a rope as `assign` does, and then finds ropes for those whom that unseated, in
-// the places that it left. So a goose or a pair that's moved onto another trades places with it.
-fn Rigging.trade(edit self, goose: Goose, rope: Rope, beside: Rope) {
+// Puts a goose on `rope` and its mate on `beside`, and then finds ropes for those whom that
+// unseated, in the places that the two left. Whoever doesn't fit there stays unseated.
+fn Rigging.trade_or_unseat(edit self, goose: Goose, rope: Rope, beside: Rope) {
   proved require beside == next(rope) or beside == previous(rope)
   claim @holders[rope] == goose
   claim adds_only(goose, old self, self)
@@ -12,20 +12,20 @@ fn Rigging.trade(edit self, goose: Goose, rope: Rope, beside: Rope) {
   claim if move.fits() { keeps_crew(old self, self) }
 
   before = copy self
-  @assign_both(goose, rope, beside)
+  @seat_both_by_unseating(goose, rope, beside)
   proof there_are_places(move, self)
   own = before.rope_of(goose) else return
   left = around(own).filter(at => is_or_follows(before.holders[at], goose))
-  spec assigned = self
+  spec begun = self
   for i, near in around(rope) {
-    invariant keeps_places(assigned, self) and adds_only(goose, before, self)
+    invariant keeps_places(begun, self) and adds_only(goose, before, self)
     invariant if move.fits() {
       move.has_places(self) and every done in around(rope)[..i] { not move.is_waiting(self, done) }
     }
 
     unseated = before.holders[near] else continue
     spec was = self
-    @seat_among(unseated, left)
+    @seat_if_room_among(unseated, left)
     proof places_remain(move, was, self, near, left)
   }
 
