@@ -98,7 +98,7 @@ fn is_ready(anyway: Str) -> Bool {
   ropes.let_go()
   inspected = copy game.summer
   if game.faults.first() is some(fault) {
-    detail = words.about_fault(fault, is_halted: game.summer.has_left)
+    detail = words.about_fault(fault, game.departure.ground())
     if not await dialog.confirm("{anyway}?", detail: detail, accept: anyway, decline: "Not yet") {
       return false
     }

@@ -3,6 +3,7 @@ import icons { Icon }
 import ./art/building
 import ./game
 import ./rules/advice
+import ./rules/inspection
 import ./rules/palace { Corner, safe_sag }
 import ./rules/season { weeks }
 import ./rules/training { rounded }
@@ -40,6 +41,9 @@ pub view PlanOutlook() {
 }
 
 pub view RopeOutlook() {
+  live ground = game.departure.ground()
+  live told = inspection.told_in_advice(game.faults, @ground)
+
   <div class="outlook">
     <dl class="corners">
       for corner in Corner.all {
@@ -53,22 +57,7 @@ pub view RopeOutlook() {
         </div>
       }
     </dl>
-    <Advice>
-      if game.faults.first() is some(fault) {
-        {words.about_fault(fault, is_halted: game.summer.has_left)}
-
-        // At a halt, how far a goose will get decides whether to halt again, so it's always told.
-        for i, other in game.faults[1..] key i {
-          if game.summer.has_left and other is :overloaded(_, _) { " {words.about_fault(other)}" }
-        }
-      } else if game.pounds_to_come > 0 {
-        "This would hold, but the Queen has {game.pounds_to_come} lb of furniture still to move in."
-      } else if game.summer.has_left {
-        "The palace hangs well, and in still air every goose would last."
-      } else {
-        "The palace hangs well, and in still air every goose would last. Expect two squalls."
-      }
-    </Advice>
+    <Advice>{words.about_ropes(@told, @ground, game.pounds_to_come)}</Advice>
   </div>
 }
 

@@ -145,7 +145,7 @@ pub view Roster() {
       </button>
     </div>
   </div>
-  <p class="legend muted">{words.about_loads(game.departure.league, game.pounds_to_come)}</p>
+  <p class="legend muted">{words.about_loads(game.departure, game.pounds_to_come)}</p>
   <ul class="roster" on.touchmove={if @drag.is_lifted { event.prevent_default() }}>
     for goose in Goose.all {
       <li
@@ -166,7 +166,7 @@ pub view Roster() {
 
 // The bars are drawn to a scale on which this fills the row. A goose can carry far more from a
 // halt, so there it's the most that any can.
-live bar_pounds: Int = if game.summer.has_left {
+live bar_pounds: Int = if game.departure.ground() == :halt {
   Goose.all.map(goose => game.departure.capacity_of(goose)).max() else never
 } else {
   140
@@ -181,7 +181,7 @@ view RosterRow(goose: Goose) {
   <button
     class="plain pick"
     aria-label="Pick up {goose.title}"
-    aria-describedby={if game.summer.has_left { "tired-{goose.name}" } else { none }}
+    aria-describedby={if game.departure.ground() == :halt { "tired-{goose.name}" } else { none }}
     aria-pressed={@held == goose}
     disabled={not @can_fly}
     on.pointerdown={if @can_fly { @drag.begin(goose, event.handle) }}
@@ -190,7 +190,7 @@ view RosterRow(goose: Goose) {
     <Portrait goose={goose}/>
     <span>
       <b>{goose.title}</b>
-      if game.summer.has_left {
+      if game.departure.ground() == :halt {
         <small id="tired-{goose.name}">
           "{game.departure.bird(goose).tiredness / fine}% tired"
         </small>

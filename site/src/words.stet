@@ -1,6 +1,6 @@
 // What the page says about things.
 import ./rules/advice { Concern }
-import ./rules/flight { Flight }
+import ./rules/flight { Flight, Ground }
 import ./rules/goose { Goose }
 import ./rules/inspection { Fault }
 import ./rules/journey { Entry, Event, Journey }
@@ -73,12 +73,28 @@ pub fn about_family(goose: Goose) -> Text {
   "{mother.title} and {father.title}'s gosling"
 }
 
-pub fn about_fault(fault: Fault, is_halted: Bool = false) -> Text {
+pub fn about_ropes(told: [Fault], ground: Ground, pounds_to_come: Int) -> Text {
+  if not told.is_empty() {
+    return told.map(fault => about_fault(fault, ground)).join(" ")
+  }
+
+  if pounds_to_come > 0 {
+    return "This would hold, but the Queen has {pounds_to_come} lb of furniture still to move in."
+  }
+
+  praise = "The palace hangs well, and in still air every goose would last."
+  match ground {
+    :lawn => "{praise} Expect two squalls."
+    :halt => praise
+  }
+}
+
+pub fn about_fault(fault: Fault, ground: Ground) -> Text {
   match fault {
     :no_crew => "No goose that can fly has a rope yet."
     :too_heavy(some(goose)) =>
-      "{about_fault(:too_heavy(none), is_halted: is_halted)} {about_fault(:unused(goose))}"
-    :too_heavy(none) if is_halted =>
+      "{about_fault(:too_heavy(none), ground)} {about_fault(:unused(goose), ground)}"
+    :too_heavy(none) if ground == :halt =>
       "These geese can't lift the palace, so the flight would end here."
     :too_heavy(none) => "These geese can't even lift the palace off the lawn."
     :unused(goose) => "{goose.title} has no rope."
@@ -98,9 +114,10 @@ pub fn about_rope(rope: Rope) -> Text {
   "{if rope % 3 == 0 { "on" } else { "beside" }} the {nearest.title} tower"
 }
 
-pub fn about_loads(league: Int, pounds_to_come: Int) -> Text {
-  if league > 0 {
-    return "Its load, of the most that it can carry for the last {route.length - league} leagues"
+pub fn about_loads(flight: Flight, pounds_to_come: Int) -> Text {
+  if flight.ground() == :halt {
+    leagues = route.length - flight.league
+    return "Its load, of the most that it can carry for the last {leagues} leagues"
   }
 
   which = if pounds_to_come == 0 {

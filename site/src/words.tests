@@ -13,7 +13,7 @@ fn outcome_of_warning(summer: Summer) -> Outcome {
   if journey.leagues() < league or not journey.at(league).rigging.has(goose) { return :came_true }
   pounds = journey.start().load_of(goose)
   was_lightened = journey.states[..league].any(state => state.load_of(goose) < pounds)
-  is_hedged = about_fault(:overloaded(goose, league)).contains("at this load")
+  is_hedged = about_fault(:overloaded(goose, league), :lawn).contains("at this load")
   if was_lightened and is_hedged { :excused } else { :untrue }
 }
 
@@ -42,6 +42,7 @@ test "a flock that's too weak with every goose on a rope is told only that" {
   var summer = Summer(1, :folly)
   for _ in 0..12 { summer.pass_week() }
   summer.fill_ropes()
-  expect inspection.faults(summer.departure(), summer.fliers()).map(fault => about_fault(fault))
+  expect inspection.faults(summer.departure(), summer.fliers())
+      .map(fault => about_fault(fault, :lawn))
     == ["These geese can't even lift the palace off the lawn."]
 }

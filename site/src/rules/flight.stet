@@ -204,6 +204,14 @@ fn without_spent(take rigging: Rigging, flock: Flock) -> Rigging {
   rigging
 }
 
+// Where a flight that's about to set out is standing. Whatever is said or judged differently at a
+// halt goes by this.
+pub type Ground = lawn | halt
+
+pub fn Flight.ground(self) -> Ground {
+  if @league == 0 { :lawn } else { :halt }
+}
+
 pub fn Flight.halts_left(self) -> Int { route.most_halts - @palace.halts }
 
 pub fn Flight.can_halt(self) -> Bool {

@@ -48,3 +48,12 @@ test "at a halt, a squall is only warned of if it's still to come, and on that c
   squalls = [route.Squall { start: 70, corner: :bell }]
   expect faults(Flight { ..flight, squalls }, Goose.all) == []
 }
+
+test "the advice tells the first fault, and at a halt a load as well" {
+  found: List<Fault> = [
+    :unused(:pip), :unused(:moss), :weak_corner(:ivy, 7), :overloaded(:wren, 82),
+  ]
+  expect told_in_advice(found, :lawn) == [:unused(:pip)]
+  expect told_in_advice(found, :halt) == [:unused(:pip), :overloaded(:wren, 82)]
+  expect told_in_advice(found[3..], :halt) == [:overloaded(:wren, 82)]
+}
