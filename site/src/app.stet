@@ -13,6 +13,7 @@ import ./playback
 import ./profile { Profile }
 import ./report { Report }
 import ./ropes { RopeButtons }
+import ./rules/flight { Flight }
 import ./rules/journey { Journey }
 import ./rules/plan { Plan }
 import ./rules/season { weeks }
@@ -46,7 +47,7 @@ view Preparing() {
     <Stage>
       match game.job {
         :outings => <Letter/>
-        :ropes => <RopeButtons/>
+        :ropes => if game.flight_on_ground is some(flight) { <RopeButtons flight={flight}/> }
       }
     </Stage>
     <Desk/>
@@ -55,12 +56,14 @@ view Preparing() {
 }
 
 view Flying(journey: Journey) {
-  <main class="flying" class.doing-ropes={playback.is_halted}>
+  live halted: Flight? = if playback.shows_halt { game.flight_on_ground } else { none }
+
+  <main class="flying" class.doing-ropes={playback.shows_halt}>
     <Stage>
-      if playback.is_halted { <RopeButtons/> }
+      if @halted is some(flight) { <RopeButtons flight={flight}/> }
     </Stage>
     <Logbook journey={journey}/>
-    if playback.is_halted { <HaltDesk/> } else { <Report journey={journey}/> }
+    if @halted is some(flight) { <HaltDesk flight={flight}/> } else { <Report journey={journey}/> }
   </main>
 }
 

@@ -31,9 +31,9 @@ pub view Desk() {
           <Calendar/>
           <PlanOutlook/>
         }
-        :ropes => {
-          <Roster/>
-          <RopeOutlook/>
+        :ropes => if game.flight_on_ground is some(flight) {
+          <Roster flight={flight}/>
+          <RopeOutlook flight={flight}/>
         }
       }
     </tabs.Panel>

@@ -2,12 +2,14 @@
 import json { Json }
 import storage
 import extra/undo
+import ./rules/flight { Flight }
 import ./rules/goose { Goose }
-import ./rules/inspection
+import ./rules/inspection { Fault }
 import ./rules/journey { Journey }
-import ./rules/rigging { Rope }
+import ./rules/rigging { Rope, Swap }
 import ./rules/route { LandingPlace }
 import ./rules/season { Residence, WeeksPassed, weeks }
+import ./rules/steadying
 import ./rules/summer { Block, Cell, Summer }
 import ./rules/training { Outing, Weather }
 
@@ -51,10 +53,7 @@ pub live palace = @season.palace(@summer.passed)
 pub live pounds_to_come = @season.palace(weeks).weight() - @palace.weight()
 pub live timeline = @summer.timeline()
 pub live journey: Journey? = @summer.journey()
-
-// The flight that the ropes are being given out for, on the lawn or at a halt.
-pub live departure = @journey?.end() else @summer.departure()
-pub live faults = inspection.faults(@departure, @summer.fliers())
+pub live flight_on_ground: Flight? = @summer.flight_on_ground()
 pub live is_over = @summer.passed == weeks
 
 pub live weather: Weather = if @is_over {
@@ -63,8 +62,18 @@ pub live weather: Weather = if @is_over {
   @season.forecast(@summer.passed, @summer.passed) else :fair
 }
 
-pub live can_fill_ropes = with_ropes_filled(@summer).ropes() != @departure.rigging
-pub live steadying_swap = @summer.steadying_swap()
+pub live can_fill_ropes =
+  @flight_on_ground is some(flight) and with_ropes_filled(@summer).ropes() != flight.rigging
+
+pub live steadying_swap: Swap? = if @flight_on_ground is some(flight) {
+  steadying.best_swap(flight)
+} else {
+  none
+}
+
+pub live faults: List<Fault> =
+  @flight_on_ground.map(flight => inspection.faults(flight, @summer.fliers())) else []
+
 pub live can_undo = @history.can_undo()
 pub live can_redo = @history.can_redo()
 

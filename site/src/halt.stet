@@ -40,17 +40,15 @@ fn halt_here(place: LandingPlace) {
   game.halt(place)
 }
 
-pub view HaltDesk() {
+pub view HaltDesk(flight: Flight) {
   <section class="desk sheet">
     <header>
-      <h2 tabindex="-1" autofocus={not playback.is_paused}>
-        "Halted at league {game.departure.league}"
-      </h2>
+      <h2 tabindex="-1" autofocus={not playback.is_paused}>"Halted at league {flight.league}"</h2>
       <UndoButtons/>
     </header>
-    <SquallAhead flight={game.departure}/>
-    <Roster/>
-    <RopeOutlook/>
+    <SquallAhead flight={flight}/>
+    <Roster flight={flight}/>
+    <RopeOutlook flight={flight}/>
   </section>
 }
 

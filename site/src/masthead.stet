@@ -40,7 +40,7 @@ view Date() {
   if game.summer.has_left {
     <b>"League {playback.league} of {route.length}"</b>
     <span class="muted">
-      "{if playback.is_halted { "Beside" } else if playback.is_finished { "In" } else { "Over" }} {route.region_at(playback.league).title}"
+      "{if playback.shows_halt { "Beside" } else if playback.is_finished { "In" } else { "Over" }} {route.region_at(playback.league).title}"
     </span>
   } else if game.is_over {
     <b role="status">"Departure day"</b>
@@ -59,7 +59,7 @@ view TurnButtons() {
     <button class="primary" on.click={play_until(game.summer.passed + 1)}>"Play this week"</button>
   } else if not game.summer.has_left {
     <button class="primary" on.click={depart()}>"Fly south"</button>
-  } else if playback.is_halted and playback.stop is some(place) {
+  } else if playback.shows_halt and playback.stop is some(place) {
     <button class="primary" on.click={take_off(place)}>"Take off"</button>
   } else if playback.is_finished {
     <button class="primary" on.click={@open_sheet = :new_summer}>"Play another summer"</button>
@@ -97,8 +97,8 @@ action take_off(place: LandingPlace) {
 fn is_ready(anyway: Str) -> Bool {
   ropes.let_go()
   inspected = copy game.summer
-  if game.faults.first() is some(fault) {
-    detail = words.about_fault(fault, game.departure.ground())
+  if game.flight_on_ground is some(flight) and game.faults.first() is some(fault) {
+    detail = words.about_fault(fault, flight.ground())
     if not await dialog.confirm("{anyway}?", detail: detail, accept: anyway, decline: "Not yet") {
       return false
     }

@@ -3,6 +3,7 @@ import icons { Icon }
 import ./art/building
 import ./game
 import ./rules/advice
+import ./rules/flight { Flight }
 import ./rules/inspection
 import ./rules/palace { Corner, safe_sag }
 import ./rules/season { weeks }
@@ -40,24 +41,23 @@ pub view PlanOutlook() {
   </div>
 }
 
-pub view RopeOutlook() {
-  live ground = game.departure.ground()
-  live told = inspection.told_in_advice(game.faults, @ground)
+pub view RopeOutlook(flight: Flight) {
+  live told = inspection.told_in_advice(game.faults, flight.ground())
 
   <div class="outlook">
     <dl class="corners">
       for corner in Corner.all {
-        degrees = game.departure.sag(corner)
+        degrees = flight.sag(corner)
         <div style.border-color={building.color_of(corner)}>
           <dt>
             {corner.title}" "
-            <span class="muted">"{rounded(game.departure.palace.weight_at(corner))} lb"</span>
+            <span class="muted">"{rounded(flight.palace.weight_at(corner))} lb"</span>
           </dt>
           <dd class.danger={degrees > safe_sag}>{words.about_sag(degrees)}</dd>
         </div>
       }
     </dl>
-    <Advice>{words.about_ropes(@told, @ground, game.pounds_to_come)}</Advice>
+    <Advice>{words.about_ropes(@told, flight.ground(), game.pounds_to_come)}</Advice>
   </div>
 }
 

@@ -23,8 +23,10 @@ pub live is_at_end = @played >= @end
 
 // The landing place at which the playback is waiting for the keeper.
 pub live stop: LandingPlace? = if @is_at_end { game.journey?.waiting_at() } else { none }
-pub live is_halted = @stop is some(place) and game.summer.choices[Int(place)] is :halted(_)
 pub live is_finished = @is_at_end and @stop is none
+
+// A summer that has halted is still shown in the air while it lands, or if it's wound back.
+pub live shows_halt = @stop is some(place) and game.summer.halted_at() == place
 
 task play {
   run while game.summer.has_left and not @is_at_end and not @is_paused

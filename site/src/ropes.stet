@@ -6,6 +6,7 @@ import extra/sortable/dragging
 import ./art/pen
 import ./art/roof
 import ./game
+import ./rules/flight { Flight }
 import ./rules/goose { Goose }
 import ./rules/rigging { Rope, rope_count }
 import ./rules/season { weeks }
@@ -76,18 +77,19 @@ fn put_down(goose: Goose, rope: Rope) {
   sound.honk(goose)
 }
 
-fn click_rope(rope: Rope) {
+fn click_rope(rope: Rope, holder: Goose?) {
   if @held is some(goose) {
     put_down(goose, rope)
     let_go()
-  } else if game.departure.rigging.holders[rope] is some(holder) {
-    pick_up(holder)
+  } else if holder is some(goose) {
+    pick_up(goose)
   }
 }
 
 fn steady() {
+  flight = game.flight_on_ground else return
   swap = game.steadying_swap else return
-  told = words.about_swap(game.departure.rigging, swap)
+  told = words.about_swap(flight.rigging, swap)
   let_go()
   game.steady()
   @last_press = Press { told, after: game.summer }
@@ -97,18 +99,18 @@ fn steady() {
 }
 
 // A button for each rope, which lies over its goose in the picture.
-pub view RopeButtons() {
+pub view RopeButtons(flight: Flight) {
   <div
     class="ropes"
     class.holding={@held is not none}
     on.touchmove={if @drag.is_lifted { event.prevent_default() }}
   >
-    for rope in 0..rope_count { <RopeButton rope={rope}/> }
+    for rope in 0..rope_count { <RopeButton flight={flight} rope={rope}/> }
   </div>
 }
 
-view RopeButton(rope: Rope) {
-  live holder = game.departure.rigging.holders[rope]
+view RopeButton(flight: Flight, rope: Rope) {
+  live holder = flight.rigging.holders[rope]
   live place = roof.perch(rope)
 
   <button
@@ -120,11 +122,11 @@ view RopeButton(rope: Rope) {
     style.left="{@place.x / pen.width * 100.0}%"
     style.top="{@place.y / pen.height * 100.0}%"
     on.pointerdown={if @holder is some(goose) { @drag.begin(goose, event.handle) }}
-    on.click={click_rope(rope)}
+    on.click={click_rope(rope, @holder)}
   >
     if @holder is some(goose) {
-      pounds = game.departure.load_of(goose)
-      <span class="plate" class.over={pounds > game.departure.capacity_of(goose)}>
+      pounds = flight.load_of(goose)
+      <span class="plate" class.over={pounds > flight.capacity_of(goose)}>
         <b>{goose.title}</b>" {pounds} lb"
       </span>
     } else {
@@ -133,7 +135,14 @@ view RopeButton(rope: Rope) {
   </button>
 }
 
-pub view Roster() {
+pub view Roster(flight: Flight) {
+  // The bars are drawn to a scale on which this fills the row. A goose can carry far more from a
+  // halt, so there it's the most that any can.
+  live bar_pounds: Int = match flight.ground() {
+    :lawn => 140
+    :halt => Goose.all.map(goose => flight.capacity_of(goose)).max() else never
+  }
+
   <div class="roster-head">
     <p id="roster-status" class="muted" role="status" tabindex="-1">{@status}</p>
     <div>
@@ -145,7 +154,7 @@ pub view Roster() {
       </button>
     </div>
   </div>
-  <p class="legend muted">{words.about_loads(game.departure, game.pounds_to_come)}</p>
+  <p class="legend muted">{words.about_loads(flight, game.pounds_to_come)}</p>
   <ul class="roster" on.touchmove={if @drag.is_lifted { event.prevent_default() }}>
     for goose in Goose.all {
       <li
@@ -153,7 +162,7 @@ pub view Roster() {
         class.held={@held == goose}
         class.ends-family={goose.mate() is none}
       >
-        <RosterRow goose={goose}/>
+        <RosterRow flight={flight} goose={goose} bar_pounds={@bar_pounds}/>
       </li>
     }
   </ul>
@@ -164,24 +173,16 @@ pub view Roster() {
   }
 }
 
-// The bars are drawn to a scale on which this fills the row. A goose can carry far more from a
-// halt, so there it's the most that any can.
-live bar_pounds: Int = if game.departure.ground() == :halt {
-  Goose.all.map(goose => game.departure.capacity_of(goose)).max() else never
-} else {
-  140
-}
-
-view RosterRow(goose: Goose) {
+view RosterRow(flight: Flight, goose: Goose, bar_pounds: Int) {
   live can_fly = game.summer.plan.can_fly(goose, weeks)
-  live rope = game.departure.rigging.rope_of(goose)
-  live capacity = game.departure.capacity_of(goose)
-  live pounds = game.departure.load_of(goose)
+  live rope = flight.rigging.rope_of(goose)
+  live capacity = flight.capacity_of(goose)
+  live pounds = flight.load_of(goose)
 
   <button
     class="plain pick"
     aria-label="Pick up {goose.title}"
-    aria-describedby={if game.departure.ground() == :halt { "tired-{goose.name}" } else { none }}
+    aria-describedby={if flight.ground() == :halt { "tired-{goose.name}" } else { none }}
     aria-pressed={@held == goose}
     disabled={not @can_fly}
     on.pointerdown={if @can_fly { @drag.begin(goose, event.handle) }}
@@ -190,15 +191,13 @@ view RosterRow(goose: Goose) {
     <Portrait goose={goose}/>
     <span>
       <b>{goose.title}</b>
-      if game.departure.ground() == :halt {
-        <small id="tired-{goose.name}">
-          "{game.departure.bird(goose).tiredness / fine}% tired"
-        </small>
+      if flight.ground() == :halt {
+        <small id="tired-{goose.name}">"{flight.bird(goose).tiredness / fine}% tired"</small>
       }
     </span>
     if @can_fly {
       <span class="muted">{@rope.map(taken => "Rope {taken + 1}") else "No rope"}</span>
-      <span class="bar" style.width="{min(100, @capacity * 100 / @bar_pounds)}%">
+      <span class="bar" style.width="{min(100, @capacity * 100 / bar_pounds)}%">
         <i
           class.over={@pounds > @capacity}
           style.width="{min(100, @pounds * 100 / max(1, @capacity))}%"

@@ -15,7 +15,7 @@ var lawn = Grounds()
 
 live residents = Goose.all.map(resident)
 
-live shows_roof = if game.summer.has_left { playback.is_halted } else { game.job == :ropes }
+live shows_roof = if game.summer.has_left { playback.shows_halt } else { game.job == :ropes }
 
 live description = if @shows_roof {
   "The palace from above"
@@ -73,7 +73,10 @@ fn animate(canvas: HTMLCanvasElement) {
 
 // `time` is on the scenery's clock, and `seconds` have passed since the last frame.
 fn paint(context: Pen, time: F64, seconds: F64) {
-  if @shows_roof { return roof.draw(context, game.departure, time) }
+  if @shows_roof and game.flight_on_ground is some(flight) {
+    return roof.draw(context, flight, time)
+  }
+
   if game.journey is some(journey) {
     return voyage.draw(context, game.summer.residence, journey, playback.position, time)
   }

@@ -125,7 +125,8 @@ pub fn Summer.pass_week(edit self) {
   if @passed < weeks { @passed += 1 }
 }
 
-fn Summer.halted_at(self) -> LandingPlace? {
+// Where the keeper has chosen to halt, and hasn't yet taken off.
+pub fn Summer.halted_at(self) -> LandingPlace? {
   if not @has_left { return none }
   LandingPlace.all.first_where(place => @choices[Int(place)] is :halted(_))
 }
@@ -204,8 +205,9 @@ pub fn Summer.stand_down(edit self, goose: Goose) {
   self = @with_ropes(ropes)
 }
 
-// The flight that the ropes are being given out for, on the lawn or at a halt.
-fn Summer.flight_on_ground(self) -> Flight? {
+// The flight that the ropes are being given out for, on the lawn or at a halt. There's none while
+// the palace is in the air, or once its flight is over.
+pub fn Summer.flight_on_ground(self) -> Flight? {
   claim match @journey() {
     none => result == @departure()
     some(flown) => if @halted_at() is some(place) and flown.waiting_at() == place {
@@ -290,7 +292,8 @@ spec fn flier_on(kept: Plan, ropes: Rigging, rope: Rope) -> Goose? {
   if plan.has_fledged(kept, goose, weeks) { goose } else { none }
 }
 
-// The flight as it would begin if the plan were kept, with the furniture that has come so far.
+// The flight as it would begin on the lawn if the plan were kept, with the furniture that has come
+// so far.
 pub fn Summer.departure(self) -> Flight {
   claim result.league == 0 and result.squalls == @season().squalls
   claim result.palace == @season().palace(@passed) and result.palace.shell == @residence.shell
