@@ -2,7 +2,6 @@
 import widgets/dialog
 import widgets/toasts
 import widgets/tooltips
-import ./calendar
 import ./desk { Desk }
 import ./game
 import ./halt { HaltDesk }
@@ -33,7 +32,7 @@ task report_lost_save {
 }
 
 view Page() {
-  <div class="page" on.keydown={keys.press(event)} on.pointerdown={calendar.note_press(event)}>
+  <div class="page" on.keydown={keys.press(event)}>
     <Masthead/>
     if game.journey is some(journey) { <Flying journey={journey}/> } else { <Preparing/> }
     <dialog.ConfirmDialog/>

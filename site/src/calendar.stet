@@ -1,24 +1,17 @@
 // The plan of outings, with a row for each goose and a column for each week.
 import icons { Icon }
 import ./game
+import ./presses
 import ./rules/flight
 import ./rules/goose { Goose, flock_size }
 import ./rules/season { Week, weeks }
 import ./rules/summer { Block, Cell }
 import ./rules/training { Outing, rounded }
-import ./scrolling
 import ./symbols { OutingIcon, Portrait, WeatherIcon }
 import ./words
 
 // The one cell that Tab stops at. The arrow keys move it.
 var cursor = Cell { goose: :agatha, week: 0 }
-
-// The latest press anywhere on the page, unless it began a stroke or stopped a scroll.
-data Press { x: F64, y: F64, time: F64 }
-var other_press: Press? = none
-
-const double_press_ms = 500.0
-const double_press_pixels = 16.0
 
 pub view Brushes() {
   <div class="brushes" role="group" aria-label="Outing to plan">
@@ -71,7 +64,7 @@ view WeekHead(week: Week) {
     aria-label="Plan week {week + 1} for everyone"
     data-tip={@outlook}
     aria-disabled={week < game.summer.passed}
-    on.click={plan_week(event, week)}
+    on.click={presses.click_heading(event, column_of(week))}
   >
     "{week + 1}"
     if @weather is some(known) {
@@ -82,11 +75,8 @@ view WeekHead(week: Week) {
   </button>
 }
 
-fn plan_week(event: PointerEvent, week: Week) {
-  is_by_key = event.click_count == 0
-  if is_by_key or not scrolling.is_stray_touch {
-    game.paint(Block { from: Cell { goose: :agatha, week }, to: Cell { goose: :horace, week } })
-  }
+fn column_of(week: Week) -> Block {
+  Block { from: Cell { goose: :agatha, week }, to: Cell { goose: :horace, week } }
 }
 
 view GooseLine(goose: Goose) {
@@ -106,7 +96,7 @@ view GooseLine(goose: Goose) {
     </button>
     <div
       class="weeks"
-      on.pointerdown={press(event, goose)}
+      on.pointerdown={presses.press_cell(event, cell_under(event, goose))}
       on.pointermove={game.extend_stroke(cell_under(event, goose))}
       on.pointerup={game.end_stroke()}
       on.pointercancel={game.cancel_stroke()}
@@ -121,32 +111,6 @@ view GooseLine(goose: Goose) {
       <span class="figure nestling muted">"In the nest"</span>
     }
   </div>
-}
-
-fn press(event: PointerEvent, goose: Goose) {
-  // A second finger means a pinch or a slip.
-  if game.stroke is not none { return game.cancel_stroke() }
-  if event.button == 0 and not repeats_other_press(event) and not scrolling.is_stray_touch {
-    game.begin_stroke(cell_under(event, goose))
-  }
-}
-
-// The first half of a double click on a button can uncover the calendar. Stet drops the second
-// half's click, but a stroke doesn't wait for a click.
-fn repeats_other_press(event: PointerEvent) -> Bool {
-  other = @other_press else return false
-  distance = max((event.client_x - other.x).abs(), (event.client_y - other.y).abs())
-  event.time_stamp - other.time < double_press_ms and distance < double_press_pixels
-}
-
-// The page passes on every press, after the calendar has had its own. A press never leaves a
-// dialog, so each one that can cover the calendar does too.
-pub fn note_press(event: PointerEvent) {
-  @other_press = if game.stroke is none and not scrolling.is_stray_touch {
-    Press { x: event.client_x, y: event.client_y, time: event.time_stamp }
-  } else {
-    none
-  }
 }
 
 // The rows are all as tall as each other, so a drag that leaves its own row can count the others.

@@ -1,7 +1,6 @@
 // The keeper's handbook.
 import widgets/dialog
 import widgets/shortcuts
-import ./calendar
 import ./keys
 import ./rules/flight
 import ./rules/palace
@@ -10,12 +9,7 @@ import ./rules/route { LandingPlace }
 import ./rules/training { fine }
 
 pub view Help(on.close) {
-  <dialog.Dialog
-    class="handbook"
-    aria-label="How to play"
-    on.close={on.close()}
-    on.pointerdown={calendar.note_press(event)}
-  >
+  <dialog.Dialog class="handbook" aria-label="How to play" on.close={on.close()}>
     <h2 tabindex="-1" autofocus>"The keeper's handbook"</h2>
     <h3>"Outings"</h3>
     <ul>

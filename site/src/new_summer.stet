@@ -1,18 +1,13 @@
 // The dialog that begins another summer.
 import icons { Icon }
 import widgets/dialog
-import ./calendar
 import ./game
 import ./rules/journey { Crown }
 import ./rules/season { Residence, Season, weeks }
 import ./words
 
 pub view NewSummer(on.close) {
-  <dialog.Dialog
-    aria-label="A new summer"
-    on.close={on.close()}
-    on.pointerdown={calendar.note_press(event)}
-  >
+  <dialog.Dialog aria-label="A new summer" on.close={on.close()}>
     <h2>"Which palace shall We take?"</h2>
     <p class="muted">
       "A new summer deals new natures and weather, and replaces the one you're playing."

@@ -28,12 +28,12 @@ live held: Goose? = if @picked is some(goose) and game.summer.plan.can_fly(goose
 }
 
 // What "Steady the palace" last did. It's told only while the summer is as that press left it.
-data Press { told: Text, after: Summer }
+data Steadying { told: Text, after: Summer }
 
-var last_press: Press? = none
+var last_steadying: Steadying? = none
 
-live status = if @held is none and @last_press is some(press) and press.after == game.summer {
-  press.told
+live status = if @held is none and @last_steadying is some(last) and last.after == game.summer {
+  last.told
 } else {
   words.about_holding(@held)
 }
@@ -55,7 +55,7 @@ fn lift(goose: Goose) {
 pub fn let_go() {
   @picked = none
   @aimed_at = none
-  @last_press = none
+  @last_steadying = none
 }
 
 fn aim() {
@@ -92,7 +92,7 @@ fn steady() {
   told = words.about_swap(flight.rigging, swap)
   let_go()
   game.steady()
-  @last_press = Press { told, after: game.summer }
+  @last_steadying = Steadying { told, after: game.summer }
 
   // The button is about to be disabled, and would lose the focus.
   if game.steadying_swap is none { Window.focus("roster-status") }
