@@ -1,9 +1,9 @@
 import json
 import test_tabs { BrowserTab, css, open_blank_tab, open_tab, wait }
 import ./helpers { day, fly_past, open_fresh, open_summer, plan_block, row }
+import ./rules/fixtures { halted_without_wren, plain }
 import ./rules/keeper
 import ./rules/season { Residence }
-import ./rules/summer { halted_without_wren }
 
 with test_tabs
 
@@ -135,8 +135,8 @@ test "the game goes on when nothing can be saved" {
 
 test "nothing that's done at random breaks the page" {
   set_time_limit(120s)
-  flown = keeper.flown_nonstop(keeper.plainly_kept(2, :pavilion))
-  for summer in [keeper.plainly_kept(2, :lodge), flown, halted_without_wren()] {
+  flown = plain(2, at: :verdict, residence: :pavilion)
+  for summer in [plain(2), flown, halted_without_wren()] {
     tab = open_summer(summer)
     expect tab.run_random_steps(50) succeeds
     tab.close()

@@ -1,6 +1,6 @@
 import test_tabs { BrowserTab, css, open_tab, role, wait }
 import ./helpers { day, drag_out, figures, open_fresh, open_summer, plan_block, row }
-import ./rules/keeper
+import ./rules/fixtures { plain }
 import ./rules/summer { Summer }
 
 with test_tabs
@@ -237,7 +237,7 @@ test "the keyboard can find out what Carries means, and a past week's weather" {
 
 // Summer 4, replayed from June with Laps picked, and scrolled so that the whole calendar shows.
 fn open_on_phone() -> BrowserTab {
-  var summer = keeper.plainly_kept(4, :lodge)
+  var summer = plain(4)
   summer.return_to_june()
   tab = open_summer(summer)
   tab.resize(390, 700)

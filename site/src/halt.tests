@@ -1,17 +1,10 @@
 import test_tabs { BrowserTab, css, open_blank_tab, open_tab, wait }
 import ./helpers { fly_past, open_summer }
+import ./rules/fixtures { halted_without_wren, plain }
 import ./rules/goose { Goose }
 import ./rules/keeper
-import ./rules/summer { halted_without_wren }
 
 with test_tabs
-
-// Sends a summer south, as far as its first choice.
-fn open_at_40(seed: u32) -> BrowserTab {
-  var summer = keeper.plainly_kept(seed, :lodge)
-  summer.leave()
-  open_summer(summer)
-}
 
 fn log(tab: BrowserTab) -> List<Text> { tab.texts(css(".logbook li")) }
 fn offer(tab: BrowserTab) -> List<Text> { tab.texts(css(".date b, .offer b, .offer .squall")) }
@@ -26,7 +19,7 @@ fn best(tab: BrowserTab) -> Text {
 
 test "summer 1 waits at each landing place, and flown on it has the log that it always had" {
   set_time_limit(120s)
-  tab = open_summer(keeper.plainly_kept(1, :lodge))
+  tab = open_summer(plain(1))
   for step in ["Fly south", "Fly anyway", "Skip to the end"] { tab.click(step) }
   squall = "A squall is ahead at league 68, on the Ivy corner."
   expect offer(tab) == ["League 40 of 100", "2 halts left", squall]
@@ -64,7 +57,7 @@ test "summer 1 waits at each landing place, and flown on it has the log that it 
 
 test "neither playing, the slider nor a reload gets past an open choice" {
   set_time_limit(120s)
-  tab = open_at_40(1)
+  tab = open_summer(plain(1, at: :choice))
   tab.type("League", "39")
   expect not tab.is_visible("Fly on")
   tab.click("Play")
@@ -82,7 +75,7 @@ test "neither playing, the slider nor a reload gets past an open choice" {
 }
 
 test "the best crowns wait for the last choice" {
-  tab = open_at_40(105)
+  tab = open_summer(plain(105, at: :choice))
   fly_past(tab, times: 2)
   expect best(tab) == "Your best: 0 crowns"
   fly_past(tab)
@@ -138,7 +131,7 @@ fn crew(tab: BrowserTab, goose: Goose) -> List<Text> {
 
 test "summer 1 arrives with halts at 40 and 60, and is watched again without a question" {
   set_time_limit(120s)
-  tab = open_at_40(1)
+  tab = open_summer(plain(1, at: :choice))
   expect (crew(tab, :gertrude)[0], crew(tab, :horace)[0]) == ("72%", "38%")
   halt(tab)
   expect roster(tab, "gertrude") == ["60% tired", "Rope 10", "104 of 90 lb"]
@@ -172,7 +165,7 @@ test "summer 1 arrives with halts at 40 and 60, and is watched again without a q
 }
 
 fn open_halted_at_85(seed: u32) -> BrowserTab {
-  tab = open_at_40(seed)
+  tab = open_summer(plain(seed, at: :choice))
   fly_past(tab, times: 2)
   halt(tab)
   tab
@@ -229,7 +222,7 @@ test "at a halt, the advice and the question say first that the geese can't lift
 
 test "a corner that's at risk on the lawn isn't at a halt, if the squall ahead is on another" {
   set_time_limit(120s)
-  tab = open_summer(keeper.plainly_kept(5, :lodge))
+  tab = open_summer(plain(5))
   warning = "The Clock corner sags 5°. That holds in still air, but a squall could tip it."
   expect tab.texts(css(".advice")) == [warning]
   tab.click("Fly south")
@@ -247,7 +240,7 @@ test "a corner that's at risk on the lawn isn't at a halt, if the squall ahead i
 }
 
 test "a halted flight that's wound back is shown in the air, with no ropes to give out" {
-  tab = open_at_40(5)
+  tab = open_summer(plain(5, at: :choice))
   halt(tab)
   tab.type("League", "20")
   expect tab.texts(css(".date span")) == ["Over the Great Forest"]
@@ -260,7 +253,7 @@ test "a halted flight that's wound back is shown in the air, with no ropes to gi
 
 test "a halt outlasts a reload, and is forgotten when the flight is tried again" {
   set_time_limit(120s)
-  tab = open_at_40(12)
+  tab = open_summer(plain(12, at: :choice))
   fly_past(tab)
   halt(tab)
   expect tab.is_visible("A squall is ahead at league 70, on the Ivy corner.")
@@ -310,7 +303,7 @@ test "at a halt, filling the ropes finds one for Horace and leaves a nestling in
 
 test "steadying the palace at a halt changes the ropes from there on, and no earlier" {
   set_time_limit(120s)
-  tab = open_at_40(4)
+  tab = open_summer(plain(4, at: :choice))
   halt(tab)
   expect tab.texts(css(".corners dd"))[0] == "8° low"
   tab.click("Steady the palace")
@@ -328,7 +321,7 @@ test "steadying the palace at a halt changes the ropes from there on, and no ear
 
 test "Undo takes back only this halt's moves" {
   set_time_limit(120s)
-  tab = open_summer(keeper.plainly_kept(1, :lodge))
+  tab = open_summer(plain(1))
   give(tab, "Horace", 12)
   give(tab, "Horace", 11)
   for step in ["Fly south", "Fly anyway", "Skip to the end"] { tab.click(step) }
@@ -347,7 +340,7 @@ test "Undo takes back only this halt's moves" {
 
 test "a take-off that's confirmed late doesn't leave a halt that another tab has made since" {
   set_time_limit(120s)
-  first = open_at_40(1)
+  first = open_summer(plain(1, at: :choice))
   halt(first)
   first.click("Take off")
   second = open_tab("/")
@@ -360,7 +353,7 @@ test "a take-off that's confirmed late doesn't leave a halt that another tab has
 
 test "a take-off that's confirmed late doesn't leave with ropes that another tab has changed" {
   set_time_limit(120s)
-  first = open_at_40(1)
+  first = open_summer(plain(1, at: :choice))
   halt(first)
   first.click("Take off")
   expect first.has_text(css("dialog"), "The Ivy corner sags 7°")
@@ -402,7 +395,7 @@ test "on a small phone, the choice comes into view when the flight reaches it" {
 }
 
 test "the handbook names the landing places" {
-  tab = open_at_40(1)
+  tab = open_summer(plain(1, at: :choice))
   tab.click("How to play")
   expect tab.has_text(css("dialog"), "Leagues 40, 60 and 85 are landing places.")
 }

@@ -1,8 +1,8 @@
 import json
 import test_tabs { BoundingBox, BrowserTab, css, open_blank_tab, wait }
 import ./helpers { fly_past, open_fresh, open_summer }
+import ./rules/fixtures { Milestone, plain }
 import ./rules/keeper
-import ./rules/summer { Summer }
 
 with test_tabs
 
@@ -66,7 +66,7 @@ test "a reload in the middle of a flight shows its next choice, or else its end"
 }
 
 test "in summer 1, the globe never moves and isn't said to, and the bed is logged when it does" {
-  tab = open_summer(keeper.flown_nonstop(keeper.plainly_kept(1, :lodge)))
+  tab = open_summer(plain(1, at: :verdict))
   slides = tab.texts(css(".logbook li")).filter(entry => entry.contains("slides"))
   expect tab.is_visible("Down after 87 leagues")
   expect slides.size == 7 and not slides.any(entry => entry.contains("globe"))
@@ -75,7 +75,7 @@ test "in summer 1, the globe never moves and isn't said to, and the bed is logge
 }
 
 test "the landing places are marked along the slider" {
-  tab = open_summer(keeper.flown_nonstop(keeper.plainly_kept(1, :lodge)))
+  tab = open_summer(plain(1, at: :verdict))
   expect tab.texts(css(".places span")) == ["40", "60", "85"]
   slider = tab.bounding_box("League")
   for league in [40, 60, 85] {
@@ -85,7 +85,7 @@ test "the landing places are marked along the slider" {
 }
 
 test "at 1366 by 800, the log's newest line is in the window, and its top is clear of the flags" {
-  tab = open_summer(keeper.flown_nonstop(keeper.plainly_kept(1, :lodge)))
+  tab = open_summer(plain(1, at: :verdict))
   tab.resize(1366, 800)
   tab.type("League", "50")
   wait(1s)
@@ -120,7 +120,7 @@ fn out_of_sight(tab: BrowserTab, window_height: Int) -> List<Text> {
 test "on a laptop, the picture, the slider and the log's newest four lines are in the window" {
   set_time_limit(120s)
   (width, height) = each((1366, 650), (1536, 730), (1280, 600), (1024, 600))
-  tab = open_summer(keeper.plainly_kept(4, :lodge))
+  tab = open_summer(plain(4))
   tab.resize(width, height)
   for step in ["Fly south", "Fly anyway"] { tab.click(step) }
   tab.type("League", "30")
@@ -135,9 +135,7 @@ test "on a laptop, the picture, the slider and the log's newest four lines are i
 
 test "the picture and the log have the size that suits each window" {
   set_time_limit(120s)
-  var summer = keeper.plainly_kept(4, :lodge)
-  summer.leave()
-  tab = open_summer(summer)
+  tab = open_summer(plain(4, at: :choice))
   tab.type("League", "30")
   for (width, height, picture_width, log_height) in [
     (1024, 600, 547.0, 80.0),
@@ -154,24 +152,16 @@ test "the picture and the log have the size that suits each window" {
   }
 }
 
-type Pause = choice | halt | verdict
-
-// Summer 1, whose log at the halt ends with the longest line of all.
-fn flown_to(pause: Pause) -> Summer {
-  var summer = keeper.plainly_kept(1, :lodge)
-  if pause == :verdict { return keeper.flown_nonstop(summer) }
-  summer.leave()
-  if pause == :halt { summer.halt(:foothills) }
-  summer
-}
-
 test "from 1024 by 600 up, a flight is all in sight, and its picture shrinks only if it must" {
   set_time_limit(120s)
   tab = open_blank_tab()
 
   // Buttons are taller on a touch screen.
   if each(false, true) { tab.add_touch_screen() }
-  tab.store(:local, "summer", json.encode(flown_to(Pause.all[each(0..3)])))
+
+  // Summer 1's log at the halt ends with the longest line of all.
+  summer = plain(1, at: each(Milestone.choice, Milestone.halt, Milestone.verdict))
+  tab.store(:local, "summer", json.encode(summer))
   tab.set_frame_rate(4)
   tab.visit("/")
   for width in [1024, 1240, 1366, 2560] {

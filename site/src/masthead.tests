@@ -1,9 +1,10 @@
 import json
 import test_tabs { BrowserTab, css, open_tab, wait }
 import ./helpers { day, open_fresh, open_summer, plan_block, row }
+import ./rules/fixtures { Milestone, plain, taken_to, weeks_of }
 import ./rules/goose { Goose }
 import ./rules/keeper
-import ./rules/summer { Block, Cell, Summer }
+import ./rules/summer { Summer }
 
 with test_tabs
 
@@ -54,7 +55,7 @@ test "at 1366 by 800, the Queen's toasts cover neither the advice nor the ropes"
 }
 
 test "a late “Fly anyway” doesn't send off a summer that another tab has begun since" {
-  first = open_summer(keeper.plainly_kept(4, :lodge))
+  first = open_summer(plain(4))
   second = open_tab("/")
   first.click("Fly south")
   for step in [Text("New summer"), css("#choose-folly"), "Skip to departure"] { second.click(step) }
@@ -64,33 +65,22 @@ test "a late “Fly anyway” doesn't send off a summer that another tab has beg
   }
 }
 
-// On the lawn, or halted at 40.
-fn about_to_go(take summer: Summer, is_halted: Bool) -> Summer {
-  if is_halted {
-    summer.leave()
-    summer.halt(:foothills)
-  }
-
-  summer
-}
-
 type Change = ropes | plan | flock | palace | flown
 
 // Summer 1 with one thing changed. Unless it has been flown, it's still about to go.
-fn changed(is_halted: Bool, change: Change) -> Summer {
-  var summer = keeper.plainly_kept(
+fn changed(at: Milestone, change: Change) -> Summer {
+  var summer = plain(
     if change == :flock { 4 } else { 1 },
-    if change == :palace { :pavilion } else { :lodge },
+    residence: if change == :palace { :pavilion } else { :lodge },
   )
-  if change == :flown { return keeper.flown_nonstop(summer) }
+  if change == :flown { return taken_to(summer, :verdict) }
   if change == :plan {
-    cell = Cell { goose: :horace, week: 0 }
     summer.return_to_june()
-    summer.paint(Block { from: cell, to: cell }, :rest)
+    summer.paint(weeks_of(:horace, 0, 0), :rest)
     for _ in 0..12 { summer.pass_week() }
   }
 
-  summer = about_to_go(summer, is_halted)
+  summer = taken_to(summer, at)
   if change == :ropes { summer.stand_down(:pip) }
   summer
 }
@@ -104,26 +94,26 @@ fn saved(tab: BrowserTab) -> Summer? { json.try_decode<Summer>(try tab.stored(:l
 
 test "an answer counts only if the saved summer is just as it was when the question was asked" {
   set_time_limit(120s)
-  (is_halted, is_heard) = (each(false, true), each(true, false))
-  (go, anyway) = if is_halted {
+  (at, is_heard) = (each(Milestone.lawn, Milestone.halt), each(true, false))
+  (go, anyway) = if at == :halt {
     ("Take off", "Take off anyway")
   } else {
     ("Fly south", "Fly anyway")
   }
 
-  asked = about_to_go(keeper.plainly_kept(1, :lodge), is_halted)
+  asked = plain(1, at: at)
   tab = open_summer(asked)
   for change in Change.all {
     tab.click(go)
-    save_elsewhere(tab, changed(is_halted, change), is_heard: is_heard)
+    save_elsewhere(tab, changed(at, change), is_heard: is_heard)
     tab.click(anyway)
-    expect saved(tab) == changed(is_halted, change) and tab.stored(:local, "honors") is none
+    expect saved(tab) == changed(at, change) and tab.stored(:local, "honors") is none
     save_elsewhere(tab, asked)
   }
 
   // A change that has been taken back is no change.
   tab.click(go)
-  save_elsewhere(tab, changed(is_halted, :ropes))
+  save_elsewhere(tab, changed(at, :ropes))
   save_elsewhere(tab, asked)
   tab.click(anyway)
   expect saved(tab) != asked and tab.is_visible("Pause")
@@ -141,7 +131,7 @@ test "a press that has nothing to ask doesn't send off a summer that it hasn't s
 }
 
 test "an answer counts when nothing can be saved" {
-  tab = open_summer(keeper.plainly_kept(1, :lodge))
+  tab = open_summer(plain(1))
   tab.set_storage_full(true)
   for step in ["Stand Pip down", "Fly south", "Fly anyway"] { tab.click(step) }
   expect tab.texts(css(".logbook li")) == ["0 The palace lifts off: 840 lb, hanging from 10 geese."]

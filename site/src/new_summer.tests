@@ -1,5 +1,6 @@
 import test_tabs { css }
 import ./helpers { day, fly_past, open_fresh, open_summer, row }
+import ./rules/fixtures { plain }
 import ./rules/keeper
 
 with test_tabs
@@ -18,10 +19,7 @@ test "a new summer replaces the old one for good, unless it's canceled" {
 
 test "a replay from a halt keeps the plan and departure day's ropes, and forgets the halt's" {
   set_time_limit(120s)
-  var summer = keeper.plainly_kept(4, :lodge)
-  summer.leave()
-  summer.halt(:foothills)
-  tab = open_summer(summer)
+  tab = open_summer(plain(4, at: :halt))
   tab.click("Steady the palace")
   expect tab.is_visible("Gertrude moves to rope 12.")
   for step in ["New summer", "Replay this summer"] { tab.click(step) }

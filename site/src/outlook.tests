@@ -1,6 +1,6 @@
 import test_tabs { BrowserTab, css }
 import ./helpers { day, open_fresh, open_summer, plan_block }
-import ./rules/keeper
+import ./rules/fixtures { plain }
 
 with test_tabs
 
@@ -34,7 +34,7 @@ test "the advice leads from a blank plan to one that's enough" {
 }
 
 test "good ropes are only said to hang well once the Queen's furniture has all come" {
-  tab = open_summer(keeper.flown_nonstop(keeper.plainly_kept(6, :lodge)))
+  tab = open_summer(plain(6, at: :verdict))
   for step in ["Replay from June", "Ropes"] { tab.click(step) }
   for pounds in [105, 45] {
     expect advice_in(tab)

@@ -1,12 +1,11 @@
 import test_tabs { BrowserTab, css }
 import ./helpers { open_summer, row }
+import ./rules/fixtures { plain, taken_to }
 import ./rules/goose { Goose }
 import ./rules/keeper
 import ./rules/summer { Summer }
 
 with test_tabs
-
-fn open_flown(summer: Summer) -> BrowserTab { open_summer(keeper.flown_nonstop(summer)) }
 
 fn column(tab: BrowserTab, number: Int) -> List<Text> {
   tab.texts(css(".crew td:nth-child({number})"))
@@ -17,7 +16,7 @@ fn total_load(tab: BrowserTab) -> Int {
 }
 
 test "a well kept flock wins three crowns" {
-  tab = open_flown(keeper.well_kept(1, :lodge))
+  tab = open_summer(taken_to(keeper.well_kept(1, :lodge), :verdict))
   expect tab.texts(css(".verdict h2")) == ["The palace has arrived"]
   expect tab.count(css(".verdict .won")) == 3
   expect column(tab, 4).all(doing => doing.starts_with("On rope"))
@@ -29,21 +28,21 @@ test "the Queen has a remark for each way of arriving nonstop" {
     (22, 2, "Splendid birds. Now kindly find out where the tea has gone."),
     (9, 1, "We have arrived, and so, in a heap, has the furniture."),
   )
-  tab = open_flown(keeper.plainly_kept(u32(seed), :lodge))
+  tab = open_summer(plain(u32(seed), at: :verdict))
   expect tab.texts(css(".verdict h2, .verdict p")) == ["The palace has arrived", "“{remark}”"]
   expect tab.count(css(".verdict .won")) == won
 }
 
 // Where a flight ends, how far that is, and what the Queen says.
 fn ending(summer: Summer) -> List<Text> {
-  tab = open_flown(summer)
+  tab = open_summer(taken_to(summer, :verdict))
   told = tab.texts(css(".date span, .verdict h2, .verdict p"))
   tab.close()
   told
 }
 
 test "the page says where the palace came down, and the Queen remarks on the place" {
-  var summer = keeper.plainly_kept(1, :lodge)
+  var summer = plain(1)
   expect ending(summer) == [
     "In the orange groves",
     "Down after 87 leagues",
@@ -52,12 +51,12 @@ test "the page says where the palace came down, and the Queen remarks on the pla
   for goose in [Goose.agatha, :clover] { summer.stand_down(goose) }
   expect ending(summer)
     == ["In the Great Forest", "Down after 25 leagues", "“There is a squirrel in the throne room.”"]
-  expect ending(keeper.plainly_kept(3, :folly))
+  expect ending(plain(3, residence: :folly))
     == ["In the Gander Peaks", "Down after 57 leagues", "“We asked for somewhere warm.”"]
 }
 
 test "when Agatha is spent, Barnaby goes too, and the others take up all that they carried" {
-  tab = open_flown(keeper.plainly_kept(2, :pavilion))
+  tab = open_summer(plain(2, at: :verdict, residence: :pavilion))
   tab.type("League", "55")
   expect column(tab, 4)[..3] == ["On rope 1", "On rope 2", "On rope 3"]
   expect total_load(tab) == 920 and tab.texts(css(".gauges dd"))[..2] == ["11 geese", "920 lb"]
@@ -75,7 +74,7 @@ test "when Agatha is spent, Barnaby goes too, and the others take up all that th
 }
 
 test "Clover is spent as summer 105 arrives, and has flown the whole way" {
-  tab = open_flown(keeper.plainly_kept(105, :lodge))
+  tab = open_summer(plain(105, at: :verdict))
   expect tab.count(css(".verdict .won")) == 3
   expect column(tab, 4)[3..5] == ["On rope 4", "On rope 5"]
   expect column(tab, 2)[3..5] == ["93 lb", "90 lb"] and column(tab, 3)[3] == "100%"
@@ -86,8 +85,8 @@ test "Clover is spent as summer 105 arrives, and has flown the whole way" {
 
 // This has no figures of its own, so it needs no update when the game is tuned.
 test "the page shows the summer's own flight, at whichever league is picked" {
-  summer = keeper.plainly_kept(3, :pavilion)
-  tab = open_flown(summer)
+  summer = plain(3, residence: :pavilion)
+  tab = open_summer(taken_to(summer, :verdict))
   var flight = summer.departure()
   while flight.status() == :aloft {
     if flight.league % 10 == 0 or flight.league == flight.squalls[0].start {
@@ -107,7 +106,7 @@ test "the page shows the summer's own flight, at whichever league is picked" {
 }
 
 test "a flight that falls short wins nothing, and the ropes can be tried again" {
-  tab = open_flown(keeper.plainly_kept(2, :pavilion))
+  tab = open_summer(plain(2, at: :verdict, residence: :pavilion))
   expect tab.texts(css(".verdict h2, .verdict p"))
     == ["Down after 70 leagues", "“It is fortunate for you that the palace floats.”"]
   expect tab.count(css(".verdict .won")) == 0
@@ -119,7 +118,7 @@ test "a flight that falls short wins nothing, and the ropes can be tried again" 
 }
 
 test "a summer that's replayed keeps its plan" {
-  tab = open_flown(keeper.plainly_kept(2, :pavilion))
+  tab = open_summer(plain(2, at: :verdict, residence: :pavilion))
   tab.click("Replay from June")
   expect tab.is_visible("Week 1 of 12") and row(tab, "agatha") == "NNNNLLLLLLRR"
 }

@@ -1,5 +1,6 @@
 import test_tabs { BrowserTab, css, open_tab }
 import ./helpers { day, fly_past, open_fresh, open_summer, plan_block }
+import ./rules/fixtures { plain }
 import ./rules/keeper
 
 with test_tabs
@@ -51,7 +52,7 @@ test "a goose is dragged from the list to a rope, and from there onto another go
 type Hand = clicks | drag | keys
 
 test "the others make room, however a goose is moved, and one Undo puts them all back" {
-  tab = open_summer(keeper.plainly_kept(1, :lodge))
+  tab = open_summer(plain(1))
   match each(Hand.clicks, Hand.drag, Hand.keys) {
     :clicks => give(tab, "Wren", 4)
     :drag => tab.drag(rope(9), rope(4))
@@ -69,7 +70,7 @@ test "the others make room, however a goose is moved, and one Undo puts them all
 }
 
 test "a pair may take an empty rope to trade, but three geese don't fit in two ropes" {
-  tab = open_summer(keeper.plainly_kept(1, :lodge))
+  tab = open_summer(plain(1))
   give(tab, "Horace", 4)
   expect sketch(tab) == "ABPH.MEFWGCD"
   tab.click("Undo")
@@ -78,7 +79,7 @@ test "a pair may take an empty rope to trade, but three geese don't fit in two r
 }
 
 test "a mate takes the side on which those in the way can trade, and one Undo takes it back" {
-  tab = open_summer(keeper.plainly_kept(1, :lodge))
+  tab = open_summer(plain(1))
   give(tab, "Pip", 5)
   expect sketch(tab) == "ABCDPMEFWGH."
   give(tab, "Agatha", 6)
@@ -89,9 +90,7 @@ test "a mate takes the side on which those in the way can trade, and one Undo ta
 
 test "at a halt, the others make room for geese that have caught up, and Undo puts them back" {
   set_time_limit(120s)
-  var summer = keeper.plainly_kept(1, :lodge)
-  summer.leave()
-  tab = open_summer(summer)
+  tab = open_summer(plain(1, at: :choice))
   fly_past(tab, times: 2)
   for step in ["Halt here", "Skip to the end"] { tab.click(step) }
   expect sketch(tab) == "..PCDMEF...."
@@ -151,7 +150,7 @@ test "the loads that are shown add up to the palace, and good ropes are called g
 }
 
 test "a load that would leave a goose spent in the last league isn't too much" {
-  tab = open_summer(keeper.plainly_kept(23, :lodge))
+  tab = open_summer(plain(23))
   expect tab.texts(css("#roster-horace .pounds")) == ["90 of 90 lb"]
   expect tab.count(css("#rope-10 .over")) == 0
   expect tab.texts(css(".advice"))
@@ -159,7 +158,7 @@ test "a load that would leave a goose spent in the last league isn't too much" {
 }
 
 test "the warning about a load says what it assumes" {
-  tab = open_summer(keeper.plainly_kept(127, :lodge))
+  tab = open_summer(plain(127))
   warning = "Barnaby has too much to carry, and at this load would be spent by league 99."
   expect tab.texts(css("#roster-barnaby .pounds")) == ["96 of 95 lb"]
   expect tab.texts(css(".advice")) == [warning]
@@ -168,7 +167,7 @@ test "the warning about a load says what it assumes" {
 }
 
 test "on the lawn, the advice and the question say first that the geese can't lift the palace" {
-  tab = open_summer(keeper.plainly_kept(2, :lodge))
+  tab = open_summer(plain(2))
   for goose in ["Agatha", "Clover"] { tab.click("Stand {goose} down") }
   expect tab.texts(css(".advice")) == ["Agatha has no rope."]
   tab.click("Stand Edith down")
@@ -187,7 +186,7 @@ test "each corner is shown its share of the weight" {
 }
 
 test "a goose is marked on the roof just when its load is more than it can carry" {
-  tab = open_summer(keeper.plainly_kept(2, :pavilion))
+  tab = open_summer(plain(2, residence: :pavilion))
   var marks = List<Bool>()
   for rope, text in tab.texts(css(".pounds")) {
     numbers = numbers_in(text)
@@ -224,7 +223,7 @@ test "the loads aren't called the day's while the piano and the bath are still t
 }
 
 test "in every week, the loads and what they're said to leave out make the weight that lifts off" {
-  var summer = keeper.plainly_kept(2, :pavilion)
+  var summer = plain(2, residence: :pavilion)
   lifted = summer.departure().palace.weight()
   summer.return_to_june()
   tab = open_summer(summer)
@@ -273,13 +272,12 @@ test "however a held gosling comes to be too young, no rope is asked for" {
 const steady_button = "Steady the palace"
 const idle_status = "Drag a goose to a rope, or click one and then the other."
 
-fn open_plain(seed: u32) -> BrowserTab { open_summer(keeper.plainly_kept(seed, :lodge)) }
 fn corners(tab: BrowserTab) -> List<Text> { tab.texts(css(".corners dd")) }
 fn said(tab: BrowserTab) -> Text { tab.texts(css(".roster-head [role=status]")).join("") }
 
 // A plain summer with these geese on the ropes, from the one numbered `first` onward.
 fn open_with_crew(seed: u32, crew: [Goose], first: Int = 1) -> BrowserTab {
-  var summer = keeper.plainly_kept(seed, :lodge)
+  var summer = plain(seed)
   for goose in Goose.all { summer.stand_down(goose) }
   for i, goose in crew { summer.give_rope(goose, first - 1 + i) }
   open_summer(summer)
@@ -287,7 +285,7 @@ fn open_with_crew(seed: u32, crew: [Goose], first: Int = 1) -> BrowserTab {
 
 test "one press turns summer 4 from a fall into three crowns" {
   set_time_limit(120s)
-  tab = open_summer(keeper.flown_nonstop(keeper.plainly_kept(4, :lodge)))
+  tab = open_summer(plain(4, at: :verdict))
   expect tab.is_visible("Down after 82 leagues") and not tab.is_visible(steady_button)
   tab.click("Change the ropes")
   expect corners(tab)[0] == "8° low"
@@ -301,7 +299,7 @@ test "one press turns summer 4 from a fall into three crowns" {
 }
 
 test "a press is one step of Undo, and is saved" {
-  tab = open_plain(4)
+  tab = open_summer(plain(4))
   tab.click(steady_button)
   tab.click("Undo")
   expect sketch(tab) == "ABPCDMEFWGH." and said(tab) == idle_status
@@ -312,7 +310,7 @@ test "a press is one step of Undo, and is saved" {
 }
 
 test "of two swaps that do as well, a press makes the one with the lowest rope" {
-  tab = open_plain(55)
+  tab = open_summer(plain(55))
   expect corners(tab)[0] == "10° low"
   tab.click(steady_button)
   expect said(tab) == "Moss moves to rope 12." and sketch(tab) == "ABPCD.EFWGHM"
@@ -330,7 +328,7 @@ test "a trade names first the goose that was on the lower-numbered rope" {
 }
 
 test "a press gives no rope to a goose that has stood down" {
-  tab = open_plain(5)
+  tab = open_summer(plain(5))
   tab.click("Stand Gertrude down")
   expect corners(tab)[3] == "17° low"
   tab.click(steady_button)
@@ -339,7 +337,7 @@ test "a press gives no rope to a goose that has stood down" {
 }
 
 test "the palace can't be steadied at just 6° low, with no crew, or if no swap would help" {
-  sound = open_plain(9)
+  sound = open_summer(plain(9))
   expect corners(sound)[1] == "6° low" and sound.is_disabled(steady_button)
   sound.close()
   bare = open_with_crew(3, [])
@@ -351,7 +349,7 @@ test "the palace can't be steadied at just 6° low, with no crew, or if no swap 
 }
 
 test "a press puts down a goose that's held, and is told until the next move" {
-  tab = open_plain(4)
+  tab = open_summer(plain(4))
   tab.click("Pick up Pip")
   tab.click(steady_button)
   expect said(tab) == "Gertrude moves to rope 12." and tab.count(css(".holding, .held")) == 0
@@ -362,7 +360,7 @@ test "a press puts down a goose that's held, and is told until the next move" {
 }
 
 test "by keyboard, the focus stays on the button until it's disabled, and then is beside it" {
-  tab = open_plain(16)
+  tab = open_summer(plain(16))
   tab.press_in(steady_button, "enter")
   expect said(tab) == "Barnaby moves to rope 12." and tab.is_focused(steady_button)
   tab.press("space")
@@ -374,7 +372,7 @@ test "by keyboard, the focus stays on the button until it's disabled, and then i
 }
 
 test "on a small phone the button is beside the other, and a tap doesn't shift the list" {
-  tab = open_plain(4)
+  tab = open_summer(plain(4))
   tab.resize(340, 700)
   (button, fill) = (tab.bounding_box(steady_button), tab.bounding_box("Fill empty ropes"))
   expect button.y == fill.y and button.x + button.width <= 340.0
@@ -384,7 +382,7 @@ test "on a small phone the button is beside the other, and a tap doesn't shift t
 }
 
 test "a press in one tab is seen in another, which can't make it again" {
-  first = open_plain(4)
+  first = open_summer(plain(4))
   second = open_tab("/")
   first.click(steady_button)
   expect sketch(second) == "ABPCDMEFW.HG" and second.is_disabled(steady_button)
@@ -393,13 +391,13 @@ test "a press in one tab is seen in another, which can't make it again" {
 }
 
 test "the handbook says when the palace can be steadied" {
-  tab = open_plain(4)
+  tab = open_summer(plain(4))
   tab.click("How to play")
   expect tab.has_text(css("dialog"), "While a corner is more than 6° low, “Steady the palace”")
 }
 
 test "the handbook says when a move trades" {
-  tab = open_plain(1)
+  tab = open_summer(plain(1))
   tab.click("How to play")
   expect tab.has_text(
     css("dialog"),

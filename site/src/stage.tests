@@ -1,7 +1,7 @@
 import test_tabs { BrowserTab, css, wait }
 import ./art/pen { Point, at }
 import ./helpers { day, open_fresh, open_summer, plan_block }
-import ./rules/keeper
+import ./rules/fixtures { plain }
 import ./rules/summer { Summer }
 
 with test_tabs
@@ -50,7 +50,7 @@ test "the piano is drawn on its tile once it has been moved in" {
 
 test "a piece that's wedged in has no arrow on the roof" {
   // In summer 16, Ivy is low enough to loosen everything, but the piano gets in the clock's way.
-  tab = open_summer(keeper.plainly_kept(16, :lodge))
+  tab = open_summer(plain(16))
   (below_trolley, below_clock) = (at(282.0, 302.0), at(282.0, 414.0))
   expect color(tab, below_trolley) == arrow_red
   expect color(tab, below_clock) != arrow_red

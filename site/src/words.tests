@@ -1,5 +1,5 @@
+import ./rules/fixtures { drawn }
 import ./rules/keeper
-import ./rules/rigging { drawn }
 import ./rules/summer { Summer }
 
 type Outcome = no_warning | came_true | excused | untrue

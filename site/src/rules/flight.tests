@@ -1,12 +1,5 @@
+import ./fixtures { full_crew }
 import ./palace { Tile }
-
-// Every goose can lift 100 lb. The ropes go Agatha, Barnaby, Pip and so on, and the last is empty.
-pub fn full_crew(shell: u16) -> Flight {
-  var rigging = Rigging()
-  for rope, goose in Goose.all { rigging.seat_by_unseating(goose, rope) }
-  flock = List.filled(11, Bird { nature: :steady, earned: 28_000 })
-  Flight { flock, rigging, palace: Palace(shell) }
-}
 
 fn finish(edit flight: Flight) {
   while flight.status() == :aloft { flight.advance() }

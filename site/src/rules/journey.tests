@@ -1,4 +1,4 @@
-import ./flight { full_crew }
+import ./fixtures { full_crew }
 import ./keeper
 import ./palace { Tile }
 import ./rigging { Rigging, Rope }

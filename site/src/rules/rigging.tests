@@ -1,17 +1,9 @@
 import json
+import ./fixtures { drawn }
 
 // One letter for each rope: its holder's initial, or a dot.
 fn sketch(rigging: Rigging) -> Text {
   rigging.holders.map(holder => Text(holder?.title[..1] else ".")).join("")
-}
-
-pub fn drawn(picture: Str) -> Rigging {
-  var holders: [Goose?; rope_count] = [none; rope_count]
-  for rope in 0..rope_count {
-    holders[rope] = Goose.all.first_where(goose => goose.title[0] == picture[rope])
-  }
-
-  Rigging { holders }
 }
 
 // The ropes are counted from 1, as they are on the page.

@@ -1,9 +1,6 @@
 import json
+import ./fixtures { halted_without_wren, weeks_of }
 import ./keeper
-
-pub fn row(goose: Goose, from: Week, to: Week) -> Block {
-  Block { from: Cell { goose, week: from }, to: Cell { goose, week: to } }
-}
 
 test "a block can be drawn from any of its corners" {
   var summer = Summer(1, :lodge)
@@ -33,25 +30,25 @@ test "nothing that's planned later changes the weeks that have passed" (
 
 test "a gosling fledges after four weeks with either parent, and only then can it practice" {
   var summer = Summer(1, :lodge)
-  summer.paint(row(:pip, 0, 11), :laps)
-  summer.paint(row(:agatha, 0, 1), :nursery)
-  summer.paint(row(:barnaby, 1, 2), :nursery)
-  summer.paint(row(:clover, 3, 3), :nursery)
+  summer.paint(weeks_of(:pip, 0, 11), :laps)
+  summer.paint(weeks_of(:agatha, 0, 1), :nursery)
+  summer.paint(weeks_of(:barnaby, 1, 2), :nursery)
+  summer.paint(weeks_of(:clover, 3, 3), :nursery)
   expect summer.plan.care(:pip, 12) == 3
   expect summer.timeline()[12][2].earned == 0
 
-  summer.paint(row(:barnaby, 5, 5), :nursery)
+  summer.paint(weeks_of(:barnaby, 5, 5), :nursery)
   expect summer.timeline()[6][2].earned == 0
   expect summer.timeline()[7][2].earned == 9000
 }
 
 test "a gosling whose care is dropped from the plan doesn't fly, and its rope can be filled" {
   var summer = Summer(1, :lodge)
-  summer.paint(row(:agatha, 0, 3), :nursery)
-  summer.paint(row(:digby, 8, 11), :nursery)
+  summer.paint(weeks_of(:agatha, 0, 3), :nursery)
+  summer.paint(weeks_of(:digby, 8, 11), :nursery)
   summer.give_rope(:pip, 0)
   summer.give_rope(:moss, 5)
-  summer.paint(row(:agatha, 3, 3), :rest)
+  summer.paint(weeks_of(:agatha, 3, 3), :rest)
   expect summer.departure().rigging.crew() == [:moss]
   summer.give_rope(:pip, 5)
   expect summer.departure().rigging.crew() == [:moss]
@@ -61,10 +58,10 @@ test "a gosling whose care is dropped from the plan doesn't fly, and its rope ca
 
 test "when geese make room, the rope of a gosling that won't fledge counts as empty" {
   var summer = Summer(1, :lodge)
-  summer.paint(row(:agatha, 0, 3), :nursery)
+  summer.paint(weeks_of(:agatha, 0, 3), :nursery)
   summer.give_rope(:pip, 1)
   summer.give_rope(:gertrude, 0)
-  summer.paint(row(:agatha, 3, 3), :rest)
+  summer.paint(weeks_of(:agatha, 3, 3), :rest)
   summer.give_rope(:horace, 0)
   expect summer.rigging.crew() == [:horace, :gertrude] and summer.rigging.holders[1] == :gertrude
 }
@@ -88,8 +85,8 @@ test "mates tire less only on the same outing" {
   // In summer 1 Digby is steady, and the first week is fair. Laps cost him 24%, or a fifth less.
   for (outing, tiredness) in [(Outing.laps, 19_200), (:haul, 24_000), (:rest, 24_000)] {
     var summer = Summer(1, :lodge)
-    summer.paint(row(:digby, 0, 0), :laps)
-    summer.paint(row(:clover, 0, 0), outing)
+    summer.paint(weeks_of(:digby, 0, 0), :laps)
+    summer.paint(weeks_of(:clover, 0, 0), outing)
     expect summer.timeline()[1][Int(Goose.digby)].tiredness == tiredness
   }
 }
@@ -99,7 +96,7 @@ test "filling the ropes leaves out only a pair for whom no two neighboring ropes
   moves: List<(Goose, Rope)>,
 ) {
   var summer = Summer(1, :lodge)
-  for parent in raised { summer.paint(row(parent, 0, 3), :nursery) }
+  for parent in raised { summer.paint(weeks_of(parent, 0, 3), :nursery) }
   for (goose, rope) in moves { summer.give_rope(goose, rope) }
   summer.fill_ropes()
   holders = summer.rigging.holders
@@ -111,7 +108,7 @@ test "filling the ropes leaves out only a pair for whom no two neighboring ropes
 
 test "two pairs fill four empty ropes that run around the Clock tower" {
   var summer = Summer(1, :lodge)
-  for parent in [Goose.agatha, :clover, :edith] { summer.paint(row(parent, 0, 3), :nursery) }
+  for parent in [Goose.agatha, :clover, :edith] { summer.paint(weeks_of(parent, 0, 3), :nursery) }
   moves: List<(Goose, Rope)> = [
     (:pip, 3), (:edith, 4), (:moss, 6), (:wren, 7), (:gertrude, 8), (:horace, 10),
   ]
@@ -141,25 +138,11 @@ test "filling seats as many as any seating could, whichever ropes the single gee
   singles = Goose.all.filter(goose => goose.mate() is none)
   if ropes.size > singles.size { return }
   var summer = Summer(1, :lodge)
-  for parent in [Goose.agatha, :clover, :edith] { summer.paint(row(parent, 0, 3), :nursery) }
+  for parent in [Goose.agatha, :clover, :edith] { summer.paint(weeks_of(parent, 0, 3), :nursery) }
   for i, rope in ropes { summer.give_rope(singles[i], rope) }
   summer.fill_ropes()
   empty = every_rope.filter(rope => not ropes.has(rope))
   expect summer.rigging.crew().size == singles.size + 2 * pairs_that_fit(empty, 3)
-}
-
-// Wren never fledges, and Horace sets out with no rope.
-pub fn halted_without_wren() -> Summer {
-  var summer = keeper.plainly_kept(105, :lodge)
-  summer.return_to_june()
-  summer.paint(row(:edith, 0, 0), :rest)
-  summer.give_rope(:gertrude, 9)
-  summer.give_rope(:pip, 11)
-  summer.stand_down(:horace)
-  for _ in 0..12 { summer.pass_week() }
-  summer.leave()
-  summer.halt(:foothills)
-  summer
 }
 
 test "at a halt, a grown goose that set out with no rope can have one, but not a nestling" {
@@ -271,11 +254,11 @@ test "steadying costs no rope to a gosling that won't fledge, even if a goose ta
   for (seed, mover, to, wrens) in [(1, Goose.pip, 8, 2), (2, Goose.moss, 11, 8)] {
     var summer = keeper.plainly_kept(u32(seed), :lodge)
     summer.return_to_june()
-    summer.paint(row(:edith, 0, 0), :rest)
+    summer.paint(weeks_of(:edith, 0, 0), :rest)
     summer.steady()
     expect summer.departure().rigging.rope_of(mover) == to
     expect not summer.departure().rigging.has(:wren)
-    summer.paint(row(:edith, 0, 0), :nursery)
+    summer.paint(weeks_of(:edith, 0, 0), :nursery)
     expect summer.departure().rigging.rope_of(:wren) == wrens
   }
 }
