@@ -1,6 +1,6 @@
 import json
-import test_tabs { BrowserTab, css, open_blank_tab, open_tab, wait }
-import ./helpers { day, fly_past, open_fresh, open_summer, plan_block, row }
+import test_tabs { BrowserTab, css, open_tab, wait }
+import ./helpers { day, fly_past, open_fresh, open_saved, open_summer, plan_block, row }
 import ./rules/fixtures { halted_without_wren, plain }
 import ./rules/keeper
 import ./rules/season { Residence }
@@ -71,15 +71,8 @@ test "on a phone, the ropes stay in view while the list of geese is scrolled" {
 }
 
 fn open_damaged(saved: Str) -> BrowserTab {
-  tab = open_blank_tab()
-  tab.store(:local, "summer", saved)
-  tab.store(:local, "honors", json.encode(game.Honors {
-    best: Map.of([2], n => (Residence.lodge, n)),
-  }))
-
-  tab.set_frame_rate(4)
-  tab.visit("/")
-  tab
+  honors = game.Honors { best: Map.of([2], n => (Residence.lodge, n)) }
+  open_saved(saved, honors: json.encode(honors))
 }
 
 fn says_save_is_lost(tab: BrowserTab) -> Bool {

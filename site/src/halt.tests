@@ -1,14 +1,15 @@
-import test_tabs { BrowserTab, css, open_blank_tab, open_tab, wait }
-import ./helpers { fly_past, open_summer }
+import test_tabs { BrowserTab, css, open_tab, wait }
+import ./helpers {
+  crew, crowns, fly_past, fly_south, give, halt, log, open_halted_at_85, open_saved, open_summer,
+  rope, take_off,
+}
 import ./rules/fixtures { halted_without_wren, plain }
 import ./rules/goose { Goose }
 import ./rules/keeper
 
 with test_tabs
 
-fn log(tab: BrowserTab) -> List<Text> { tab.texts(css(".logbook li")) }
 fn offer(tab: BrowserTab) -> List<Text> { tab.texts(css(".date b, .offer b, .offer .squall")) }
-fn crowns(tab: BrowserTab) -> Int { tab.count(css(".verdict .won")) }
 
 fn best(tab: BrowserTab) -> Text {
   tab.click("New summer")
@@ -20,7 +21,7 @@ fn best(tab: BrowserTab) -> Text {
 test "summer 1 waits at each landing place, and flown on it has the log that it always had" {
   set_time_limit(120s)
   tab = open_summer(plain(1))
-  for step in ["Fly south", "Fly anyway", "Skip to the end"] { tab.click(step) }
+  fly_south(tab, anyway: true)
   squall = "A squall is ahead at league 68, on the Ivy corner."
   expect offer(tab) == ["League 40 of 100", "2 halts left", squall]
   expect tab.has_text(css(".offer"), "It costs the third crown, and the Queen will buy 40 lb")
@@ -94,45 +95,25 @@ fn old_save() -> Text {
 }
 
 test "a flight that was saved before there were halts has flown on everywhere" {
-  tab = open_blank_tab()
-  tab.store(:local, "summer", old_save())
-  tab.set_frame_rate(4)
-  tab.visit("/")
+  tab = open_saved(old_save())
   expect crowns(tab) == 3 and not tab.is_visible("Fly on")
-  for step in ["Change the ropes", "Fly south", "Fly anyway", "Skip to the end"] { tab.click(step) }
+  tab.click("Change the ropes")
+  fly_south(tab, anyway: true)
   expect tab.value("League") == "40" and tab.is_visible("Fly on")
 }
 
-fn halt(tab: BrowserTab) {
-  tab.click("Halt here")
-  tab.click("Skip to the end")
-}
-
-fn take_off(tab: BrowserTab, anyway: Bool = false) {
-  tab.click("Take off")
-  if anyway { tab.click("Take off anyway") }
-  tab.click("Skip to the end")
-}
-
-fn give(tab: BrowserTab, goose: Str, rope: Int) {
-  tab.click("Pick up {goose}")
-  tab.click(css("#rope-{rope - 1}"))
-}
+fn tired(tab: BrowserTab, goose: Goose) -> Text { crew(tab, :tired)[Int(goose)] }
+fn doing(tab: BrowserTab, goose: Goose) -> Text { crew(tab, :doing)[Int(goose)] }
 
 // A goose's tiredness, rope and load at a halt.
 fn roster(tab: BrowserTab, goose: Str) -> List<Text> {
   tab.texts(css("#roster-{goose} small, #roster-{goose} .muted, #roster-{goose} .pounds"))
 }
 
-// A goose's tiredness and what it's doing, from the flock's table.
-fn crew(tab: BrowserTab, goose: Goose) -> List<Text> {
-  [3, 4].map(column => tab.texts(css(".crew td:nth-child({column})"))[Int(goose)])
-}
-
 test "summer 1 arrives with halts at 40 and 60, and is watched again without a question" {
   set_time_limit(120s)
   tab = open_summer(plain(1, at: :choice))
-  expect (crew(tab, :gertrude)[0], crew(tab, :horace)[0]) == ("72%", "38%")
+  expect (tired(tab, :gertrude), tired(tab, :horace)) == ("72%", "38%")
   halt(tab)
   expect roster(tab, "gertrude") == ["60% tired", "Rope 10", "104 of 90 lb"]
   expect roster(tab, "horace")[0] == "26% tired"
@@ -164,34 +145,27 @@ test "summer 1 arrives with halts at 40 and 60, and is watched again without a q
   expect log(tab) == whole and crowns(tab) == 1
 }
 
-fn open_halted_at_85(seed: u32) -> BrowserTab {
-  tab = open_summer(plain(seed, at: :choice))
-  fly_past(tab, times: 2)
-  halt(tab)
-  tab
-}
-
 test "the geese that let go catch up at a halt, and can take ropes again" {
   set_time_limit(120s)
   tab = open_halted_at_85(1)
-  for (goose, tired) in [
+  for (goose, percent) in [
     ("agatha", 86), ("barnaby", 59), ("wren", 72), ("gertrude", 83), ("horace", 67),
   ] {
-    expect roster(tab, goose)[..2] == ["{tired}% tired", "No rope"]
+    expect roster(tab, goose)[..2] == ["{percent}% tired", "No rope"]
   }
 
-  for (goose, rope) in [("Agatha", 1), ("Wren", 9), ("Gertrude", 10), ("Horace", 11)] {
-    give(tab, goose, rope)
+  for (goose, number) in [("Agatha", 1), ("Wren", 9), ("Gertrude", 10), ("Horace", 11)] {
+    give(tab, goose, number)
   }
 
   expect roster(tab, "barnaby")[1] == "Rope 2"
   expect roster(tab, "gertrude")[2] == "104 of 136 lb" and roster(tab, "digby")[2] == "84 of 274 lb"
   take_off(tab, anyway: true)
-  expect crowns(tab) == 1 and crew(tab, :agatha) == ["96%", "On rope 1"]
-  expect Goose.all.all(goose => crew(tab, goose)[1].starts_with("On rope"))
-  for (league, doing) in [(70, "Spent at 61"), (85, "Spent at 61"), (90, "On rope 10")] {
+  expect crowns(tab) == 1 and tired(tab, :agatha) == "96%" and doing(tab, :agatha) == "On rope 1"
+  expect Goose.all.all(goose => doing(tab, goose).starts_with("On rope"))
+  for (league, told) in [(70, "Spent at 61"), (85, "Spent at 61"), (90, "On rope 10")] {
     tab.type("League", "{league}")
-    expect crew(tab, :gertrude)[1] == doing
+    expect doing(tab, :gertrude) == told
   }
 }
 
@@ -203,7 +177,7 @@ test "with too little strength on the ropes, the flight ends at its halt" {
     == ["Down after 85 leagues", "“We stopped for souvenirs, Keeper. We had not meant to stay.”"]
   expect crowns(tab) == 0 and log(tab).count(entry => entry.contains("lifts off")) == 1
   expect log(tab).last() == "85 With 5 geese on the ropes, the palace doesn't budge."
-  expect crew(tab, :gertrude) == ["83%", "Riding indoors"]
+  expect tired(tab, :gertrude) == "83%" and doing(tab, :gertrude) == "Riding indoors"
 }
 
 const cannot_lift = "These geese can't lift the palace, so the flight would end here."
@@ -274,7 +248,7 @@ test "a halt outlasts a reload, and is forgotten when the flight is tried again"
   }
 
   expect roster(tab, "pip")[0] == "Rope 3"
-  for step in ["Fly south", "Fly anyway", "Skip to the end"] { tab.click(step) }
+  fly_south(tab, anyway: true)
   expect offer(tab)[..2] == ["League 40 of 100", "2 halts left"]
 }
 
@@ -286,7 +260,8 @@ test "a halt forfeits the third crown, and the best waits for the take-off" {
   expect crowns(tab) == 2 and best(tab) == "Your best: 2 crowns"
   expect tab.has_text(css(".verdict li:not(.won)"), "All eleven geese flew nonstop")
   expect tab.has_text(css(".verdict p"), "Not a drop spilled, and such charming souvenirs.")
-  for step in ["Change the ropes", "Fly south", "Fly anyway", "Skip to the end"] { tab.click(step) }
+  tab.click("Change the ropes")
+  fly_south(tab, anyway: true)
   fly_past(tab, times: 3)
   expect crowns(tab) == 3 and best(tab) == "Your best: 3 crowns"
 }
@@ -314,7 +289,7 @@ test "steadying the palace at a halt changes the ropes from there on, and no ear
   fly_past(tab, times: 2)
   expect tab.is_visible("The palace has arrived") and crowns(tab) == 1
   tab.type("League", "20")
-  expect crew(tab, :gertrude)[1] == "On rope 10"
+  expect doing(tab, :gertrude) == "On rope 10"
   for step in ["Skip to the end", "Change the ropes"] { tab.click(step) }
   expect roster(tab, "gertrude")[0] == "Rope 10"
 }
@@ -324,7 +299,7 @@ test "Undo takes back only this halt's moves" {
   tab = open_summer(plain(1))
   give(tab, "Horace", 12)
   give(tab, "Horace", 11)
-  for step in ["Fly south", "Fly anyway", "Skip to the end"] { tab.click(step) }
+  fly_south(tab, anyway: true)
   for (from, to) in [(3, 6), (6, 3)] {
     halt(tab)
     expect tab.is_disabled("Undo")
@@ -334,7 +309,7 @@ test "Undo takes back only this halt's moves" {
     tab.click("Redo")
     take_off(tab, anyway: true)
     tab.press("ctrl+z")
-    expect crew(tab, :pip)[1] == "On rope {to}"
+    expect doing(tab, :pip) == "On rope {to}"
   }
 }
 
@@ -378,7 +353,7 @@ test "a halt is made by keyboard, and the focus follows the flight" {
   wait(4s)
   expect tab.is_focused(css("h2")) and tab.name_of(css("canvas")) == "The palace from above"
   tab.press_in("Pick up Pip", "enter")
-  tab.press_in(css("#rope-0"), "enter")
+  tab.press_in(rope(1), "enter")
   expect roster(tab, "pip")[1] == "Rope 1"
   tab.press("ctrl+z")
   tab.press_in("Take off", "enter")
@@ -388,7 +363,7 @@ test "a halt is made by keyboard, and the focus follows the flight" {
 test "on a small phone, the choice comes into view when the flight reaches it" {
   tab = open_summer(keeper.well_kept(1, :lodge))
   tab.resize(340, 600)
-  for step in ["Fly south", "Skip to the end"] { tab.click(step) }
+  fly_south(tab)
   wait(1s)
   button = tab.bounding_box("Halt here")
   expect 0.0 <= button.y and button.y + button.height <= 600.0

@@ -1,6 +1,5 @@
-import json
-import test_tabs { BoundingBox, BrowserTab, css, open_blank_tab, wait }
-import ./helpers { fly_past, open_fresh, open_summer }
+import test_tabs { BoundingBox, BrowserTab, css, wait }
+import ./helpers { fly_past, log, open_fresh, open_summer }
 import ./rules/fixtures { Milestone, plain }
 import ./rules/keeper
 
@@ -46,7 +45,7 @@ test "a keeper is warned of a fault, and may stay or go" {
   tab.click("Fly south")
   tab.click("Fly anyway")
   wait(6s)
-  expect tab.texts(css(".logbook li")) == ["0 With 0 geese on the ropes, the palace doesn't budge."]
+  expect log(tab) == ["0 With 0 geese on the ropes, the palace doesn't budge."]
   expect tab.is_visible("Watch again")
 }
 
@@ -67,7 +66,7 @@ test "a reload in the middle of a flight shows its next choice, or else its end"
 
 test "in summer 1, the globe never moves and isn't said to, and the bed is logged when it does" {
   tab = open_summer(plain(1, at: :verdict))
-  slides = tab.texts(css(".logbook li")).filter(entry => entry.contains("slides"))
+  slides = log(tab).filter(entry => entry.contains("slides"))
   expect tab.is_visible("Down after 87 leagues")
   expect slides.size == 7 and not slides.any(entry => entry.contains("globe"))
   expect slides.filter(entry => entry.contains("The bed"))
@@ -154,16 +153,12 @@ test "the picture and the log have the size that suits each window" {
 
 test "from 1024 by 600 up, a flight is all in sight, and its picture shrinks only if it must" {
   set_time_limit(120s)
-  tab = open_blank_tab()
-
-  // Buttons are taller on a touch screen.
-  if each(false, true) { tab.add_touch_screen() }
 
   // Summer 1's log at the halt ends with the longest line of all.
   summer = plain(1, at: each(Milestone.choice, Milestone.halt, Milestone.verdict))
-  tab.store(:local, "summer", json.encode(summer))
-  tab.set_frame_rate(4)
-  tab.visit("/")
+
+  // Buttons are taller on a touch screen.
+  tab = open_summer(summer, by_touch: each(false, true))
   for width in [1024, 1240, 1366, 2560] {
     tab.resize(width, 1200)
     (full, controls) = (tab.bounding_box(css("canvas")), tab.bounding_box("Faster"))

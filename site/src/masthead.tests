@@ -1,6 +1,6 @@
 import json
 import test_tabs { BrowserTab, css, open_tab, wait }
-import ./helpers { day, open_fresh, open_summer, plan_block, row }
+import ./helpers { day, log, open_fresh, open_summer, plan_block, row }
 import ./rules/fixtures { Milestone, plain, taken_to, weeks_of }
 import ./rules/goose { Goose }
 import ./rules/keeper
@@ -134,5 +134,5 @@ test "an answer counts when nothing can be saved" {
   tab = open_summer(plain(1))
   tab.set_storage_full(true)
   for step in ["Stand Pip down", "Fly south", "Fly anyway"] { tab.click(step) }
-  expect tab.texts(css(".logbook li")) == ["0 The palace lifts off: 840 lb, hanging from 10 geese."]
+  expect log(tab) == ["0 The palace lifts off: 840 lb, hanging from 10 geese."]
 }

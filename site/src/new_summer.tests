@@ -1,5 +1,5 @@
 import test_tabs { css }
-import ./helpers { day, fly_past, open_fresh, open_summer, row }
+import ./helpers { day, fly_past, fly_south, open_fresh, open_summer, row }
 import ./rules/fixtures { plain }
 import ./rules/keeper
 
@@ -33,8 +33,7 @@ test "a replay from a halt keeps the plan and departure day's ropes, and forgets
 
 test "the best flight with each palace is remembered, even after a worse one" {
   tab = open_summer(keeper.well_kept(1, :pavilion))
-  tab.click("Fly south")
-  tab.click("Skip to the end")
+  fly_south(tab)
   fly_past(tab, times: 3)
   tab.click("Change the ropes")
   tab.click("Stand Edith down")

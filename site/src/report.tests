@@ -1,5 +1,5 @@
 import test_tabs { BrowserTab, css }
-import ./helpers { open_summer, row }
+import ./helpers { crew, crowns, log, open_summer, row }
 import ./rules/fixtures { plain, taken_to }
 import ./rules/goose { Goose }
 import ./rules/keeper
@@ -7,19 +7,15 @@ import ./rules/summer { Summer }
 
 with test_tabs
 
-fn column(tab: BrowserTab, number: Int) -> List<Text> {
-  tab.texts(css(".crew td:nth-child({number})"))
-}
-
 fn total_load(tab: BrowserTab) -> Int {
-  column(tab, 2).sum(text => text.cut(' ').0.to_int() else panic("not a load"))
+  crew(tab, :load).sum(text => text.cut(' ').0.to_int() else panic("not a load"))
 }
 
 test "a well kept flock wins three crowns" {
   tab = open_summer(taken_to(keeper.well_kept(1, :lodge), :verdict))
   expect tab.texts(css(".verdict h2")) == ["The palace has arrived"]
-  expect tab.count(css(".verdict .won")) == 3
-  expect column(tab, 4).all(doing => doing.starts_with("On rope"))
+  expect crowns(tab) == 3
+  expect crew(tab, :doing).all(doing => doing.starts_with("On rope"))
 }
 
 test "the Queen has a remark for each way of arriving nonstop" {
@@ -30,7 +26,7 @@ test "the Queen has a remark for each way of arriving nonstop" {
   )
   tab = open_summer(plain(u32(seed), at: :verdict))
   expect tab.texts(css(".verdict h2, .verdict p")) == ["The palace has arrived", "“{remark}”"]
-  expect tab.count(css(".verdict .won")) == won
+  expect crowns(tab) == won
 }
 
 // Where a flight ends, how far that is, and what the Queen says.
@@ -58,29 +54,29 @@ test "the page says where the palace came down, and the Queen remarks on the pla
 test "when Agatha is spent, Barnaby goes too, and the others take up all that they carried" {
   tab = open_summer(plain(2, at: :verdict, residence: :pavilion))
   tab.type("League", "55")
-  expect column(tab, 4)[..3] == ["On rope 1", "On rope 2", "On rope 3"]
+  expect crew(tab, :doing)[..3] == ["On rope 1", "On rope 2", "On rope 3"]
   expect total_load(tab) == 920 and tab.texts(css(".gauges dd"))[..2] == ["11 geese", "920 lb"]
 
   tab.type("League", "56")
-  expect column(tab, 4)[..3] == ["Spent at 56", "Followed at 56", "On rope 3"]
-  expect column(tab, 2)[..2] == ["0 lb", "0 lb"]
-  expect column(tab, 3)[0] == "100%" and column(tab, 3)[1] != "100%"
+  expect crew(tab, :doing)[..3] == ["Spent at 56", "Followed at 56", "On rope 3"]
+  expect crew(tab, :load)[..2] == ["0 lb", "0 lb"]
+  expect crew(tab, :tired)[0] == "100%" and crew(tab, :tired)[1] != "100%"
   expect total_load(tab) == 920 and tab.texts(css(".gauges dd"))[..2] == ["9 geese", "920 lb"]
 
   // They held ropes 1 and 2, and rope 12 was always empty.
   expect tab.texts(css(".gauges div:last-child > *")) == ["Clock corner", "30° low"]
-  expect tab.texts(css(".logbook li")).reversed()[..2]
+  expect log(tab).reversed()[..2]
     == ["56 Barnaby follows Agatha.", "56 Agatha is spent, and lets go."]
 }
 
 test "Clover is spent as summer 105 arrives, and has flown the whole way" {
   tab = open_summer(plain(105, at: :verdict))
-  expect tab.count(css(".verdict .won")) == 3
-  expect column(tab, 4)[3..5] == ["On rope 4", "On rope 5"]
-  expect column(tab, 2)[3..5] == ["93 lb", "90 lb"] and column(tab, 3)[3] == "100%"
+  expect crowns(tab) == 3
+  expect crew(tab, :doing)[3..5] == ["On rope 4", "On rope 5"]
+  expect crew(tab, :load)[3..5] == ["93 lb", "90 lb"] and crew(tab, :tired)[3] == "100%"
   expect tab.texts(css(".logbook li.bad")).all(entry => entry.contains("A squall"))
   tab.type("League", "99")
-  expect column(tab, 3)[3] != "100%"
+  expect crew(tab, :tired)[3] != "100%"
 }
 
 // This has no figures of its own, so it needs no update when the game is tuned.
@@ -91,8 +87,8 @@ test "the page shows the summer's own flight, at whichever league is picked" {
   while flight.status() == :aloft {
     if flight.league % 10 == 0 or flight.league == flight.squalls[0].start {
       tab.type("League", "{flight.league}")
-      expect column(tab, 2) == Goose.all.map(goose => "{flight.load_of(goose)} lb")
-      expect column(tab, 3) == Goose.all.map(goose => "{flight.bird(goose).tiredness / 1000}%")
+      expect crew(tab, :load) == Goose.all.map(goose => "{flight.load_of(goose)} lb")
+      expect crew(tab, :tired) == Goose.all.map(goose => "{flight.bird(goose).tiredness / 1000}%")
       low = flight.lowest_corner()
       expect tab.texts(css(".gauges div:last-child > *"))
         == ["{low.title} corner", words.about_sag(flight.sag(low))]
@@ -109,12 +105,12 @@ test "a flight that falls short wins nothing, and the ropes can be tried again" 
   tab = open_summer(plain(2, at: :verdict, residence: :pavilion))
   expect tab.texts(css(".verdict h2, .verdict p"))
     == ["Down after 70 leagues", "“It is fortunate for you that the palace floats.”"]
-  expect tab.count(css(".verdict .won")) == 0
+  expect crowns(tab) == 0
   tab.click("Change the ropes")
   tab.click("Stand Pip down")
   tab.click("Fly south")
   tab.click("Fly anyway")
-  expect tab.count(css(".verdict")) == 0 and column(tab, 4)[2] == "Riding indoors"
+  expect tab.count(css(".verdict")) == 0 and crew(tab, :doing)[2] == "Riding indoors"
 }
 
 test "a summer that's replayed keeps its plan" {

@@ -1,11 +1,12 @@
 import test_tabs { BrowserTab, css, open_tab }
-import ./helpers { day, fly_past, open_fresh, open_summer, plan_block }
+import ./helpers {
+  crew, crowns, day, fly_past, fly_south, give, open_fresh, open_halted_at_85, open_summer,
+  plan_block, rope,
+}
 import ./rules/fixtures { plain }
 import ./rules/keeper
 
 with test_tabs
-
-fn rope(number: Int) -> Text { css("#rope-{number - 1}") }
 
 // One letter for each rope: its holder's initial, or a dot.
 fn sketch(tab: BrowserTab) -> Text {
@@ -20,11 +21,6 @@ fn open_ropes() -> BrowserTab {
   tab = open_fresh()
   tab.click("Ropes")
   tab
-}
-
-fn give(tab: BrowserTab, goose: Str, number: Int) {
-  tab.click("Pick up {goose}")
-  tab.click(rope(number))
 }
 
 test "a goose is given a rope by two clicks, and its mate comes too" {
@@ -90,9 +86,7 @@ test "a mate takes the side on which those in the way can trade, and one Undo ta
 
 test "at a halt, the others make room for geese that have caught up, and Undo puts them back" {
   set_time_limit(120s)
-  tab = open_summer(plain(1, at: :choice))
-  fly_past(tab, times: 2)
-  for step in ["Halt here", "Skip to the end"] { tab.click(step) }
+  tab = open_halted_at_85(1)
   expect sketch(tab) == "..PCDMEF...."
   give(tab, "Agatha", 5)
   expect sketch(tab) == ".PCDABMEF..."
@@ -210,9 +204,7 @@ test "once the palace has left in one tab, a drag or an Undo in another can't ch
   first.pointer_up()
   first.press("control+z")
   expect first.count(css(".flying")) == 1 and second.count(css(".flying")) == 1
-  for tab in [first, second] {
-    expect tab.texts(css(".crew td:nth-child(4)"))[2] == "Riding indoors"
-  }
+  for tab in [first, second] { expect crew(tab, :doing)[2] == "Riding indoors" }
 }
 
 test "the loads aren't called the day's while the piano and the bath are still to come" {
@@ -276,10 +268,10 @@ fn corners(tab: BrowserTab) -> List<Text> { tab.texts(css(".corners dd")) }
 fn said(tab: BrowserTab) -> Text { tab.texts(css(".roster-head [role=status]")).join("") }
 
 // A plain summer with these geese on the ropes, from the one numbered `first` onward.
-fn open_with_crew(seed: u32, crew: [Goose], first: Int = 1) -> BrowserTab {
+fn open_with_crew(seed: u32, geese: [Goose], first: Int = 1) -> BrowserTab {
   var summer = plain(seed)
   for goose in Goose.all { summer.stand_down(goose) }
-  for i, goose in crew { summer.give_rope(goose, first - 1 + i) }
+  for i, goose in geese { summer.give_rope(goose, first - 1 + i) }
   open_summer(summer)
 }
 
@@ -293,9 +285,9 @@ test "one press turns summer 4 from a fall into three crowns" {
   expect said(tab) == "Gertrude moves to rope 12." and sketch(tab) == "ABPCDMEFW.HG"
   expect tab.texts(css("#rope-11 .plate")) == ["Gertrude 67 lb"]
   expect corners(tab) == ["1° low", "2° high", "level", "level"] and tab.is_disabled(steady_button)
-  for step in ["Fly south", "Skip to the end"] { tab.click(step) }
+  fly_south(tab)
   fly_past(tab, times: 3)
-  expect tab.count(css(".verdict .won")) == 3
+  expect crowns(tab) == 3
 }
 
 test "a press is one step of Undo, and is saved" {

@@ -1,6 +1,6 @@
 import test_tabs { BrowserTab, css, wait }
 import ./art/pen { Point, at }
-import ./helpers { day, open_fresh, open_summer, plan_block }
+import ./helpers { day, give, open_fresh, open_summer, plan_block }
 import ./rules/fixtures { plain }
 import ./rules/summer { Summer }
 
@@ -32,8 +32,7 @@ test "a goose is drawn at the rope that it's given" {
   tab.click("Ropes")
   bottom_left = at(82.0, 552.0)
   expect color(tab, bottom_left) == grass
-  tab.click("Pick up Digby")
-  tab.click(css("#rope-9"))
+  give(tab, "Digby", 10)
   expect color(tab, bottom_left) == canada_wing
 }
 
