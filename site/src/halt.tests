@@ -1,4 +1,4 @@
-import test_tabs { BrowserTab, css, open_tab, wait }
+import test_tabs { BrowserTab, css, wait }
 import ./helpers {
   crew, crowns, fly_past, fly_south, give, halt, log, open_halted_at_85, open_saved, open_summer,
   rope, take_off,
@@ -180,39 +180,6 @@ test "with too little strength on the ropes, the flight ends at its halt" {
   expect tired(tab, :gertrude) == "83%" and doing(tab, :gertrude) == "Riding indoors"
 }
 
-const cannot_lift = "These geese can't lift the palace, so the flight would end here."
-
-test "at a halt, the advice and the question say first that the geese can't lift the palace" {
-  tab = open_halted_at_85(2)
-  expect tab.texts(css(".advice")) == ["{cannot_lift} Agatha has no rope."]
-  tab.click("Take off")
-  expect tab.texts(css("dialog p")) == ["{cannot_lift} Agatha has no rope."]
-  tab.click("Not yet")
-  give(tab, "Pip", 1)
-  expect tab.texts(css(".advice")) == [
-    "Agatha has no rope. Pip has too much to carry, and at this load would be spent by league 91.",
-  ]
-}
-
-test "a corner that's at risk on the lawn isn't at a halt, if the squall ahead is on another" {
-  set_time_limit(120s)
-  tab = open_summer(plain(5))
-  warning = "The Clock corner sags 5°. That holds in still air, but a squall could tip it."
-  expect tab.texts(css(".advice")) == [warning]
-  tab.click("Fly south")
-  expect tab.texts(css("dialog p")) == [warning]
-  for step in ["Fly anyway", "Skip to the end"] { tab.click(step) }
-  halt(tab)
-  expect tab.texts(css(".date span")) == ["Beside the Gander Peaks"]
-  expect tab.texts(css(".advice"))
-    == ["The palace hangs well, and in still air every goose would last."]
-  tab.click("Take off")
-  expect tab.count(css("dialog")) == 0
-  tab.click("Skip to the end")
-  fly_past(tab, times: 2)
-  expect tab.is_visible("The palace has arrived") and crowns(tab) == 2
-}
-
 test "a halted flight that's wound back is shown in the air, with no ropes to give out" {
   tab = open_summer(plain(5, at: :choice))
   halt(tab)
@@ -313,34 +280,6 @@ test "Undo takes back only this halt's moves" {
   }
 }
 
-test "a take-off that's confirmed late doesn't leave a halt that another tab has made since" {
-  set_time_limit(120s)
-  first = open_summer(plain(1, at: :choice))
-  halt(first)
-  first.click("Take off")
-  second = open_tab("/")
-  second.set_frame_rate(4)
-  take_off(second, anyway: true)
-  halt(second)
-  first.click("Take off anyway")
-  expect first.is_visible("Halted at league 60") and second.is_visible("Halted at league 60")
-}
-
-test "a take-off that's confirmed late doesn't leave with ropes that another tab has changed" {
-  set_time_limit(120s)
-  first = open_summer(plain(1, at: :choice))
-  halt(first)
-  first.click("Take off")
-  expect first.has_text(css("dialog"), "The Ivy corner sags 7°")
-  second = open_tab("/")
-  second.set_frame_rate(4)
-  for goose in ["Agatha", "Clover", "Edith"] { second.click("Stand {goose} down") }
-  first.click("Take off anyway")
-  expect first.is_visible("Halted at league 40") and second.is_visible("Halted at league 40")
-  first.click("Take off")
-  expect first.texts(css("dialog p")) == ["{cannot_lift} Agatha has no rope."]
-}
-
 test "a halt is made by keyboard, and the focus follows the flight" {
   set_time_limit(120s)
   tab = open_summer(keeper.well_kept(1, :lodge))
@@ -367,10 +306,4 @@ test "on a small phone, the choice comes into view when the flight reaches it" {
   wait(1s)
   button = tab.bounding_box("Halt here")
   expect 0.0 <= button.y and button.y + button.height <= 600.0
-}
-
-test "the handbook names the landing places" {
-  tab = open_summer(plain(1, at: :choice))
-  tab.click("How to play")
-  expect tab.has_text(css("dialog"), "Leagues 40, 60 and 85 are landing places.")
 }

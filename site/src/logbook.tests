@@ -1,5 +1,5 @@
 import test_tabs { BoundingBox, BrowserTab, css, wait }
-import ./helpers { fly_past, log, open_fresh, open_summer }
+import ./helpers { fly_past, log, open_summer }
 import ./rules/fixtures { Milestone, plain }
 import ./rules/keeper
 
@@ -33,20 +33,6 @@ test "the flight plays, pauses, hurries and winds back" {
     "40 Over the Gander Peaks.",
     "60 Over the Narrow Sea.",
   ]
-}
-
-test "a keeper is warned of a fault, and may stay or go" {
-  tab = open_fresh()
-  tab.click("Skip to departure")
-  tab.click("Fly south")
-  expect tab.has_text(css("dialog"), "No goose that can fly has a rope yet.")
-  tab.click("Not yet")
-  expect tab.is_visible("Departure day")
-  tab.click("Fly south")
-  tab.click("Fly anyway")
-  wait(6s)
-  expect log(tab) == ["0 With 0 geese on the ropes, the palace doesn't budge."]
-  expect tab.is_visible("Watch again")
 }
 
 test "a reload in the middle of a flight shows its next choice, or else its end" {

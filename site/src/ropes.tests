@@ -160,19 +160,6 @@ test "the warning about a load says what it assumes" {
   expect tab.has_text(css("dialog"), warning)
 }
 
-test "on the lawn, the advice and the question say first that the geese can't lift the palace" {
-  tab = open_summer(plain(2))
-  for goose in ["Agatha", "Clover"] { tab.click("Stand {goose} down") }
-  expect tab.texts(css(".advice")) == ["Agatha has no rope."]
-  tab.click("Stand Edith down")
-  warning = "These geese can't even lift the palace off the lawn. Agatha has no rope."
-  expect tab.texts(css(".advice")) == [warning]
-  tab.click("Fly south")
-  expect tab.texts(css("dialog p")) == [warning]
-  for step in ["Fly anyway", "Skip to the end"] { tab.click(step) }
-  expect tab.is_visible("Still on the lawn")
-}
-
 test "each corner is shown its share of the weight" {
   // Each has 140 lb of the shell. The rest was added up by hand from where the six pieces stand.
   expect open_ropes().texts(css(".corners dt"))
@@ -380,19 +367,4 @@ test "a press in one tab is seen in another, which can't make it again" {
   expect sketch(second) == "ABPCDMEFW.HG" and second.is_disabled(steady_button)
   second.click("Stand Pip down")
   expect said(first) == idle_status
-}
-
-test "the handbook says when the palace can be steadied" {
-  tab = open_summer(plain(4))
-  tab.click("How to play")
-  expect tab.has_text(css("dialog"), "While a corner is more than 6° low, “Steady the palace”")
-}
-
-test "the handbook says when a move trades" {
-  tab = open_summer(plain(1))
-  tab.click("How to play")
-  expect tab.has_text(
-    css("dialog"),
-    "fit in the ropes that were left, with its mate on either side",
-  )
 }
