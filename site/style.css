@@ -5,7 +5,22 @@
 :root {
   --font-heading: "Iowan Old Style", "Palatino Linotype", Georgia, "Liberation Serif", serif;
   --gold: light-dark(#b9861b, #e8b84a);
+}
+
+/* Whether a flight fits the window is worked out from these sizes, so masthead.css and logbook.css
+   take theirs from here. */
+:root {
+  /* The same as in art/pen.stet. */
+  --picture-width: 900;
+  --picture-height: 640;
+
+  --masthead-height: 64px;
+  --sheet-padding-x: 14px;
   --controls-height: 2rem;
+  --flags-height: 17px;
+  --log-line-height: 20px;
+  --fewest-log-lines: 4;
+  --most-log-lines: 6;
 }
 
 @media (pointer: coarse) {
@@ -26,10 +41,10 @@ main.flying { grid-template-columns: minmax(0, 3fr) minmax(0, 2fr) }
 .desk-head [role=tablist] { border: 0; box-shadow: none }
 .desk-head [role=tab] { font: 700 18px var(--font-heading) }
 .desk [role=tabpanel] { padding: 0; margin: 0 }
-.sheet { padding: 12px 14px; border-radius: 14px; background: var(--card); box-shadow: 0 1px 3px #3a2f3d26 }
+.sheet { padding: 12px var(--sheet-padding-x); border-radius: 14px; background: var(--card); box-shadow: 0 1px 3px #3a2f3d26 }
 
 .stage { container-type: inline-size; position: relative; overflow: hidden; border-radius: 14px; box-shadow: 0 1px 3px #3a2f3d40 }
-.stage canvas { display: block; width: 100%; aspect-ratio: 900 / 640 }
+.stage canvas { display: block; width: 100%; aspect-ratio: var(--picture-width) / var(--picture-height) }
 
 .letter {
   position: absolute;
@@ -66,12 +81,28 @@ main.flying { grid-template-columns: minmax(0, 3fr) minmax(0, 2fr) }
   /* The desk is on the right, and toasts mustn't cover the advice at its foot. */
   .toasts { --toasts-inset: auto auto 1rem 1rem }
 
-  /* The height that a flight's picture and the log's lines have between them. The rest goes to the
-     masthead, the gap, the logbook's padding, its controls and its flags. */
-  main.flying { row-gap: 8px; --room: calc(max(100dvh, 600px) - 64px - 8px - 10px - var(--controls-height) - 17px) }
+  main.flying {
+    --picture-gap: 8px;
+    --logbook-padding-top: 4px;
+    --logbook-padding-bottom: 6px;
 
-  /* The picture shrinks only to leave room for four lines. */
-  .flying .stage { justify-self: center; width: min(100%, (var(--room) - 80px) * 900 / 640) }
+    /* The height that the picture and the log's lines have between them. Below 600px, the page
+       scrolls instead. */
+    --room: calc(
+      max(100dvh, 600px) - var(--masthead-height) - var(--picture-gap) - var(--logbook-padding-top)
+        - var(--controls-height) - var(--flags-height) - var(--logbook-padding-bottom)
+    );
+
+    row-gap: var(--picture-gap);
+  }
+
+  /* The picture shrinks only to leave room for the log's fewest lines. */
+  .flying .stage {
+    --tallest: calc(var(--room) - var(--fewest-log-lines) * var(--log-line-height));
+
+    justify-self: center;
+    width: min(100%, var(--tallest) * var(--picture-width) / var(--picture-height));
+  }
 }
 
 @media (max-width: 1020px) {

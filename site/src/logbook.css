@@ -8,20 +8,39 @@
 .places span { position: absolute; display: flex; margin-left: -3px }
 .places :global(svg) { width: 12px; height: 12px; color: var(--gold); fill: currentColor }
 
-/* The flags hang down into the top margin. The height is in whole lines, so that none is cut in half. */
-ol { height: 6lh; margin: 17px 0 0; padding: 0; overflow-y: auto; font-size: 14px; line-height: 20px; list-style: none }
+/* The flags hang down into the top margin. The log is as tall as the space that's left for it,
+   within its fewest and most lines. In a narrow window the page scrolls, so space never runs out. */
+ol {
+  --fewest: calc(var(--fewest-log-lines) * 1lh);
+  --most: calc(var(--most-log-lines) * 1lh);
+  --space: var(--most);
+
+  height: clamp(var(--fewest), var(--space), var(--most));
+  margin: var(--flags-height) 0 0;
+  padding: 0;
+  overflow-y: auto;
+  font-size: 14px;
+  line-height: var(--log-line-height);
+  list-style: none;
+}
+
 li { display: grid; grid-template-columns: 28px 1fr; gap: 12px; margin: 0 }
 li b { color: var(--muted-foreground); font-variant-numeric: tabular-nums; text-align: right }
 .bad { color: var(--destructive) }
 
-/* In a short window, the log gives up two lines before the picture shrinks. At its full size, the
-   picture is as wide as this sheet with its padding. */
 @media (min-width: 1021px) {
-  .logbook { padding-block: 4px 6px }
-  ol { height: clamp(4lh, round(down, var(--room) - (100cqw + 28px) * 640 / 900, 1lh), 6lh) }
+  .logbook { padding-block: var(--logbook-padding-top) var(--logbook-padding-bottom) }
+
+  /* The log gives up lines before the picture shrinks, so its space is what a full picture leaves,
+     in whole lines. At its full size, the picture is as wide as this sheet with its padding. */
+  ol {
+    --full-width: calc(100cqw + 2 * var(--sheet-padding-x));
+    --full-height: calc(var(--full-width) * var(--picture-height) / var(--picture-width));
+    --space: round(down, var(--room) - var(--full-height), 1lh);
+  }
 }
 
 /* A wide picture leaves less room under it, and more lines would only bring on a scroll bar. */
 @media (min-width: 1241px) and (max-height: 849px) {
-  ol { height: 4lh }
+  ol { --space: var(--fewest) }
 }

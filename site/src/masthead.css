@@ -1,4 +1,5 @@
-.masthead { display: flex; flex-wrap: wrap; align-items: center; gap: 8px 20px; min-height: 64px; padding: 8px 0 }
+/* A flight's fit in style.css counts on this being no taller than its least height. */
+.masthead { display: flex; flex-wrap: wrap; align-items: center; gap: 8px 20px; min-height: var(--masthead-height); padding: 8px 0 }
 h1 { margin: 0; color: var(--primary-text); font-size: 28px; letter-spacing: 0 }
 .date { display: grid; flex: 1; margin: 0; line-height: 1.25 }
 .date b { font: 700 17px var(--font-heading) }

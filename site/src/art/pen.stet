@@ -4,7 +4,7 @@ import math { tau }
 
 pub type Pen = CanvasRenderingContext2D
 
-// Every scene is drawn at this size, and then scaled to fit the canvas.
+// Every scene is drawn at this size, and then scaled to fit the canvas, whose shape style.css sets.
 pub const width = 900.0
 pub const height = 640.0
 
