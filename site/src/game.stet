@@ -46,7 +46,7 @@ pub live job: Job = @chosen_job else if @is_over { :ropes } else { :outings }
 pub var chosen = Goose.agatha
 
 // This includes the stroke, so that every forecast follows the pointer. Only its end is saved.
-pub live summer = previewed(@saved.value, @stroke, @brush)
+pub live summer = changed(@saved.value, it => if @stroke is some(block) { it.paint(block, @brush) })
 
 pub live season = @summer.season()
 pub live palace = @season.palace(@summer.passed)
@@ -63,7 +63,7 @@ pub live weather: Weather = if @is_over {
 }
 
 pub live can_fill_ropes =
-  @flight_on_ground is some(flight) and with_ropes_filled(@summer).ropes() != flight.rigging
+  @flight_on_ground is some(flight) and changed(@summer, it => it.fill_ropes()).ropes() != flight.rigging
 
 pub live steadying_swap: Swap? = if @flight_on_ground is some(flight) {
   steadying.best_swap(flight)
@@ -79,13 +79,8 @@ pub live can_redo = @history.can_redo()
 
 fn new_seed() -> u32 { u32(Random.below(1_000_000)) }
 
-fn previewed(take summer: Summer, stroke: Block?, brush: Outing) -> Summer {
-  if stroke is some(block) { summer.paint(block, brush) }
-  summer
-}
-
-fn with_ropes_filled(take summer: Summer) -> Summer {
-  summer.fill_ropes()
+fn changed(take summer: Summer, change: fn(edit Summer)) -> Summer {
+  change(edit summer)
   summer
 }
 
@@ -112,30 +107,15 @@ pub fn end_stroke() {
 
 pub fn cancel_stroke() { @stroke = none }
 
-pub fn paint(block: Block) { revise(previewed(@saved.value, block, @brush)) }
-
-pub fn give_rope(goose: Goose, rope: Rope) {
-  var revised = copy @saved.value
-  revised.give_rope(goose, rope)
-  revise(revised)
-}
-
-pub fn stand_down(goose: Goose) {
-  var revised = copy @saved.value
-  revised.stand_down(goose)
-  revise(revised)
-}
-
-pub fn fill_ropes() { revise(with_ropes_filled(@saved.value)) }
-
-pub fn steady() {
-  var revised = copy @saved.value
-  revised.steady()
-  revise(revised)
-}
+pub fn paint(block: Block) { revise(summer => summer.paint(block, @brush)) }
+pub fn give_rope(goose: Goose, rope: Rope) { revise(summer => summer.give_rope(goose, rope)) }
+pub fn stand_down(goose: Goose) { revise(summer => summer.stand_down(goose)) }
+pub fn fill_ropes() { revise(summer => summer.fill_ropes()) }
+pub fn steady() { revise(summer => summer.steady()) }
 
 // Saves a change that can be undone.
-fn revise(revised: Summer) {
+fn revise(change: fn(edit Summer)) {
+  revised = changed(@saved.value, change)
   if revised == @saved.value { return }
   @history.record(@saved.value)
   @saved.set(revised)
