@@ -20,8 +20,8 @@ import ./stage { Stage }
 import ./words
 
 // Whatever sends the palace off has first made sure that the saved summer is the one that it saw.
-claim before game.leave() { game.is_still(_) returned true }
-claim before game.take_off(_) { game.is_still(_) returned true }
+claim before game.leave() { game.reload_and_compare(_) returned true }
+claim before game.take_off(_) { game.reload_and_compare(_) returned true }
 
 // The first move ends this notice, so it's a toast: anything that took up room would shift the
 // calendar under the pointer as it went.

@@ -19,7 +19,7 @@ pub view Brushes() {
       <button
         class="plain outing-{outing.name}"
         aria-pressed={game.brush == outing}
-        disabled={game.is_over}
+        disabled={game.is_training_over}
         on.click={game.pick_brush(outing)}
       >
         <OutingIcon outing={outing}/>

@@ -16,7 +16,7 @@ pub view Desk() {
         items={Job.all}
         selected={game.job}
         on.select={
-          ropes.let_go()
+          ropes.clear_hand_and_status()
           game.turn_to(value)
         }
       >

@@ -40,7 +40,7 @@ pub var stroke: Block? = none
 
 // The job that the keeper has turned to. Until then it's whichever is more pressing.
 var chosen_job: Job? = none
-pub live job: Job = @chosen_job else if @is_over { :ropes } else { :outings }
+pub live job: Job = @chosen_job else if @is_training_over { :ropes } else { :outings }
 
 // The goose whose chart is showing.
 pub var chosen = Goose.agatha
@@ -54,16 +54,16 @@ pub live pounds_to_come = @season.palace(weeks).weight() - @palace.weight()
 pub live timeline = @summer.timeline()
 pub live journey: Journey? = @summer.journey()
 pub live flight_on_ground: Flight? = @summer.flight_on_ground()
-pub live is_over = @summer.passed == weeks
+pub live is_training_over = @summer.passed == weeks
 
-pub live weather: Weather = if @is_over {
+pub live weather: Weather = if @is_training_over {
   :fair
 } else {
   @season.forecast(@summer.passed, @summer.passed) else :fair
 }
 
-pub live can_fill_ropes =
-  @flight_on_ground is some(flight) and changed(@summer, it => it.fill_ropes()).ropes() != flight.rigging
+pub live can_fill_ropes = @flight_on_ground is some(flight)
+  and changed(@summer, it => it.fill_ropes()).ropes() != flight.rigging
 
 pub live steadying_swap: Swap? = if @flight_on_ground is some(flight) {
   steadying.best_swap(flight)
@@ -138,8 +138,9 @@ pub fn play_until(passed: WeeksPassed) {
   if passed == weeks { @chosen_job = :ropes }
 }
 
-// Whether this is the summer that's saved. A tab that was asleep may not have heard of a change.
-pub fn is_still(seen: Summer) -> Bool {
+// Reads the save again, since a tab that was asleep may not have heard of a change. It returns
+// whether that's still the summer that was seen.
+pub fn reload_and_compare(seen: Summer) -> Bool {
   @saved.read_again()
   @saved.value == seen
 }

@@ -20,12 +20,12 @@ fn brush_command(outing: Outing) -> Command<Order> {
 pub fn press(event: KeyEvent) {
   if event.key == "Escape" {
     game.cancel_stroke()
-    ropes.let_go()
+    ropes.clear_hand_and_status()
   }
 
   order = @listener.press(event, @commands) else return
   match order {
-    :pick(outing) => if not game.is_over { game.pick_brush(outing) }
+    :pick(outing) => if not game.is_training_over { game.pick_brush(outing) }
     :undo => game.undo()
     :redo => game.redo()
   }

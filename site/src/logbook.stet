@@ -1,7 +1,7 @@
 // The controls for watching the flight, and its log.
 import icons
 import ./playback
-import ./rules/journey { Journey, take_off }
+import ./rules/journey { Journey, take_off_event }
 import ./rules/route { LandingPlace }
 import ./symbols { Tool }
 import ./words
@@ -12,7 +12,7 @@ pub view Logbook(journey: Journey) {
   <section class="logbook sheet" aria-label="The log">
     <Controls/>
     <ol role="log" tabindex="0" follow={@entries.size}>
-      <li><b>"0"</b>" " {words.about_event(take_off(journey.start()))}</li>
+      <li><b>"0"</b>" " {words.about_event(take_off_event(journey.start()))}</li>
       for i, entry in @entries key i {
         <li class.bad={entry.event is not :enters(_) | :halts | :lifts_off(_, _)}>
           <b>"{entry.league}"</b>" " {words.about_event(entry.event)}

@@ -42,7 +42,7 @@ view Date() {
     <span class="muted">
       "{if playback.shows_halt { "Beside" } else if playback.is_finished { "In" } else { "Over" }} {route.region_at(playback.league).title}"
     </span>
-  } else if game.is_over {
+  } else if game.is_training_over {
     <b role="status">"Departure day"</b>
     <span class="muted">"{route.length} leagues to go"</span>
   } else {
@@ -54,7 +54,7 @@ view Date() {
 }
 
 view TurnButtons() {
-  if not game.is_over {
+  if not game.is_training_over {
     <button on.click={play_until(weeks)}>"Skip to departure"</button>
     <button class="primary" on.click={play_until(game.summer.passed + 1)}>"Play this week"</button>
   } else if not game.summer.has_left {
@@ -79,7 +79,7 @@ fn play_until(passed: WeeksPassed) {
 action depart() {
   skip if running
 
-  if not await is_ready("Fly anyway") { return }
+  if not await confirm_leaving("Fly anyway") { return }
   playback.rewind()
   game.leave()
 }
@@ -87,15 +87,15 @@ action depart() {
 action take_off(place: LandingPlace) {
   skip if running
 
-  if not await is_ready("Take off anyway") { return }
+  if not await confirm_leaving("Take off anyway") { return }
   playback.resume()
   game.take_off(place)
 }
 
 // If something is wrong with the ropes, the keeper is asked whether to go `anyway`. That only
 // counts for the summer that was inspected, which another tab may have changed.
-fn is_ready(anyway: Str) -> Bool {
-  ropes.let_go()
+fn confirm_leaving(anyway: Str) -> Bool {
+  ropes.clear_hand_and_status()
   inspected = copy game.summer
   if game.flight_on_ground is some(flight) and game.faults.first() is some(fault) {
     detail = words.about_fault(fault, flight.ground())
@@ -104,5 +104,5 @@ fn is_ready(anyway: Str) -> Bool {
     }
   }
 
-  game.is_still(inspected)
+  game.reload_and_compare(inspected)
 }

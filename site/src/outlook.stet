@@ -30,7 +30,7 @@ pub view PlanOutlook() {
     <Advice>
       if advice.about_plan(game.summer).first() is some(concern) {
         {words.about_concern(concern)}
-      } else if game.is_over {
+      } else if game.is_training_over {
         "The summer's over. All that's left is to give out the ropes."
       } else if @is_enough {
         "That's enough if the ropes share it well, and any more is a margin."

@@ -38,8 +38,12 @@ live status = if @held is none and @last_steadying is some(last) and last.after 
   words.about_holding(@held)
 }
 
-live drag =
-  dragging.drag<Goose>(on.lift: lift(value), on.follow: aim(), on.drop: drop(), on.cancel: let_go())
+live drag = dragging.drag<Goose>(
+  on.lift: lift(value),
+  on.follow: aim(),
+  on.drop: drop(),
+  on.cancel: clear_hand_and_status(),
+)
 
 fn pick_up(goose: Goose) {
   @picked = goose
@@ -52,7 +56,8 @@ fn lift(goose: Goose) {
   @drag.capture_in(document.element("div.ropes"))
 }
 
-pub fn let_go() {
+// Puts back any goose that was picked up, and stops telling of the last steadying.
+pub fn clear_hand_and_status() {
   @picked = none
   @aimed_at = none
   @last_steadying = none
@@ -69,7 +74,7 @@ fn aim() {
 
 fn drop() {
   if @held is some(goose) and @aimed_at is some(rope) { put_down(goose, rope) }
-  let_go()
+  clear_hand_and_status()
 }
 
 fn put_down(goose: Goose, rope: Rope) {
@@ -80,7 +85,7 @@ fn put_down(goose: Goose, rope: Rope) {
 fn click_rope(rope: Rope, holder: Goose?) {
   if @held is some(goose) {
     put_down(goose, rope)
-    let_go()
+    clear_hand_and_status()
   } else if holder is some(goose) {
     pick_up(goose)
   }
@@ -90,7 +95,7 @@ fn steady() {
   flight = game.flight_on_ground else return
   swap = game.steadying_swap else return
   told = words.about_swap(flight.rigging, swap)
-  let_go()
+  clear_hand_and_status()
   game.steady()
   @last_steadying = Steadying { told, after: game.summer }
 
@@ -186,7 +191,7 @@ view RosterRow(flight: Flight, goose: Goose, bar_pounds: Int) {
     aria-pressed={@held == goose}
     disabled={not @can_fly}
     on.pointerdown={if @can_fly { @drag.begin(goose, event.handle) }}
-    on.click={if @held == goose { let_go() } else { pick_up(goose) }}
+    on.click={if @held == goose { clear_hand_and_status() } else { pick_up(goose) }}
   >
     <Portrait goose={goose}/>
     <span>

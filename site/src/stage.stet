@@ -30,7 +30,7 @@ fn resident(goose: Goose) -> Resident {
   resting: Outing? = if plan.can_fly(goose, passed) { :rest } else { none }
   Resident {
     goose,
-    outing: if game.is_over { resting } else { plan.outing(goose, passed) },
+    outing: if game.is_training_over { resting } else { plan.outing(goose, passed) },
     weariness: F64(game.timeline[passed][Int(goose)].tiredness) / F64(training.spent),
     care: plan.care(goose, passed),
   }

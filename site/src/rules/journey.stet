@@ -120,7 +120,7 @@ fn log_of(states: [Flight], choices: Choices) -> List<Entry> {
     }
 
     if chosen is :took_off(_) {
-      log.push(Entry { league: state.league, event: take_off(before) })
+      log.push(Entry { league: state.league, event: take_off_event(before) })
     }
 
     after = states.get(i + 1) else break
@@ -132,8 +132,8 @@ fn log_of(states: [Flight], choices: Choices) -> List<Entry> {
   log
 }
 
-// What happens when the geese take the strain.
-pub fn take_off(flight: Flight) -> Event {
+// What the log says when the geese take the strain.
+pub fn take_off_event(flight: Flight) -> Event {
   geese = flight.rigging.crew().size
   if flight.status() == :aloft {
     :lifts_off(flight.palace.weight(), geese)
