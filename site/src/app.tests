@@ -1,6 +1,6 @@
 import json
 import test_tabs { BrowserTab, css, open_tab, wait }
-import ./helpers { day, fly_past, open_fresh, open_saved, open_summer, plan_block, row }
+import ./helpers { day, fly_past, log, open_fresh, open_saved, open_summer, plan_block, row }
 import ./rules/fixtures { halted_without_wren, plain }
 import ./rules/keeper
 import ./rules/season { Residence }
@@ -38,6 +38,27 @@ test "a whole game, from a blank plan to the Queen's verdict" {
 
   wait(4s)
   expect tab.count(css(".verdict")) == 1
+}
+
+test "README.md's first summer goes as it says, from a first visit" {
+  set_time_limit(120s)
+  tab = open_tab("/")
+  tab.set_frame_rate(4)
+  plan_block(tab, "Laps", day("agatha", 1), day("horace", 10))
+  for mother in ["agatha", "clover", "edith"] {
+    plan_block(tab, "Nursery", day(mother, 1), day(mother, 4))
+  }
+
+  for step in ["Skip to departure", "Fill empty ropes"] { tab.click(step) }
+  expect tab.count(css(".vacant")) == 1
+  while not tab.is_disabled("Steady the palace") { tab.click("Steady the palace") }
+  tab.click("Fly south")
+  if tab.is_visible("Fly anyway") { tab.click("Fly anyway") }
+  expect log(tab) == ["0 The palace lifts off: 840 lb, hanging from 11 geese."]
+  tab.click("Skip to the end")
+  expect tab.value("League") == "40" and tab.is_visible("Fly on")
+  while tab.is_visible("Fly on") { fly_past(tab) }
+  expect tab.is_visible("Change the ropes") and tab.is_visible("Replay from June")
 }
 
 fn fits(tab: BrowserTab) -> Bool { not tab.overflows_horizontally(css("html")) }

@@ -162,6 +162,20 @@ test "a save that gives a nestling a rope at a halt isn't read" {
   expect json.try_decode<Summer>(json.encode(summer).replace("horace", "wren")) is none
 }
 
+test "README.md's first summer sets out with every goose and reaches league 40, whatever the flock" (
+  seed: u32,
+) {
+  var summer = Summer(seed, :lodge)
+  for goose in Goose.all { summer.paint(weeks_of(goose, 0, 9), :laps) }
+  for mother in [Goose.agatha, :clover, :edith] { summer.paint(weeks_of(mother, 0, 3), :nursery) }
+  for _ in 0..12 { summer.pass_week() }
+  summer.fill_ropes()
+  while summer.steadying_swap() is not none { summer.steady() }
+  expect journey.take_off_event(summer.departure()) == :lifts_off(840, 11)
+  summer.leave()
+  expect summer.journey()?.waiting_at() == :foothills
+}
+
 type Move =
   | fly_on(LandingPlace)
   | halt(LandingPlace)
